@@ -9,3 +9,20 @@ pub table Server | letter: Str {
 }
 
 pub const server_count = 5
+
+pub type ServerSet { members: [Bool; server_count] = [false; server_count] }
+
+pub fn ServerSet.of(servers: [Server]) -> ServerSet {
+  var set = ServerSet {}
+  for server in servers { set.add(server) }
+  set
+}
+
+pub fn ServerSet.has(self, server: Server) -> Bool { @members[Int(server)] }
+pub fn ServerSet.add(edit self, server: Server) { @members[Int(server)] = true }
+
+pub fn ServerSet.count(self) -> Int {
+  Int(@has(:a)) + Int(@has(:b)) + Int(@has(:c)) + Int(@has(:d)) + Int(@has(:e))
+}
+
+expect ServerSet.of([:b, :e, :b]).count() == 2
