@@ -1,0 +1,84 @@
+// One server's copy of the replicated log. Positions count from 0.
+import ./pieces { Piece }
+
+pub type Term = Size
+
+pub data Update { tile_name: Text, piece: Piece }
+
+// An entry with no update is a marker, which a leader commits to show that it's still the leader.
+// Entries at the same position with the same term are the same entry, though their pieces differ.
+pub data Entry { term: Term, update: Update? = none }
+
+// Where a log, or the start of one, ends. Logs that have the same Tip agree up to there.
+pub data Tip { term: Term, size: Size }
+
+pub fn Entry.is_fragment(self) -> Bool { @update?.piece is some(:fragment(_)) }
+
+pub fn Tip.is_behind(self, other: Tip) -> Bool { (@term, @size) < (other.term, other.size) }
+
+pub type Log {
+  pub readonly entries: List<Entry> = [],
+  pub readonly committed: Size = 0,  // This many entries are known to be committed.
+}
+  claim @committed <= @entries.size
+
+  // A committed entry stays committed, and is never removed or replaced by another term's.
+  claim every method {
+    @committed >= old @committed and every position in 0..old @committed {
+      @entries[position].term == (old @entries)[position].term
+    }
+  }
+
+pub fn Log.size(self) -> Size { @entries.size }
+
+pub fn Log.tip_at(self, size: Size) -> Tip {
+  Tip { term: if size == 0 { 0 } else { @entries[size - 1].term }, size }
+}
+
+pub fn Log.tip(self) -> Tip { @tip_at(@size()) }
+
+pub fn Log.reaches(self, tip: Tip) -> Bool { tip.size <= @size() and @tip_at(tip.size) == tip }
+
+pub fn Log.find(self, position: Size, term: Term) -> read Entry? {
+  entry = try @entries.get(position)
+  if entry.term == term { entry } else { none }
+}
+
+// Returns where the run of full copies and markers that begins at `start` ends.
+pub fn Log.end_of_full_copies(self, start: Size) -> Size {
+  require start <= @size()
+  claim start <= result <= @size()
+  claim every position in start..result { not @entries[position].is_fragment() }
+  claim result == @size() or @entries[result].is_fragment()
+
+  var end = start
+  while end < @size() and not @entries[end].is_fragment() { end += 1 }
+  end
+}
+
+pub fn Log.append(edit self, take entry: Entry) { @entries.push(entry) }
+
+pub fn Log.discard_from(edit self, position: Size) {
+  require position >= @committed
+
+  @entries.truncate(position)
+}
+
+// Stores an entry that a leader sent, in place of any that conflict with it.
+pub fn Log.store(edit self, position: Size, take entry: Entry) {
+  require position <= @size()
+
+  if @find(position, entry.term) is none {
+    @discard_from(position)
+    @append(entry)
+  } else if not entry.is_fragment() {
+    // A fragment never replaces a full copy, which the leader may have counted on to commit.
+    @entries[position] = entry
+  }
+}
+
+pub fn Log.commit(edit self, size: Size) {
+  require size <= @size()
+
+  @committed = max(@committed, size)
+}

@@ -1,0 +1,41 @@
+import ./erasure
+
+fn full_copy(term: Term) -> Entry {
+  piece = Piece.full_copy(Frozen.of(copy "roof".bytes))
+  Entry { term, update: Update { tile_name: "hall", piece } }
+}
+
+fn fragment(term: Term) -> Entry {
+  piece = Piece.fragment(Frozen.of(erasure.cut("roof".bytes, :b)))
+  Entry { term, update: Update { tile_name: "hall", piece } }
+}
+
+test "an entry from another term replaces the one at its position, and all after it" {
+  var log = Log { entries: [fragment(1), fragment(1), fragment(1)] }
+  log.store(1, fragment(2))
+  expect log.entries == [fragment(1), fragment(2)]
+}
+
+test "an entry that arrives again leaves those after it alone" {
+  var log = Log { entries: [fragment(1), fragment(1)] }
+  log.store(0, fragment(1))
+  expect log.size() == 2
+}
+
+test "a full copy replaces a fragment, but a late fragment doesn't replace a full copy" {
+  var log = Log { entries: [fragment(1)] }
+  log.store(0, full_copy(1))
+  log.store(0, fragment(1))
+  expect log.entries == [full_copy(1)]
+}
+
+test "a run of full copies goes on through a marker, and ends at a fragment" {
+  log = Log { entries: [fragment(1), full_copy(1), Entry { term: 2 }, fragment(2), full_copy(2)] }
+  expect [0, 1, 4, 5].map(start => log.end_of_full_copies(start)) == [0, 3, 5, 5]
+}
+
+test "a log is behind one that ends in a later term, or is longer in the same term" {
+  expect Tip { term: 1, size: 9 }.is_behind(Tip { term: 2, size: 1 })
+  expect Tip { term: 2, size: 1 }.is_behind(Tip { term: 2, size: 2 })
+  expect not Tip { term: 2, size: 2 }.is_behind(Tip { term: 2, size: 2 })
+}
