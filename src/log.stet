@@ -29,6 +29,8 @@ pub type Log {
     }
   }
 
+pub fn Log.new() -> Log { Log {} }
+
 pub fn Log.size(self) -> Size { @entries.size }
 
 pub fn Log.tip_at(self, size: Size) -> Tip {

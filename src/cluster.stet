@@ -1,0 +1,75 @@
+// Five servers on a simulated network. The same seed and the same calls give the same run.
+import random
+import ./log { Term }
+import ./messages { Event, Message, Outbox }
+import ./network { Network, Packet }
+import ./node { Node, tick_ms }
+import ./servers { Server, server_count }
+
+pub data Record { at_ms: Int, server: Server, term: Term, event: Event }
+
+pub type Cluster {
+  pub network: Network<Message>,
+  pub readonly nodes: List<Node>,
+  is_up: [Bool; server_count] = [true; server_count],
+  records: List<Record> = [],
+}
+
+pub fn Cluster.new(seed: Int) -> Cluster {
+  Cluster {
+    network: Network.new(random.stream(seed, server_count)),
+    nodes: Server.all.map(id => Node.new(id, random.stream(seed, Int(id)))),
+  }
+}
+
+pub fn Cluster.is_running(self, server: Server) -> Bool { @is_up[Int(server)] }
+
+pub fn Cluster.crash(edit self, server: Server) {
+  @is_up[Int(server)] = false
+  @nodes[Int(server)].restart()
+}
+
+pub fn Cluster.restart(edit self, server: Server) { @is_up[Int(server)] = true }
+
+// Returns the newest leader. An older one that's cut off may still think that it leads.
+pub fn Cluster.leader(self) -> Server? {
+  newest = try @nodes.max_by(node => (node.is_leader(), node.term))
+  if newest.is_leader() { newest.id } else { none }
+}
+
+// Makes a server's election timer run out now.
+pub fn Cluster.start_election(edit self, server: Server) {
+  @act(server, (edit node, edit out) => node.start_election(edit out))
+}
+
+pub fn Cluster.run_for(edit self, ms: Int) {
+  for _ in 0..ms { @run_one_ms() }
+}
+
+pub fn Cluster.run_one_ms(edit self) {
+  @network.advance_one_ms()
+  while @network.receive() is some(packet) {
+    @act(packet.to, (edit node, edit out) => node.receive(packet.from, packet.message, edit out))
+  }
+
+  if @network.now_ms % tick_ms == 0 {
+    for server in Server.all { @act(server, (edit node, edit out) => node.tick(edit out)) }
+  }
+}
+
+// Returns what has happened since the last call.
+pub fn Cluster.take_records(edit self) -> List<Record> { replace(edit @records, []) }
+
+// Lets a server do one thing, unless it's down, and carries out what it asks for.
+fn Cluster.act(edit self, server: Server, action: fn(edit Node, edit Outbox)) {
+  if not @is_running(server) { return }
+
+  var out = Outbox {}
+  action(edit @nodes[Int(server)], edit out)
+  for (to, message) in out.messages { @network.send(Packet { from: server, to, message }) }
+
+  term = @nodes[Int(server)].term
+  for event in out.events {
+    @records.push(Record { at_ms: @network.now_ms, server, term, event })
+  }
+}
