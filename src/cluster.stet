@@ -1,9 +1,10 @@
 // Five servers on a simulated network. The same seed and the same calls give the same run.
 import random
-import ./log { Term }
+import ./log { EntryId, Term }
 import ./messages { Event, Message, Outbox }
 import ./network { Network, Packet }
 import ./node { Node, tick_ms }
+import ./pieces { Tile }
 import ./servers { Server, server_count }
 
 pub data Record { at_ms: Int, server: Server, term: Term, event: Event }
@@ -40,6 +41,13 @@ pub fn Cluster.leader(self) -> Server? {
 // Makes a server's election timer run out now.
 pub fn Cluster.start_election(edit self, server: Server) {
   @act(server, (edit node, edit out) => node.start_election(edit out))
+}
+
+// Hands an update to a server, and returns none if it can't take it.
+pub fn Cluster.submit(edit self, server: Server, tile_name: Str, tile: Tile) -> EntryId? {
+  var id: EntryId? = none
+  @act(server, (edit node, edit out) => { id = node.submit(tile_name, tile, edit out) })
+  id
 }
 
 pub fn Cluster.run_for(edit self, ms: Int) {

@@ -39,3 +39,47 @@ test "a leader that was cut off gives way to its successor" (seed: Int) {
   cluster.run_for(100)
   expect cluster.nodes.count(node => node.is_leader()) == 1 and cluster.leader() != :a
 }
+
+const hall = "the town hall's roof"  // 20 bytes
+
+fn Cluster.put(edit self, tile_name: Str, text: Str) -> EntryId {
+  leader = @leader() else panic("there's no leader")
+  @submit(leader, tile_name, Frozen.of(copy text.bytes)) else panic("the leader isn't ready")
+}
+
+fn Cluster.events_within(edit self, ms: Int) -> List<Event> {
+  @run_for(ms)
+  @take_records().map(record => record.event)
+}
+
+// How many bytes of an entry each server has.
+fn Cluster.bytes_held(self, id: EntryId) -> List<Int> {
+  @nodes.map(node => node.log.find(id)?.update.map(update => update.piece.stored_size()) else 0)
+}
+
+test "an update is acknowledged, and each follower gets a fragment of half its size" (seed: Int) {
+  var cluster = led_by_a(seed)
+  id = cluster.put("hall", hall)
+  expect cluster.events_within(30) == [:committed(id)]
+  expect cluster.bytes_held(id) == [20, 10, 10, 10, 10]
+}
+
+test "four servers are enough for fragments, and the fifth catches up later" (seed: Int) {
+  var cluster = led_by_a(seed)
+  cluster.crash(:e)
+  id = cluster.put("hall", hall)
+  expect cluster.events_within(1000) == [:committed(id)]
+  expect cluster.bytes_held(id) == [20, 10, 10, 10, 0]
+
+  cluster.restart(:e)
+  cluster.run_for(100)
+  expect cluster.bytes_held(id)[4] == 10
+}
+
+test "fragments on three servers aren't acknowledged" (seed: Int) {
+  var cluster = led_by_a(seed)
+  for server in [Server.d, :e] { cluster.crash(server) }
+  id = cluster.put("hall", hall)
+  expect cluster.events_within(100) == []
+  expect cluster.bytes_held(id) == [20, 10, 10, 0, 0]
+}

@@ -1,18 +1,28 @@
 // One server's copy of the replicated log. Positions count from 0.
 import ./pieces { Piece }
+import ./servers { Server }
 
 pub type Term = Size
 
 pub data Update { tile_name: Text, piece: Piece }
 
 // An entry with no update is a marker, which a leader commits to show that it's still the leader.
-// Entries at the same position with the same term are the same entry, though their pieces differ.
 pub data Entry { term: Term, update: Update? = none }
+
+// Entries with the same id are the same entry, though each server may hold a different piece of it.
+pub data EntryId { position: Size, term: Term }
 
 // Where a log, or the start of one, ends. Logs that have the same Tip agree up to there.
 pub data Tip { term: Term, size: Size }
 
 pub fn Entry.is_fragment(self) -> Bool { @update?.piece is some(:fragment(_)) }
+
+// Returns the entry with only this server's fragment.
+pub fn Entry.cut_for(self, server: Server) -> Entry {
+  update = @update else return self
+  piece = Piece.fragment(update.piece.fragment_for(server))
+  Entry { term: @term, update: Update { tile_name: update.tile_name, piece } }
+}
 
 pub fn Tip.is_behind(self, other: Tip) -> Bool { (@term, @size) < (other.term, other.size) }
 
@@ -41,20 +51,24 @@ pub fn Log.tip(self) -> Tip { @tip_at(@size()) }
 
 pub fn Log.reaches(self, tip: Tip) -> Bool { tip.size <= @size() and @tip_at(tip.size) == tip }
 
-pub fn Log.find(self, position: Size, term: Term) -> read Entry? {
-  entry = try @entries.get(position)
-  if entry.term == term { entry } else { none }
+pub fn Log.id_at(self, position: Size) -> EntryId {
+  EntryId { position, term: @entries[position].term }
 }
 
-// Returns where the run of full copies and markers that begins at `start` ends.
-pub fn Log.end_of_full_copies(self, start: Size) -> Size {
-  require start <= @size()
-  claim start <= result <= @size()
+pub fn Log.find(self, id: EntryId) -> read Entry? {
+  entry = try @entries.get(id.position)
+  if entry.term == id.term { entry } else { none }
+}
+
+// Returns where the run of full copies and markers that begins at `start` ends, up to `limit`.
+pub fn Log.end_of_full_copies(self, start: Size, limit: Size) -> Size {
+  require start <= limit <= @size()
+  claim start <= result <= limit
   claim every position in start..result { not @entries[position].is_fragment() }
-  claim result == @size() or @entries[result].is_fragment()
+  claim result == limit or @entries[result].is_fragment()
 
   var end = start
-  while end < @size() and not @entries[end].is_fragment() { end += 1 }
+  while end < limit and not @entries[end].is_fragment() { end += 1 }
   end
 }
 
@@ -70,7 +84,7 @@ pub fn Log.discard_from(edit self, position: Size) {
 pub fn Log.store(edit self, position: Size, take entry: Entry) {
   require position <= @size()
 
-  if @find(position, entry.term) is none {
+  if @find(EntryId { position, term: entry.term }) is none {
     @discard_from(position)
     @append(entry)
   } else if not entry.is_fragment() {

@@ -31,7 +31,7 @@ test "a full copy replaces a fragment, but a late fragment doesn't replace a ful
 
 test "a run of full copies goes on through a marker, and ends at a fragment" {
   log = Log { entries: [fragment(1), full_copy(1), Entry { term: 2 }, fragment(2), full_copy(2)] }
-  expect [0, 1, 4, 5].map(start => log.end_of_full_copies(start)) == [0, 3, 5, 5]
+  expect [0, 1, 4, 5].map(start => log.end_of_full_copies(start, 5)) == [0, 3, 5, 5]
 }
 
 test "a log is behind one that ends in a later term, or is longer in the same term" {

@@ -1,12 +1,27 @@
 // What the servers say to each other, and what they tell the outside world.
-import ./log { Term, Tip }
+import ./log { Entry, EntryId, Term, Tip }
 import ./servers { Server }
 
 pub data Message { term: Term, body: Body }
 
-pub type Body = request_vote(Tip) | grant_vote | heartbeat
+pub type Body =
+  | request_vote(Tip)
+  | grant_vote
+  | append(Append)  // With no entries, it's a heartbeat.
+  | accepted(Accepted)
+  | rejected(Rejected)
 
-pub type Event = | elected
+// Asks a follower to store these entries, if its log reaches `after`.
+pub data Append { request: Size, after: Tip, entries: List<Entry>, committed: Size }
+
+// Says that the follower's disk has a piece of each of the leader's first `held` entries.
+pub data Accepted { request: Size, held: Size }
+
+pub data Rejected { request: Size, retry_from: Size }
+
+pub type Event =
+  | elected
+  | committed(EntryId)  // If the entry is from the leader's own term, this acknowledges it.
 
 // What a server wants done, once its changes are on its disk.
 pub data Outbox { messages: List<(Server, Message)> = [], events: List<Event> = [] }

@@ -1,8 +1,10 @@
 // The rules that one server follows. It has no clock and no network of its own: it's given ticks
 // and messages, and leaves its answers in an Outbox. Elections work as in Raft.
 import random
-import ./log { Log, Term, Tip }
-import ./messages { Message, Outbox }
+import ./leader { Leader }
+import ./log { EntryId, Log, Term, Tip }
+import ./messages { Accepted, Append, Body, Message, Outbox, Rejected }
+import ./pieces { Tile }
 import ./quorum
 import ./servers { Server, ServerSet }
 
@@ -10,7 +12,7 @@ pub const tick_ms = 10
 const min_election_ticks = 30
 const max_election_ticks = 60
 
-type Role = follower | candidate(votes: ServerSet) | leader
+type Role = follower | candidate(votes: ServerSet) | leader(Leader)
 
 pub type Node {
   pub readonly id: Server,
@@ -42,11 +44,20 @@ pub fn Node.restart(edit self) {
   @postpone_election()
 }
 
-pub fn Node.is_leader(self) -> Bool { @role is :leader }
+pub fn Node.is_leader(self) -> Bool { @role is :leader(_) }
+
+// Starts to replicate an update, or returns none if this server isn't the leader.
+pub fn Node.submit(edit self, tile_name: Str, tile: Tile, edit out: Outbox) -> EntryId? {
+  if edit @role is :leader(leader) {
+    leader.submit(tile_name, tile, edit @log, edit out)
+  } else {
+    none
+  }
+}
 
 pub fn Node.tick(edit self, edit out: Outbox) {
-  if @role is :leader {
-    out.send_to_others(@id, @term, :heartbeat)
+  if edit @role is :leader(leader) {
+    leader.tick(@log, edit out)
     return
   }
 
@@ -70,7 +81,16 @@ pub fn Node.receive(edit self, sender: Server, message: Message, edit out: Outbo
   match message.body {
     :request_vote(tip) => @consider_candidate(sender, tip, edit out)
     :grant_vote => @count_vote(sender, edit out)
-    :heartbeat => @follow_leader()
+    :append(append) => {
+      @follow_leader()
+      out.send(sender, @term, answer_append(edit @log, append))
+    }
+    :accepted(reply) => if edit @role is :leader(leader) {
+      leader.handle_accepted(sender, reply, edit @log, edit out)
+    }
+    :rejected(reply) => if edit @role is :leader(leader) {
+      leader.handle_rejected(sender, reply, @log, edit out)
+    }
   }
 }
 
@@ -96,8 +116,7 @@ fn Node.count_vote(edit self, voter: Server, edit out: Outbox) {
   if edit @role is :candidate(votes) {
     votes.add(voter)
     if quorum.is_majority(votes) {
-      @role = :leader
-      out.events.push(:elected)
+      @role = :leader(Leader.take_office(@id, @term, edit @log, edit out))
     }
   }
 }
@@ -109,4 +128,19 @@ fn Node.follow_leader(edit self) {
 
 fn Node.postpone_election(edit self) {
   @ticks_to_election = @rng.between(min_election_ticks, max_election_ticks)
+}
+
+fn answer_append(edit log: Log, append: Append) -> Body {
+  if not log.reaches(append.after) {
+    // If the logs conflict, the committed entries are the ones that are sure to match.
+    retry_from = if log.size() < append.after.size { log.size() } else { log.committed }
+    return :rejected(Rejected { request: append.request, retry_from })
+  }
+
+  for offset, entry in append.entries { log.store(append.after.size + offset, entry) }
+
+  // Entries past this point may be left over from another leader.
+  held = append.after.size + append.entries.size
+  log.commit(min(append.committed, held))
+  :accepted(Accepted { request: append.request, held })
 }

@@ -19,10 +19,12 @@ pub fn Piece.stored_size(self) -> Size {
   }
 }
 
-// Returns this server's fragment, or none if the piece is another server's fragment.
-pub fn Piece.fragment_for(self, server: Server) -> Frozen<Fragment>? {
+// Returns this server's fragment. Only a full copy can give another server's.
+pub fn Piece.fragment_for(self, server: Server) -> Frozen<Fragment> {
+  require self is not :fragment(held) or held.owner == server
+
   match self {
     :full_copy(tile) => Frozen.of(erasure.cut(tile.value, server))
-    :fragment(fragment) => if fragment.owner == server { fragment } else { none }
+    :fragment(fragment) => fragment
   }
 }

@@ -18,6 +18,10 @@ pub fn ServerSet.of(servers: [Server]) -> ServerSet {
   set
 }
 
+pub fn ServerSet.those(is_member: fn(Server) -> Bool) -> ServerSet {
+  ServerSet { members: [is_member(:a), is_member(:b), is_member(:c), is_member(:d), is_member(:e)] }
+}
+
 pub fn ServerSet.has(self, server: Server) -> Bool { @members[Int(server)] }
 pub fn ServerSet.add(edit self, server: Server) { @members[Int(server)] = true }
 

@@ -1,0 +1,44 @@
+// What a leader knows about another server, from that server's replies in this term.
+import ./messages { Accepted, Rejected }
+
+pub const heartbeat_ticks = 5
+
+// A follower has one request outstanding at a time, so that large tiles aren't sent twice without
+// cause. One that gets no reply is replaced at the next heartbeat.
+pub type Follower {
+  pub readonly next: Size,      // where the next request starts
+  pub readonly held: Size = 0,  // It holds a piece of this many of the leader's entries.
+  latest_request: Size = 0,
+  is_busy: Bool = false,
+  ticks_since_request: Size = heartbeat_ticks,
+}
+
+pub fn Follower.new(next: Size) -> Follower { Follower { next } }
+
+pub fn Follower.tick(edit self) { @ticks_since_request += 1 }
+
+pub fn Follower.is_due_heartbeat(self) -> Bool { @ticks_since_request >= heartbeat_ticks }
+
+pub fn Follower.can_take_entries(self) -> Bool { not @is_busy or @is_due_heartbeat() }
+
+// Returns the new request's number.
+pub fn Follower.begin_request(edit self) -> Size {
+  @latest_request += 1
+  @is_busy = true
+  @ticks_since_request = 0
+  @latest_request
+}
+
+pub fn Follower.note_accepted(edit self, reply: Accepted) {
+  // Replies can arrive out of order, and an old one takes nothing back.
+  @held = max(@held, reply.held)
+  @next = max(@next, reply.held)
+  if reply.request == @latest_request { @is_busy = false }
+}
+
+pub fn Follower.note_rejected(edit self, reply: Rejected) {
+  if reply.request != @latest_request { return }
+
+  @next = max(reply.retry_from, @held)
+  @is_busy = false
+}

@@ -1,0 +1,108 @@
+// The rules that a server follows while it leads. None of this state survives a crash.
+import ./followers { Follower }
+import ./log { Entry, EntryId, Log, Term, Update }
+import ./messages { Accepted, Append, Outbox, Rejected }
+import ./pieces { Tile }
+import ./quorum { Holders }
+import ./servers { Server, ServerSet, server_count }
+
+const max_batch_entries = 16
+
+pub type Leader {
+  id: Server,
+  term: Term,
+  followers: [Follower; server_count],  // The leader's own place isn't used.
+}
+
+pub fn Leader.take_office(id: Server, term: Term, edit log: Log, edit out: Outbox) -> Leader {
+  var leader = Leader { id, term, followers: [Follower.new(log.size()); server_count] }
+  out.events.push(:elected)
+
+  // Entries from earlier terms can only be committed along with one from this term.
+  log.append(Entry { term })
+  leader.send_appends(log, edit out)
+  leader
+}
+
+pub fn Leader.submit(
+  edit self,
+  tile_name: Str,
+  tile: Tile,
+  edit log: Log,
+  edit out: Outbox,
+) -> EntryId {
+  id = EntryId { position: log.size(), term: @term }
+  log.append(Entry { term: @term, update: Update { tile_name, piece: :full_copy(tile) } })
+  @send_appends(log, edit out)
+  id
+}
+
+pub fn Leader.tick(edit self, log: Log, edit out: Outbox) {
+  for edit follower in @followers { follower.tick() }
+  @send_appends(log, edit out)
+}
+
+pub fn Leader.handle_accepted(
+  edit self,
+  sender: Server,
+  reply: Accepted,
+  edit log: Log,
+  edit out: Outbox,
+) {
+  @followers[Int(sender)].note_accepted(reply)
+  @commit(edit log, edit out)
+  @send_appends(log, edit out)
+}
+
+pub fn Leader.handle_rejected(
+  edit self,
+  sender: Server,
+  reply: Rejected,
+  log: Log,
+  edit out: Outbox,
+) {
+  @followers[Int(sender)].note_rejected(reply)
+  @send_appends(log, edit out)
+}
+
+// The servers that are known to hold an entry that isn't committed yet.
+fn Leader.holders(self, log: Log, position: Size) -> Holders {
+  Holders {
+    any_piece: ServerSet.those(server => server == @id or position < @followers[Int(server)].held),
+    full_copy: ServerSet.those(server => server == @id and not log.entries[position].is_fragment()),
+  }
+}
+
+// Returns how many entries may count as committed. Each is judged by itself: three full copies of
+// a later entry do nothing for an earlier one that those servers hold as fragments.
+fn Leader.committable(self, log: Log) -> Size {
+  var end = log.committed
+  while end < log.size() and quorum.is_safe_to_commit(@holders(log, end)) { end += 1 }
+
+  // Until an entry from this term is safe too, a server that has none of them could be elected.
+  if log.tip_at(end).term == @term { end } else { log.committed }
+}
+
+fn Leader.commit(self, edit log: Log, edit out: Outbox) {
+  end = @committable(log)
+  for position in log.committed..end { out.events.push(:committed(log.id_at(position))) }
+  log.commit(end)
+}
+
+fn Leader.send_appends(edit self, log: Log, edit out: Outbox) {
+  for server in Server.all {
+    edit follower = @followers[Int(server)]
+    if server == @id or not follower.can_take_entries() { continue }
+
+    start = follower.next
+    end = log.end_of_full_copies(start, min(start + max_batch_entries, log.size()))
+    if start == end and not follower.is_due_heartbeat() { continue }
+
+    out.send(server, @term, :append(Append {
+      request: follower.begin_request(),
+      after: log.tip_at(start),
+      entries: log.entries[start..end].map(entry => entry.cut_for(server)),
+      committed: log.committed,
+    }))
+  }
+}
