@@ -83,3 +83,36 @@ test "fragments on three servers aren't acknowledged" (seed: Int) {
   expect cluster.events_within(100) == []
   expect cluster.bytes_held(id) == [20, 10, 10, 0, 0]
 }
+
+test "when only three servers answer, their fragments are replaced by full copies" (seed: Int) {
+  var cluster = led_by_a(seed)
+  for server in [Server.d, :e] { cluster.crash(server) }
+  id = cluster.put("hall", hall)
+  expect cluster.events_within(300) == [:switched_to(:full_copies), :committed(id)]
+  expect cluster.bytes_held(id) == [20, 20, 20, 0, 0]
+}
+
+test "when a fourth server answers again, the leader goes back to fragments" (seed: Int) {
+  var cluster = led_by_a(seed)
+  for server in [Server.d, :e] { cluster.crash(server) }
+  first = cluster.put("hall", hall)
+  _ = cluster.events_within(300)
+
+  cluster.restart(:d)
+  expect cluster.events_within(100) == [:switched_to(:fragments)]
+  second = cluster.put("hall", hall)
+  expect cluster.events_within(30) == [:committed(second)]
+  expect cluster.bytes_held(first) == [20, 20, 20, 10, 0]
+  expect cluster.bytes_held(second) == [20, 10, 10, 10, 0]
+}
+
+test "full copies on two servers aren't acknowledged, until a third returns" (seed: Int) {
+  var cluster = led_by_a(seed)
+  for server in [Server.c, :d, :e] { cluster.crash(server) }
+  id = cluster.put("hall", hall)
+  expect cluster.events_within(2000) == [:switched_to(:full_copies)]
+
+  cluster.restart(:e)
+  expect cluster.events_within(100) == [:committed(id)]
+  expect cluster.bytes_held(id) == [20, 20, 0, 0, 20]
+}

@@ -1,7 +1,7 @@
 // The rules that a server follows while it leads. None of this state survives a crash.
 import ./followers { Follower }
 import ./log { Entry, EntryId, Log, Term, Update }
-import ./messages { Accepted, Append, Outbox, Rejected }
+import ./messages { Accepted, Append, Form, Outbox, Rejected }
 import ./pieces { Tile }
 import ./quorum { Holders }
 import ./servers { Server, ServerSet, server_count }
@@ -12,6 +12,7 @@ pub type Leader {
   id: Server,
   term: Term,
   followers: [Follower; server_count],  // The leader's own place isn't used.
+  form: Form = :fragments,
 }
 
 pub fn Leader.take_office(id: Server, term: Term, edit log: Log, edit out: Outbox) -> Leader {
@@ -69,7 +70,10 @@ pub fn Leader.handle_rejected(
 fn Leader.holders(self, log: Log, position: Size) -> Holders {
   Holders {
     any_piece: ServerSet.those(server => server == @id or position < @followers[Int(server)].held),
-    full_copy: ServerSet.those(server => server == @id and not log.entries[position].is_fragment()),
+    full_copy: ServerSet.those(server => {
+      if server == @id { return not log.entries[position].is_fragment() }
+      position < @followers[Int(server)].full_copies_end
+    }),
   }
 }
 
@@ -89,20 +93,42 @@ fn Leader.commit(self, edit log: Log, edit out: Outbox) {
   log.commit(end)
 }
 
+fn Leader.choose_form(edit self, edit out: Outbox) {
+  answering = ServerSet.those(server => server == @id or @followers[Int(server)].is_answering())
+  form: Form = if quorum.is_enough_for_fragments(answering) { :fragments } else { :full_copies }
+  if form != @form { out.events.push(:switched_to(form)) }
+  @form = form
+}
+
 fn Leader.send_appends(edit self, log: Log, edit out: Outbox) {
+  @choose_form(edit out)
   for server in Server.all {
-    edit follower = @followers[Int(server)]
-    if server == @id or not follower.can_take_entries() { continue }
-
-    start = follower.next
-    end = log.end_of_full_copies(start, min(start + max_batch_entries, log.size()))
-    if start == end and not follower.is_due_heartbeat() { continue }
-
-    out.send(server, @term, :append(Append {
-      request: follower.begin_request(),
-      after: log.tip_at(start),
-      entries: log.entries[start..end].map(entry => entry.cut_for(server)),
-      committed: log.committed,
-    }))
+    if server != @id { @send_append(server, log, edit out) }
   }
+}
+
+fn Leader.send_append(edit self, server: Server, log: Log, edit out: Outbox) {
+  edit follower = @followers[Int(server)]
+
+  // Entries that it got as fragments, and that still aren't committed, are sent again in full.
+  start = match @form {
+    :fragments => follower.next
+    :full_copies => min(follower.next, max(follower.full_copies_end, log.committed))
+  }
+
+  batch = if follower.can_take_entries() { max_batch_entries } else { 0 }
+  end = log.end_of_full_copies(start, min(start + batch, log.size()))
+  if start == end and not follower.is_due_heartbeat() { return }
+
+  var entries = List<Entry>()
+  for position in start..end {
+    // A committed entry is safe already, so a fragment is enough for a server that's catching up.
+    needs_full_copy = @form == :full_copies and position >= log.committed
+    entry = log.entries[position]
+    entries.push(if needs_full_copy { entry } else { entry.cut_for(server) })
+  }
+
+  request = follower.begin_request()
+  append = Append { request, after: log.tip_at(start), entries, committed: log.committed }
+  out.send(server, @term, :append(append))
 }

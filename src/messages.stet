@@ -14,13 +14,18 @@ pub type Body =
 // Asks a follower to store these entries, if its log reaches `after`.
 pub data Append { request: Size, after: Tip, entries: List<Entry>, committed: Size }
 
-// Says that the follower's disk has a piece of each of the leader's first `held` entries.
-pub data Accepted { request: Size, held: Size }
+// Says that the follower's disk has a piece of each of the leader's first `held` entries, and
+// has full copies from the request's `committed` up to `full_copies_end`.
+pub data Accepted { request: Size, held: Size, full_copies_end: Size }
+
+// How a leader sends the entries that aren't committed yet.
+pub type Form = fragments | full_copies
 
 pub data Rejected { request: Size, retry_from: Size }
 
 pub type Event =
   | elected
+  | switched_to(Form)
   | committed(EntryId)  // If the entry is from the leader's own term, this acknowledges it.
 
 // What a server wants done, once its changes are on its disk.

@@ -141,6 +141,8 @@ fn answer_append(edit log: Log, append: Append) -> Body {
 
   // Entries past this point may be left over from another leader.
   held = append.after.size + append.entries.size
-  log.commit(min(append.committed, held))
-  :accepted(Accepted { request: append.request, held })
+  committed = min(append.committed, held)
+  log.commit(committed)
+  full_copies_end = log.end_of_full_copies(committed, held)
+  :accepted(Accepted { request: append.request, held, full_copies_end })
 }
