@@ -116,3 +116,50 @@ test "full copies on two servers aren't acknowledged, until a third returns" (se
   expect cluster.events_within(100) == [:committed(id)]
   expect cluster.bytes_held(id) == [20, 20, 0, 0, 20]
 }
+
+// Returns a cluster in which A sent an update that reached only these servers, and then crashed.
+fn interrupted(seed: Int, reached: [Server]) -> (Cluster, EntryId) {
+  var cluster = led_by_a(seed)
+  cluster.network.split(ServerSet.of([Server.a] + reached))
+  id = cluster.put("hall", hall)
+  cluster.run_for(5)
+  cluster.crash(:a)
+  cluster.network.heal()
+  (cluster, id)
+}
+
+fn rebuilt_hall(id: EntryId) -> Event { :rebuilt(id, Frozen.of(copy hall.bytes)) }
+
+test "a new leader rebuilds an unfinished entry from two fragments, and commits it" (seed: Int) {
+  var (cluster, id) = interrupted(seed, [:d, :e])
+  cluster.crash(:c)
+  cluster.start_election(:e)
+  events = cluster.events_within(400)
+  expect events.has(rebuilt_hall(id)) and events.has(:committed(id))
+  expect cluster.bytes_held(id) == [20, 20, 0, 20, 20]
+}
+
+test "a new leader discards an entry that two servers lack" (seed: Int) {
+  var (cluster, id) = interrupted(seed, [:b])
+  cluster.start_election(:b)
+  events = cluster.events_within(100)
+  expect events[..2] == [:elected, :discarded(id)] and not events.has(:committed(id))
+
+  // The old leader drops its own copy when it returns.
+  cluster.restart(:a)
+  cluster.run_for(100)
+  expect cluster.bytes_held(id) == [0, 0, 0, 0, 0]
+}
+
+test "an acknowledged update outlives its leader and any other server" (seed: Int) {
+  var cluster = led_by_a(seed)
+  cluster.crash(:e)
+  id = cluster.put("hall", hall)
+  while not cluster.events_within(1).has(:committed(id)) {}
+
+  cluster.crash(:a)
+  cluster.crash(each(Server.b, :c, :d))
+  cluster.restart(:e)
+  events = cluster.events_within(3000)
+  expect events.has(rebuilt_hall(id)) and not events.has(:discarded(id))
+}

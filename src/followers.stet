@@ -4,7 +4,7 @@ import ./messages { Accepted, Rejected }
 pub const heartbeat_ticks = 5
 const max_silent_ticks = 20
 
-// A follower has one request outstanding at a time, so that large tiles aren't sent twice without
+// A follower has one batch outstanding at a time, so that large tiles aren't sent twice without
 // cause. One that gets no reply is replaced at the next heartbeat.
 pub type Follower {
   pub readonly next: Size,      // where the next request starts
@@ -34,10 +34,10 @@ pub fn Follower.can_take_entries(self) -> Bool {
   @is_answering() and (not @is_busy or @is_due_heartbeat())
 }
 
-// Returns the new request's number.
-pub fn Follower.begin_request(edit self) -> Size {
+// Returns the new request's number. A bare heartbeat doesn't hold up the entries that follow it.
+pub fn Follower.begin_request(edit self, has_entries: Bool) -> Size {
   @latest_request += 1
-  @is_busy = true
+  @is_busy = has_entries
   @ticks_since_request = 0
   @latest_request
 }

@@ -17,7 +17,6 @@ pub type Leader {
 
 pub fn Leader.take_office(id: Server, term: Term, edit log: Log, edit out: Outbox) -> Leader {
   var leader = Leader { id, term, followers: [Follower.new(log.size()); server_count] }
-  out.events.push(:elected)
 
   // Entries from earlier terms can only be committed along with one from this term.
   log.append(Entry { term })
@@ -128,7 +127,7 @@ fn Leader.send_append(edit self, server: Server, log: Log, edit out: Outbox) {
     entries.push(if needs_full_copy { entry } else { entry.cut_for(server) })
   }
 
-  request = follower.begin_request()
+  request = follower.begin_request(has_entries: start < end)
   append = Append { request, after: log.tip_at(start), entries, committed: log.committed }
   out.send(server, @term, :append(append))
 }

@@ -1,5 +1,6 @@
 // One server's copy of the replicated log. Positions count from 0.
-import ./pieces { Piece }
+import ./erasure { Fragment }
+import ./pieces { Piece, Tile }
 import ./servers { Server }
 
 pub type Term = Size
@@ -91,6 +92,17 @@ pub fn Log.store(edit self, position: Size, take entry: Entry) {
     // A fragment never replaces a full copy, which the leader may have counted on to commit.
     @entries[position] = entry
   }
+}
+
+// Turns this server's fragment of an entry into a full copy, with the help of another server's.
+// Returns the tile, or none if the log has no such fragment.
+pub fn Log.rebuild(edit self, id: EntryId, other: Fragment) -> Tile? {
+  update = try @find(id)?.update
+  :fragment(own) = update.piece else return none
+  tile = Frozen.of(erasure.rebuild(own.value, other))
+  rebuilt = Update { tile_name: update.tile_name, piece: :full_copy(tile) }
+  @store(id.position, Entry { term: id.term, update: rebuilt })
+  tile
 }
 
 pub fn Log.commit(edit self, size: Size) {

@@ -1,5 +1,3 @@
-import ./erasure
-
 fn full_copy(term: Term) -> Entry {
   piece = Piece.full_copy(Frozen.of(copy "roof".bytes))
   Entry { term, update: Update { tile_name: "hall", piece } }

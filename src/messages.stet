@@ -1,5 +1,7 @@
 // What the servers say to each other, and what they tell the outside world.
+import ./erasure { Fragment }
 import ./log { Entry, EntryId, Term, Tip }
+import ./pieces { Tile }
 import ./servers { Server }
 
 pub data Message { term: Term, body: Body }
@@ -10,6 +12,9 @@ pub type Body =
   | append(Append)  // With no entries, it's a heartbeat.
   | accepted(Accepted)
   | rejected(Rejected)
+  | request_fragment(EntryId)
+  | has_fragment(EntryId, Frozen<Fragment>)
+  | lacks(EntryId)
 
 // Asks a follower to store these entries, if its log reaches `after`.
 pub data Append { request: Size, after: Tip, entries: List<Entry>, committed: Size }
@@ -26,6 +31,8 @@ pub data Rejected { request: Size, retry_from: Size }
 pub type Event =
   | elected
   | switched_to(Form)
+  | rebuilt(EntryId, Tile)
+  | discarded(EntryId)
   | committed(EntryId)  // If the entry is from the leader's own term, this acknowledges it.
 
 // What a server wants done, once its changes are on its disk.

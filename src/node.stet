@@ -1,18 +1,20 @@
 // The rules that one server follows. It has no clock and no network of its own: it's given ticks
 // and messages, and leaves its answers in an Outbox. Elections work as in Raft.
 import random
+import ./erasure { Fragment }
 import ./leader { Leader }
 import ./log { EntryId, Log, Term, Tip }
 import ./messages { Accepted, Append, Body, Message, Outbox, Rejected }
 import ./pieces { Tile }
 import ./quorum
+import ./recovery { Recovery }
 import ./servers { Server, ServerSet }
 
 pub const tick_ms = 10
 const min_election_ticks = 30
 const max_election_ticks = 60
 
-type Role = follower | candidate(votes: ServerSet) | leader(Leader)
+type Role = follower | candidate(votes: ServerSet) | recovering(Recovery) | leader(Leader)
 
 pub type Node {
   pub readonly id: Server,
@@ -44,6 +46,7 @@ pub fn Node.restart(edit self) {
   @postpone_election()
 }
 
+// Whether it leads, and has finished its recovery.
 pub fn Node.is_leader(self) -> Bool { @role is :leader(_) }
 
 // Starts to replicate an update, or returns none if this server isn't the leader.
@@ -56,13 +59,14 @@ pub fn Node.submit(edit self, tile_name: Str, tile: Tile, edit out: Outbox) -> E
 }
 
 pub fn Node.tick(edit self, edit out: Outbox) {
-  if edit @role is :leader(leader) {
-    leader.tick(@log, edit out)
-    return
+  match edit @role {
+    :leader(leader) => leader.tick(@log, edit out)
+    :recovering(recovery) => recovery.tick(edit out)
+    :follower | :candidate(_) => {
+      @ticks_to_election -= 1
+      if @ticks_to_election <= 0 { @start_election(edit out) }
+    }
   }
-
-  @ticks_to_election -= 1
-  if @ticks_to_election <= 0 { @start_election(edit out) }
 }
 
 pub fn Node.start_election(edit self, edit out: Outbox) {
@@ -91,6 +95,18 @@ pub fn Node.receive(edit self, sender: Server, message: Message, edit out: Outbo
     :rejected(reply) => if edit @role is :leader(leader) {
       leader.handle_rejected(sender, reply, @log, edit out)
     }
+    :request_fragment(entry) => {
+      @follow_leader()
+      out.send(sender, @term, @answer_fragment_request(entry))
+    }
+    :has_fragment(entry, fragment) => @use_fragment(entry, fragment.value, edit out)
+    :lacks(entry) => if edit @role is :recovering(recovery) {
+      recovery.handle_lack(sender, entry, edit @log, edit out)
+    }
+  }
+
+  if @role is :recovering(recovery) and recovery.is_finished() {
+    @role = :leader(Leader.take_office(@id, @term, edit @log, edit out))
   }
 }
 
@@ -99,7 +115,7 @@ fn Node.enter_term(edit self, term: Term) {
 
   @term = term
   @voted_for = none
-  if @is_leader() { @postpone_election() }
+  if @role is :recovering(_) | :leader(_) { @postpone_election() }
   @role = :follower
 }
 
@@ -116,8 +132,21 @@ fn Node.count_vote(edit self, voter: Server, edit out: Outbox) {
   if edit @role is :candidate(votes) {
     votes.add(voter)
     if quorum.is_majority(votes) {
-      @role = :leader(Leader.take_office(@id, @term, edit @log, edit out))
+      out.events.push(:elected)
+      @role = :recovering(Recovery.begin(@id, @term, @log, edit out))
     }
+  }
+}
+
+// The leader has a fragment of its own, so one more is enough even if this server has a full copy.
+fn Node.answer_fragment_request(self, entry: EntryId) -> Body {
+  update = @log.find(entry)?.update else return :lacks(entry)
+  :has_fragment(entry, update.piece.fragment_for(@id))
+}
+
+fn Node.use_fragment(edit self, entry: EntryId, fragment: Fragment, edit out: Outbox) {
+  if edit @role is :recovering(recovery) {
+    recovery.handle_fragment(entry, fragment, edit @log, edit out)
   }
 }
 
