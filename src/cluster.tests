@@ -163,3 +163,16 @@ test "an acknowledged update outlives its leader and any other server" (seed: In
   events = cluster.events_within(3000)
   expect events.has(rebuilt_hall(id)) and not events.has(:discarded(id))
 }
+
+test "a leader rebuilds committed entries for a server that missed them" (seed: Int) {
+  var cluster = led_by_a(seed)
+  cluster.crash(:e)
+  ids = List.filled_by(40, _ => cluster.put("hall", hall))
+  cluster.run_for(200)
+
+  cluster.crash(:a)
+  cluster.restart(:e)
+  cluster.start_election(:b)
+  events = cluster.events_within(300)
+  expect ids.all(id => events.has(rebuilt_hall(id)) and cluster.bytes_held(id)[4] == 10)
+}

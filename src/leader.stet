@@ -1,5 +1,6 @@
 // The rules that a server follows while it leads. None of this state survives a crash.
-import ./followers { Follower }
+import ./erasure { Fragment }
+import ./followers { Follower, heartbeat_ticks }
 import ./log { Entry, EntryId, Log, Term, Update }
 import ./messages { Accepted, Append, Form, Outbox, Rejected }
 import ./pieces { Tile }
@@ -13,6 +14,8 @@ pub type Leader {
   term: Term,
   followers: [Follower; server_count],  // The leader's own place isn't used.
   form: Form = :fragments,
+  requested: Set<EntryId> = Set(),  // the entries that it has asked for since the last heartbeat
+  ticks: Size = 0,
 }
 
 pub fn Leader.take_office(id: Server, term: Term, edit log: Log, edit out: Outbox) -> Leader {
@@ -38,6 +41,8 @@ pub fn Leader.submit(
 }
 
 pub fn Leader.tick(edit self, log: Log, edit out: Outbox) {
+  @ticks += 1
+  if @ticks % heartbeat_ticks == 0 { @requested.clear() }
   for edit follower in @followers { follower.tick() }
   @send_appends(log, edit out)
 }
@@ -62,6 +67,18 @@ pub fn Leader.handle_rejected(
   edit out: Outbox,
 ) {
   @followers[Int(sender)].note_rejected(reply)
+  @send_appends(log, edit out)
+}
+
+pub fn Leader.handle_fragment(
+  edit self,
+  entry: EntryId,
+  fragment: Fragment,
+  edit log: Log,
+  edit out: Outbox,
+) {
+  tile = log.rebuild(entry, fragment) else return
+  out.events.push(:rebuilt(entry, tile))
   @send_appends(log, edit out)
 }
 
@@ -107,7 +124,7 @@ fn Leader.send_appends(edit self, log: Log, edit out: Outbox) {
 }
 
 fn Leader.send_append(edit self, server: Server, log: Log, edit out: Outbox) {
-  edit follower = @followers[Int(server)]
+  follower = @followers[Int(server)]
 
   // Entries that it got as fragments, and that still aren't committed, are sent again in full.
   start = match @form {
@@ -116,8 +133,13 @@ fn Leader.send_append(edit self, server: Server, log: Log, edit out: Outbox) {
   }
 
   batch = if follower.can_take_entries() { max_batch_entries } else { 0 }
-  end = log.end_of_full_copies(start, min(start + batch, log.size()))
-  if start == end and not follower.is_due_heartbeat() { return }
+  limit = min(start + batch, log.size())
+  end = log.end_of_full_copies(start, limit)
+  has_nothing_to_say = start == end and not follower.is_due_heartbeat()
+
+  // Another server's fragment can only be cut from a full copy.
+  for position in end..limit { @request_rebuild(position, log, edit out) }
+  if has_nothing_to_say { return }
 
   var entries = List<Entry>()
   for position in start..end {
@@ -127,7 +149,15 @@ fn Leader.send_append(edit self, server: Server, log: Log, edit out: Outbox) {
     entries.push(if needs_full_copy { entry } else { entry.cut_for(server) })
   }
 
-  request = follower.begin_request(has_entries: start < end)
+  request = @followers[Int(server)].begin_request(has_entries: start < end)
   append = Append { request, after: log.tip_at(start), entries, committed: log.committed }
   out.send(server, @term, :append(append))
+}
+
+fn Leader.request_rebuild(edit self, position: Size, log: Log, edit out: Outbox) {
+  entry = log.id_at(position)
+  if not log.entries[position].is_fragment() or @requested.has(entry) { return }
+
+  @requested.add(entry)
+  out.send_to_others(@id, @term, :request_fragment(entry))
 }

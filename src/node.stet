@@ -145,8 +145,10 @@ fn Node.answer_fragment_request(self, entry: EntryId) -> Body {
 }
 
 fn Node.use_fragment(edit self, entry: EntryId, fragment: Fragment, edit out: Outbox) {
-  if edit @role is :recovering(recovery) {
-    recovery.handle_fragment(entry, fragment, edit @log, edit out)
+  match edit @role {
+    :recovering(recovery) => recovery.handle_fragment(entry, fragment, edit @log, edit out)
+    :leader(leader) => leader.handle_fragment(entry, fragment, edit @log, edit out)
+    :follower | :candidate(_) => {}
   }
 }
 
