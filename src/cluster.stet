@@ -50,6 +50,13 @@ pub fn Cluster.submit(edit self, server: Server, tile_name: Str, tile: Tile) -> 
   id
 }
 
+// Asks a server for a tile, and returns none if it can't take the request.
+pub fn Cluster.begin_read(edit self, server: Server, tile_name: Str) -> EntryId? {
+  var marker: EntryId? = none
+  @act(server, (edit node, edit out) => { marker = node.begin_read(tile_name, edit out) })
+  marker
+}
+
 pub fn Cluster.run_for(edit self, ms: Int) {
   for _ in 0..ms { @run_one_ms() }
 }

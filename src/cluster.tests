@@ -176,3 +176,41 @@ test "a leader rebuilds committed entries for a server that missed them" (seed: 
   events = cluster.events_within(300)
   expect ids.all(id => events.has(rebuilt_hall(id)) and cluster.bytes_held(id)[4] == 10)
 }
+
+// Returns the answers that a server gives to one read, within a second.
+fn Cluster.answers(edit self, server: Server, tile_name: Str) -> List<Text> {
+  _ = @begin_read(server, tile_name) else panic("it isn't a leader")
+  @events_within(1000).filter_map(event => {
+    :answered(_, found) = event else return none
+    tile = found else return "no such tile"
+    tile.value.utf8_lossy()
+  })
+}
+
+test "a read gets a tile's last version, after any two servers have failed" (seed: Int) {
+  var cluster = led_by_a(seed)
+  _ = cluster.put("hall", "a first draft")
+  _ = cluster.put("hall", hall)
+  _ = cluster.put("empty", "")
+  cluster.run_for(200)
+
+  cluster.crash(each(Server.all))
+  cluster.crash(each(Server.all))
+  cluster.run_for(3000)
+  leader = cluster.leader() else panic("there's no leader")
+  expect cluster.answers(leader, "hall") == [hall]
+  expect cluster.answers(leader, "empty") == [""]
+  expect cluster.answers(leader, "dock") == ["no such tile"]
+}
+
+test "a leader that's cut off doesn't answer with its old version" (seed: Int) {
+  var cluster = led_by_a(seed)
+  _ = cluster.put("hall", "a first draft")
+  cluster.run_for(200)
+  cluster.network.split(ServerSet.of([:a, :b]))
+  cluster.start_election(:c)
+  cluster.run_for(100)
+  _ = cluster.put("hall", hall)
+  expect cluster.answers(:c, "hall") == [hall]
+  expect cluster.answers(:a, "hall") == []
+}

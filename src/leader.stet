@@ -5,6 +5,7 @@ import ./log { Entry, EntryId, Log, Term, Update }
 import ./messages { Accepted, Append, Form, Outbox, Rejected }
 import ./pieces { Tile }
 import ./quorum { Holders }
+import ./reads { Reads }
 import ./servers { Server, ServerSet, server_count }
 
 const max_batch_entries = 16
@@ -13,17 +14,19 @@ pub type Leader {
   id: Server,
   term: Term,
   followers: [Follower; server_count],  // The leader's own place isn't used.
+  reads: Reads,
   form: Form = :fragments,
   requested: Set<EntryId> = Set(),  // the entries that it has asked for since the last heartbeat
   ticks: Size = 0,
 }
 
 pub fn Leader.take_office(id: Server, term: Term, edit log: Log, edit out: Outbox) -> Leader {
-  var leader = Leader { id, term, followers: [Follower.new(log.size()); server_count] }
+  followers = [Follower.new(log.size()); server_count]
+  var leader = Leader { id, term, followers, reads: Reads.new(log) }
 
   // Entries from earlier terms can only be committed along with one from this term.
   log.append(Entry { term })
-  leader.send_appends(log, edit out)
+  leader.carry_on(log, edit out)
   leader
 }
 
@@ -36,15 +39,25 @@ pub fn Leader.submit(
 ) -> EntryId {
   id = EntryId { position: log.size(), term: @term }
   log.append(Entry { term: @term, update: Update { tile_name, piece: :full_copy(tile) } })
-  @send_appends(log, edit out)
+  @reads.note_update(tile_name, id.position)
+  @carry_on(log, edit out)
   id
+}
+
+// Returns the marker that the answer will name.
+pub fn Leader.begin_read(edit self, tile_name: Str, edit log: Log, edit out: Outbox) -> EntryId {
+  marker = EntryId { position: log.size(), term: @term }
+  log.append(Entry { term: @term })
+  @reads.begin(tile_name, marker, log)
+  @carry_on(log, edit out)
+  marker
 }
 
 pub fn Leader.tick(edit self, log: Log, edit out: Outbox) {
   @ticks += 1
   if @ticks % heartbeat_ticks == 0 { @requested.clear() }
   for edit follower in @followers { follower.tick() }
-  @send_appends(log, edit out)
+  @carry_on(log, edit out)
 }
 
 pub fn Leader.handle_accepted(
@@ -56,7 +69,7 @@ pub fn Leader.handle_accepted(
 ) {
   @followers[Int(sender)].note_accepted(reply)
   @commit(edit log, edit out)
-  @send_appends(log, edit out)
+  @carry_on(log, edit out)
 }
 
 pub fn Leader.handle_rejected(
@@ -67,7 +80,7 @@ pub fn Leader.handle_rejected(
   edit out: Outbox,
 ) {
   @followers[Int(sender)].note_rejected(reply)
-  @send_appends(log, edit out)
+  @carry_on(log, edit out)
 }
 
 pub fn Leader.handle_fragment(
@@ -79,7 +92,8 @@ pub fn Leader.handle_fragment(
 ) {
   tile = log.rebuild(entry, fragment) else return
   out.events.push(:rebuilt(entry, tile))
-  @send_appends(log, edit out)
+  @reads.note_rebuilt(entry.position, tile)
+  @carry_on(log, edit out)
 }
 
 // The servers that are known to hold an entry that isn't committed yet.
@@ -116,11 +130,15 @@ fn Leader.choose_form(edit self, edit out: Outbox) {
   @form = form
 }
 
-fn Leader.send_appends(edit self, log: Log, edit out: Outbox) {
+// Sends and answers whatever has become possible.
+fn Leader.carry_on(edit self, log: Log, edit out: Outbox) {
   @choose_form(edit out)
   for server in Server.all {
     if server != @id { @send_append(server, log, edit out) }
   }
+
+  for position in @reads.positions_to_rebuild() { @request_rebuild(position, log, edit out) }
+  @reads.answer_ready(log, edit out)
 }
 
 fn Leader.send_append(edit self, server: Server, log: Log, edit out: Outbox) {

@@ -33,6 +33,7 @@ pub type Event =
   | switched_to(Form)
   | rebuilt(EntryId, Tile)
   | discarded(EntryId)
+  | answered(marker: EntryId, Tile?)  // a read, which gets none if there is no such tile
   | committed(EntryId)  // If the entry is from the leader's own term, this acknowledges it.
 
 // What a server wants done, once its changes are on its disk.

@@ -58,6 +58,15 @@ pub fn Node.submit(edit self, tile_name: Str, tile: Tile, edit out: Outbox) -> E
   }
 }
 
+// Starts to read a tile, or returns none if this server isn't the leader.
+pub fn Node.begin_read(edit self, tile_name: Str, edit out: Outbox) -> EntryId? {
+  if edit @role is :leader(leader) {
+    leader.begin_read(tile_name, edit @log, edit out)
+  } else {
+    none
+  }
+}
+
 pub fn Node.tick(edit self, edit out: Outbox) {
   match edit @role {
     :leader(leader) => leader.tick(@log, edit out)
