@@ -214,3 +214,19 @@ test "a leader that's cut off doesn't answer with its old version" (seed: Int) {
   expect cluster.answers(:c, "hall") == [hall]
   expect cluster.answers(:a, "hall") == []
 }
+
+test "full copies shrink to fragments once all five servers hold the entry" (seed: Int) {
+  var cluster = led_by_a(seed)
+  for server in [Server.d, :e] { cluster.crash(server) }
+  id = cluster.put("hall", hall)
+  cluster.run_for(500)
+  cluster.restart(:d)
+  cluster.run_for(500)
+  expect cluster.bytes_held(id) == [20, 20, 20, 10, 0]
+
+  cluster.restart(:e)
+  cluster.run_for(500)
+  expect cluster.bytes_held(id) == [10, 10, 10, 10, 10]
+  expect cluster.answers(:a, "hall") == [hall]
+  expect cluster.bytes_held(id) == [10, 10, 10, 10, 10]
+}

@@ -7,8 +7,9 @@ const max_silent_ticks = 20
 // A follower has one batch outstanding at a time, so that large tiles aren't sent twice without
 // cause. One that gets no reply is replaced at the next heartbeat.
 pub type Follower {
-  pub readonly next: Size,      // where the next request starts
-  pub readonly held: Size = 0,  // It holds a piece of this many of the leader's entries.
+  pub readonly next: Size,           // where the next request starts
+  pub readonly held: Size = 0,       // It holds a piece of this many of the leader's entries.
+  pub readonly committed: Size = 0,  // It knows that this many are committed.
 
   // It has a full copy of each entry before this one that the leader hasn't committed.
   pub readonly full_copies_end: Size = 0,
@@ -47,6 +48,7 @@ pub fn Follower.note_accepted(edit self, reply: Accepted) {
 
   // Replies can arrive out of order, and an old one takes nothing back.
   @held = max(@held, reply.held)
+  @committed = max(@committed, reply.committed)
   @full_copies_end = max(@full_copies_end, reply.full_copies_end)
   @next = max(@next, reply.held)
   if reply.request == @latest_request { @is_busy = false }

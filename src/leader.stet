@@ -69,6 +69,7 @@ pub fn Leader.handle_accepted(
 ) {
   @followers[Int(sender)].note_accepted(reply)
   @commit(edit log, edit out)
+  @settle(edit log)
   @carry_on(log, edit out)
 }
 
@@ -90,6 +91,8 @@ pub fn Leader.handle_fragment(
   edit log: Log,
   edit out: Outbox,
 ) {
+  if not @requested.swap_remove(entry) { return }
+
   tile = log.rebuild(entry, fragment) else return
   out.events.push(:rebuilt(entry, tile))
   @reads.note_rebuilt(entry.position, tile)
@@ -121,6 +124,17 @@ fn Leader.commit(self, edit log: Log, edit out: Outbox) {
   end = @committable(log)
   for position in log.committed..end { out.events.push(:committed(log.id_at(position))) }
   log.commit(end)
+}
+
+fn Leader.settle(self, edit log: Log) {
+  var known_to_all = log.committed
+  for server in Server.all {
+    if server != @id {
+      known_to_all = min(known_to_all, @followers[Int(server)].committed)
+    }
+  }
+
+  log.settle(known_to_all, @id)
 }
 
 fn Leader.choose_form(edit self, edit out: Outbox) {
@@ -168,7 +182,14 @@ fn Leader.send_append(edit self, server: Server, log: Log, edit out: Outbox) {
   }
 
   request = @followers[Int(server)].begin_request(has_entries: start < end)
-  append = Append { request, after: log.tip_at(start), entries, committed: log.committed }
+  append = Append {
+    request,
+    after: log.tip_at(start),
+    entries,
+    committed: log.committed,
+    settled: log.settled,
+  }
+
   out.send(server, @term, :append(append))
 }
 

@@ -30,8 +30,12 @@ pub fn Tip.is_behind(self, other: Tip) -> Bool { (@term, @size) < (other.term, o
 pub type Log {
   pub readonly entries: List<Entry> = [],
   pub readonly committed: Size = 0,  // This many entries are known to be committed.
+
+  // All five servers hold this many entries and know that they're committed. No leader will need
+  // full copies of those again, so they're kept as fragments.
+  pub readonly settled: Size = 0,
 }
-  claim @committed <= @entries.size
+  claim @settled <= @committed <= @entries.size
 
   // A committed entry stays committed, and is never removed or replaced by another term's.
   claim every method {
@@ -88,14 +92,14 @@ pub fn Log.store(edit self, position: Size, take entry: Entry) {
   if @find(EntryId { position, term: entry.term }) is none {
     @discard_from(position)
     @append(entry)
-  } else if not entry.is_fragment() {
+  } else if not entry.is_fragment() and position >= @settled {
     // A fragment never replaces a full copy, which the leader may have counted on to commit.
     @entries[position] = entry
   }
 }
 
-// Turns this server's fragment of an entry into a full copy, with the help of another server's.
-// Returns the tile, or none if the log has no such fragment.
+// Returns an entry's tile, from this server's fragment and another's, or none if the log has no
+// such fragment. The log keeps the full copy until the entry is settled.
 pub fn Log.rebuild(edit self, id: EntryId, other: Fragment) -> Tile? {
   update = try @find(id)?.update
   :fragment(own) = update.piece else return none
@@ -109,4 +113,12 @@ pub fn Log.commit(edit self, size: Size) {
   require size <= @size()
 
   @committed = max(@committed, size)
+}
+
+// Cuts the first `size` entries down to the fragments of `owner`, whose log this is.
+pub fn Log.settle(edit self, size: Size, owner: Server) {
+  require size <= @committed
+
+  for position in @settled..size { @entries[position] = @entries[position].cut_for(owner) }
+  @settled = max(@settled, size)
 }

@@ -37,3 +37,11 @@ test "a log is behind one that ends in a later term, or is longer in the same te
   expect Tip { term: 2, size: 1 }.is_behind(Tip { term: 2, size: 2 })
   expect not Tip { term: 2, size: 2 }.is_behind(Tip { term: 2, size: 2 })
 }
+
+test "a settled entry becomes a fragment, and stays one" {
+  var log = Log { entries: [full_copy(1), full_copy(1)], committed: 2 }
+  log.settle(1, :b)
+  log.store(0, full_copy(1))
+  expect log.rebuild(log.id_at(0), erasure.cut("roof".bytes, :e)) == Frozen.of(copy "roof".bytes)
+  expect log.entries == [fragment(1), full_copy(1)]
+}

@@ -17,11 +17,11 @@ pub type Body =
   | lacks(EntryId)
 
 // Asks a follower to store these entries, if its log reaches `after`.
-pub data Append { request: Size, after: Tip, entries: List<Entry>, committed: Size }
+pub data Append { request: Size, after: Tip, entries: List<Entry>, committed: Size, settled: Size }
 
-// Says that the follower's disk has a piece of each of the leader's first `held` entries, and
-// has full copies from the request's `committed` up to `full_copies_end`.
-pub data Accepted { request: Size, held: Size, full_copies_end: Size }
+// Says that the follower's disk has a piece of each of the leader's first `held` entries,
+// records the first `committed` as committed, and has full copies from there to `full_copies_end`.
+pub data Accepted { request: Size, held: Size, committed: Size, full_copies_end: Size }
 
 // How a leader sends the entries that aren't committed yet.
 pub type Form = fragments | full_copies

@@ -96,7 +96,7 @@ pub fn Node.receive(edit self, sender: Server, message: Message, edit out: Outbo
     :grant_vote => @count_vote(sender, edit out)
     :append(append) => {
       @follow_leader()
-      out.send(sender, @term, answer_append(edit @log, append))
+      out.send(sender, @term, answer_append(edit @log, @id, append))
     }
     :accepted(reply) => if edit @role is :leader(leader) {
       leader.handle_accepted(sender, reply, edit @log, edit out)
@@ -170,7 +170,7 @@ fn Node.postpone_election(edit self) {
   @ticks_to_election = @rng.between(min_election_ticks, max_election_ticks)
 }
 
-fn answer_append(edit log: Log, append: Append) -> Body {
+fn answer_append(edit log: Log, owner: Server, append: Append) -> Body {
   if not log.reaches(append.after) {
     // If the logs conflict, the committed entries are the ones that are sure to match.
     retry_from = if log.size() < append.after.size { log.size() } else { log.committed }
@@ -183,6 +183,7 @@ fn answer_append(edit log: Log, append: Append) -> Body {
   held = append.after.size + append.entries.size
   committed = min(append.committed, held)
   log.commit(committed)
+  log.settle(append.settled, owner)
   full_copies_end = log.end_of_full_copies(committed, held)
-  :accepted(Accepted { request: append.request, held, full_copies_end })
+  :accepted(Accepted { request: append.request, held, committed, full_copies_end })
 }

@@ -44,14 +44,21 @@ test "a repeated vote, or one from an earlier term, doesn't elect a leader" {
 test "a follower rejects entries that would leave a gap, or follow a conflict" {
   var node = node_with_entries([1, 1])
   (after, retry_from) = each((Tip { term: 2, size: 3 }, 2), (Tip { term: 2, size: 2 }, 0))
-  append = Append { request: 7, after, entries: [Entry { term: 2 }], committed: 3 }
+  append = Append { request: 7, after, entries: [Entry { term: 2 }], committed: 3, settled: 0 }
   expect node.replies_to(:b, 2, :append(append)) == [:rejected(Rejected { request: 7, retry_from })]
   expect node.log.size() == 2 and node.log.committed == 0
 }
 
 test "a follower doesn't commit what another leader left past the entries that match" {
   var node = node_with_entries([1, 1, 1])
-  append = Append { request: 1, after: Tip { term: 1, size: 1 }, entries: [], committed: 3 }
+  append = Append {
+    request: 1,
+    after: Tip { term: 1, size: 1 },
+    entries: [],
+    committed: 3,
+    settled: 0,
+  }
+
   _ = node.replies_to(:b, 2, :append(append))
   expect node.log.committed == 1
 }
