@@ -1,6 +1,7 @@
 // Five servers on a simulated network. The same seed and the same calls give the same run.
 import random
-import ./log { EntryId, Term }
+import ./audit { Audit }
+import ./log { EntryId, Log, Term }
 import ./messages { Event, Message, Outbox }
 import ./network { Network, Packet }
 import ./node { Node, tick_ms }
@@ -12,6 +13,7 @@ pub data Record { at_ms: Int, server: Server, term: Term, event: Event }
 pub type Cluster {
   pub network: Network<Message>,
   pub readonly nodes: List<Node>,
+  pub readonly audit: Audit = Audit.new(),
   is_up: [Bool; server_count] = [true; server_count],
   records: List<Record> = [],
 }
@@ -47,6 +49,7 @@ pub fn Cluster.start_election(edit self, server: Server) {
 pub fn Cluster.submit(edit self, server: Server, tile_name: Str, tile: Tile) -> EntryId? {
   var id: EntryId? = none
   @act(server, (edit node, edit out) => { id = node.submit(tile_name, tile, edit out) })
+  if id is some(submitted) { @audit.note_update(submitted, tile_name, tile) }
   id
 }
 
@@ -54,6 +57,7 @@ pub fn Cluster.submit(edit self, server: Server, tile_name: Str, tile: Tile) -> 
 pub fn Cluster.begin_read(edit self, server: Server, tile_name: Str) -> EntryId? {
   var marker: EntryId? = none
   @act(server, (edit node, edit out) => { marker = node.begin_read(tile_name, edit out) })
+  if marker is some(begun) { @audit.note_read(begun, tile_name) }
   marker
 }
 
@@ -72,6 +76,8 @@ pub fn Cluster.run_one_ms(edit self) {
   }
 }
 
+pub fn Cluster.audit_logs(edit self) { @audit.check_logs(logs_of(@nodes)) }
+
 // Returns what has happened since the last call.
 pub fn Cluster.take_records(edit self) -> List<Record> { replace(edit @records, []) }
 
@@ -85,6 +91,11 @@ fn Cluster.act(edit self, server: Server, action: fn(edit Node, edit Outbox)) {
 
   term = @nodes[Int(server)].term
   for event in out.events {
+    @audit.check_event(term, event, logs_of(@nodes))
     @records.push(Record { at_ms: @network.now_ms, server, term, event })
   }
+}
+
+fn logs_of(nodes: [Node]) -> [read Log; server_count] {
+  [nodes[0].log, nodes[1].log, nodes[2].log, nodes[3].log, nodes[4].log]
 }

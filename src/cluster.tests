@@ -49,6 +49,8 @@ fn Cluster.put(edit self, tile_name: Str, text: Str) -> EntryId {
 
 fn Cluster.events_within(edit self, ms: Int) -> List<Event> {
   @run_for(ms)
+  @audit_logs()
+  expect @audit.violations == []
   @take_records().map(record => record.event)
 }
 

@@ -1,0 +1,135 @@
+// Watches a whole simulated cluster, and notes any rule that it breaks. Unlike a server, it sees
+// every disk and knows the original tiles. It uses none of the servers' counting rules.
+import ./erasure
+import ./log { EntryId, Log, Term }
+import ./messages { Event }
+import ./pieces { Piece, Tile }
+import ./servers { Server }
+
+pub type Violation =
+  | two_leaders(Term)
+  | disagreement(position: Size)
+  | unrecoverable(EntryId, lost: Server, also_lost: Server)
+  | committed_and_discarded(EntryId)
+  | rebuilt_wrongly(EntryId)
+  | read_wrongly(marker: EntryId)
+
+// `leader_term` is the earliest term in which a leader committed the entry.
+data Commit { id: EntryId, leader_term: Term }
+data Original { tile_name: Text, tile: Tile }
+data Read { tile_name: Text, committed_before: Size }
+
+pub type Audit {
+  pub readonly violations: List<Violation> = [],
+  terms_with_leader: Set<Term> = Set(),
+  originals: Map<EntryId, Original> = Map(),
+  history: List<Commit> = [],
+  versions: Map<Text, List<EntryId>> = Map(),  // each tile's committed updates, in order
+  discarded: Map<EntryId, Term> = Map(),       // the latest term in which a leader discarded each
+  reads: Map<EntryId, Read> = Map(),
+}
+
+pub fn Audit.new() -> Audit { Audit {} }
+
+pub fn Audit.note_update(edit self, id: EntryId, tile_name: Str, tile: Tile) {
+  @originals[id] = Original { tile_name, tile }
+}
+
+pub fn Audit.note_read(edit self, marker: EntryId, tile_name: Str) {
+  @reads[marker] = Read { tile_name, committed_before: @history.size }
+}
+
+pub fn Audit.is_committed(self, id: EntryId) -> Bool { @history.get(id.position)?.id == id }
+
+pub fn Audit.was_discarded(self, id: EntryId) -> Bool { @discarded.has(id) }
+
+// Checks an event from the leader of `term`, against the five logs as they are at that moment.
+pub fn Audit.check_event(edit self, term: Term, event: Event, logs: [read Log]) {
+  match event {
+    :elected => {
+      if @terms_with_leader.has(term) { @violations.push(:two_leaders(term)) }
+      @terms_with_leader.add(term)
+    }
+    :committed(id) => {
+      @add_to_history(id, term)
+      @check_recoverable(id, logs)
+      @check_discard(id)
+    }
+    :discarded(id) => {
+      @discarded[id] = max(term, @discarded.get(id) else term)
+      @check_discard(id)
+    }
+    :rebuilt(id, tile) => if @originals.get(id)?.tile != tile {
+      @violations.push(:rebuilt_wrongly(id))
+    }
+    :answered(marker, tile) => if not @is_right_answer(marker, tile) {
+      @violations.push(:read_wrongly(marker))
+    }
+    :switched_to(_) => {}
+  }
+}
+
+// Checks that all that was ever committed is still safe, and that no server thinks otherwise.
+pub fn Audit.check_logs(edit self, logs: [read Log]) {
+  for position in 0..@history.size { @check_recoverable(@history[position].id, logs) }
+  for log in logs {
+    for position in 0..log.committed {
+      if not @is_committed(log.id_at(position)) { @violations.push(:disagreement(position)) }
+    }
+  }
+}
+
+fn Audit.add_to_history(edit self, id: EntryId, term: Term) {
+  if id.position == @history.size {
+    @history.push(Commit { id, leader_term: term })
+    if @originals.get(id) is some(original) {
+      @versions.get_or_insert(original.tile_name, []).push(id)
+    }
+  } else if @is_committed(id) {
+    edit commit = @history[id.position]
+    commit.leader_term = min(commit.leader_term, term)
+  } else {
+    @violations.push(:disagreement(id.position))
+  }
+}
+
+// Replies can't speak for later leaders, which may still find the entry and commit it.
+fn Audit.check_discard(edit self, id: EntryId) {
+  if @is_committed(id)
+      and @discarded.get(id) is some(term)
+      and @history[id.position].leader_term <= term {
+    @violations.push(:committed_and_discarded(id))
+  }
+}
+
+// Takes away each pair of servers in turn, and rebuilds the tile from what's left.
+fn Audit.check_recoverable(edit self, id: EntryId, logs: [read Log]) {
+  original = @originals.get(id) else return  // A marker has no tile.
+  for at, lost in Server.all {
+    for also_lost in Server.all[at + 1..] {
+      survivors = Server.all.filter(server => server != lost and server != also_lost)
+      pieces = survivors.filter_map(server => logs[Int(server)].find(id)?.update?.piece)
+      if recover(pieces) != original.tile { @violations.push(:unrecoverable(id, lost, also_lost)) }
+    }
+  }
+}
+
+fn recover(pieces: [Piece]) -> Tile? {
+  for piece in pieces {
+    if piece is :full_copy(tile) { return tile }
+  }
+
+  [:fragment(one), :fragment(other), ..] = pieces else return none
+  if one.owner == other.owner or one.tile_size != other.tile_size { return none }
+  Frozen.of(erasure.rebuild(one.value, other.value))
+}
+
+// A read has to take its place in the history after all that was committed when it began.
+fn Audit.is_right_answer(self, marker: EntryId, answer: Tile?) -> Bool {
+  begun = @reads.get(marker) else return false
+  if not @is_committed(marker) or marker.position < begun.committed_before { return false }
+
+  versions = @versions.get(begun.tile_name) else return answer is none
+  latest = versions.last_where(id => id.position < marker.position) else return answer is none
+  answer == @originals.get(latest)?.tile
+}

@@ -1,0 +1,82 @@
+// The audit is what judges the simulations, so these show that it notices each kind of fault.
+import ./log { Entry, Update }
+
+const update = EntryId { position: 0, term: 1 }
+const marker = EntryId { position: 1, term: 1 }
+
+fn tile(text: Str) -> Tile { Frozen.of(copy text.bytes) }
+
+// `held` has a letter for each server: W for the whole tile, f for its fragment, x for a fragment
+// of some other tile, and - for nothing.
+fn logs_holding(held: Str) -> List<Log> {
+  Server.all.map(server => {
+    var log = Log.new()
+    piece: Piece = match held[Int(server)] {
+      'W' => :full_copy(tile("roof"))
+      'f' => :fragment(Frozen.of(erasure.cut("roof".bytes, server)))
+      'x' => :fragment(Frozen.of(erasure.cut("wall".bytes, server)))
+      else => return log
+    }
+
+    log.append(Entry { term: 1, update: Update { tile_name: "hall", piece } })
+    log
+  })
+}
+
+fn borrowed(logs: [Log]) -> [read Log; 5] { [logs[0], logs[1], logs[2], logs[3], logs[4]] }
+
+fn audit_of(held: Str, events: [(Term, Event)]) -> Audit {
+  logs = logs_holding(held)
+  var audit = Audit.new()
+  audit.note_update(update, "hall", tile("roof"))
+  audit.note_read(marker, "hall")
+  for (term, event) in events { audit.check_event(term, event, borrowed(logs)) }
+  audit
+}
+
+fn is_safe(held: Str) -> Bool {
+  audit_of(held, [(1, :committed(update))]).violations.is_empty()
+}
+
+test is_safe {
+  "ffff-" => true
+  "W-W-W" => true
+  "fff--" => false
+  "WWf--" => false
+  "fffx-" => false
+}
+
+test "it notices two leaders in a term, and two entries at a position" {
+  expect audit_of("fffff", [(1, :elected), (1, :elected)]).violations == [:two_leaders(1)]
+  rival = EntryId { position: 0, term: 2 }
+  expect audit_of("fffff", [(1, :committed(update)), (2, :committed(rival))]).violations
+    == [:disagreement(0)]
+}
+
+test "it notices a discarded entry that an earlier leader commits, before or afterward" {
+  var events: List<(Term, Event)> = [(1, :committed(update)), (2, :discarded(update))]
+  if each(false, true) { events.reverse() }
+  expect audit_of("fffff", events).violations == [:committed_and_discarded(update)]
+}
+
+test "it notices a tile that's rebuilt wrongly" {
+  expect audit_of("fffff", [(1, :rebuilt(update, tile("root")))]).violations
+    == [:rebuilt_wrongly(update)]
+}
+
+test "it notices a read that misses a committed update" {
+  answer: Tile? = if each(false, true) { none } else { tile("wall") }
+  audit = audit_of("fffff", [
+    (1, :committed(update)),
+    (1, :committed(marker)),
+    (1, :answered(marker, answer)),
+  ])
+  expect audit.violations == [:read_wrongly(marker)]
+}
+
+test "it notices pieces that go missing after a commit" {
+  var audit = audit_of("WWW--", [(1, :committed(update))])
+  logs = logs_holding("WWf--")
+  audit.check_logs(borrowed(logs))
+  expect audit.violations == [:unrecoverable(update, :a, :b)]
+}
