@@ -40,6 +40,8 @@ pub fn Cluster.leader(self) -> Server? {
   if newest.is_leader() { newest.id } else { none }
 }
 
+pub fn Cluster.leader_term(self) -> Term? { @nodes[Int(try @leader())].term }
+
 // Makes a server's election timer run out now.
 pub fn Cluster.start_election(edit self, server: Server) {
   @act(server, (edit node, edit out) => node.start_election(edit out))

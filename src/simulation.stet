@@ -1,0 +1,132 @@
+// Carries out steps on a cluster, and plays the client that stores and reads the tiles.
+import random
+import ./cluster { Cluster, Record }
+import ./log { EntryId }
+import ./pieces { Tile }
+import ./servers { Server, ServerSet }
+import ./steps { Content, Step, Target }
+
+// How long the client waits for a leader, an acknowledgment or an answer.
+const patience_ms = 5000
+
+pub type Fate =
+  | acknowledged
+  | committed  // by a later leader, so the client was never told
+  | discarded
+  | unfinished  // It may have been overwritten, or may still be committed.
+
+pub data Submission { tile_name: Text, is_acknowledged: Bool = false }
+pub type Reading = found(Tile) | no_such_tile | no_answer
+
+pub type Simulation {
+  pub readonly cluster: Cluster,
+  pub readonly submissions: Map<EntryId, Submission> = Map(),
+  pub readonly refused: Size = 0,  // how many updates found no leader
+  answers: Map<EntryId, Tile?> = Map(),
+  tile_rng: random.Rng,
+}
+
+pub fn Simulation.new(seed: Int) -> Simulation {
+  Simulation { cluster: Cluster.new(seed), tile_rng: random.new(seed) }
+}
+
+pub fn Simulation.perform(edit self, step: Step) {
+  match step {
+    :put(tile_name, content) => if @send(tile_name, content) is some(id) {
+      @await_acknowledgment(id)
+    }
+    :send(tile_name, content) => _ = @send(tile_name, content)
+    :get(tile_name) => _ = @get(tile_name)
+    :crash(targets) => for server in @resolve(targets) { @cluster.crash(server) }
+    :restart(targets) => for server in @resolve(targets) { @cluster.restart(server) }
+    :split(targets) => @cluster.network.split(ServerSet.of(@resolve(targets)))
+    :heal => @cluster.network.heal()
+    :noise(percent) => @cluster.network.noise = percent
+    :elect(server) => @cluster.start_election(server)
+    :wait(ms) => for _ in 0..ms { @run_one_ms() }
+  }
+}
+
+// Reads a tile through the leader, and asks again whenever there's a new one.
+pub fn Simulation.get(edit self, tile_name: Str) -> Reading {
+  deadline_ms = @now_ms() + patience_ms
+  while @await_leader(deadline_ms) is some(leader) {
+    marker = @cluster.begin_read(leader, tile_name) else panic("a leader takes reads")
+    while @cluster.leader_term() == marker.term and @now_ms() < deadline_ms {
+      @run_one_ms()
+      if @answers.swap_remove(marker) is some(answer) {
+        return if answer is some(tile) { :found(tile) } else { :no_such_tile }
+      }
+    }
+  }
+
+  :no_answer
+}
+
+pub fn Simulation.fate(self, id: EntryId) -> Fate {
+  if @submissions[id].is_acknowledged { return :acknowledged }
+  if @cluster.audit.is_committed(id) { return :committed }
+  if @cluster.audit.was_discarded(id) { :discarded } else { :unfinished }
+}
+
+pub fn Simulation.audit_logs(edit self) { @cluster.audit_logs() }
+
+fn Simulation.now_ms(self) -> Int { @cluster.network.now_ms }
+
+fn Simulation.resolve(self, targets: [Target]) -> List<Server> {
+  leader = @cluster.leader()
+  Server.all.filter(server => targets.any(target => match target {
+    :server(named) => named == server
+    :leader => leader == server
+    :all => true
+  }))
+}
+
+// An update is sent only once. The client can't tell whether one that isn't acknowledged was lost.
+fn Simulation.send(edit self, tile_name: Str, content: Content) -> EntryId? {
+  leader = @await_leader(@now_ms() + patience_ms) else {
+    @refused += 1
+    return none
+  }
+
+  tile = Frozen.of(match content {
+    :text(text) => copy text.bytes
+    :generated(size) => @tile_rng.bytes(size)
+  })
+
+  id = @cluster.submit(leader, tile_name, tile) else panic("a leader takes updates")
+  @submissions[id] = Submission { tile_name }
+  id
+}
+
+fn Simulation.await_leader(edit self, deadline_ms: Int) -> Server? {
+  while @now_ms() < deadline_ms {
+    if @cluster.leader() is some(leader) { return leader }
+    @run_one_ms()
+  }
+
+  none
+}
+
+fn Simulation.await_acknowledgment(edit self, id: EntryId) {
+  deadline_ms = @now_ms() + patience_ms
+  while @cluster.leader_term() == id.term and @now_ms() < deadline_ms {
+    @run_one_ms()
+    if @submissions[id].is_acknowledged { return }
+  }
+}
+
+fn Simulation.run_one_ms(edit self) {
+  @cluster.run_one_ms()
+  for record in @cluster.take_records() { @observe(record) }
+}
+
+fn Simulation.observe(edit self, record: Record) {
+  match record.event {
+    :committed(id) => if id.term == record.term and edit @submissions.get(id) is some(submission) {
+      submission.is_acknowledged = true
+    }
+    :answered(marker, tile) => @answers[marker] = tile
+    :elected | :switched_to(_) | :rebuilt(_, _) | :discarded(_) => {}
+  }
+}

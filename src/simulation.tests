@@ -1,0 +1,103 @@
+fn played(seed: Int, steps: [Step]) -> Simulation {
+  var simulation = Simulation.new(seed)
+  for step in steps {
+    simulation.perform(step)
+    simulation.audit_logs()
+    expect simulation.cluster.audit.violations == []
+  }
+
+  simulation
+}
+
+fn Simulation.fates(self) -> List<Fate> { @submissions.map((id, _) => @fate(id)) }
+
+fn found(text: Str) -> Reading { :found(Frozen.of(copy text.bytes)) }
+
+fn named(servers: [Server]) -> List<Target> { servers.map(server => Target.server(server)) }
+
+test "an update's fate depends on how many servers it reached before its leader crashed" (
+  seed: Int,
+) {
+  (reached, fate, text) = each((2, Fate.discarded, "old"), (4, Fate.committed, "new"))
+  var simulation = played(seed, [
+    :elect(:a),
+    :put("hall", :text("old")),
+    :wait(20),
+    :split(named(Server.all[..reached])),
+    :send("hall", :text("new")),
+    :crash([:leader]),
+    :wait(5),
+    :heal,
+    :elect(:b),
+    :wait(1000),
+  ])
+
+  expect simulation.fates() == [:acknowledged, fate]
+  expect simulation.get("hall") == found(text)
+}
+
+test "with three servers down, updates are refused and reads get no answer" (seed: Int) {
+  var simulation = played(seed, [:crash(named([:a, :c, :e])), :put("hall", :text("roof"))])
+  expect simulation.refused == 1 and simulation.get("hall") == :no_answer
+}
+
+type Pause = Int where 0 <= it <= 700
+type Noise = Int where 0 <= it <= 40
+type TileSize = Int where 0 <= it <= 9
+type Name = hall | dock
+
+// The steps, with few enough names that they overlap and tiles small enough to try many of them.
+type Action =
+  | send(Name, TileSize)
+  | get(Name)
+  | crash(Target)
+  | restart(Target)
+  | split(Target, Target)
+  | heal
+  | noise(Noise)
+  | elect(Server)
+  | wait(Pause)
+
+type Actions = List<Action> where it.size <= 40
+
+table step_for(action: Action) -> Step {
+  :send(name, size)  => :send(name.name, :generated(size))
+  :get(name)         => :get(name.name)
+  :crash(target)     => :crash([target])
+  :restart(target)   => :restart([target])
+  :split(one, other) => :split([one, other])
+  :heal              => :heal
+  :noise(percent)    => :noise(percent)
+  :elect(server)     => :elect(server)
+  :wait(ms)          => :wait(ms)
+}
+
+test "whatever happened before, no rule is broken and any three servers carry on" (
+  seed: Int,
+  actions: Actions,
+  lost: Server,
+  also_lost: Server,
+) {
+  set_time_limit(120s)
+  ending: List<Step> = [
+    :heal,
+    :noise(0),
+    :restart([:all]),
+    :crash(named([lost, also_lost])),
+    :wait(3000),
+    :put("pier", :text("planks")),
+  ]
+  var simulation = played(seed, actions.map(step_for) + ending)
+  expect simulation.fates().last() == :acknowledged
+  expect simulation.get("pier") == found("planks")
+
+  for name in Name.all {
+    was_acknowledged = simulation.submissions.any(
+      (_, update) => update.tile_name == name.name and update.is_acknowledged
+    )
+    reading = simulation.get(name.name)
+    expect reading is :found(_) or (reading is :no_such_tile and not was_acknowledged)
+  }
+
+  expect simulation.cluster.audit.violations == []
+}

@@ -1,0 +1,18 @@
+// The things that can be done to a simulated cluster.
+import ./network { Percent }
+import ./servers { Server }
+
+pub type Step =
+  | put(tile_name: Text, Content)   // waits for the acknowledgment
+  | send(tile_name: Text, Content)  // doesn't wait for it
+  | get(tile_name: Text)
+  | crash(List<Target>)
+  | restart(List<Target>)
+  | split(List<Target>)
+  | heal
+  | noise(Percent)
+  | elect(Server)
+  | wait(ms: Size)
+
+pub type Content = text(Text) | generated(bytes: Size)
+pub type Target = server(Server) | leader | all
