@@ -4,7 +4,7 @@ import ./network { Percent }
 import ./servers { Server }
 import ./steps { Content, Step, Target }
 
-pub table Problem  | message: Str {
+pub table Problem  | message: LogLine {
   unknown_step     | "expected put, send, get, crash, restart, split, heal, noise, elect or wait"
   bad_update       | "expected a tile's name, and then a size such as 4MB or a \"text\" in quotes"
   bad_name         | "expected one tile's name, made of letters, digits and _ - . /"

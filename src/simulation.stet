@@ -15,13 +15,17 @@ pub type Fate =
   | discarded
   | unfinished  // It may have been overwritten, or may still be committed.
 
-pub data Submission { tile_name: Text, is_acknowledged: Bool = false }
+// `version` counts the updates that were sent for this tile, from 1.
+pub data Submission { tile_name: Text, version: Int, tile: Tile, is_acknowledged: Bool = false }
+pub fn Submission.label(self) -> Text { "{@tile_name}#{@version}" }
+
 pub type Reading = found(Tile) | no_such_tile | no_answer
 
 pub type Simulation {
   pub readonly cluster: Cluster,
   pub readonly submissions: Map<EntryId, Submission> = Map(),
-  pub readonly refused: Size = 0,  // how many updates found no leader
+  pub readonly versions: Map<Text, List<EntryId>> = Map(),  // each tile's submissions, in order
+  pub readonly refused: Size = 0,                           // how many updates found no leader
   answers: Map<EntryId, Tile?> = Map(),
   tile_rng: random.Rng,
 }
@@ -69,6 +73,12 @@ pub fn Simulation.fate(self, id: EntryId) -> Fate {
   if @cluster.audit.was_discarded(id) { :discarded } else { :unfinished }
 }
 
+// Returns the update that a read of this tile should find.
+pub fn Simulation.last_committed(self, tile_name: Str) -> read Submission? {
+  id = try (try @versions.get(tile_name)).last_where(id => @cluster.audit.is_committed(id))
+  @submissions[id]
+}
+
 pub fn Simulation.audit_logs(edit self) { @cluster.audit_logs() }
 
 fn Simulation.now_ms(self) -> Int { @cluster.network.now_ms }
@@ -95,7 +105,9 @@ fn Simulation.send(edit self, tile_name: Str, content: Content) -> EntryId? {
   })
 
   id = @cluster.submit(leader, tile_name, tile) else panic("a leader takes updates")
-  @submissions[id] = Submission { tile_name }
+  edit versions = @versions.get_or_insert(tile_name, [])
+  versions.push(id)
+  @submissions[id] = Submission { tile_name, version: versions.size, tile }
   id
 }
 

@@ -1,0 +1,145 @@
+// The summary at the end of a run: the bytes that were recovered and the storage that was saved.
+import unicode
+import ./audit { Violation }
+import ./cluster { Cluster }
+import ./log { EntryId, Log }
+import ./pieces { Tile }
+import ./servers { Server }
+import ./simulation { Fate, Simulation, Submission }
+import ./wording { byte_count, preview, server_list }
+
+const settling_ms = 1000
+
+// Lets the servers finish what they can, and then reads every tile back from those that are up.
+pub fn conclude(edit simulation: Simulation) -> Text {
+  simulation.perform(:wait(settling_ms))
+
+  // Storage is measured first, since a leader may keep the tiles that it rebuilds for the reads.
+  storage = storage_section(simulation.cluster)
+  recovery = recovery_section(edit simulation)
+  simulation.audit_logs()
+  audit = audit_section(simulation.cluster.audit.violations)
+  [updates_section(simulation), recovery, storage, audit].join("\n")
+}
+
+table fate_label(fate: Fate) -> Str {
+  :acknowledged => "acknowledged"
+  :committed    => "committed by a later leader"
+  :discarded    => "discarded"
+  :unfinished   => "never committed"
+}
+
+fn updates_section(simulation: Simulation) -> Text {
+  var counts = List<Text>()
+  for fate in Fate.all {
+    count = simulation.submissions.count((id, _) => simulation.fate(id) == fate)
+    if count > 0 or fate == :acknowledged { counts.push("{count} {fate_label(fate)}") }
+  }
+
+  if simulation.refused > 0 { counts.push("{simulation.refused} found no leader") }
+  "Updates: {counts.join(", ")}\n"
+}
+
+fn recovery_section(edit simulation: Simulation) -> Text {
+  var rows = List<List<Text>>(), recovered_bytes = 0, recovered_tiles = 0, is_answering = true
+  for name in simulation.versions.keys() {
+    // If one read gets no answer, the rest would only wait as long for none.
+    reading = if is_answering { simulation.get(name) } else { :no_answer }
+    rows.push(match reading {
+      :found(tile) => {
+        recovered_bytes += tile.size
+        recovered_tiles += 1
+        [
+          name,
+          byte_count(tile.size),
+          verdict(simulation.last_committed(name), tile),
+          preview(tile.value),
+        ]
+      }
+      :no_such_tile => [name, "", "no version was committed"]
+      :no_answer => {
+        is_answering = false
+        [name, "", "the cluster isn't answering"]
+      }
+    })
+  }
+
+  down = Server.all.filter(server => not simulation.cluster.is_running(server))
+  outage = if down.is_empty() { "" } else { ", with {server_list(down)} down" }
+  tiles = "{recovered_tiles} of {rows.size.with_noun("tile", "tiles")}"
+  "Recovered: {byte_count(recovered_bytes)} in {tiles}{outage}\n"
+    + indented_table(rows, [:left, :right])
+}
+
+fn verdict(expected: read Submission?, tile: Tile) -> Text {
+  if expected is some(original) and original.tile == tile {
+    return "identical to {original.label()}"
+  }
+
+  "DIFFERS from the original"
+}
+
+data Usage { fragments: Int = 0, full_copies: Int = 0, stored_bytes: Int = 0, tile_bytes: Int = 0 }
+
+fn usage_of(log: Log) -> Usage {
+  var usage = Usage {}
+  for entry in log.entries {
+    update = entry.update else continue
+    if entry.is_fragment() { usage.fragments += 1 } else { usage.full_copies += 1 }
+    usage.stored_bytes += update.piece.stored_size()
+    usage.tile_bytes += update.piece.tile_size()
+  }
+
+  usage
+}
+
+// The comparison is with full copies of just the entries that each server holds, so an entry that
+// a server missed doesn't count as a saving.
+fn storage_section(cluster: Cluster) -> Text {
+  var rows = List<List<Text>>(), stored = 0, whole = 0
+  for node in cluster.nodes {
+    usage = usage_of(node.log)
+    stored += usage.stored_bytes
+    whole += usage.tile_bytes
+    rows.push([
+      node.id.letter,
+      byte_count(usage.stored_bytes),
+      usage.fragments.with_noun("fragment", "fragments"),
+      usage.full_copies.with_noun("full copy", "full copies"),
+    ])
+  }
+
+  "Storage saved: {byte_count(whole - stored)} ({percentage(whole - stored, whole)}), "
+    + "by holding {stored.with_commas()} where full copies would take {whole.with_commas()}\n"
+    + indented_table(rows, [:left, :right])
+}
+
+fn percentage(part: Int, whole: Int) -> Text {
+  "{(if whole == 0 { 0.0 } else { 100.0 * F64(part) / F64(whole) }).to_fixed(1)}%"
+}
+
+fn audit_section(violations: [Violation]) -> Text {
+  if violations.is_empty() { return "Audit: no rule was broken\n" }
+  "Audit: FAILED\n" + indented_table(violations.map(violation => [describe(violation)]), [])
+}
+
+fn describe(violation: Violation) -> Text {
+  match violation {
+    :two_leaders(term) => "term {term} had two leaders"
+    :disagreement(position) => "the servers disagree about entry {position}"
+    :unrecoverable(id, lost, also_lost) =>
+      "{entry(id)} wouldn't survive losing {server_list([lost, also_lost])}"
+    :committed_and_discarded(id) => "{entry(id)} was committed, and also discarded"
+    :rebuilt_wrongly(id) => "{entry(id)} was rebuilt with the wrong bytes"
+    :read_wrongly(id) => "the read at {entry(id)} got the wrong answer"
+  }
+}
+
+fn entry(id: EntryId) -> Text { "entry {id.position} of term {id.term}" }
+
+fn indented_table(rows: [List<Text>], alignments: [unicode.Align]) -> Text {
+  unicode.format_table(rows, alignments).lines().map(line => "  {line}\n").join("")
+}
+
+expect audit_section([:unrecoverable(EntryId { position: 4, term: 2 }, :a, :d)])
+  == "Audit: FAILED\n  entry 4 of term 2 wouldn't survive losing A D\n"

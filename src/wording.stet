@@ -1,0 +1,29 @@
+// How amounts, servers and tiles are written in the command's output.
+import codec
+import ./servers { Server }
+
+const max_shown_text_bytes = 40
+const max_shown_binary_bytes = 8
+
+pub fn byte_count(count: Int) -> Text {
+  "{count.with_commas()} {if count == 1 { "byte" } else { "bytes" }}"
+}
+
+pub fn server_list(servers: [Server]) -> Text { servers.map(server => server.letter).join(" ") }
+
+// Shows how a tile begins, as text if that's what it is, and otherwise in hexadecimal.
+pub fn preview(tile: [u8]) -> Text {
+  start = tile.first_items(max_shown_text_bytes).trim_partial_char()
+  if start.utf8() is some(text) and not text.char_list().any(char => char.is_unsafe_to_print()) {
+    return "\"{text}\"{if start.size < tile.size { "..." } else { "" }}"
+  }
+
+  ellipsis = if tile.size > max_shown_binary_bytes { "..." } else { "" }
+  "{codec.hex(tile.first_items(max_shown_binary_bytes))}{ellipsis}"
+}
+
+expect [0, 1, 1200].map(byte_count) == ["0 bytes", "1 byte", "1,200 bytes"]
+expect preview("Rathausstraße") == `"Rathausstraße"`
+expect preview("a".repeat(41)) == "\"{"a".repeat(40)}\"..."
+expect preview([0x1b, '[', 'm']) == "1b5b6d"
+expect preview([0xff; 9]) == "ffffffffffffffff..."
