@@ -8,7 +8,7 @@ import ./node { Node, tick_ms }
 import ./pieces { Tile }
 import ./servers { Server, server_count }
 
-pub data Record { at_ms: Int, server: Server, term: Term, event: Event }
+pub data Record { server: Server, term: Term, event: Event }
 
 pub type Cluster {
   pub network: Network<Message>,
@@ -94,7 +94,7 @@ fn Cluster.act(edit self, server: Server, action: fn(edit Node, edit Outbox)) {
   term = @nodes[Int(server)].term
   for event in out.events {
     @audit.check_event(term, event, logs_of(@nodes))
-    @records.push(Record { at_ms: @network.now_ms, server, term, event })
+    @records.push(Record { server, term, event })
   }
 }
 

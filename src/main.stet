@@ -9,13 +9,16 @@ import ./steps { Step }
 // Simulates five servers that replicate city model tiles as coded fragments.
 data Options {
   seed: Int = 1,  // chooses the delays, the timeouts and the generated tiles
+  quiet: Bool,    // print the report without the timeline
   command: Command,
 }
 
 type Command =
   | play(script: cli.FileOrDash)  // follow a script of updates and failures
 
-Options is cli.Cli { seed as "--seed N", command as "COMMAND" }
+Options is cli.Cli {
+  seed as "--seed N", quiet as "-q --quiet", command as "COMMAND"
+}
 
 const broken_rule_code = 1
 const bad_input_code = 2
@@ -27,11 +30,23 @@ fn read_script(file: cli.FileOrDash) -> List<Step> {
 
 type NotUtf8 {}
 
+fn print_timeline(edit simulation: Simulation, options: Options) {
+  for line in simulation.take_timeline() {
+    if not options.quiet { Console.print(line) }
+  }
+}
+
 fn simulate_steps(steps: [Step], options: Options) -> u8 {
   var simulation = Simulation.new(options.seed)
-  for step in steps { simulation.perform(step) }
+  for step in steps {
+    simulation.perform(step)
+    print_timeline(edit simulation, options)
+  }
 
-  Console.print(report.conclude(edit simulation).trim_end())
+  summary = report.conclude(edit simulation)
+  print_timeline(edit simulation, options)
+  if not options.quiet { Console.print("") }
+  Console.print(summary.trim_end())
   if simulation.cluster.audit.violations.is_empty() { 0 } else { broken_rule_code }
 }
 

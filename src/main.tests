@@ -6,7 +6,7 @@ fn with_tool(scene: fn()) { scenarios.run(main, autostart: false, scene) }
 test "two fragments give a tile back, and five take half the room of full copies" with scenarios {
   with_tool(() => {
     input = "put hall \"twelve bytes\"\nwait 1s\ncrash A B\n"
-    expect run_command("play -", input: input) == CommandResult {
+    expect run_command("-q play -", input: input) == CommandResult {
       stdout: """
         Updates: 1 acknowledged
 
@@ -61,5 +61,27 @@ test "a script that can't be read or has a mistake isn't played" with scenarios 
       expect run_command(arguments, input: "put hall 1\ncrash F\n")
         == CommandResult { exit_code: 2, stderr: "fragments: {message}\n" }
     }
+  })
+}
+
+const outage: [u8] = embed "../examples/outage.txt"
+
+test "the example's timeline has a switch to full copies, a rebuild and a discard" with scenarios {
+  with_tool(() => {
+    // The tiles are made smaller, which changes nothing in the timeline but their sizes.
+    write_file("outage", outage.replace("MB", ""))
+    lines = run_command("play outage").stdout
+      .lines()
+      .filter_map(line => { line.cut_text("s  ").1.map(event => "{event}") })
+    positions = [
+      "A acknowledges hall#1, held whole on A and in fragments on B C D E",
+      "A hears from too few servers, and switches to full copies",
+      "A acknowledges dock#1, held whole on A B C",
+      "A hears from enough servers, and switches back to fragments",
+      "B rebuilds hall#2 from two fragments",
+      "B commits hall#2, held whole on A B and in fragments on C D E",
+      "C discards street#2, which replies prove was never committed",
+    ].map(event => lines.find(event) else panic("the timeline lacks: {event}"))
+    expect positions.is_sorted()
   })
 }

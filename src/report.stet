@@ -41,6 +41,7 @@ fn updates_section(simulation: Simulation) -> Text {
 }
 
 fn recovery_section(edit simulation: Simulation) -> Text {
+  simulation.tell("every tile is read back")
   var rows = List<List<Text>>(), recovered_bytes = 0, recovered_tiles = 0, is_answering = true
   for name in simulation.versions.keys() {
     // If one read gets no answer, the rest would only wait as long for none.

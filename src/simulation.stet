@@ -5,6 +5,7 @@ import ./log { EntryId }
 import ./pieces { Tile }
 import ./servers { Server, ServerSet }
 import ./steps { Content, Step, Target }
+import ./wording { byte_count, preview, server_list, timestamp }
 
 // How long the client waits for a leader, an acknowledgment or an answer.
 const patience_ms = 5000
@@ -27,6 +28,7 @@ pub type Simulation {
   pub readonly versions: Map<Text, List<EntryId>> = Map(),  // each tile's submissions, in order
   pub readonly refused: Size = 0,                           // how many updates found no leader
   answers: Map<EntryId, Tile?> = Map(),
+  timeline: List<Text> = [],
   tile_rng: random.Rng,
 }
 
@@ -40,13 +42,25 @@ pub fn Simulation.perform(edit self, step: Step) {
       @await_acknowledgment(id)
     }
     :send(tile_name, content) => _ = @send(tile_name, content)
-    :get(tile_name) => _ = @get(tile_name)
-    :crash(targets) => for server in @resolve(targets) { @cluster.crash(server) }
-    :restart(targets) => for server in @resolve(targets) { @cluster.restart(server) }
-    :split(targets) => @cluster.network.split(ServerSet.of(@resolve(targets)))
-    :heal => @cluster.network.heal()
-    :noise(percent) => @cluster.network.noise = percent
-    :elect(server) => @cluster.start_election(server)
+    :get(tile_name) => @tell(match @get(tile_name) {
+      :found(tile) => "reading {tile_name} gives {byte_count(tile.size)}: {preview(tile.value)}"
+      :no_such_tile => "reading {tile_name} finds no such tile"
+      :no_answer => "reading {tile_name} gets no answer"
+    })
+    :crash(targets) => @crash(@resolve(targets))
+    :restart(targets) => @restart(@resolve(targets))
+    :split(targets) => @split(@resolve(targets))
+    :heal => @split([])
+    :noise(percent) => {
+      @cluster.network.noise = percent
+      @tell("the network's noise is {percent}%")
+    }
+    :elect(server) => {
+      @cluster.start_election(server)
+      @tell(
+        "{server.letter} {if @cluster.is_running(server) { "calls an election" } else { "is down" }}"
+      )
+    }
     :wait(ms) => for _ in 0..ms { @run_one_ms() }
   }
 }
@@ -81,10 +95,16 @@ pub fn Simulation.last_committed(self, tile_name: Str) -> read Submission? {
 
 pub fn Simulation.audit_logs(edit self) { @cluster.audit_logs() }
 
+// Returns a line for each thing that has happened since the last call.
+pub fn Simulation.take_timeline(edit self) -> List<Text> { replace(edit @timeline, []) }
+
+pub fn Simulation.tell(edit self, line: Str) { @timeline.push("{timestamp(@now_ms())}  {line}") }
+
 fn Simulation.now_ms(self) -> Int { @cluster.network.now_ms }
 
-fn Simulation.resolve(self, targets: [Target]) -> List<Server> {
+fn Simulation.resolve(edit self, targets: [Target]) -> List<Server> {
   leader = @cluster.leader()
+  if leader is none and targets.has(:leader) { @tell("there's no leader just now") }
   Server.all.filter(server => targets.any(target => match target {
     :server(named) => named == server
     :leader => leader == server
@@ -92,10 +112,37 @@ fn Simulation.resolve(self, targets: [Target]) -> List<Server> {
   }))
 }
 
+fn Simulation.crash(edit self, servers: [Server]) {
+  for server in servers.filter(server => @cluster.is_running(server)) {
+    @cluster.crash(server)
+    @tell("{server.letter} crashes")
+  }
+}
+
+fn Simulation.restart(edit self, servers: [Server]) {
+  for server in servers.filter(server => not @cluster.is_running(server)) {
+    @cluster.restart(server)
+    @tell("{server.letter} restarts")
+  }
+}
+
+fn Simulation.split(edit self, servers: [Server]) {
+  others = Server.all.filter(server => not servers.has(server))
+  @cluster.network.split(ServerSet.of(servers))
+  @tell(
+    if servers.is_empty() or others.is_empty() {
+      "the network is whole"
+    } else {
+      "the network splits into {server_list(servers)} and {server_list(others)}"
+    }
+  )
+}
+
 // An update is sent only once. The client can't tell whether one that isn't acknowledged was lost.
 fn Simulation.send(edit self, tile_name: Str, content: Content) -> EntryId? {
   leader = @await_leader(@now_ms() + patience_ms) else {
     @refused += 1
+    @tell("an update to {tile_name} finds no leader")
     return none
   }
 
@@ -108,6 +155,7 @@ fn Simulation.send(edit self, tile_name: Str, content: Content) -> EntryId? {
   edit versions = @versions.get_or_insert(tile_name, [])
   versions.push(id)
   @submissions[id] = Submission { tile_name, version: versions.size, tile }
+  @tell("{leader.letter} receives {@submissions[id].label()}, of {byte_count(tile.size)}")
   id
 }
 
@@ -126,6 +174,8 @@ fn Simulation.await_acknowledgment(edit self, id: EntryId) {
     @run_one_ms()
     if @submissions[id].is_acknowledged { return }
   }
+
+  @tell("the client stops waiting for {@submissions[id].label()}")
 }
 
 fn Simulation.run_one_ms(edit self) {
@@ -134,6 +184,7 @@ fn Simulation.run_one_ms(edit self) {
 }
 
 fn Simulation.observe(edit self, record: Record) {
+  if @describe(record) is some(line) { @tell("{record.server.letter} {line}") }
   match record.event {
     :committed(id) => if id.term == record.term and edit @submissions.get(id) is some(submission) {
       submission.is_acknowledged = true
@@ -141,4 +192,35 @@ fn Simulation.observe(edit self, record: Record) {
     :answered(marker, tile) => @answers[marker] = tile
     :elected | :switched_to(_) | :rebuilt(_, _) | :discarded(_) => {}
   }
+}
+
+// Returns none for the events that only concern markers.
+fn Simulation.describe(self, record: Record) -> Text? {
+  match record.event {
+    :elected => "is elected for term {record.term}"
+    :switched_to(:full_copies) => "hears from too few servers, and switches to full copies"
+    :switched_to(:fragments) => "hears from enough servers, and switches back to fragments"
+    :committed(id) => {
+      verb = if id.term == record.term { "acknowledges" } else { "commits" }
+      "{verb} {try @label(id)}, held {@describe_holders(id)}"
+    }
+    :rebuilt(id, _) => "rebuilds {try @label(id)} from two fragments"
+    :discarded(id) => "discards {try @label(id)}, which replies prove was never committed"
+    :answered(_, _) => none
+  }
+}
+
+fn Simulation.label(self, id: EntryId) -> Text? { (try @submissions.get(id)).label() }
+
+fn Simulation.describe_holders(self, id: EntryId) -> Text {
+  var parts = List<Text>()
+  for (is_fragment, words) in [(false, "whole on"), (true, "in fragments on")] {
+    holders = Server.all.filter(server => {
+      @cluster.nodes[Int(server)].log.find(id) is some(entry) and entry.is_fragment() == is_fragment
+    })
+
+    if not holders.is_empty() { parts.push("{words} {server_list(holders)}") }
+  }
+
+  parts.join(" and ")
 }

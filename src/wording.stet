@@ -9,6 +9,8 @@ pub fn byte_count(count: Int) -> Text {
   "{count.with_commas()} {if count == 1 { "byte" } else { "bytes" }}"
 }
 
+pub fn timestamp(ms: Int) -> Text { "{ms / 1000}.{(ms % 1000).zero_pad(3)}s".pad_start(8) }
+
 pub fn server_list(servers: [Server]) -> Text { servers.map(server => server.letter).join(" ") }
 
 // Shows how a tile begins, as text if that's what it is, and otherwise in hexadecimal.
