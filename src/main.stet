@@ -1,10 +1,12 @@
 // The command, which runs a simulated cluster through failures and prints what came of it.
 import cli
 import io
+import ./network { Percent }
 import ./report
 import ./script
 import ./simulation { Simulation }
 import ./steps { Step }
+import ./storm { Storm }
 
 // Simulates five servers that replicate city model tiles as coded fragments.
 data Options {
@@ -15,6 +17,29 @@ data Options {
 
 type Command =
   | play(script: cli.FileOrDash)  // follow a script of updates and failures
+  | storm(StormOptions)           // send updates through random failures
+
+data StormOptions {
+  updates: Size = 40,  // how many updates to send
+  tile_size: TileSize = TileSize { bytes: 1_000_000 },  // such as 500KB or 4MiB
+  noise: Percent = 5,  // the chance that a message is lost, that it's repeated and that it's late
+}
+
+data TileSize { bytes: Size }
+
+TileSize is Shown {
+  fn text(self) -> Text { "{@bytes}" }
+}
+
+TileSize is FromText {
+  misfit = "must be a size, such as 500KB or 4MiB"
+
+  fn read(text: Str) -> TileSize? { TileSize { bytes: try script.parse_size(text) } }
+}
+
+StormOptions is cli.Cli {
+  updates as "--updates N", tile_size as "--tile-size SIZE", noise as "--noise PERCENT"
+}
 
 Options is cli.Cli {
   seed as "--seed N", quiet as "-q --quiet", command as "COMMAND"
@@ -53,6 +78,11 @@ fn simulate_steps(steps: [Step], options: Options) -> u8 {
 fn main() -> u8 {
   options = cli.read<Options>("fragments") catch e { return cli.report(e) }
   steps = match options.command {
+    :storm(storm) => Storm {
+      updates: storm.updates,
+      tile_size: storm.tile_size.bytes,
+      noise: storm.noise,
+    }.steps(options.seed)
     :play(file) => read_script(file) catch e {
       return match e {
         io.Error(reason) => io.report(bad_input_code, "fragments: {reason}")

@@ -85,3 +85,20 @@ test "the example's timeline has a switch to full copies, a rebuild and a discar
     expect positions.is_sorted()
   })
 }
+
+test "a storm repeats exactly for the same seed, and not for another" with scenarios {
+  with_tool(() => {
+    first = run_command("storm --updates 8 --tile-size 11 --seed 5")
+    expect first.exit_code == 0 and first.stdout.contains("11 bytes  identical to")
+    expect run_command("storm --updates 8 --tile-size 11 --seed 5") == first
+    expect run_command("storm --updates 8 --tile-size 11 --seed 6") != first
+  })
+}
+
+test "a storm's options are checked" with scenarios {
+  with_tool(() => {
+    for option in ["--updates -1", "--tile-size large", "--noise 101"] {
+      expect run_command("storm {option}").exit_code == 2
+    }
+  })
+}

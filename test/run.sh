@@ -11,3 +11,14 @@ printf 'put hall 100000001\nwait 1s\ncrash A B\n' | "$PROGRAM" play - > out
 expect_line 'Recovered: 100,000,001 bytes in 1 of 1 tile, with A B down'
 expect_line 'identical to hall#1'
 expect_line 'Storage saved: 250,000,000 bytes (50.0%)'
+
+# The command exits with 1 if its audit finds that a rule was broken.
+for seed in $(seq 100); do
+  "$PROGRAM" storm --quiet --seed "$seed" --updates 100 --tile-size 101 --noise $((seed % 40)) > out ||
+    { echo "the storm with seed $seed failed: $(cat out)"; exit 1; }
+  expect_line 'Audit: no rule was broken'
+  if grep -E "DIFFERS|isn't answering" out; then
+    echo "the storm with seed $seed didn't recover its tiles"
+    exit 1
+  fi
+done

@@ -1,0 +1,33 @@
+import ./simulation { Fate, Simulation }
+
+fn weather(storm: Storm, seed: Int) -> Simulation {
+  var simulation = Simulation.new(seed)
+  for step in storm.steps(seed) {
+    simulation.perform(step)
+    simulation.audit_logs()
+    expect simulation.cluster.audit.violations == []
+  }
+
+  simulation
+}
+
+test "after a storm and the loss of two servers, every tile is its last committed version" (
+  seed: Int,
+) {
+  set_time_limit(120s)
+  var simulation = weather(Storm { updates: 20, tile_size: 7, noise: each(0, 10, 30) }, seed)
+  for name in tile_names {
+    expected = simulation.last_committed(name)?.tile
+    reading = simulation.get(name)
+    expect reading == if expected is some(tile) { :found(tile) } else { :no_such_tile }
+  }
+
+  expect simulation.cluster.audit.violations == []
+}
+
+test "a storm sends every update, and is rough enough for each fate to befall one" {
+  set_time_limit(120s)
+  simulation = weather(Storm { updates: 150, tile_size: 7, noise: 5 }, 1)
+  expect simulation.submissions.size + simulation.refused == 150
+  expect Fate.all.all(fate => simulation.submissions.any((id, _) => simulation.fate(id) == fate))
+}
