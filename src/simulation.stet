@@ -50,7 +50,7 @@ pub fn Simulation.perform(edit self, step: Step) {
     :crash(targets) => @crash(@resolve(targets))
     :restart(targets) => @restart(@resolve(targets))
     :split(targets) => @split(@resolve(targets))
-    :heal => @split([])
+    :heal => @heal()
     :noise(percent) => {
       @cluster.network.noise = percent
       @tell("the network's noise is {percent}%")
@@ -128,14 +128,16 @@ fn Simulation.restart(edit self, servers: [Server]) {
 
 fn Simulation.split(edit self, servers: [Server]) {
   others = Server.all.filter(server => not servers.has(server))
+  if servers.is_empty() or others.is_empty() { return @heal() }
+
   @cluster.network.split(ServerSet.of(servers))
-  @tell(
-    if servers.is_empty() or others.is_empty() {
-      "the network is whole"
-    } else {
-      "the network splits into {server_list(servers)} and {server_list(others)}"
-    }
-  )
+  @tell("the network splits into {server_list(servers)} and {server_list(others)}")
+}
+
+fn Simulation.heal(edit self) {
+  was_split = Server.all.any(server => not @cluster.network.connects(:a, server))
+  if was_split { @tell("the network heals") }
+  @cluster.network.heal()
 }
 
 // An update is sent only once. The client can't tell whether one that isn't acknowledged was lost.

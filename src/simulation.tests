@@ -101,3 +101,9 @@ test "whatever happened before, no rule is broken and any three servers carry on
 
   expect simulation.cluster.audit.violations == []
 }
+
+test "the timeline leaves out steps that change nothing" {
+  var simulation = played(1, [:heal, :restart([:all]), :split(named([:b])), :heal, :heal])
+  expect simulation.take_timeline()
+    == ["  0.000s  the network splits into B and A C D E", "  0.000s  the network heals"]
+}
