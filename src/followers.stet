@@ -19,6 +19,7 @@ pub type Follower {
   is_busy: Bool = false,
   ticks_since_request: Size = heartbeat_ticks,
 }
+  claim @full_copies_end <= @held
 
 pub fn Follower.new(next: Size) -> Follower { Follower { next } }
 
@@ -44,6 +45,9 @@ pub fn Follower.begin_request(edit self, has_entries: Bool) -> Size {
 }
 
 pub fn Follower.note_accepted(edit self, reply: Accepted) {
+  claim @held == max(old @held, reply.held)
+  claim @full_copies_end == max(old @full_copies_end, reply.full_copies_end)
+
   @silent_ticks = 0
 
   // Replies can arrive out of order, and an old one takes nothing back.

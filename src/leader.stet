@@ -101,6 +101,16 @@ pub fn Leader.handle_fragment(
 
 // The servers that are known to hold an entry that isn't committed yet.
 fn Leader.holders(self, log: Log, position: Size) -> Holders {
+  claim quorum.is_consistent(result)
+  claim every server: Server {
+    if server != @id {
+      result.any_piece.has(server) == (position < @followers[Int(server)].held)
+        and result.full_copy.has(server) == (position < @followers[Int(server)].full_copies_end)
+    }
+  }
+
+  claim result.full_copy.has(@id) == not log.entries[position].is_fragment()
+
   Holders {
     any_piece: ServerSet.those(server => server == @id or position < @followers[Int(server)].held),
     full_copy: ServerSet.those(server => {
@@ -113,6 +123,9 @@ fn Leader.holders(self, log: Log, position: Size) -> Holders {
 // Returns how many entries may count as committed. Each is judged by itself: three full copies of
 // a later entry do nothing for an earlier one that those servers hold as fragments.
 fn Leader.committable(self, log: Log) -> Size {
+  claim log.committed <= result <= log.size()
+  claim every position in log.committed..result { quorum.survives_any_two(@holders(log, position)) }
+
   var end = log.committed
   while end < log.size() and quorum.is_safe_to_commit(@holders(log, end)) { end += 1 }
 
@@ -121,6 +134,20 @@ fn Leader.committable(self, log: Log) -> Size {
 }
 
 fn Leader.commit(self, edit log: Log, edit out: Outbox) {
+  // It only commits entries that would survive the loss of any two servers, as far as they've
+  // replied.
+  claim every position in old log.committed..log.committed {
+    quorum.survives_any_two(@holders(old log, position))
+  }
+
+  // The last of them is from its own term, and it announces those entries and no others.
+  claim log.committed == old log.committed or log.entries[log.committed - 1].term == @term
+  claim out.events.size == old out.events.size + log.committed - old log.committed
+  claim every position in old log.committed..log.committed {
+    out.events[old out.events.size + position - old log.committed]
+      == :committed(log.id_at(position))
+  }
+
   end = @committable(log)
   for position in log.committed..end { out.events.push(:committed(log.id_at(position))) }
   log.commit(end)

@@ -22,6 +22,7 @@ pub data Append { request: Size, after: Tip, entries: List<Entry>, committed: Si
 // Says that the follower's disk has a piece of each of the leader's first `held` entries,
 // records the first `committed` as committed, and has full copies from there to `full_copies_end`.
 pub data Accepted { request: Size, held: Size, committed: Size, full_copies_end: Size }
+  where committed <= full_copies_end <= held
 
 // How a leader sends the entries that aren't committed yet.
 pub type Form = fragments | full_copies

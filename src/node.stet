@@ -149,6 +149,12 @@ fn Node.count_vote(edit self, voter: Server, edit out: Outbox) {
 
 // The leader has a fragment of its own, so one more is enough even if this server has a full copy.
 fn Node.answer_fragment_request(self, entry: EntryId) -> Body {
+  // A server only says that it lacks an update if it really does.
+  claim (result is :lacks(_))
+    == not (entry.position < @log.size()
+      and @log.entries[entry.position].term == entry.term
+      and @log.entries[entry.position].update is not none)
+
   update = @log.find(entry)?.update else return :lacks(entry)
   :has_fragment(entry, update.piece.fragment_for(@id))
 }
@@ -171,6 +177,22 @@ fn Node.postpone_election(edit self) {
 }
 
 fn answer_append(edit log: Log, owner: Server, append: Append) -> Body {
+  // A reply never says that the disk has more than it does.
+  claim if result is :accepted(reply) {
+    reply.held <= log.size()
+      and reply.committed <= log.committed
+      and every position in reply.committed..reply.full_copies_end {
+        not log.entries[position].is_fragment()
+      }
+  }
+
+  claim if result is :accepted(reply) {
+    reply.held == append.after.size + append.entries.size
+      and every offset, entry in append.entries {
+        log.entries[append.after.size + offset].term == entry.term
+      }
+  }
+
   if not log.reaches(append.after) {
     // If the logs conflict, the committed entries are the ones that are sure to match.
     retry_from = if log.size() < append.after.size { log.size() } else { log.committed }

@@ -58,6 +58,13 @@ pub fn Recovery.handle_lack(
   edit log: Log,
   edit out: Outbox,
 ) {
+  // The log only changes once two different servers have replied that they lack this entry, and
+  // then it keeps all that came before it.
+  claim log.entries == old log.entries
+    or ((old @lacking).get(entry) is some(earlier)
+      and (any other: Server { other != sender and earlier.has(other) })
+      and log.entries == (old log.entries)[..entry.position])
+
   edit lacking = @lacking.get(entry) else return
   lacking.add(sender)
   if not quorum.proves_never_committed(lacking) { return }
