@@ -87,6 +87,10 @@ pub fn Node.start_election(edit self, edit out: Outbox) {
 }
 
 pub fn Node.receive(edit self, sender: Server, message: Message, edit out: Outbox) {
+  // Once a server has heard of a term, nothing from an earlier one has any effect on it.
+  claim @term == max(old @term, message.term)
+  claim if message.term < old @term { identical(self, old self) and identical(out, old out) }
+
   // A leader that has been replaced finds that out from its successor's messages.
   if message.term < @term { return }
   if message.term > @term { @enter_term(message.term) }

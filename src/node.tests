@@ -1,4 +1,5 @@
-import ./log { Entry }
+import ./log { Entry, Update }
+import ./pieces { Piece }
 
 fn node_with_entries(terms: [Term]) -> Node {
   var node = Node.new(:a, random.new(1))
@@ -61,4 +62,79 @@ test "a follower doesn't commit what another leader left past the entries that m
 
   _ = node.replies_to(:b, 2, :append(append))
   expect node.log.committed == 1
+}
+
+const unfinished = EntryId { position: 0, term: 1 }
+
+// Returns A, just elected in term 3, with a fragment of an entry that it doesn't know to be
+// committed.
+fn recovering_node() -> Node {
+  var node = node_with_entries([]), out = Outbox {}
+  piece = Piece.fragment(Frozen.of(erasure.cut("roof".bytes, :a)))
+  node.log.append(Entry { term: 1, update: Update { tile_name: "hall", piece } })
+  for _ in 0..3 { node.start_election(edit out) }
+  for voter in [Server.b, :c] { _ = node.replies_to(voter, 3, :grant_vote) }
+  node
+}
+
+// Returns the same server once it has rebuilt that entry, and added its marker after it.
+fn recovered_node() -> Node {
+  var node = recovering_node()
+  _ = node.replies_to(:b, 3, :has_fragment(unfinished, Frozen.of(erasure.cut("roof".bytes, :b))))
+  expect node.is_leader() and node.log.size() == 2
+  node
+}
+
+fn Node.hear_accepted(edit self, senders: [Server], term: Term, held: Size, full_copies_end: Size) {
+  reply = Accepted { request: 1, held, committed: 0, full_copies_end }
+  for sender in senders { _ = @replies_to(sender, term, :accepted(reply)) }
+}
+
+test "a server that says it lacks an entry no longer accepts it from the old leader" {
+  var node = node_with_entries([])
+  expect node.replies_to(:b, 2, :request_fragment(unfinished)) == [:lacks(unfinished)]
+
+  late = Append {
+    request: 1,
+    after: empty_log,
+    entries: [Entry { term: 1 }],
+    committed: 0,
+    settled: 0,
+  }
+
+  expect node.replies_to(:c, 1, :append(late)) == [] and node.log.size() == 0
+}
+
+test "replies to an earlier term's questions discard nothing" {
+  var node = recovering_node()
+  for sender in [Server.b, :c, :d, :e] { _ = node.replies_to(sender, 2, :lacks(unfinished)) }
+  expect node.log.find(unfinished) is not none
+}
+
+test "a new leader keeps asking for the fragments that it needs" {
+  var node = recovering_node(), out = Outbox {}
+  for _ in 0..min_election_ticks / 2 { node.tick(edit out) }
+  expect out.messages.has((:e, Message { term: 3, body: :request_fragment(unfinished) }))
+}
+
+test "replies to an earlier term's entries commit nothing" {
+  var node = recovered_node()
+  node.hear_accepted([:b, :c, :d, :e], term: 2, held: 2, full_copies_end: 2)
+  expect node.log.committed == 0
+}
+
+test "an earlier term's entry is only committed along with one from this term" {
+  var node = recovered_node()
+  node.hear_accepted([:b, :c, :d], term: 3, held: 1, full_copies_end: 0)
+  expect node.log.committed == 0
+  node.hear_accepted([:b, :c, :d], term: 3, held: 2, full_copies_end: 0)
+  expect node.log.committed == 2
+}
+
+test "a marker on three servers doesn't commit the fragments that they hold before it" {
+  var node = recovered_node()
+  node.hear_accepted([:b, :c], term: 3, held: 2, full_copies_end: 0)
+  expect node.log.committed == 0
+  node.hear_accepted([:b, :c], term: 3, held: 2, full_copies_end: 2)
+  expect node.log.committed == 2
 }
