@@ -232,3 +232,19 @@ test "full copies shrink to fragments once all five servers hold the entry" (see
   expect cluster.answers(:a, "hall") == [hall]
   expect cluster.bytes_held(id) == [10, 10, 10, 10, 10]
 }
+
+test "a fourth server that's far behind doesn't hold up an update" {
+  var cluster = led_by_a(1)
+  cluster.crash(:e)
+  for _ in 0..500 { _ = cluster.put("hall", hall) }
+  cluster.run_for(1000)
+  cluster.crash(:d)
+  cluster.run_for(300)
+  cluster.restart(:e)
+  cluster.run_for(60)
+
+  id = cluster.put("hall", hall)
+  expect cluster.events_within(20).has(:committed(id))
+  expect cluster.bytes_held(id) == [20, 20, 20, 0, 0]
+  expect cluster.events_within(1000).has(:switched_to(:fragments))
+}

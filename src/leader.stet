@@ -164,16 +164,22 @@ fn Leader.settle(self, edit log: Log) {
   log.settle(known_to_all, @id)
 }
 
-fn Leader.choose_form(edit self, edit out: Outbox) {
-  answering = ServerSet.those(server => server == @id or @followers[Int(server)].is_answering())
-  form: Form = if quorum.is_enough_for_fragments(answering) { :fragments } else { :full_copies }
+// A server that's far behind doesn't count, or no update could be committed until it had caught up.
+fn Leader.is_keeping_up(self, server: Server, log: Log) -> Bool {
+  follower = @followers[Int(server)]
+  server == @id or (follower.is_answering() and follower.next + max_batch_entries >= log.committed)
+}
+
+fn Leader.choose_form(edit self, log: Log, edit out: Outbox) {
+  keeping_up = ServerSet.those(server => @is_keeping_up(server, log))
+  form: Form = if quorum.is_enough_for_fragments(keeping_up) { :fragments } else { :full_copies }
   if form != @form { out.events.push(:switched_to(form)) }
   @form = form
 }
 
 // Sends and answers whatever has become possible.
 fn Leader.carry_on(edit self, log: Log, edit out: Outbox) {
-  @choose_form(edit out)
+  @choose_form(log, edit out)
   for server in Server.all {
     if server != @id { @send_append(server, log, edit out) }
   }

@@ -75,9 +75,9 @@ test "the example's timeline has a switch to full copies, a rebuild and a discar
       .filter_map(line => { line.cut_text("s  ").1.map(event => "{event}") })
     positions = [
       "A acknowledges hall#1, held whole on A and in fragments on B C D E",
-      "A hears from too few servers, and switches to full copies",
+      "A has too few servers keeping up, and switches to full copies",
       "A acknowledges dock#1, held whole on A B C",
-      "A hears from enough servers, and switches back to fragments",
+      "A has enough servers keeping up, and switches back to fragments",
       "B rebuilds hall#2 from two fragments",
       "B commits hall#2, held whole on A B and in fragments on C D E",
       "C discards street#2, which replies prove was never committed",

@@ -200,8 +200,8 @@ fn Simulation.observe(edit self, record: Record) {
 fn Simulation.describe(self, record: Record) -> Text? {
   match record.event {
     :elected => "is elected for term {record.term}"
-    :switched_to(:full_copies) => "hears from too few servers, and switches to full copies"
-    :switched_to(:fragments) => "hears from enough servers, and switches back to fragments"
+    :switched_to(:full_copies) => "has too few servers keeping up, and switches to full copies"
+    :switched_to(:fragments) => "has enough servers keeping up, and switches back to fragments"
     :committed(id) => {
       verb = if id.term == record.term { "acknowledges" } else { "commits" }
       "{verb} {try @label(id)}, held {@describe_holders(id)}"
