@@ -22,7 +22,7 @@ pub type Leader {
 
 pub fn Leader.take_office(id: Server, term: Term, edit log: Log, edit out: Outbox) -> Leader {
   followers = [Follower.new(log.size()); server_count]
-  var leader = Leader { id, term, followers, reads: Reads.new(log) }
+  var leader = Leader { id, term, followers, reads: Reads.new() }
 
   // Entries from earlier terms can only be committed along with one from this term.
   log.append(Entry { term })
@@ -39,7 +39,6 @@ pub fn Leader.submit(
 ) -> EntryId {
   id = EntryId { position: log.size(), term: @term }
   log.append(Entry { term: @term, update: Update { tile_name, piece: :full_copy(tile) } })
-  @reads.note_update(tile_name, id.position)
   @carry_on(log, edit out)
   id
 }

@@ -34,6 +34,8 @@ pub type Log {
   // All five servers hold this many entries and know that they're committed. No leader will need
   // full copies of those again, so they're kept as fragments.
   pub readonly settled: Size = 0,
+
+  last_committed: Map<Text, Size> = Map(),  // the position of each tile's last committed update
 }
   claim @settled <= @committed <= @entries.size
 
@@ -63,6 +65,17 @@ pub fn Log.id_at(self, position: Size) -> EntryId {
 pub fn Log.find(self, id: EntryId) -> read Entry? {
   entry = try @entries.get(id.position)
   if entry.term == id.term { entry } else { none }
+}
+
+// Returns the position of a tile's last update, whether or not that's committed.
+pub fn Log.find_last_update(self, tile_name: Str) -> Size? {
+  for position in reverse @committed..@size() {
+    if @entries[position].update is some(update) and update.tile_name == tile_name {
+      return position
+    }
+  }
+
+  @last_committed.get(tile_name)
 }
 
 // Returns where the run of full copies and markers that begins at `start` ends, up to `limit`.
@@ -111,6 +124,10 @@ pub fn Log.rebuild(edit self, id: EntryId, other: Fragment) -> Tile? {
 
 pub fn Log.commit(edit self, size: Size) {
   require size <= @size()
+
+  for position in @committed..size {
+    if @entries[position].update is some(update) { @last_committed[update.tile_name] = position }
+  }
 
   @committed = max(@committed, size)
 }

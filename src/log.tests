@@ -45,3 +45,11 @@ test "a settled entry becomes a fragment, and stays one" {
   expect log.rebuild(log.id_at(0), erasure.cut("roof".bytes, :e)) == Frozen.of(copy "roof".bytes)
   expect log.entries == [fragment(1), full_copy(1)]
 }
+
+test "a tile's last update is found on either side of the committed ones' end" {
+  var log = Log { entries: [fragment(1), fragment(1), Entry { term: 2 }, fragment(2)] }
+  log.commit(each(0..=3))
+  expect log.find_last_update("hall") == 3 and log.find_last_update("dock") is none
+  log.discard_from(3)
+  expect log.find_last_update("hall") == 1
+}

@@ -9,26 +9,12 @@ import ./pieces { Tile }
 type Answer = known(Tile?) | being_rebuilt(position: Size)
 data Read { marker: EntryId, answer: Answer }
 
-pub type Reads {
-  latest: Map<Text, Size> = Map(),  // the position of each tile's last update
-  waiting: List<Read> = [],
-}
+pub type Reads { waiting: List<Read> = [] }
 
-pub fn Reads.new(log: Log) -> Reads {
-  var reads = Reads {}
-  for position, entry in log.entries {
-    if entry.update is some(update) { reads.note_update(update.tile_name, position) }
-  }
-
-  reads
-}
-
-pub fn Reads.note_update(edit self, tile_name: Str, position: Size) {
-  @latest[tile_name] = position
-}
+pub fn Reads.new() -> Reads { Reads {} }
 
 pub fn Reads.begin(edit self, tile_name: Str, marker: EntryId, log: Log) {
-  @waiting.push(Read { marker, answer: @look_up(tile_name, log) })
+  @waiting.push(Read { marker, answer: look_up(tile_name, log) })
 }
 
 pub fn Reads.positions_to_rebuild(self) -> List<Size> {
@@ -55,9 +41,9 @@ pub fn Reads.answer_ready(edit self, log: Log, edit out: Outbox) {
   }
 }
 
-fn Reads.look_up(self, tile_name: Str, log: Log) -> Answer {
-  position = @latest.get(tile_name) else return :known(none)
-  update = log.entries[position].update else panic("`latest` only points at updates")
+fn look_up(tile_name: Str, log: Log) -> Answer {
+  position = log.find_last_update(tile_name) else return :known(none)
+  update = log.entries[position].update else panic("the entry that was found is an update")
   match update.piece {
     :full_copy(tile) => :known(tile)
     :fragment(_) => :being_rebuilt(position)
