@@ -12,7 +12,7 @@ const settling_ms = 1000
 
 // Lets the servers finish what they can, and then reads every tile back from those that are up.
 pub fn conclude(edit simulation: Simulation) -> Text {
-  simulation.perform(:wait(settling_ms))
+  let_servers_catch_up(edit simulation)
 
   // Storage is measured first, since a leader may keep the tiles that it rebuilds for the reads.
   storage = storage_section(simulation.cluster)
@@ -22,21 +22,35 @@ pub fn conclude(edit simulation: Simulation) -> Text {
   [updates_section(simulation), recovery, storage, audit].join("\n")
 }
 
+// A server that missed many updates may need a long time, and a read may have to wait for it.
+fn let_servers_catch_up(edit simulation: Simulation) {
+  loop {
+    before = simulation.cluster.nodes.map(node => usage_of(node.log))
+    simulation.perform(:wait(settling_ms))
+    if simulation.cluster.nodes.map(node => usage_of(node.log)) == before { return }
+  }
+}
+
 table fate_label(fate: Fate) -> Str {
   :acknowledged => "acknowledged"
   :committed    => "committed by a later leader"
   :discarded    => "discarded"
-  :unfinished   => "never committed"
+  :unfinished   => "not committed"
 }
 
 fn updates_section(simulation: Simulation) -> Text {
   var counts = List<Text>()
   for fate in Fate.all {
     count = simulation.submissions.count((id, _) => simulation.fate(id) == fate)
-    if count > 0 or fate == :acknowledged { counts.push("{count} {fate_label(fate)}") }
+    if count > 0 or fate == :acknowledged {
+      counts.push("{count.with_commas()} {fate_label(fate)}")
+    }
   }
 
-  if simulation.refused > 0 { counts.push("{simulation.refused} found no leader") }
+  if simulation.refused > 0 {
+    counts.push("{simulation.refused.with_commas()} found no leader")
+  }
+
   "Updates: {counts.join(", ")}\n"
 }
 
@@ -67,7 +81,7 @@ fn recovery_section(edit simulation: Simulation) -> Text {
 
   down = Server.all.filter(server => not simulation.cluster.is_running(server))
   outage = if down.is_empty() { "" } else { ", with {server_list(down)} down" }
-  tiles = "{recovered_tiles} of {rows.size.with_noun("tile", "tiles")}"
+  tiles = "{recovered_tiles.with_commas()} of {rows.size.with_noun("tile", "tiles")}"
   "Recovered: {byte_count(recovered_bytes)} in {tiles}{outage}\n"
     + indented_table(rows, [:left, :right])
 }

@@ -3,7 +3,7 @@
 set -e
 
 expect_line() {
-  grep -qF -- "$1" out || { echo "expected '$1', but got: $(cat out)"; exit 1; }
+  grep -qF -- "$1" out || { echo "expected '$1', but got: $(head -n 40 out)"; exit 1; }
 }
 
 # A large tile of an odd size comes back without the two servers that hold its plain halves.
@@ -22,3 +22,8 @@ for seed in $(seq 100); do
     exit 1
   fi
 done
+
+# One of the last three servers has missed 20,000 updates, and the reads have to wait for it.
+{ echo 'crash E'; seq 20000 | sed 's/.*/put tile& 100/'; echo 'crash C D'; echo 'restart E'; } > long
+"$PROGRAM" play --quiet long > out
+expect_line 'Recovered: 2,000,000 bytes in 20,000 of 20,000 tiles, with C D down'
