@@ -17,3 +17,21 @@
 4. The servers never disagree about what was committed, or in what order.
 5. Reading a tile never gives an older version than the last one that was acknowledged.
 6. While any three servers can talk to each other, updates are acknowledged and tiles can be read.
+   If one of the three has missed entries, it has to catch up first.
+
+## Other rules
+- A server stops counting toward the four that fragments need after 200 ms of silence, or while it's
+  more than 16 entries behind what's committed.
+- A leader keeps full copies until all five servers hold an entry and know that it's committed. Then
+  every full copy of it shrinks to a fragment. While a server is down, nothing new shrinks.
+- A new leader discards an entry as soon as it has the proof, even if a slower server has a fragment.
+- The log is never compacted, so a tile's old versions stay, and count as storage.
+- Storage saved compares each piece with a full copy on the same server, including servers that are
+  down. An entry that a server missed is no saving.
+- The client always finds the newest leader, and isn't affected by splits or noise. It waits 5
+  simulated seconds for a leader, an acknowledgment or a read. It never sends an update twice.
+- Before the report, the simulation runs until a second passes with no change in what's stored. If a
+  read then gets no answer, the remaining tiles are reported as unanswered without being tried.
+- A server's disk is written before its messages leave, and a write is never torn or corrupted.
+- A message takes 1 to 5 ms whatever its size, or up to 600 ms if it's late.
+- A tile's name is made of ASCII letters, digits and `_ - . /`.
