@@ -1,3 +1,4 @@
+import ./node { damage_node }
 import ./servers { ServerSet }
 
 // Returns a cluster in which A has just been elected.
@@ -247,4 +248,37 @@ test "a fourth server that's far behind doesn't hold up an update" {
   expect cluster.events_within(20).has(:committed(id))
   expect cluster.bytes_held(id) == [20, 20, 20, 0, 0]
   expect cluster.events_within(1000).has(:switched_to(:fragments))
+}
+
+// The rest show that the audit sees what happens in a run, by making a run go wrong.
+
+pub fn damage_fragment(edit cluster: Cluster, server: Server, id: EntryId) {
+  damage_node(edit cluster.nodes[Int(server)], id.position)
+}
+
+test "the audit is shown each rebuild, and each read's answer" {
+  var cluster = led_by_a(1)
+  id = cluster.put("hall", hall)
+  cluster.run_for(500)
+  damage_fragment(edit cluster, :a, id)
+  marker = cluster.begin_read(:a, "hall") else panic("A leads")
+  cluster.run_for(100)
+  expect cluster.audit.violations == [:rebuilt_wrongly(id), :read_wrongly(marker)]
+}
+
+test "the audit is shown each commit" {
+  var cluster = led_by_a(1)
+  for server in [Server.d, :e] { cluster.crash(server) }
+  id = cluster.put("hall", hall)
+  cluster.run_for(20)
+  cluster.act(:a, (edit _node, edit out) => out.events.push(:committed(id)))
+  expect cluster.audit.violations == [:unrecoverable(id, :a, :b), :unrecoverable(id, :a, :c)]
+}
+
+test "the audit is shown each election and each discard" {
+  var cluster = led_by_a(1)
+  id = cluster.put("hall", hall)
+  cluster.run_for(20)
+  cluster.act(:b, (edit _node, edit out) => out.events.append([:elected, :discarded(id)]))
+  expect cluster.audit.violations == [:two_leaders(1), :committed_and_discarded(id)]
 }

@@ -53,3 +53,12 @@ test "a tile's last update is found on either side of the committed ones' end" {
   log.discard_from(3)
   expect log.find_last_update("hall") == 1
 }
+
+// Flips the bits of a fragment's first byte, as a bad disk would. No server's rules can do that.
+pub fn damage_log(edit log: Log, position: Size) {
+  edit update = log.entries[position].update else panic("a marker has no bytes")
+  :fragment(fragment) = update.piece else panic("it isn't a fragment")
+  var bytes = copy fragment.bytes
+  bytes[0] = ~bytes[0]
+  update.piece = :fragment(Frozen.of(Fragment { ..fragment.value, bytes }))
+}

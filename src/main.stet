@@ -61,8 +61,7 @@ fn print_timeline(edit simulation: Simulation, options: Options) {
   }
 }
 
-fn simulate_steps(steps: [Step], options: Options) -> u8 {
-  var simulation = Simulation.new(options.seed)
+fn simulate_steps(edit simulation: Simulation, steps: [Step], options: Options) -> u8 {
   for step in steps {
     simulation.perform(step)
     print_timeline(edit simulation, options)
@@ -95,5 +94,6 @@ fn main() -> u8 {
     }
   }
 
-  simulate_steps(steps, options)
+  var simulation = Simulation.new(options.seed)
+  simulate_steps(edit simulation, steps, options)
 }

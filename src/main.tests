@@ -1,5 +1,6 @@
 // These tests run the real main on a simulated machine.
 import server/scenarios { CommandResult, run_command, write_file }
+import ./simulation { with_bad_fragment }
 
 fn with_tool(scene: fn()) { scenarios.run(main, autostart: false, scene) }
 
@@ -100,5 +101,17 @@ test "a storm's options are checked" with scenarios {
     for option in ["--updates -1", "--tile-size large", "--noise 101"] {
       expect run_command("storm {option}").exit_code == 2
     }
+  })
+}
+
+fn play_with_bad_fragment() -> u8 {
+  var simulation = with_bad_fragment(version: 1)
+  simulate_steps(edit simulation, [], Options { quiet: true, command: :storm(StormOptions {}) })
+}
+
+test "a broken rule is printed, and the exit code is 1" with scenarios {
+  scenarios.run(play_with_bad_fragment, autostart: false, () => {
+    finished = run_command("")
+    expect finished.exit_code == 1 and finished.stdout.contains("Audit: FAILED\n")
   })
 }

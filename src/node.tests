@@ -1,4 +1,4 @@
-import ./log { Entry, Update }
+import ./log { Entry, Update, damage_log }
 import ./pieces { Piece }
 
 fn node_with_entries(terms: [Term]) -> Node {
@@ -138,3 +138,5 @@ test "a marker on three servers doesn't commit the fragments that they hold befo
   node.hear_accepted([:b, :c], term: 3, held: 2, full_copies_end: 2)
   expect node.log.committed == 2
 }
+
+pub fn damage_node(edit node: Node, position: Size) { damage_log(edit node.log, position) }

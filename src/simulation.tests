@@ -1,3 +1,5 @@
+import ./cluster { damage_fragment }
+
 fn played(seed: Int, steps: [Step]) -> Simulation {
   var simulation = Simulation.new(seed)
   for step in steps {
@@ -106,4 +108,17 @@ test "the timeline leaves out steps that change nothing" {
   var simulation = played(1, [:heal, :restart([:all]), :split(named([:b])), :heal, :heal])
   expect simulation.take_timeline()
     == ["  0.000s  the network splits into B and A C D E", "  0.000s  the network heals"]
+}
+
+// Returns a run in which A leads, and its fragment of one of a tile's two versions has gone bad.
+pub fn with_bad_fragment(version: Int) -> Simulation {
+  var simulation = played(1, [
+    :elect(:a),
+    :put("hall", :text("old roof")),
+    :put("hall", :text("new roof")),
+    :wait(500),
+  ])
+  id = simulation.versions["hall"][version - 1]
+  damage_fragment(edit simulation.cluster, :a, id)
+  simulation
 }
