@@ -4,7 +4,7 @@ import ./erasure
 import ./log { EntryId, Log, Term }
 import ./messages { Event }
 import ./pieces { Piece, Tile }
-import ./servers { Server }
+import ./servers { Server, server_count }
 
 pub type Violation =
   | two_leaders(Term)
@@ -19,6 +19,9 @@ data Commit { id: EntryId, leader_term: Term }
 data Original { tile_name: Text, tile: Tile }
 data Read { tile_name: Text, committed_before: Size }
 
+// How many of a log's rewrites and committed entries have been checked.
+data Progress { rewrites: Size = 0, committed: Size = 0 }
+
 pub type Audit {
   pub readonly violations: List<Violation> = [],
   terms_with_leader: Set<Term> = Set(),
@@ -27,6 +30,7 @@ pub type Audit {
   versions: Map<Text, List<EntryId>> = Map(),  // each tile's committed updates, in order
   discarded: Map<EntryId, Term> = Map(),       // the latest term in which a leader discarded each
   reads: Map<EntryId, Read> = Map(),
+  checked: [Progress; server_count] = [Progress {}; server_count],
 }
 
 pub fn Audit.new() -> Audit { Audit {} }
@@ -69,13 +73,28 @@ pub fn Audit.check_event(edit self, term: Term, event: Event, logs: [read Log]) 
   }
 }
 
+// Checks what a server has changed on its disk since the last call. An update can only stop being
+// safe when a piece of it is replaced or removed, so calling this after each step misses no spell.
+pub fn Audit.check_changes(edit self, server: Server, logs: [read Log]) {
+  log = logs[Int(server)]
+  now = Progress { rewrites: log.rewrites.size, committed: log.committed }
+  before = replace(edit @checked[Int(server)], now)
+  for position in log.rewrites[before.rewrites..] {
+    if position < @history.size { @check_recoverable(@history[position].id, logs) }
+  }
+
+  @check_agreement(log, before.committed)
+}
+
 // Checks that all that was ever committed is still safe, and that no server thinks otherwise.
 pub fn Audit.check_logs(edit self, logs: [read Log]) {
   for position in 0..@history.size { @check_recoverable(@history[position].id, logs) }
-  for log in logs {
-    for position in 0..log.committed {
-      if not @is_committed(log.id_at(position)) { @violations.push(:disagreement(position)) }
-    }
+  for log in logs { @check_agreement(log, 0) }
+}
+
+fn Audit.check_agreement(edit self, log: Log, start: Size) {
+  for position in start..log.committed {
+    if not @is_committed(log.id_at(position)) { @violations.push_unique(:disagreement(position)) }
   }
 }
 
@@ -105,21 +124,44 @@ fn Audit.check_discard(edit self, id: EntryId) {
 // Takes away each pair of servers in turn, and rebuilds the tile from what's left.
 fn Audit.check_recoverable(edit self, id: EntryId, logs: [read Log]) {
   original = @originals.get(id) else return  // A marker has no tile.
+  pieces = logs.map(log => piece_of(log, id, original.tile_name))
+
+  // Several failures leave the same sources, and a large tile is slow to rebuild.
+  var good_sources = List<List<Server>>()
   for at, lost in Server.all {
     for also_lost in Server.all[at + 1..] {
-      survivors = Server.all.filter(server => server != lost and server != also_lost)
-      pieces = survivors.filter_map(server => logs[Int(server)].find(id)?.update?.piece)
-      if recover(pieces) != original.tile { @violations.push(:unrecoverable(id, lost, also_lost)) }
+      sources = sources_without(lost, also_lost, pieces)
+      if good_sources.has(sources) { continue }
+
+      if recover(sources.filter_map(server => pieces[Int(server)])) == original.tile {
+        good_sources.push(sources)
+      } else {
+        @violations.push_unique(:unrecoverable(id, lost, also_lost))
+      }
     }
   }
 }
 
-fn recover(pieces: [Piece]) -> Tile? {
-  for piece in pieces {
-    if piece is :full_copy(tile) { return tile }
-  }
+// A piece that's kept under another tile's name is no use to a reader.
+fn piece_of(log: Log, id: EntryId, tile_name: Str) -> Piece? {
+  update = try log.find(id)?.update
+  if update.tile_name == tile_name { update.piece } else { none }
+}
 
-  [:fragment(one), :fragment(other), ..] = pieces else return none
+// Returns the first survivor that has a full copy, or else the first two that have fragments.
+fn sources_without(lost: Server, also_lost: Server, pieces: [Piece?]) -> List<Server> {
+  holders = Server.all.filter(server => {
+    server != lost and server != also_lost and pieces[Int(server)] is not none
+  })
+
+  whole = holders.first_where(server => pieces[Int(server)] is some(:full_copy(_)))
+  if whole is some(server) { [server] } else { holders.first_items(2) }
+}
+
+fn recover(pieces: [Piece]) -> Tile? {
+  if pieces is [:full_copy(tile)] { return tile }
+
+  [:fragment(one), :fragment(other)] = pieces else return none
   if one.owner == other.owner or one.tile_size != other.tile_size { return none }
   Frozen.of(erasure.rebuild(one.value, other.value))
 }

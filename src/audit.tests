@@ -7,18 +7,19 @@ const marker = EntryId { position: 1, term: 1 }
 fn tile(text: Str) -> Tile { Frozen.of(copy text.bytes) }
 
 // `held` has a letter for each server: W for the whole tile, f for its fragment, x for a fragment
-// of some other tile, and - for nothing.
+// of some other tile, n for its fragment under the wrong name, and - for nothing.
 fn logs_holding(held: Str) -> List<Log> {
   Server.all.map(server => {
     var log = Log.new()
     piece: Piece = match held[Int(server)] {
       'W' => :full_copy(tile("roof"))
-      'f' => :fragment(Frozen.of(erasure.cut("roof".bytes, server)))
+      'f' | 'n' => :fragment(Frozen.of(erasure.cut("roof".bytes, server)))
       'x' => :fragment(Frozen.of(erasure.cut("wall".bytes, server)))
       else => return log
     }
 
-    log.append(Entry { term: 1, update: Update { tile_name: "hall", piece } })
+    tile_name = if held[Int(server)] == 'n' { "dock" } else { "hall" }
+    log.append(Entry { term: 1, update: Update { tile_name, piece } })
     log
   })
 }
@@ -44,6 +45,7 @@ test is_safe {
   "fff--" => false
   "WWf--" => false
   "fffx-" => false
+  "fffn-" => false
 }
 
 test "it notices two leaders in a term, and two entries at a position" {

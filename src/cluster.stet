@@ -96,6 +96,8 @@ fn Cluster.act(edit self, server: Server, action: fn(edit Node, edit Outbox)) {
     @audit.check_event(term, event, logs_of(@nodes))
     @records.push(Record { server, term, event })
   }
+
+  @audit.check_changes(server, logs_of(@nodes))
 }
 
 fn logs_of(nodes: [Node]) -> [read Log; server_count] {

@@ -1,4 +1,4 @@
-import ./node { damage_node }
+import ./node { commit_early, damage_node, shrink_early }
 import ./servers { ServerSet }
 
 // Returns a cluster in which A has just been elected.
@@ -281,4 +281,25 @@ test "the audit is shown each election and each discard" {
   cluster.run_for(20)
   cluster.act(:b, (edit _node, edit out) => out.events.append([:elected, :discarded(id)]))
   expect cluster.audit.violations == [:two_leaders(1), :committed_and_discarded(id)]
+}
+
+test "the audit notices a spell when an update is unsafe, though it's safe again by the end" {
+  var cluster = led_by_a(1)
+  for server in [Server.d, :e] { cluster.crash(server) }
+  id = cluster.put("hall", hall)
+  cluster.run_for(500)
+  cluster.act(:c, (edit node, edit _out) => shrink_early(edit node))
+  expect cluster.bytes_held(id) == [20, 20, 10, 0, 0]
+
+  for server in [Server.d, :e] { cluster.restart(server) }
+  cluster.run_for(500)
+  expect cluster.bytes_held(id) == [10, 10, 10, 10, 10]
+  expect cluster.audit.violations == [:unrecoverable(id, :a, :b)]
+}
+
+test "the audit notices a server that commits an entry before any leader has" {
+  var cluster = led_by_a(1)
+  id = cluster.put("hall", hall)
+  cluster.act(:a, (edit node, edit _out) => commit_early(edit node))
+  expect cluster.audit.violations == [:disagreement(id.position)]
 }

@@ -17,6 +17,7 @@ pub data EntryId { position: Size, term: Term }
 pub data Tip { term: Term, size: Size }
 
 pub fn Entry.is_fragment(self) -> Bool { @update?.piece is some(:fragment(_)) }
+pub fn Entry.is_full_copy(self) -> Bool { @update?.piece is some(:full_copy(_)) }
 
 // Returns the entry with only this server's fragment.
 pub fn Entry.cut_for(self, server: Server) -> Entry {
@@ -35,6 +36,10 @@ pub type Log {
   // full copies of those again, so they're kept as fragments.
   pub readonly settled: Size = 0,
 
+  // The position of each entry that has been replaced or removed, in the order that it happened.
+  // It tells the audit where to look, so that it needn't read every disk after every step.
+  pub readonly rewrites: List<Size> = [],
+
   last_committed: Map<Text, Size> = Map(),  // the position of each tile's last committed update
 }
   claim @settled <= @committed <= @entries.size
@@ -43,6 +48,14 @@ pub type Log {
   claim every method {
     @committed >= old @committed and every position in 0..old @committed {
       @entries[position].term == (old @entries)[position].term
+    }
+  }
+
+  // No entry is replaced or removed without being added to `rewrites`.
+  claim every method {
+    (old @rewrites).is_prefix_of(@rewrites) and every position, entry in old @entries {
+      @entries.get(position) == entry
+        or any at in old @rewrites.size..@rewrites.size { @rewrites[at] == position }
     }
   }
 
@@ -95,6 +108,7 @@ pub fn Log.append(edit self, take entry: Entry) { @entries.push(entry) }
 pub fn Log.discard_from(edit self, position: Size) {
   require position >= @committed
 
+  for removed in position..@size() { @rewrites.push(removed) }
   @entries.truncate(position)
 }
 
@@ -108,6 +122,7 @@ pub fn Log.store(edit self, position: Size, take entry: Entry) {
   } else if not entry.is_fragment() and position >= @settled {
     // A fragment never replaces a full copy, which the leader may have counted on to commit.
     @entries[position] = entry
+    @rewrites.push(position)
   }
 }
 
@@ -136,6 +151,12 @@ pub fn Log.commit(edit self, size: Size) {
 pub fn Log.settle(edit self, size: Size, owner: Server) {
   require size <= @committed
 
-  for position in @settled..size { @entries[position] = @entries[position].cut_for(owner) }
+  for position in @settled..size {
+    if @entries[position].is_full_copy() {
+      @entries[position] = @entries[position].cut_for(owner)
+      @rewrites.push(position)
+    }
+  }
+
   @settled = max(@settled, size)
 }

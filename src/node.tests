@@ -140,3 +140,8 @@ test "a marker on three servers doesn't commit the fragments that they hold befo
 }
 
 pub fn damage_node(edit node: Node, position: Size) { damage_log(edit node.log, position) }
+
+// These two break the rules, by changing the log when no leader has said to.
+pub fn shrink_early(edit node: Node) { node.log.settle(node.log.committed, node.id) }
+
+pub fn commit_early(edit node: Node) { node.log.commit(node.log.size()) }
