@@ -51,6 +51,7 @@ spec fn coded_byte(tile: [u8], owner: Server, at: Int) -> u8 {
 }
 
 pub spec fn is_cut_from(fragment: Fragment, tile: [u8]) -> Bool {
+  opaque
   fragment.tile_size == tile.size
     and every at, byte in fragment.bytes { byte == coded_byte(tile, fragment.owner, at) }
 }
@@ -74,8 +75,23 @@ pub fn cut(tile: [u8], owner: Server) -> Fragment {
   Fragment { owner, tile_size: tile.size, bytes }
 }
 
+// Whether `rebuilt` is the one tile that both fragments can have been cut from.
+pub spec fn is_rebuilt_from(rebuilt: [u8], one: Fragment, other: Fragment) -> Bool {
+  opaque
+  every tile: List<u8> {
+    if is_cut_from(one, tile) and is_cut_from(other, tile) { rebuilt == tile }
+  }
+}
+
 pub fn rebuild(one: Fragment, other: Fragment) -> List<u8> {
   require one.owner != other.owner, one.tile_size == other.tile_size
+  claim is_rebuilt_from(result, one, other) by {
+    prove every tile: List<u8> {
+      if is_cut_from(one, tile) and is_cut_from(other, tile) { result == tile }
+    } by {
+      solving_gives_halves(tile, one, other)
+    }
+  }
 
   (to_first, to_second) = solve(one.owner, other.owner)
   paired = one.tile_size - one.bytes.size
@@ -87,16 +103,17 @@ pub fn rebuild(one: Fragment, other: Fragment) -> List<u8> {
 pub proof fn any_two_rebuild(tile: [u8], one: Server, other: Server) {
   require one != other
   claim rebuild(cut(tile, one), cut(tile, other)) == tile
+}
 
-  x = cut(tile, one)
-  y = cut(tile, other)
-  half = x.bytes.size
-  (to_first, to_second) = solve(one, other)
-  prove every at in 0..half {
-    mix(to_first, x.bytes[at], y.bytes[at]) == tile[at]
-      and mix(to_second, x.bytes[at], y.bytes[at]) == (tile.get(half + at) else 0)
+proof fn solving_gives_halves(tile: [u8], x: Fragment, y: Fragment) {
+  require x.owner != y.owner, is_cut_from(x, tile), is_cut_from(y, tile)
+
+  spec weights = solve(x.owner, y.owner)
+  claim every at in 0..x.bytes.size {
+    mix(weights.0, x.bytes[at], y.bytes[at]) == tile[at]
+      and mix(weights.1, x.bytes[at], y.bytes[at]) == (tile.get(x.bytes.size + at) else 0)
   } by {
-    solving_undoes_mixing(one, other, tile[at], tile.get(half + at) else 0)
+    solving_undoes_mixing(x.owner, y.owner, tile[at], tile.get(x.bytes.size + at) else 0)
   }
 }
 

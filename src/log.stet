@@ -19,8 +19,33 @@ pub data Tip { term: Term, size: Size }
 pub fn Entry.is_fragment(self) -> Bool { @update?.piece is some(:fragment(_)) }
 pub fn Entry.is_full_copy(self) -> Bool { @update?.piece is some(:full_copy(_)) }
 
+pub spec fn Entry.is_named(self, tile_name: Str) -> Bool {
+  @update is some(update) and update.tile_name == tile_name
+}
+
+// Whether it's a full copy of the update that `held` is a fragment of, going by their names.
+pub fn Entry.completes(self, held: Entry) -> Bool {
+  @term == held.term
+    and @update is some(update)
+    and update.piece is :full_copy(_)
+    and held.update is some(other)
+    and other.piece is :fragment(_)
+    and update.tile_name == other.tile_name
+}
+
+// Whether it's `whole` with the full copy cut down to this server's own fragment.
+pub spec fn Entry.is_cut_from(self, whole: Entry, server: Server) -> Bool {
+  whole.completes(self)
+    and whole.update is some(source)
+    and source.piece is :full_copy(tile)
+    and @update is some(update)
+    and update.piece.is_share_of(tile, server)
+}
+
 // Returns the entry with only this server's fragment.
 pub fn Entry.cut_for(self, server: Server) -> Entry {
+  claim if @is_full_copy() { result.is_cut_from(self, server) } else { result == self }
+
   update = @update else return self
   piece = Piece.fragment(update.piece.fragment_for(server))
   Entry { term: @term, update: Update { tile_name: update.tile_name, piece } }
@@ -44,11 +69,21 @@ pub type Log {
 }
   claim @settled <= @committed <= @entries.size
 
-  // A committed entry stays committed, and is never removed or replaced by another term's.
+  // A committed entry stays committed, and is never removed. It keeps its term and its tile's name,
+  // and its piece too, unless a fragment gives way to a full copy or the entry is settled.
   claim every method {
     @committed >= old @committed and every position in 0..old @committed {
-      @entries[position].term == (old @entries)[position].term
+      now = @entries[position]
+      was = (old @entries)[position]
+      now == was
+        or now.completes(was)
+        or (old @settled <= position < @settled and was.completes(now))
     }
+  }
+
+  // The index of tiles is never out of date.
+  claim every tile_name: Text {
+    is_last_update(@last_committed.get(tile_name), tile_name, @entries, @committed)
   }
 
   // No entry is replaced or removed without being added to `rewrites`.
@@ -58,6 +93,15 @@ pub type Log {
         or any at in old @rewrites.size..@rewrites.size { @rewrites[at] == position }
     }
   }
+
+// Whether a tile's last update before `end` is at `found`, or there's none if that's none.
+pub spec fn is_last_update(found: Size?, tile_name: Str, entries: [Entry], end: Int) -> Bool {
+  end <= entries.size
+    and (if found is some(position) { position < end and entries[position].is_named(tile_name) })
+    and every later in 0..end {
+      if entries[later].is_named(tile_name) { found is some(position) and later <= position }
+    }
+}
 
 pub fn Log.new() -> Log { Log {} }
 
@@ -82,6 +126,8 @@ pub fn Log.find(self, id: EntryId) -> read Entry? {
 
 // Returns the position of a tile's last update, whether or not that's committed.
 pub fn Log.find_last_update(self, tile_name: Str) -> Size? {
+  claim is_last_update(result, tile_name, @entries, @size())
+
   for position in reverse @committed..@size() {
     if @entries[position].update is some(update) and update.tile_name == tile_name {
       return position
@@ -115,11 +161,24 @@ pub fn Log.discard_from(edit self, position: Size) {
 // Stores an entry that a leader sent, in place of any that conflict with it.
 pub fn Log.store(edit self, position: Size, take entry: Entry) {
   require position <= @size()
+  claim @committed == old @committed and @settled == old @settled
+
+  // What's held only goes if it's from another term, or is a fragment that `entry` has in full.
+  claim @entries
+    == if (old @entries).get(position) is some(held) and held.term == entry.term {
+      if entry.completes(held) and position >= @settled {
+        (old @entries).with_item_at(position, entry)
+      } else {
+        old @entries
+      }
+    } else {
+      (old @entries)[..position] + [entry]
+    }
 
   if @find(EntryId { position, term: entry.term }) is none {
     @discard_from(position)
     @append(entry)
-  } else if not entry.is_fragment() and position >= @settled {
+  } else if entry.completes(@entries[position]) and position >= @settled {
     // A fragment never replaces a full copy, which the leader may have counted on to commit.
     @entries[position] = entry
     @rewrites.push(position)
@@ -150,6 +209,16 @@ pub fn Log.commit(edit self, size: Size) {
 // Cuts the first `size` entries down to the fragments of `owner`, whose log this is.
 pub fn Log.settle(edit self, size: Size, owner: Server) {
   require size <= @committed
+  claim @committed == old @committed and @settled == max(old @settled, size)
+
+  // Only a full copy among those entries changes, and it becomes the owner's fragment of that tile.
+  claim @entries.size == old @entries.size and every position, was in old @entries {
+    if old @settled <= position < size and was.is_full_copy() {
+      @entries[position].is_cut_from(was, owner)
+    } else {
+      @entries[position] == was
+    }
+  }
 
   for position in @settled..size {
     if @entries[position].is_full_copy() {

@@ -27,6 +27,13 @@ test "a full copy replaces a fragment, but a late fragment doesn't replace a ful
   expect log.entries == [full_copy(1)]
 }
 
+test "nothing takes a piece's place under the same id but a full copy with the same name" {
+  var log = Log { entries: [fragment(1), full_copy(1)] }
+  other = Update { tile_name: "dock", piece: :full_copy(Frozen.of(copy "pier".bytes)) }
+  log.store(each(0, 1), each(Entry { term: 1 }, Entry { term: 1, update: other }))
+  expect log.entries == [fragment(1), full_copy(1)]
+}
+
 test "a run of full copies goes on through a marker, and ends at a fragment" {
   log = Log { entries: [fragment(1), full_copy(1), Entry { term: 2 }, fragment(2), full_copy(2)] }
   expect [0, 1, 4, 5].map(start => log.end_of_full_copies(start, 5)) == [0, 3, 5, 5]

@@ -19,9 +19,27 @@ pub fn Piece.stored_size(self) -> Size {
   }
 }
 
+// Whether it's the whole tile, or else this server's own fragment of it.
+pub spec fn Piece.is_share_of(self, tile: Tile, server: Server) -> Bool {
+  match self {
+    :full_copy(whole) => whole == tile
+    :fragment(fragment) =>
+      fragment.owner == server and erasure.is_cut_from(fragment.value, tile.value)
+  }
+}
+
+// Whether `fragment` is this server's fragment of whatever tile the piece came from.
+pub spec fn Piece.has_as_fragment(self, fragment: Frozen<Fragment>, server: Server) -> Bool {
+  fragment.owner == server and match self {
+    :full_copy(tile) => erasure.is_cut_from(fragment.value, tile.value)
+    :fragment(held) => fragment == held
+  }
+}
+
 // Returns this server's fragment. Only a full copy can give another server's.
 pub fn Piece.fragment_for(self, server: Server) -> Frozen<Fragment> {
   require self is not :fragment(held) or held.owner == server
+  claim @has_as_fragment(result, server)
 
   match self {
     :full_copy(tile) => Frozen.of(erasure.cut(tile.value, server))
