@@ -2,7 +2,7 @@
 import ./erasure { Fragment }
 import ./followers { Follower, heartbeat_ticks }
 import ./log { Entry, EntryId, Log, Term, Update }
-import ./messages { Accepted, Append, Form, Outbox, Rejected }
+import ./messages { Accepted, Append, Form, Message, Outbox, Rejected }
 import ./pieces { Tile }
 import ./quorum { Holders }
 import ./reads { Reads }
@@ -11,10 +11,10 @@ import ./servers { Server, ServerSet, server_count }
 const max_batch_entries = 16
 
 pub type Leader {
-  id: Server,
-  term: Term,
-  followers: [Follower; server_count],  // The leader's own place isn't used.
-  reads: Reads,
+  pub readonly id: Server,
+  pub readonly term: Term,
+  pub readonly followers: [Follower; server_count],  // The leader's own place isn't used.
+  pub readonly reads: Reads,
   form: Form = :fragments,
   requested: Set<EntryId> = Set(),  // the entries that it has asked for since the last heartbeat
   ticks: Size = 0,
@@ -176,8 +176,38 @@ fn Leader.choose_form(edit self, log: Log, edit out: Outbox) {
   @form = form
 }
 
+// Whether a leader with this log may send a message.
+pub spec fn Leader.may_send(self, log: Log, receiver: Server, message: Message) -> Bool {
+  receiver != @id and message.term == @term and match message.body {
+    :append(append) => append.is_taken_from(log, receiver)
+    :request_fragment(_) => true
+    else => false
+  }
+}
+
+// Whether it's the same leader, and has learned nothing new about what the others hold.
+spec fn Leader.knows_the_same_as(self, earlier: Leader) -> Bool {
+  @id == earlier.id and @term == earlier.term and every at, follower in @followers {
+    follower.held == earlier.followers[at].held
+      and follower.committed == earlier.followers[at].committed
+      and follower.full_copies_end == earlier.followers[at].full_copies_end
+  }
+}
+
 // Sends and answers whatever has become possible.
 fn Leader.carry_on(edit self, log: Log, edit out: Outbox) {
+  claim @knows_the_same_as(old self)
+  claim every waiting in @reads.waiting { (old @reads.waiting).has(waiting) }
+  claim every sent in out.messages {
+    (old out.messages).has(sent) or @may_send(log, sent.0, sent.1)
+  }
+
+  claim every event in out.events {
+    (old out.events).has(event)
+      or event is :switched_to(_)
+      or (old @reads).is_answered_by(event, log)
+  }
+
   @choose_form(log, edit out)
   for server in Server.all {
     if server != @id { @send_append(server, log, edit out) }
@@ -188,6 +218,12 @@ fn Leader.carry_on(edit self, log: Log, edit out: Outbox) {
 }
 
 fn Leader.send_append(edit self, server: Server, log: Log, edit out: Outbox) {
+  require server != @id
+  claim @knows_the_same_as(old self) and @reads == old @reads and out.events == old out.events
+  claim every sent in out.messages {
+    (old out.messages).has(sent) or @may_send(log, sent.0, sent.1)
+  }
+
   follower = @followers[Int(server)]
 
   // Entries that it got as fragments, and that still aren't committed, are sent again in full.
@@ -207,6 +243,10 @@ fn Leader.send_append(edit self, server: Server, log: Log, edit out: Outbox) {
 
   var entries = List<Entry>()
   for position in start..end {
+    invariant entries.size == position - start and every offset, sent in entries {
+      sent == log.entries[start + offset] or sent.is_cut_from(log.entries[start + offset], server)
+    }
+
     // A committed entry is safe already, so a fragment is enough for a server that's catching up.
     needs_full_copy = @form == :full_copies and position >= log.committed
     entry = log.entries[position]
@@ -226,6 +266,11 @@ fn Leader.send_append(edit self, server: Server, log: Log, edit out: Outbox) {
 }
 
 fn Leader.request_rebuild(edit self, position: Size, log: Log, edit out: Outbox) {
+  claim @knows_the_same_as(old self) and @reads == old @reads and out.events == old out.events
+  claim every sent in out.messages {
+    (old out.messages).has(sent) or @may_send(log, sent.0, sent.1)
+  }
+
   entry = log.id_at(position)
   if not log.entries[position].is_fragment() or @requested.has(entry) { return }
 

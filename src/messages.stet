@@ -1,6 +1,6 @@
 // What the servers say to each other, and what they tell the outside world.
 import ./erasure { Fragment }
-import ./log { Entry, EntryId, Term, Tip }
+import ./log { Entry, EntryId, Log, Term, Tip }
 import ./pieces { Tile }
 import ./servers { Server }
 
@@ -18,6 +18,19 @@ pub type Body =
 
 // Asks a follower to store these entries, if its log reaches `after`.
 pub data Append { request: Size, after: Tip, entries: List<Entry>, committed: Size, settled: Size }
+
+// Whether it tells the truth about this log, and has for each entry either the log's full copy or
+// the receiver's own fragment of that.
+pub spec fn Append.is_taken_from(self, log: Log, receiver: Server) -> Bool {
+  @committed == log.committed
+    and @settled == log.settled
+    and log.reaches(@after)
+    and @after.size + @entries.size <= log.size()
+    and every offset, entry in @entries {
+      source = log.entries[@after.size + offset]
+      not source.is_fragment() and (entry == source or entry.is_cut_from(source, receiver))
+    }
+}
 
 // Says that the follower's disk has a piece of each of the leader's first `held` entries,
 // records the first `committed` as committed, and has full copies from there to `full_copies_end`.
@@ -45,6 +58,11 @@ pub fn Outbox.send(edit self, to: Server, term: Term, take body: Body) {
 }
 
 pub fn Outbox.send_to_others(edit self, sender: Server, term: Term, body: Body) {
+  claim @events == old @events
+  claim every sent in @messages {
+    (old @messages).has(sent) or (sent.0 != sender and sent.1 == Message { term, body })
+  }
+
   for server in Server.all {
     if server != sender { @send(server, term, body) }
   }

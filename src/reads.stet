@@ -2,18 +2,23 @@
 //
 // A read adds a marker to the log, and gets the tile's last version before that marker. It's only
 // answered once the marker is committed, which a leader that has been replaced can't achieve.
-import ./log { EntryId, Log }
-import ./messages { Outbox }
+import ./log { EntryId, Log, is_last_update }
+import ./messages { Event, Outbox }
 import ./pieces { Tile }
 
-type Answer = known(Tile?) | being_rebuilt(position: Size)
-data Read { marker: EntryId, answer: Answer }
+pub type Answer = known(Tile?) | being_rebuilt(position: Size)
+pub data Read { marker: EntryId, answer: Answer }
 
-pub type Reads { waiting: List<Read> = [] }
+pub type Reads { pub readonly waiting: List<Read> = [] }
 
 pub fn Reads.new() -> Reads { Reads {} }
 
 pub fn Reads.begin(edit self, tile_name: Str, marker: EntryId, log: Log) {
+  claim every waiting in @waiting {
+    (old @waiting).has(waiting)
+      or (waiting.marker == marker and waiting.answer.is_last_version(tile_name, log))
+  }
+
   @waiting.push(Read { marker, answer: look_up(tile_name, log) })
 }
 
@@ -26,12 +31,32 @@ pub fn Reads.positions_to_rebuild(self) -> List<Size> {
 }
 
 pub fn Reads.note_rebuilt(edit self, position: Size, tile: Tile) {
+  claim every waiting in @waiting {
+    (old @waiting).has(waiting)
+      or (waiting.answer == :known(tile)
+        and (old @waiting).has(Read { marker: waiting.marker, answer: :being_rebuilt(position) }))
+  }
+
   for edit waiting in @waiting {
     if waiting.answer == :being_rebuilt(position) { waiting.answer = :known(tile) }
   }
 }
 
+// Whether this event answers one of the reads with the tile that it found, once its marker is
+// committed.
+pub spec fn Reads.is_answered_by(self, event: Event, log: Log) -> Bool {
+  event is :answered(marker, tile)
+    and marker.position < log.committed
+    and @waiting.has(Read { marker, answer: :known(tile) })
+}
+
 pub fn Reads.answer_ready(edit self, log: Log, edit out: Outbox) {
+  claim every waiting in @waiting { (old @waiting).has(waiting) }
+  claim out.messages == old out.messages
+  claim every event in out.events {
+    (old out.events).has(event) or (old self).is_answered_by(event, log)
+  }
+
   for waiting in replace(edit @waiting, []) {
     if waiting.marker.position < log.committed and waiting.answer is :known(tile) {
       out.events.push(:answered(waiting.marker, tile))
@@ -41,7 +66,21 @@ pub fn Reads.answer_ready(edit self, log: Log, edit out: Outbox) {
   }
 }
 
+// Whether it's the tile's last update in this log, or says that there's none.
+pub spec fn Answer.is_last_version(self, tile_name: Str, log: Log) -> Bool {
+  match self {
+    :known(none) => is_last_update(none, tile_name, log.entries, log.size())
+    :known(some(tile)) => any position in 0..log.size() {
+      is_last_update(position, tile_name, log.entries, log.size())
+        and log.entries[position].update?.piece == :full_copy(tile)
+    }
+    :being_rebuilt(position) => is_last_update(position, tile_name, log.entries, log.size())
+  }
+}
+
 fn look_up(tile_name: Str, log: Log) -> Answer {
+  claim result.is_last_version(tile_name, log)
+
   position = log.find_last_update(tile_name) else return :known(none)
   update = log.entries[position].update else panic("the entry that was found is an update")
   match update.piece {
