@@ -185,9 +185,33 @@ pub fn Log.store(edit self, position: Size, take entry: Entry) {
   }
 }
 
+// Whether this log has a fragment of the entry, which makes `tile` along with the other one.
+pub spec fn Log.gives(self, id: EntryId, other: Fragment, tile: Tile) -> Bool {
+  @find(id)?.update?.piece is some(:fragment(own))
+    and erasure.is_rebuilt_from(tile.value, own.value, other)
+}
+
+// Whether `entry` is this log's entry with that id, once it has been rebuilt.
+pub spec fn Log.is_rebuilt_as(self, id: EntryId, other: Fragment, entry: Entry) -> Bool {
+  entry.update?.piece is some(:full_copy(tile))
+    and @gives(id, other, tile)
+    and entry.completes(@entries[id.position])
+}
+
 // Returns an entry's tile, from this server's fragment and another's, or none if the log has no
 // such fragment. The log keeps the full copy until the entry is settled.
 pub fn Log.rebuild(edit self, id: EntryId, other: Fragment) -> Tile? {
+  claim (result is not none) == ((old self).find(id) is some(entry) and entry.is_fragment())
+  claim if result is some(tile) { (old self).gives(id, other, tile) }
+  claim @committed == old @committed and @settled == old @settled
+  claim @entries.size == old @entries.size and every position, entry in @entries {
+    if result is not none and position == id.position and position >= @settled {
+      (old self).is_rebuilt_as(id, other, entry)
+    } else {
+      entry == (old @entries)[position]
+    }
+  }
+
   update = try @find(id)?.update
   :fragment(own) = update.piece else return none
   tile = Frozen.of(erasure.rebuild(own.value, other))
@@ -204,6 +228,15 @@ pub fn Log.commit(edit self, size: Size) {
   }
 
   @committed = max(@committed, size)
+}
+
+// Whether it has these entries, except that some settled ones may be cut down to `owner`'s
+// fragments.
+pub spec fn Log.is_settled_from(self, entries: [Entry], owner: Server) -> Bool {
+  @entries.size == entries.size and every position, entry in @entries {
+    entry == entries[position]
+      or (position < @settled and entry.is_cut_from(entries[position], owner))
+  }
 }
 
 // Cuts the first `size` entries down to the fragments of `owner`, whose log this is.

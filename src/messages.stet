@@ -32,6 +32,42 @@ pub spec fn Append.is_taken_from(self, log: Log, receiver: Server) -> Bool {
     }
 }
 
+// Returns the entry that it has for this position in the log.
+pub spec fn Append.entry_at(self, position: Int) -> Entry? { @entries.get(position - @after.size) }
+
+// Whether it has another term's entry in place of one of the log's, at `position` or before.
+pub spec fn Append.conflicts_by(self, position: Int, log: Log) -> Bool {
+  any earlier in 0..min(position + 1, log.size()) {
+    @entry_at(earlier) is some(sent) and sent.term != log.entries[earlier].term
+  }
+}
+
+// Whether `entries` are the log's, after it has stored those that were sent for before `end`.
+pub spec fn Append.is_stored_up_to(self, end: Int, log: Log, entries: [Entry]) -> Bool {
+  has_conflict = @conflicts_by(end - 1, log)
+  entries.size == (if has_conflict { end } else { max(end, log.size()) })
+    and (every position in @after.size..min(end, entries.size) {
+      @entry_at(position)?.term == entries[position].term
+    })
+    and (every position, entry in entries {
+      log.entries.get(position) == entry or (position < end and @entry_at(position) == entry)
+    })
+    and every position, held in log.entries {
+      (position < entries.size and (entries[position] == held or entries[position].completes(held)))
+        or (position >= log.committed and @conflicts_by(min(position, end - 1), log))
+    }
+}
+
+// Whether a follower that accepts it may go from the one log to the other.
+pub spec fn Append.turns(self, log: Log, later: Log, owner: Server) -> Bool {
+  end = @after.size + @entries.size
+  later.committed == max(log.committed, min(@committed, end))
+    and later.settled == max(log.settled, @settled)
+    and any stored: List<Entry> {
+      @is_stored_up_to(end, log, stored) and later.is_settled_from(stored, owner)
+    }
+}
+
 // Says that the follower's disk has a piece of each of the leader's first `held` entries,
 // records the first `committed` as committed, and has full copies from there to `full_copies_end`.
 pub data Accepted { request: Size, held: Size, committed: Size, full_copies_end: Size }

@@ -159,6 +159,13 @@ fn Node.answer_fragment_request(self, entry: EntryId) -> Body {
       and @log.entries[entry.position].term == entry.term
       and @log.entries[entry.position].update is not none)
 
+  // Otherwise it answers with its own fragment of that entry.
+  claim result == :lacks(entry)
+    or (result is :has_fragment(answered, fragment)
+      and answered == entry
+      and @log.find(entry)?.update is some(held)
+      and held.piece.has_as_fragment(fragment, @id))
+
   update = @log.find(entry)?.update else return :lacks(entry)
   :has_fragment(entry, update.piece.fragment_for(@id))
 }
@@ -197,13 +204,24 @@ fn answer_append(edit log: Log, owner: Server, append: Append) -> Body {
       }
   }
 
+  claim if (old log).reaches(append.after) {
+    result is :accepted(_) and append.turns(old log, log, owner)
+  } else {
+    result is :rejected(_) and identical(log, old log)
+  }
+
   if not log.reaches(append.after) {
     // If the logs conflict, the committed entries are the ones that are sure to match.
     retry_from = if log.size() < append.after.size { log.size() } else { log.committed }
     return :rejected(Rejected { request: append.request, retry_from })
   }
 
-  for offset, entry in append.entries { log.store(append.after.size + offset, entry) }
+  for offset, entry in append.entries {
+    invariant log.committed == old log.committed and log.settled == old log.settled
+    invariant append.is_stored_up_to(append.after.size + offset, old log, log.entries)
+
+    log.store(append.after.size + offset, entry)
+  }
 
   // Entries past this point may be left over from another leader.
   held = append.after.size + append.entries.size

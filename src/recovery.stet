@@ -6,20 +6,48 @@
 import ./erasure { Fragment }
 import ./followers { heartbeat_ticks }
 import ./log { EntryId, Log, Term }
-import ./messages { Outbox }
+import ./messages { Message, Outbox }
 import ./quorum
 import ./servers { Server, ServerSet }
 
 pub type Recovery {
-  id: Server,
-  term: Term,
+  pub readonly id: Server,
+  pub readonly term: Term,
 
   // For each entry that's still to be rebuilt, the servers that replied that they have none of it.
-  lacking: Map<EntryId, ServerSet>,
+  pub readonly lacking: Map<EntryId, ServerSet>,
   ticks: Size = 0,
 }
 
+// Whether the entries that it's waiting for are exactly the log's uncommitted fragments.
+pub spec fn Recovery.is_for(self, log: Log) -> Bool {
+  (every entry, _ in @lacking {
+    log.committed <= entry.position < log.size()
+      and log.entries[entry.position].term == entry.term
+      and log.entries[entry.position].is_fragment()
+  })
+    and every position in log.committed..log.size() {
+      if log.entries[position].is_fragment() { @lacking.has(log.id_at(position)) }
+    }
+}
+
+// Whether it has recorded a reply from this server that it has none of the entry.
+pub spec fn Recovery.has_heard(self, server: Server, entry: EntryId) -> Bool {
+  @lacking.get(entry) is some(servers) and servers.has(server)
+}
+
+pub spec fn Recovery.may_send(self, receiver: Server, message: Message) -> Bool {
+  receiver != @id and message.term == @term and message.body is :request_fragment(_)
+}
+
 pub fn Recovery.begin(id: Server, term: Term, log: Log, edit out: Outbox) -> Recovery {
+  claim result.id == id and result.term == term and result.is_for(log)
+  claim every _, servers in result.lacking { servers.count() == 0 }
+  claim out.events == old out.events
+  claim every sent in out.messages {
+    (old out.messages).has(sent) or result.may_send(sent.0, sent.1)
+  }
+
   var recovery = Recovery { id, term, lacking: Map() }
   for position in log.committed..log.size() {
     if log.entries[position].is_fragment() {
@@ -45,6 +73,9 @@ pub fn Recovery.handle_fragment(
   edit log: Log,
   edit out: Outbox,
 ) {
+  claim if (old self).is_for(old log) { @is_for(log) }
+  claim every other, servers in @lacking { (old @lacking).get(other) == servers }
+
   if @lacking.swap_remove(entry) is none { return }
 
   tile = log.rebuild(entry, fragment) else panic("an entry that's being recovered is a fragment")
@@ -65,6 +96,23 @@ pub fn Recovery.handle_lack(
       and (any other: Server { other != sender and earlier.has(other) })
       and log.entries == (old log.entries)[..entry.position])
 
+  // It announces a discard only then, and only for that entry and those after it.
+  claim every event in out.events {
+    (old out.events).has(event)
+      or (event is :discarded(gone)
+        and gone.position >= entry.position
+        and log.entries != old log.entries)
+  }
+
+  claim if (old self).is_for(old log) { @is_for(log) }
+  claim every other: EntryId {
+    every server: Server {
+      if @has_heard(server, other) {
+        (old self).has_heard(server, other) or (server == sender and other == entry)
+      }
+    }
+  }
+
   edit lacking = @lacking.get(entry) else return
   lacking.add(sender)
   if not quorum.proves_never_committed(lacking) { return }
@@ -76,5 +124,8 @@ pub fn Recovery.handle_lack(
 }
 
 fn Recovery.request_fragments(self, edit out: Outbox) {
+  claim out.events == old out.events
+  claim every sent in out.messages { (old out.messages).has(sent) or @may_send(sent.0, sent.1) }
+
   for entry, _ in @lacking { out.send_to_others(@id, @term, :request_fragment(entry)) }
 }
