@@ -4,7 +4,7 @@ import ./audit { Audit }
 import ./log { EntryId, Log, Term }
 import ./messages { Event, Message, Outbox }
 import ./network { Network, Packet }
-import ./node { Node, tick_ms }
+import ./node { Input, Node, tick_ms }
 import ./pieces { Tile }
 import ./servers { Server, server_count }
 
@@ -28,8 +28,8 @@ pub fn Cluster.new(seed: Int) -> Cluster {
 pub fn Cluster.is_running(self, server: Server) -> Bool { @is_up[Int(server)] }
 
 pub fn Cluster.crash(edit self, server: Server) {
+  _ = @act(server, :crash)
   @is_up[Int(server)] = false
-  @nodes[Int(server)].restart()
 }
 
 pub fn Cluster.restart(edit self, server: Server) { @is_up[Int(server)] = true }
@@ -43,22 +43,18 @@ pub fn Cluster.leader(self) -> Server? {
 pub fn Cluster.leader_term(self) -> Term? { @nodes[Int(try @leader())].term }
 
 // Makes a server's election timer run out now.
-pub fn Cluster.start_election(edit self, server: Server) {
-  @act(server, (edit node, edit out) => node.start_election(edit out))
-}
+pub fn Cluster.start_election(edit self, server: Server) { _ = @act(server, :election) }
 
 // Hands an update to a server, and returns none if it can't take it.
 pub fn Cluster.submit(edit self, server: Server, tile_name: Str, tile: Tile) -> EntryId? {
-  var id: EntryId? = none
-  @act(server, (edit node, edit out) => { id = node.submit(tile_name, tile, edit out) })
+  id = @act(server, :update(tile_name, tile))
   if id is some(submitted) { @audit.note_update(submitted, tile_name, tile) }
   id
 }
 
 // Asks a server for a tile, and returns none if it can't take the request.
 pub fn Cluster.begin_read(edit self, server: Server, tile_name: Str) -> EntryId? {
-  var marker: EntryId? = none
-  @act(server, (edit node, edit out) => { marker = node.begin_read(tile_name, edit out) })
+  marker = @act(server, :reading(tile_name))
   if marker is some(begun) { @audit.note_read(begun, tile_name) }
   marker
 }
@@ -70,11 +66,11 @@ pub fn Cluster.run_for(edit self, ms: Int) {
 pub fn Cluster.run_one_ms(edit self) {
   @network.advance_one_ms()
   while @network.receive() is some(packet) {
-    @act(packet.to, (edit node, edit out) => node.receive(packet.from, packet.message, edit out))
+    _ = @act(packet.to, :message(packet.from, packet.message))
   }
 
   if @network.now_ms % tick_ms == 0 {
-    for server in Server.all { @act(server, (edit node, edit out) => node.tick(edit out)) }
+    for server in Server.all { _ = @act(server, :tick) }
   }
 }
 
@@ -84,11 +80,16 @@ pub fn Cluster.audit_logs(edit self) { @audit.check_logs(logs_of(@nodes)) }
 pub fn Cluster.take_records(edit self) -> List<Record> { replace(edit @records, []) }
 
 // Lets a server do one thing, unless it's down, and carries out what it asks for.
-fn Cluster.act(edit self, server: Server, action: fn(edit Node, edit Outbox)) {
-  if not @is_running(server) { return }
+fn Cluster.act(edit self, server: Server, input: Input) -> EntryId? {
+  if not @is_running(server) { return none }
 
   var out = Outbox {}
-  action(edit @nodes[Int(server)], edit out)
+  id = @nodes[Int(server)].handle(input, edit out)
+  @carry_out(server, out)
+  id
+}
+
+fn Cluster.carry_out(edit self, server: Server, out: Outbox) {
   for (to, message) in out.messages { @network.send(Packet { from: server, to, message }) }
 
   term = @nodes[Int(server)].term

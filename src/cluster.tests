@@ -271,7 +271,7 @@ test "the audit is shown each commit" {
   for server in [Server.d, :e] { cluster.crash(server) }
   id = cluster.put("hall", hall)
   cluster.run_for(20)
-  cluster.act(:a, (edit _node, edit out) => out.events.push(:committed(id)))
+  cluster.carry_out(:a, Outbox { events: [:committed(id)] })
   expect cluster.audit.violations == [:unrecoverable(id, :a, :b), :unrecoverable(id, :a, :c)]
 }
 
@@ -279,7 +279,7 @@ test "the audit is shown each election and each discard" {
   var cluster = led_by_a(1)
   id = cluster.put("hall", hall)
   cluster.run_for(20)
-  cluster.act(:b, (edit _node, edit out) => out.events.append([:elected, :discarded(id)]))
+  cluster.carry_out(:b, Outbox { events: [:elected, :discarded(id)] })
   expect cluster.audit.violations == [:two_leaders(1), :committed_and_discarded(id)]
 }
 
@@ -288,7 +288,8 @@ test "the audit notices a spell when an update is unsafe, though it's safe again
   for server in [Server.d, :e] { cluster.crash(server) }
   id = cluster.put("hall", hall)
   cluster.run_for(500)
-  cluster.act(:c, (edit node, edit _out) => shrink_early(edit node))
+  shrink_early(edit cluster.nodes[Int(Server.c)])
+  _ = cluster.act(:c, :tick)
   expect cluster.bytes_held(id) == [20, 20, 10, 0, 0]
 
   for server in [Server.d, :e] { cluster.restart(server) }
@@ -300,6 +301,7 @@ test "the audit notices a spell when an update is unsafe, though it's safe again
 test "the audit notices a server that commits an entry before any leader has" {
   var cluster = led_by_a(1)
   id = cluster.put("hall", hall)
-  cluster.act(:a, (edit node, edit _out) => commit_early(edit node))
+  commit_early(edit cluster.nodes[Int(Server.a)])
+  _ = cluster.act(:a, :tick)
   expect cluster.audit.violations == [:disagreement(id.position)]
 }

@@ -5,7 +5,7 @@ import ./log { Entry, EntryId, Log, Term, Update }
 import ./messages { Accepted, Append, Form, Message, Outbox, Rejected }
 import ./pieces { Tile }
 import ./quorum { Holders }
-import ./reads { Reads }
+import ./reads { Read, Reads }
 import ./servers { Server, ServerSet, server_count }
 
 const max_batch_entries = 16
@@ -59,6 +59,27 @@ pub fn Leader.tick(edit self, log: Log, edit out: Outbox) {
   @carry_on(log, edit out)
 }
 
+// Whether the replies that it has recorded let it commit and settle as far as `later` has.
+pub spec fn Leader.may_advance(self, log: Log, later: Log) -> Bool {
+  opaque
+  last = later.committed - 1
+  holders = Holders {
+    any_piece: ServerSet.those(server => server == @id or last < @followers[Int(server)].held),
+    full_copy: ServerSet.those(
+      server => server == @id or last < @followers[Int(server)].full_copies_end
+    ),
+  }
+
+  later.is_settled_from(log.entries, @id)
+    and (later.committed == log.committed
+      or (later.committed > log.committed
+        and later.entries[last].term == @term
+        and quorum.is_safe_to_commit(holders)))
+    and (later.settled == log.settled or every server: Server {
+      server == @id or later.settled <= @followers[Int(server)].committed
+    })
+}
+
 pub fn Leader.handle_accepted(
   edit self,
   sender: Server,
@@ -66,6 +87,14 @@ pub fn Leader.handle_accepted(
   edit log: Log,
   edit out: Outbox,
 ) {
+  claim @may_advance(old log, log)
+  claim every event in out.events {
+    (old out.events).has(event)
+      or event is :switched_to(_)
+      or (old @reads).is_answered_by(event, log)
+      or (event is :committed(id) and id.position < log.committed and log.find(id) is not none)
+  }
+
   @followers[Int(sender)].note_accepted(reply)
   @commit(edit log, edit out)
   @settle(edit log)
@@ -90,6 +119,18 @@ pub fn Leader.handle_fragment(
   edit log: Log,
   edit out: Outbox,
 ) {
+  claim every event in out.events {
+    (old out.events).has(event) or match event {
+      :switched_to(_) => true
+      :rebuilt(id, tile) => id == entry and (old log).gives(entry, fragment, tile)
+      :answered(marker, answer) => marker.position < log.committed
+        and (old @reads).awaits(Read { marker, answer: :known(answer) }, old log, entry, fragment)
+      else => false
+    }
+  }
+
+  claim every waiting in @reads.waiting { (old @reads).awaits(waiting, old log, entry, fragment) }
+
   if not @requested.swap_remove(entry) { return }
 
   tile = log.rebuild(entry, fragment) else return

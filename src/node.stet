@@ -8,13 +8,23 @@ import ./messages { Accepted, Append, Body, Message, Outbox, Rejected }
 import ./pieces { Tile }
 import ./quorum
 import ./recovery { Recovery }
+import ./safety/rules { Turn, is_fair_turn }
 import ./servers { Server, ServerSet }
 
 pub const tick_ms = 10
 const min_election_ticks = 30
 const max_election_ticks = 60
 
-type Role = follower | candidate(votes: ServerSet) | recovering(Recovery) | leader(Leader)
+// All that can happen to a server.
+pub type Input =
+  | tick
+  | election  // Its election timer runs out early.
+  | crash
+  | message(sender: Server, Message)
+  | update(tile_name: Text, Tile)
+  | reading(tile_name: Text)
+
+pub type Role = follower | candidate(votes: ServerSet) | recovering(Recovery) | leader(Leader)
 
 pub type Node {
   pub readonly id: Server,
@@ -24,10 +34,21 @@ pub type Node {
   pub readonly voted_for: Server? = none,
   pub readonly log: Log = Log.new(),
 
-  role: Role = :follower,
+  pub readonly role: Role = :follower,
   ticks_to_election: Int = 0,
   rng: random.Rng,
 }
+  // A new leader waits for exactly its uncommitted fragments, and has none once it takes office.
+  claim if @role is :recovering(recovery) {
+    recovery.id == @id and recovery.term == @term and recovery.is_for(@log)
+  }
+
+  claim if @role is :leader(leader) {
+    leader.id == @id
+      and leader.term == @term
+      and every position in @log.committed..@log.size() { not @log.entries[position].is_fragment() }
+  }
+
   // A server never goes back to an earlier term, or changes its vote within one.
   claim every method {
     @term > old @term
@@ -40,8 +61,25 @@ pub fn Node.new(id: Server, take rng: random.Rng) -> Node {
   node
 }
 
+// Returns the id of the update or the read, if that's the input and this server is the leader.
+pub fn Node.handle(edit self, input: Input, edit out: Outbox) -> EntryId? {
+  claim is_fair_turn(old self, old out, input, self, out)
+  claim result == Turn { was: old self, input, now: self, out }.receipt()
+
+  match input {
+    :tick => @tick(edit out)
+    :election => @start_election(edit out)
+    :crash => @restart()
+    :message(sender, message) => @receive(sender, message, edit out)
+    :update(tile_name, tile) => return @submit(tile_name, tile, edit out)
+    :reading(tile_name) => return @begin_read(tile_name, edit out)
+  }
+
+  none
+}
+
 // Forgets all that isn't on the disk.
-pub fn Node.restart(edit self) {
+fn Node.restart(edit self) {
   @role = :follower
   @postpone_election()
 }
@@ -50,7 +88,9 @@ pub fn Node.restart(edit self) {
 pub fn Node.is_leader(self) -> Bool { @role is :leader(_) }
 
 // Starts to replicate an update, or returns none if this server isn't the leader.
-pub fn Node.submit(edit self, tile_name: Str, tile: Tile, edit out: Outbox) -> EntryId? {
+fn Node.submit(edit self, tile_name: Str, tile: Tile, edit out: Outbox) -> EntryId? {
+  claim is_fair_turn(old self, old out, :update(tile_name, tile), self, out)
+
   if edit @role is :leader(leader) {
     leader.submit(tile_name, tile, edit @log, edit out)
   } else {
@@ -59,7 +99,9 @@ pub fn Node.submit(edit self, tile_name: Str, tile: Tile, edit out: Outbox) -> E
 }
 
 // Starts to read a tile, or returns none if this server isn't the leader.
-pub fn Node.begin_read(edit self, tile_name: Str, edit out: Outbox) -> EntryId? {
+fn Node.begin_read(edit self, tile_name: Str, edit out: Outbox) -> EntryId? {
+  claim is_fair_turn(old self, old out, :reading(tile_name), self, out)
+
   if edit @role is :leader(leader) {
     leader.begin_read(tile_name, edit @log, edit out)
   } else {
@@ -67,7 +109,9 @@ pub fn Node.begin_read(edit self, tile_name: Str, edit out: Outbox) -> EntryId? 
   }
 }
 
-pub fn Node.tick(edit self, edit out: Outbox) {
+fn Node.tick(edit self, edit out: Outbox) {
+  claim is_fair_turn(old self, old out, :tick, self, out)
+
   match edit @role {
     :leader(leader) => leader.tick(@log, edit out)
     :recovering(recovery) => recovery.tick(edit out)
@@ -78,7 +122,7 @@ pub fn Node.tick(edit self, edit out: Outbox) {
   }
 }
 
-pub fn Node.start_election(edit self, edit out: Outbox) {
+fn Node.start_election(edit self, edit out: Outbox) {
   @term += 1
   @voted_for = @id
   @role = :candidate(ServerSet.of([@id]))
@@ -86,7 +130,11 @@ pub fn Node.start_election(edit self, edit out: Outbox) {
   out.send_to_others(@id, @term, :request_vote(@log.tip()))
 }
 
-pub fn Node.receive(edit self, sender: Server, message: Message, edit out: Outbox) {
+fn Node.receive(edit self, sender: Server, message: Message, edit out: Outbox) {
+  claim is_fair_turn(old self, old out, :message(sender, message), self, out) by {
+    cases message.body
+  }
+
   // Once a server has heard of a term, nothing from an earlier one has any effect on it.
   claim @term == max(old @term, message.term)
   claim if message.term < old @term { identical(self, old self) and identical(out, old out) }
@@ -126,9 +174,9 @@ pub fn Node.receive(edit self, sender: Server, message: Message, edit out: Outbo
 fn Node.enter_term(edit self, term: Term) {
   require term > @term
 
+  if @role is :recovering(_) | :leader(_) { @postpone_election() }
   @term = term
   @voted_for = none
-  if @role is :recovering(_) | :leader(_) { @postpone_election() }
   @role = :follower
 }
 

@@ -2,6 +2,7 @@
 //
 // A read adds a marker to the log, and gets the tile's last version before that marker. It's only
 // answered once the marker is committed, which a leader that has been replaced can't achieve.
+import ./erasure { Fragment }
 import ./log { EntryId, Log, is_last_update }
 import ./messages { Event, Outbox }
 import ./pieces { Tile }
@@ -28,6 +29,20 @@ pub fn Reads.positions_to_rebuild(self) -> List<Size> {
   } else {
     none
   })
+}
+
+// Whether it's one of these reads, perhaps with its tile rebuilt from this fragment of the entry.
+pub spec fn Reads.awaits(
+  self,
+  waiting: Read,
+  log: Log,
+  entry: EntryId,
+  fragment: Fragment,
+) -> Bool {
+  @waiting.has(waiting)
+    or (waiting.answer is :known(some(tile))
+      and log.gives(entry, fragment, tile)
+      and @waiting.has(Read { marker: waiting.marker, answer: :being_rebuilt(entry.position) }))
 }
 
 pub fn Reads.note_rebuilt(edit self, position: Size, tile: Tile) {

@@ -1,0 +1,268 @@
+// What one server may do in one turn, going only by what it has and what it's told. `Node.handle`
+// is proved to keep these rules, and they're all that the rest of the proof knows of its code.
+import /src/leader { Leader }
+import /src/log { Entry, EntryId }
+import /src/messages { Body, Event, Message, Outbox }
+import /src/node { Input, Node, Role }
+import /src/quorum
+import /src/reads { Read }
+import /src/servers { Server, ServerSet }
+import ./history { Ballot, Origin }
+import ./matching
+
+pub spec data Turn { was: Node, input: Input, now: Node, out: Outbox }
+
+// Whether a turn keeps the rules, if it began with an empty outbox.
+pub spec fn is_fair_turn(
+  was: Node,
+  earlier_out: Outbox,
+  input: Input,
+  now: Node,
+  out: Outbox,
+) -> Bool {
+  if earlier_out.messages.is_empty() and earlier_out.events.is_empty() {
+    Turn { was, input, now, out }.keeps_rules()
+  }
+}
+
+pub spec fn Turn.keeps_rules(self) -> Bool {
+  @now.id == @was.id
+    and @now.term >= @was.term
+    and @keeps_vote_rule()
+    and @keeps_role_rule()
+    and @keeps_log_rule()
+    and (every sent in @out.messages { @may_send(sent.0, sent.1) })
+    and every event in @out.events { @may_announce(event) }
+}
+
+// Returns what it was told, unless that was from an earlier term.
+pub spec fn Turn.heard(self) -> Body? {
+  if @input is :message(_, message) and message.term == @now.term { message.body } else { none }
+}
+
+pub spec fn Turn.sender(self) -> Server {
+  if @input is :message(sender, _) { sender } else { @was.id }
+}
+
+// A server begins each term as a follower that hasn't voted.
+pub spec fn Turn.earlier_role(self) -> Role {
+  if @now.term == @was.term { @was.role } else { :follower }
+}
+
+pub spec fn Turn.earlier_vote(self) -> Server? {
+  if @now.term == @was.term { @was.voted_for } else { none }
+}
+
+// The ballot that it casts, if it votes in this turn.
+pub spec fn Turn.ballot(self) -> Ballot {
+  if @heard() is some(:request_vote(tip)) { return Ballot { candidate: @sender(), tip } }
+  Ballot { candidate: @was.id, tip: @was.log.tip() }
+}
+
+// It votes once in a term, and for a log that isn't behind its own.
+pub spec fn Turn.keeps_vote_rule(self) -> Bool {
+  opaque
+  @now.voted_for == @earlier_vote()
+    or (@earlier_vote() is none
+      and @now.voted_for == @ballot().candidate
+      and @leaves_log_alone()
+      and not @ballot().tip.is_behind(@was.log.tip()))
+}
+
+pub spec fn Turn.stands(self) -> Bool {
+  @input is not :message(_, _) and @now.term > @was.term and @now.voted_for == @was.id
+}
+
+pub spec fn Turn.has_vote_of(self, voter: Server) -> Bool {
+  @earlier_role() is :candidate(votes)
+    and (votes.has(voter) or (@heard() is some(:grant_vote) and voter == @sender()))
+}
+
+pub spec fn Turn.wins(self) -> Bool {
+  quorum.is_majority(ServerSet.those(voter => @has_vote_of(voter))) and @leaves_log_alone()
+}
+
+// It takes a role only by winning it, and records only what the others have told it.
+pub spec fn Turn.keeps_role_rule(self) -> Bool {
+  opaque
+  match @now.role {
+    :follower => true
+    :candidate(votes) => @leaves_log_alone()
+      and (@stands() or @earlier_role() is :candidate(_))
+      and every voter: Server {
+        if votes.has(voter) { voter == @was.id or @has_vote_of(voter) }
+      }
+    :recovering(recovery) => (@wins() or @earlier_role() is :recovering(_))
+      and every entry: EntryId {
+        every server: Server {
+          if recovery.has_heard(server, entry) { @has_heard_lack(server, entry) }
+        }
+      }
+    :leader(leader) => (@wins() or @earlier_role() is :recovering(_) | :leader(_))
+      and (every server: Server { @records_truly(leader, server) })
+      and every waiting in leader.reads.waiting { @may_await(waiting) }
+  }
+}
+
+pub spec fn Turn.has_heard_lack(self, server: Server, entry: EntryId) -> Bool {
+  @earlier_role() is :recovering(recovery)
+    and (recovery.has_heard(server, entry) or (@heard() == :lacks(entry) and server == @sender()))
+}
+
+// Each of a leader's numbers for a follower is what it was, or is from that follower's reply.
+pub spec fn Turn.records_truly(self, leader: Leader, server: Server) -> Bool {
+  now = leader.followers[Int(server)]
+  :leader(earlier) = @earlier_role() else return now.held == 0 and now.committed == 0
+
+  was = earlier.followers[Int(server)]
+  if @heard() is some(:accepted(reply)) and server == @sender() {
+    now.held <= max(was.held, reply.held)
+      and now.committed <= max(was.committed, reply.committed)
+      and now.full_copies_end <= max(was.full_copies_end, reply.full_copies_end)
+  } else {
+    now.held <= was.held
+      and now.committed <= was.committed
+      and now.full_copies_end <= was.full_copies_end
+  }
+}
+
+// A read was waiting already, or has just begun, or its tile has just been rebuilt.
+pub spec fn Turn.may_await(self, waiting: Read) -> Bool {
+  :leader(earlier) = @earlier_role() else return false
+
+  earlier.reads.waiting.has(waiting)
+    or (@input is :reading(tile_name)
+      and @adds_entry()
+      and waiting.marker == EntryId { position: @was.log.size(), term: @now.term }
+      and waiting.answer.is_last_version(tile_name, @now.log))
+    or (@heard() is some(:has_fragment(entry, fragment))
+      and earlier.reads.awaits(waiting, @was.log, entry, fragment.value))
+}
+
+// Whether it adds an entry of its own, which is then the last thing that it does to its log.
+pub spec fn Turn.adds_entry(self) -> Bool {
+  @now.is_leader()
+    and @now.log.committed < @now.log.size()
+    and (@earlier_role() is not :leader(_) or @now.log.size() > @was.log.size())
+}
+
+pub spec fn Turn.origin(self) -> Origin {
+  match @input {
+    :update(tile_name, tile) => :update(tile_name, tile)
+    :reading(tile_name) => :reading(tile_name)
+    :tick | :election | :crash | :message(_, _) => :taking_office
+  }
+}
+
+// The id that it gives to an update or a read, if it takes one.
+pub spec fn Turn.receipt(self) -> EntryId? {
+  if @was.is_leader() and @origin() is not :taking_office {
+    EntryId { position: @was.log.size(), term: @was.term }
+  } else {
+    none
+  }
+}
+
+// Its entries, apart from one that it adds.
+pub spec fn Turn.written(self) -> [Entry] {
+  @now.log.entries[..@now.log.size() - Int(@adds_entry())]
+}
+
+pub spec fn Turn.keeps_counts(self) -> Bool {
+  @now.log.committed == @was.log.committed and @now.log.settled == @was.log.settled
+}
+
+pub spec fn Turn.leaves_log_alone(self) -> Bool {
+  @keeps_counts() and @written() == @was.log.entries
+}
+
+// It changes its log in one of four ways, or not at all. A leader may then add an entry.
+pub spec fn Turn.keeps_log_rule(self) -> Bool {
+  opaque
+  (@leaves_log_alone() or @stores() or @commits() or @rebuilds() or @discards())
+    and (if @now.is_leader() and @earlier_role() is not :leader(_) { @adds_entry() })
+    and (if @receipt() is not none {
+      @adds_entry() and @leaves_log_alone() and @now.term == @was.term
+    })
+    and if @adds_entry() {
+      added = @now.log.entries[@now.log.size() - 1]
+      added.term == @now.term and matching.fits(added, @origin(), @was.id)
+    }
+}
+
+pub spec fn Turn.stores(self) -> Bool {
+  opaque
+  @heard() is some(:append(append))
+    and @now.role is :follower
+    and @was.log.reaches(append.after)
+    and append.turns(@was.log, @now.log, @was.id)
+}
+
+pub spec fn Turn.commits(self) -> Bool {
+  opaque
+  @earlier_role() is :leader(_)
+    and @now.role is :leader(leader)
+    and leader.may_advance(@was.log, @now.log)
+}
+
+pub spec fn Turn.rebuilds(self) -> Bool {
+  opaque
+  @heard() is some(:has_fragment(id, fragment))
+    and @keeps_counts()
+    and @written().size == @was.log.size()
+    and every position, entry in @written() {
+      entry == @was.log.entries[position]
+        or (position == id.position and @was.log.is_rebuilt_as(id, fragment.value, entry))
+    }
+}
+
+// It drops an entry and those after it, on hearing from a second server that lacks it.
+pub spec fn Turn.discards(self) -> Bool {
+  opaque
+  @heard() is some(:lacks(entry))
+    and @earlier_role() is :recovering(recovery)
+    and (any other: Server { other != @sender() and recovery.has_heard(other, entry) })
+    and @keeps_counts()
+    and entry.position <= @was.log.size()
+    and @written() == @was.log.entries[..entry.position]
+}
+
+pub spec fn Turn.may_send(self, receiver: Server, message: Message) -> Bool {
+  opaque
+  log = @now.log
+  (receiver != @was.id or (receiver == @sender() and @heard() is not none))
+    and message.term == @now.term
+    and match message.body {
+      :request_vote(tip) => @now.role is :candidate(_) and tip == log.tip()
+      :grant_vote => @now.voted_for == receiver
+      :append(append) => @now.is_leader() and append.is_taken_from(log, receiver)
+      :accepted(reply) => @stores()
+        and @heard() is some(:append(append))
+        and reply.held == append.after.size + append.entries.size
+        and reply.held <= log.size()
+        and reply.committed <= log.committed
+        and every position in reply.committed..reply.full_copies_end {
+          not log.entries[position].is_fragment()
+        }
+      :rejected(_) | :request_fragment(_) => true
+      :has_fragment(entry, fragment) =>
+        log.find(entry)?.update is some(held) and held.piece.has_as_fragment(fragment, @was.id)
+      :lacks(entry) => log.find(entry)?.update is none
+    }
+}
+
+pub spec fn Turn.may_announce(self, event: Event) -> Bool {
+  opaque
+  match event {
+    :elected => @wins()
+    :switched_to(_) => true
+    :rebuilt(id, tile) => @heard() is some(:has_fragment(entry, fragment))
+      and entry == id
+      and @was.log.gives(id, fragment.value, tile)
+    :discarded(id) => @discards() and id.position >= @written().size
+    :answered(marker, tile) => @now.is_leader()
+      and marker.position < @now.log.committed
+      and @may_await(Read { marker, answer: :known(tile) })
+    :committed(id) => id.position < @now.log.committed and @now.log.find(id) is not none
+  }
+}
