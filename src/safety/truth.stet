@@ -110,14 +110,16 @@ pub spec fn is_last_before(
 pub spec fn is_true_read(history: History, waiting: Read) -> Bool {
   opaque
   marker = waiting.marker
-  origin_of(history, marker) is some(:reading(tile_name)) and match waiting.answer {
-    :known(none) => is_last_before(history, marker, tile_name, none)
-    :known(some(tile)) => any position in 0..marker.position {
-      is_last_before(history, marker, tile_name, position)
-        and origin_in(history, marker.term, position) == :update(tile_name, tile)
+  history.term_at(marker.term, marker.position) == marker.term
+    and origin_of(history, marker) is some(:reading(tile_name))
+    and match waiting.answer {
+      :known(none) => is_last_before(history, marker, tile_name, none)
+      :known(some(tile)) => any position in 0..marker.position {
+        is_last_before(history, marker, tile_name, position)
+          and origin_in(history, marker.term, position) == :update(tile_name, tile)
+      }
+      :being_rebuilt(position) => is_last_before(history, marker, tile_name, position)
     }
-    :being_rebuilt(position) => is_last_before(history, marker, tile_name, position)
-  }
 }
 
 pub spec fn disk_of(node: Node) -> Disk {

@@ -1,0 +1,369 @@
+// Proves that a server's turn keeps the history sound, and that all that it then knows, sends and
+// announces is true. A turn is up to four moves: a write, a vote, a new entry and a promise.
+import /src/log { EntryId, Term, is_last_update }
+import /src/messages { Event, Message }
+import /src/node { Node }
+import /src/reads { Read }
+import /src/servers { Server }
+import ./commits
+import ./elections
+import ./history { Disk, History, Promise, leads_to_itself, steps_join }
+import ./matching
+import ./rules { Turn }
+import ./soundness { is_sound, stays_sound }
+import ./truth { disk_of, origin_in, origin_of }
+import ./writes { is_ready, written_disk }
+
+pub spec fn after_turn(history: History, turn: Turn) -> History {
+  opaque
+  added = after_adding(history, turn)
+  added.after(turn.was.id, :promise(best_promise(added, disk_of(turn.now))))
+}
+
+spec fn after_adding(history: History, turn: Turn) -> History {
+  opaque
+  voted = after_voting(history, turn)
+  if turn.adds_entry() {
+    voted.after(turn.was.id, :add(disk_of(turn.now), turn.origin()))
+  } else {
+    voted
+  }
+}
+
+spec fn after_voting(history: History, turn: Turn) -> History {
+  opaque
+  written = history.after(turn.was.id, :write(written_disk(turn)))
+  if turn.now.voted_for == turn.earlier_vote() { return written }
+  written.after(turn.was.id, :vote(turn.ballot()))
+}
+
+// A server counts as having promised all that it could, whether or not it has replied yet.
+spec fn best_promise(history: History, disk: Disk) -> Promise {
+  opaque
+
+  claim matching.follows(history, disk.entries, result.held, disk.term)
+  claim result.held == disk.entries.size
+    or history.term_at(disk.term, result.held) != disk.term_at(result.held)
+  claim result.anchored <= result.held
+  claim every position in 0..result.anchored { disk.is_anchored(position) }
+  claim result.anchored == result.held or not disk.is_anchored(result.anchored)
+
+  size = disk.entries.size
+  held = range_list(0, size).find_where(at => history.term_at(disk.term, at) != disk.term_at(at))
+    else size
+  anchored = range_list(0, held)
+      .find_where(at => at >= disk.committed and disk.entries[at].is_fragment())
+    else held
+  Promise { held, anchored }
+}
+
+// Whether `later` is sound and has this turn's vote, and the server has what its role needs.
+spec fn has_voted(history: History, turn: Turn, later: History) -> Bool {
+  id = turn.was.id
+  term = turn.now.term
+  is_sound(later)
+    and history.leads_to(later, id)
+    and later.ballot(id, term)?.candidate == turn.now.voted_for
+    and (if turn.now.voted_for != turn.earlier_vote() { later.ballot(id, term) == turn.ballot() })
+}
+
+proof fn votes_fairly(history: History, turn: Turn) {
+  require is_ready(history, turn)
+
+  spec voted = after_voting(history, turn)
+  claim has_voted(history, turn, voted)
+  claim voted.disk(turn.was.id) == written_disk(turn) and identical(voted.reigns, history.reigns)
+
+  spec id = turn.was.id
+  spec written = history.after(id, :write(written_disk(turn)))
+  writes.write_is_allowed(history, turn)
+  stays_sound(history, id, :write(written_disk(turn)))
+  prove history.ballot(id, turn.now.term)?.candidate == turn.earlier_vote()
+  if turn.now.voted_for != turn.earlier_vote() {
+    stays_sound(written, id, :vote(turn.ballot()))
+    steps_join(history, written, voted, id)
+  }
+}
+
+// A server that leads after its turn, and wasn't in office before, is ready to take office.
+proof fn is_fit_to_lead(history: History, turn: Turn) {
+  require is_ready(history, turn), turn.wins() or turn.earlier_role() is :recovering(_)
+
+  spec id = turn.was.id
+  spec term = turn.now.term
+  claim history.is_elected(id, term) and history.leader(term) is none
+  claim commits.is_complete(history, written_disk(turn))
+
+  spec own = disk_of(turn.was)
+  spec disk = written_disk(turn)
+  prove term == turn.was.term and history.is_elected(id, term) by {
+    if turn.wins() {
+      prove every voter: Server {
+        if turn.has_vote_of(voter) { history.has_voted(voter, term, id) }
+      }
+    }
+  }
+
+  if history.leader(term) is some(other) { elections.one_leader(history, id, other, term) }
+  if turn.wins() { soundness.winner_is_complete(history, id) }
+  prove commits.is_complete(history, own)
+  writes.write_is_allowed(history, turn)
+}
+
+proof fn adds_fairly(history: History, turn: Turn) {
+  require is_ready(history, turn)
+
+  spec id = turn.was.id
+  spec term = turn.now.term
+  spec added = after_adding(history, turn)
+  claim has_voted(history, turn, added) and added.disk(id) == disk_of(turn.now)
+  claim if turn.now.is_leader() {
+    elections.is_in_office(added, id)
+  } else {
+    added.leader(term) == history.leader(term)
+  }
+
+  claim if turn.adds_entry() {
+    origin_of(added, EntryId { position: turn.now.log.size() - 1, term }) == turn.origin()
+  }
+
+  spec voted = after_voting(history, turn)
+  votes_fairly(history, turn)
+  if turn.now.is_leader() and turn.earlier_role() is :leader(_) {
+    prove not turn.stores() and not turn.discards()
+    prove elections.is_in_office(voted, id)
+  }
+
+  if turn.adds_entry() {
+    if turn.earlier_role() is not :leader(_) {
+      is_fit_to_lead(history, turn)
+      truth.stays_complete(history, voted, id, id, written_disk(turn))
+    }
+
+    prove voted.is_elected(id, term)
+    prove elections.adds_one(written_disk(turn), disk_of(turn.now))
+    stays_sound(voted, id, :add(disk_of(turn.now), turn.origin()))
+    steps_join(history, voted, added, id)
+  }
+}
+
+// What the rest of this file needs to know of the history after a turn.
+spec fn is_outcome(history: History, turn: Turn, later: History) -> Bool {
+  id = turn.was.id
+  term = turn.now.term
+  has_voted(history, turn, later)
+    and later.disk(id) == disk_of(turn.now)
+    and (if turn.now.is_leader() {
+      elections.is_in_office(later, id)
+    } else {
+      later.leader(term) == history.leader(term)
+    })
+    and (if turn.adds_entry() {
+      origin_of(later, EntryId { position: turn.now.log.size() - 1, term }) == turn.origin()
+    })
+    and later.promise(id, term).held >= best_promise(later, disk_of(turn.now)).held
+    and later.promise(id, term).anchored >= best_promise(later, disk_of(turn.now)).anchored
+}
+
+proof fn promises_fairly(history: History, turn: Turn) {
+  require is_ready(history, turn)
+  claim is_outcome(history, turn, after_turn(history, turn))
+
+  spec id = turn.was.id
+  spec added = after_adding(history, turn)
+  spec later = after_turn(history, turn)
+  adds_fairly(history, turn)
+  stays_sound(added, id, :promise(best_promise(added, disk_of(turn.now))))
+  steps_join(history, added, later, id)
+  prove best_promise(later, disk_of(turn.now)).held == best_promise(added, disk_of(turn.now)).held
+  prove best_promise(later, disk_of(turn.now)).anchored
+    == best_promise(added, disk_of(turn.now)).anchored
+}
+
+pub proof fn turn_is_sound(history: History, turn: Turn) {
+  require is_ready(history, turn)
+
+  spec id = turn.was.id
+  spec later = after_turn(history, turn)
+  claim is_sound(later) and history.leads_to(later, id) and truth.is_true_node(later, turn.now)
+  claim every sent in turn.out.messages { truth.is_true_message(later, id, sent.0, sent.1) }
+  claim every event in turn.out.events { truth.is_true_event(later, id, turn.now.term, event) }
+
+  // An update or a read gets an id that's new, and that stands for it from then on.
+  claim if turn.receipt() is some(receipt) {
+    origin_of(history, receipt) is none and origin_of(later, receipt) == turn.origin()
+  }
+
+  promises_fairly(history, turn)
+  knows_truly(history, turn, later)
+  prove every sent in turn.out.messages { truth.is_true_message(later, id, sent.0, sent.1) } by {
+    sends_truly(history, turn, later, sent.0, sent.1)
+  }
+
+  prove every event in turn.out.events { truth.is_true_event(later, id, turn.now.term, event) } by {
+    announces_truly(history, turn, later, event)
+  }
+}
+
+proof fn knows_truly(history: History, turn: Turn, later: History) {
+  require is_ready(history, turn), is_outcome(history, turn, later)
+  claim truth.is_true_role(later, turn.now) by { cases turn.now.role }
+
+  spec id = turn.was.id
+  spec term = turn.now.term
+  if turn.now.role is :candidate(_) and turn.stands() {
+    prove history.ballot(id, term) is none and history.leader(term) != id
+  }
+
+  if turn.now.role is :recovering(recovery) {
+    is_fit_to_lead(history, turn)
+    truth.stays_complete(history, later, id, id, written_disk(turn))
+    prove every entry: EntryId {
+      every server: Server {
+        if recovery.has_heard(server, entry) {
+          server != id and truth.is_true_lack(later, server, term, entry)
+        }
+      }
+    } by {
+      truth.lack_stays_true(history, later, id, server, term, entry)
+    }
+  }
+
+  if turn.now.role is :leader(leader) {
+    prove best_promise(later, disk_of(turn.now)).anchored == turn.now.log.size()
+    prove later.promise(id, term).anchored <= later.promise(id, term).held <= later.size(term)
+    prove every server: Server { truth.is_true_of_follower(later, leader, server) } by {
+      writes.records_stay_true(history, turn, server)
+    }
+
+    prove every waiting in leader.reads.waiting {
+      waiting.marker.term == term and truth.is_true_read(later, waiting)
+    } by {
+      awaits_truly(history, turn, later, waiting)
+    }
+  }
+}
+
+proof fn awaits_truly(history: History, turn: Turn, later: History, waiting: Read) {
+  require is_ready(history, turn), is_outcome(history, turn, later), turn.may_await(waiting)
+  claim waiting.marker.term == turn.now.term and truth.is_true_read(later, waiting)
+
+  spec id = turn.was.id
+  if turn.was.role is :leader(earlier) {
+    if earlier.reads.waiting.has(waiting) {
+      truth.read_stays_true(history, later, id, waiting)
+    } else if turn.input is :reading(tile_name) {
+      finds_truly(later, turn.now, tile_name, waiting)
+    } else if turn.heard() is some(:has_fragment(entry, _))
+        and waiting.answer is :known(some(tile)) {
+      writes.rebuilds_original(history, turn, entry, tile)
+      prove truth.is_true_read(history, Read {
+        marker: waiting.marker,
+        answer: :being_rebuilt(entry.position),
+      })
+
+      prove history.term_at(turn.now.term, entry.position) == entry.term
+      prove truth.is_true_read(history, waiting)
+      truth.read_stays_true(history, later, id, waiting)
+    }
+  }
+}
+
+// What a leader finds in its own log is what the history has before the read's marker.
+proof fn finds_truly(history: History, node: Node, tile_name: Str, waiting: Read) {
+  spec marker = waiting.marker
+
+  require is_sound(history),
+    history.disk(node.id) == disk_of(node),
+    elections.is_in_office(history, node.id)
+  require marker.term == node.term, marker.position == node.log.size() - 1
+  require node.log.entries[marker.position].term == node.term
+  require origin_of(history, marker) is some(:reading(name)) and name == tile_name
+  require waiting.answer.is_last_version(tile_name, node.log)
+
+  claim truth.is_true_read(history, waiting) by { cases waiting.answer }
+
+  prove matching.is_genuine(history, node.id, disk_of(node))
+  prove every position, entry in node.log.entries {
+    origin_in(history, node.term, position) is some(origin)
+      and matching.fits(entry, origin, node.id)
+  }
+
+  prove node.log.entries[marker.position].update is none by {
+    matching.descends(history, node.term, marker.position)
+  }
+
+  prove every found: Size? {
+    if is_last_update(found, tile_name, node.log.entries, node.log.size()) {
+      truth.is_last_before(history, marker, tile_name, found)
+    }
+  }
+}
+
+proof fn sends_truly(
+  history: History,
+  turn: Turn,
+  later: History,
+  receiver: Server,
+  message: Message,
+) {
+  require is_ready(history, turn),
+    is_outcome(history, turn, later),
+    turn.may_send(receiver, message)
+  require truth.is_true_role(later, turn.now)
+  claim truth.is_true_message(later, turn.was.id, receiver, message) by { cases message.body }
+
+  spec id = turn.was.id
+  spec term = turn.now.term
+  spec disk = disk_of(turn.now)
+  prove matching.is_genuine(later, id, disk) and commits.knows_truly(later, id, disk)
+  if message.body is :append(append) {
+    prove every offset, entry in append.entries {
+      matching.is_share(later, receiver, append.after.size + offset, entry)
+    } by {
+      prove matching.is_share(
+        later,
+        id,
+        append.after.size + offset,
+        disk.entries[append.after.size + offset],
+      )
+    }
+
+    prove truth.is_true_append(later, term, receiver, append)
+  }
+
+  if message.body is :accepted(reply) and turn.heard() is some(:append(append)) {
+    writes.stores_leaders_log(history, turn, append)
+    prove best_promise(later, disk_of(turn.now)).held >= reply.held
+    prove best_promise(later, disk_of(turn.now)).anchored >= reply.full_copies_end
+  }
+
+  if message.body is :has_fragment(entry, _) | :lacks(entry)
+      and disk.term_at(entry.position) == entry.term {
+    prove matching.is_share(later, id, entry.position, disk.entries[entry.position])
+  }
+}
+
+proof fn announces_truly(history: History, turn: Turn, later: History, event: Event) {
+  require is_ready(history, turn), is_outcome(history, turn, later), turn.may_announce(event)
+  claim truth.is_true_event(later, turn.was.id, turn.now.term, event) by { cases event }
+
+  spec id = turn.was.id
+  spec term = turn.now.term
+  prove commits.knows_truly(later, id, disk_of(turn.now))
+  if event is :elected { is_fit_to_lead(history, turn) }
+  if event is :rebuilt(entry, tile) { writes.rebuilds_original(history, turn, entry, tile) }
+  if event is :discarded(entry) {
+    prove every earlier: Term {
+      if earlier < term { not commits.is_possible(history, earlier, entry.position) }
+    } by {
+      writes.discards_nothing_possible(history, turn, earlier, entry.position)
+    }
+
+    truth.event_stays_true(history, later, id, id, term, event)
+  }
+
+  if event is :answered(marker, tile) {
+    awaits_truly(history, turn, later, Read { marker, answer: :known(tile) })
+  }
+}
