@@ -3,26 +3,43 @@ import random
 import ./audit { Audit }
 import ./log { EntryId, Log, Term }
 import ./messages { Event, Message, Outbox }
-import ./network { Network, Packet }
+import ./network { Network, Packet, Percent }
 import ./node { Input, Node, tick_ms }
 import ./pieces { Tile }
-import ./servers { Server, server_count }
+import ./safety/rules { Turn }
+import ./safety/runs { Run }
+import ./safety/truth
+import ./servers { Server, ServerSet, server_count }
 
 pub data Record { server: Server, term: Term, event: Event }
 
 pub type Cluster {
-  pub network: Network<Message>,
+  pub readonly network: Network<Message>,
   pub readonly nodes: List<Node>,
   pub readonly audit: Audit = Audit.new(),
   is_up: [Bool; server_count] = [true; server_count],
   records: List<Record> = [],
+  pub readonly run: ProofOnly<Run> = proof_only(Run {}),
+}
+  // src/guarantees.stet draws the rules that users rely on from these.
+  claim @run.has_led_to(@nodes)
+  claim every record in @records { @run.announced.has(record) }
+  claim every item in @network.carried() { is_true_packet(@run, item.packet) }
+
+  // A run's account of what was asked and announced only grows.
+  claim every method {
+    (old @run).announced.is_prefix_of(@run.announced)
+      and (old @run).requests.is_prefix_of(@run.requests)
+  }
+
+spec fn is_true_packet(run: Run, packet: Packet<Message>) -> Bool {
+  truth.is_true_message(run.history, packet.from, packet.to, packet.message)
 }
 
 pub fn Cluster.new(seed: Int) -> Cluster {
-  Cluster {
-    network: Network.new(random.stream(seed, server_count)),
-    nodes: Server.all.map(id => Node.new(id, random.stream(seed, Int(id)))),
-  }
+  nodes = Server.all.map(id => Node.new(id, random.stream(seed, Int(id))))
+  proof runs.begins(nodes)
+  Cluster { network: Network.new(random.stream(seed, server_count)), nodes }
 }
 
 pub fn Cluster.is_running(self, server: Server) -> Bool { @is_up[Int(server)] }
@@ -33,6 +50,10 @@ pub fn Cluster.crash(edit self, server: Server) {
 }
 
 pub fn Cluster.restart(edit self, server: Server) { @is_up[Int(server)] = true }
+
+pub fn Cluster.split(edit self, servers: ServerSet) { @network.split(servers) }
+pub fn Cluster.heal(edit self) { @network.heal() }
+pub fn Cluster.set_noise(edit self, noise: Percent) { @network.noise = noise }
 
 // Returns the newest leader. An older one that's cut off may still think that it leads.
 pub fn Cluster.leader(self) -> Server? {
@@ -47,6 +68,8 @@ pub fn Cluster.start_election(edit self, server: Server) { _ = @act(server, :ele
 
 // Hands an update to a server, and returns none if it can't take it.
 pub fn Cluster.submit(edit self, server: Server, tile_name: Str, tile: Tile) -> EntryId? {
+  claim if result is some(id) { @run.has_just_taken(id, :update(tile_name, tile), old @run) }
+
   id = @act(server, :update(tile_name, tile))
   if id is some(submitted) { @audit.note_update(submitted, tile_name, tile) }
   id
@@ -54,6 +77,8 @@ pub fn Cluster.submit(edit self, server: Server, tile_name: Str, tile: Tile) -> 
 
 // Asks a server for a tile, and returns none if it can't take the request.
 pub fn Cluster.begin_read(edit self, server: Server, tile_name: Str) -> EntryId? {
+  claim if result is some(marker) { @run.has_just_taken(marker, :reading(tile_name), old @run) }
+
   marker = @act(server, :reading(tile_name))
   if marker is some(begun) { @audit.note_read(begun, tile_name) }
   marker
@@ -77,19 +102,54 @@ pub fn Cluster.run_one_ms(edit self) {
 pub fn Cluster.audit_logs(edit self) { @audit.check_logs(logs_of(@nodes)) }
 
 // Returns what has happened since the last call.
-pub fn Cluster.take_records(edit self) -> List<Record> { replace(edit @records, []) }
+pub fn Cluster.take_records(edit self) -> List<Record> {
+  claim every record in result { @run.announced.has(record) }
+
+  replace(edit @records, [])
+}
 
 // Lets a server do one thing, unless it's down, and carries out what it asks for.
 fn Cluster.act(edit self, server: Server, input: Input) -> EntryId? {
+  proved require if input is :message(from, message) {
+    truth.is_true_message(@run.history, from, server, message)
+  }
+
+  claim if result is some(id) { @run.has_just_taken(id, rules.origin_for(input), old @run) }
+
   if not @is_running(server) { return none }
 
   var out = Outbox {}
   id = @nodes[Int(server)].handle(input, edit out)
+  spec turn = Turn { was: (old @nodes)[Int(server)], input, now: @nodes[Int(server)], out }
+  @run = proof_only(@run.after(turn))
+  proof runs.continues(old @run, old @nodes, turn, @nodes)
+  prove every item in @network.carried() { is_true_packet(@run, item.packet) } by {
+    spec packet = item.packet
+    truth.message_stays_true(
+      (old @run).history,
+      @run.history,
+      server,
+      packet.from,
+      packet.to,
+      packet.message,
+    )
+  }
+
   @carry_out(server, out)
   id
 }
 
 fn Cluster.carry_out(edit self, server: Server, out: Outbox) {
+  proved require every sent in out.messages {
+    truth.is_true_message(@run.history, server, sent.0, sent.1)
+  }
+
+  proved require every event in out.events {
+    @run.announced.has(Record { server, term: @nodes[Int(server)].term, event })
+  }
+
+  claim identical(@run, old @run)
+
   for (to, message) in out.messages { @network.send(Packet { from: server, to, message }) }
 
   term = @nodes[Int(server)].term

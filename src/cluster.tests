@@ -32,11 +32,11 @@ test "three servers can elect a leader, and two can't" (seed: Int) {
 
 test "a leader that was cut off gives way to its successor" (seed: Int) {
   var cluster = led_by_a(seed)
-  cluster.network.split(ServerSet.of([:a]))
+  cluster.split(ServerSet.of([:a]))
   cluster.run_for(3000)
   expect cluster.nodes.count(node => node.is_leader()) == 2
 
-  cluster.network.heal()
+  cluster.heal()
   cluster.run_for(100)
   expect cluster.nodes.count(node => node.is_leader()) == 1 and cluster.leader() != :a
 }
@@ -123,11 +123,11 @@ test "full copies on two servers aren't acknowledged, until a third returns" (se
 // Returns a cluster in which A sent an update that reached only these servers, and then crashed.
 fn interrupted(seed: Int, reached: [Server]) -> (Cluster, EntryId) {
   var cluster = led_by_a(seed)
-  cluster.network.split(ServerSet.of([Server.a] + reached))
+  cluster.split(ServerSet.of([Server.a] + reached))
   id = cluster.put("hall", hall)
   cluster.run_for(5)
   cluster.crash(:a)
-  cluster.network.heal()
+  cluster.heal()
   (cluster, id)
 }
 
@@ -210,7 +210,7 @@ test "a leader that's cut off doesn't answer with its old version" (seed: Int) {
   var cluster = led_by_a(seed)
   _ = cluster.put("hall", "a first draft")
   cluster.run_for(200)
-  cluster.network.split(ServerSet.of([:a, :b]))
+  cluster.split(ServerSet.of([:a, :b]))
   cluster.start_election(:c)
   cluster.run_for(100)
   _ = cluster.put("hall", hall)

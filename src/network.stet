@@ -8,7 +8,7 @@ const max_delay_ms = 5
 const max_late_delay_ms = 600  // Long enough for a message to outlive the leader that sent it.
 
 pub data Packet<T> { from: Server, to: Server, message: T }
-data InTransit<T> { arrives_ms: Int, packet: Packet<T> }
+pub data InTransit<T> { arrives_ms: Int, packet: Packet<T> }
 
 pub type Network<T> {
   rng: random.Rng,
@@ -19,6 +19,8 @@ pub type Network<T> {
   // The chance that a message is lost, and also that it's repeated, and that it's late.
   pub noise: Percent = 0,
 }
+
+pub spec fn Network.carried(self) -> [InTransit<T>] { @in_transit.items() }
 
 pub fn Network.new<T>(take rng: random.Rng) -> Network<T> { Network { rng, in_transit: Heap() } }
 
@@ -32,6 +34,11 @@ pub fn Network.connects(self, one: Server, other: Server) -> Bool {
 }
 
 pub fn Network.send<T: Copy + Owned>(edit self, packet: Packet<T>) {
+  // It never changes a packet, or makes one up.
+  claim every item in @carried() {
+    identical(item.packet, packet) or any earlier in old @carried() { identical(item, earlier) }
+  }
+
   if not @connects(packet.from, packet.to) or @is_unlucky() { return }
 
   copies = if @is_unlucky() { 2 } else { 1 }
@@ -46,6 +53,14 @@ pub fn Network.advance_one_ms(edit self) { @now_ms += 1 }
 
 // Returns the next packet that has arrived by now.
 pub fn Network.receive(edit self) -> Packet<T>? {
+  claim if result is some(packet) {
+    any earlier in old @carried() { identical(packet, earlier.packet) }
+  }
+
+  claim every item in @carried() {
+    any earlier in old @carried() { identical(item, earlier) }
+  }
+
   loop {
     if (try @in_transit.peek()).arrives_ms > @now_ms { return none }
     next = try @in_transit.pop((a, b) => a.arrives_ms < b.arrives_ms)

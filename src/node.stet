@@ -55,7 +55,13 @@ pub type Node {
       or (@term == old @term and (old @voted_for is none or @voted_for == old @voted_for))
   }
 
+pub spec fn Node.is_new(self) -> Bool {
+  @term == 0 and @voted_for is none and @log.size() == 0 and @role is :follower
+}
+
 pub fn Node.new(id: Server, take rng: random.Rng) -> Node {
+  claim result.id == id and result.is_new()
+
   var node = Node { id, rng }
   node.restart()
   node

@@ -52,7 +52,7 @@ pub fn Simulation.perform(edit self, step: Step) {
     :split(targets) => @split(@resolve(targets))
     :heal => @heal()
     :noise(percent) => {
-      @cluster.network.noise = percent
+      @cluster.set_noise(percent)
       @tell("the network's noise is {percent}%")
     }
     :elect(server) => {
@@ -130,14 +130,14 @@ fn Simulation.split(edit self, servers: [Server]) {
   others = Server.all.filter(server => not servers.has(server))
   if servers.is_empty() or others.is_empty() { return @heal() }
 
-  @cluster.network.split(ServerSet.of(servers))
+  @cluster.split(ServerSet.of(servers))
   @tell("the network splits into {server_list(servers)} and {server_list(others)}")
 }
 
 fn Simulation.heal(edit self) {
   was_split = Server.all.any(server => not @cluster.network.connects(:a, server))
   if was_split { @tell("the network heals") }
-  @cluster.network.heal()
+  @cluster.heal()
 }
 
 // An update is sent only once. The client can't tell whether one that isn't acknowledged was lost.

@@ -146,8 +146,10 @@ pub spec fn Turn.adds_entry(self) -> Bool {
     and (@earlier_role() is not :leader(_) or @now.log.size() > @was.log.size())
 }
 
-pub spec fn Turn.origin(self) -> Origin {
-  match @input {
+pub spec fn Turn.origin(self) -> Origin { origin_for(@input) }
+
+pub spec fn origin_for(input: Input) -> Origin {
+  match input {
     :update(tile_name, tile) => :update(tile_name, tile)
     :reading(tile_name) => :reading(tile_name)
     :tick | :election | :crash | :message(_, _) => :taking_office
@@ -186,7 +188,9 @@ pub spec fn Turn.keeps_log_rule(self) -> Bool {
     })
     and if @adds_entry() {
       added = @now.log.entries[@now.log.size() - 1]
-      added.term == @now.term and matching.fits(added, @origin(), @was.id)
+      added.term == @now.term
+        and matching.fits(added, @origin(), @was.id)
+        and (@origin() is :taking_office or @receipt() is not none)
     }
 }
 

@@ -194,6 +194,14 @@ pub proof fn turn_is_sound(history: History, turn: Turn) {
     origin_of(history, receipt) is none and origin_of(later, receipt) == turn.origin()
   }
 
+  claim every term: Term {
+    every position: Size {
+      later.origin(term, position) == history.origin(term, position)
+        or later.origin(term, position) is :taking_office
+        or turn.receipt() == EntryId { position, term }
+    }
+  }
+
   promises_fairly(history, turn)
   knows_truly(history, turn, later)
   prove every sent in turn.out.messages { truth.is_true_message(later, id, sent.0, sent.1) } by {
