@@ -73,6 +73,7 @@ pub spec fn is_true_event(history: History, server: Server, term: Term, event: E
       if earlier < term { not is_possible(history, earlier, id.position) }
     }
     :answered(marker, tile) => is_committed_by(history, term, marker.position, marker.term)
+      and marker.position < history.disk(server).committed
       and is_true_read(history, Read { marker, answer: :known(tile) })
     :committed(id) => is_committed_by(history, term, id.position, id.term)
   }

@@ -1,0 +1,352 @@
+// Rules 1 to 5 of NOTES.md, proved of every Cluster that the program can make, at every moment
+// between two turns. They speak only of the five real logs, the requests that leaders took and the
+// events that servers announced, so they can be read without the proof in safety/.
+import ./cluster { Cluster, Record }
+import ./log { EntryId, Log, Term }
+import ./pieces { Tile }
+import ./quorum { Holders }
+import ./reads { Read }
+import ./safety/commits { is_committed_by }
+import ./safety/elections
+import ./safety/matching
+import ./safety/runs { Request }
+import ./safety/soundness
+import ./safety/truth
+import ./servers { Server, ServerSet }
+
+spec fn log_of(cluster: Cluster, server: Server) -> Log { cluster.nodes[Int(server)].log }
+
+spec fn was_submitted(cluster: Cluster, id: EntryId, tile_name: Text, tile: Tile) -> Bool {
+  any request in cluster.run.requests {
+    request.id == id and request.origin == :update(tile_name, tile)
+  }
+}
+
+// Whether a server has this entry under that name, as that whole tile or its own fragment of it.
+spec fn holds(cluster: Cluster, server: Server, id: EntryId, tile_name: Text, tile: Tile) -> Bool {
+  log_of(cluster, server).find(id)?.update is some(update)
+    and update.tile_name == tile_name
+    and update.piece.is_share_of(tile, server)
+}
+
+spec fn holders_of(cluster: Cluster, id: EntryId, tile_name: Text, tile: Tile) -> Holders {
+  Holders {
+    any_piece: ServerSet.those(server => holds(cluster, server, id, tile_name, tile)),
+    full_copy: ServerSet.those(server => {
+      holds(cluster, server, id, tile_name, tile)
+        and log_of(cluster, server).find(id)?.update?.piece == :full_copy(tile)
+    }),
+  }
+}
+
+// Rule 1. From the moment that an update is announced as committed, losing any two servers leaves
+// a full copy of its tile, or two different fragments of it.
+pub proof fn acknowledged_updates_survive(
+  cluster: Cluster,
+  record: Record,
+  id: EntryId,
+  tile_name: Text,
+  tile: Tile,
+) {
+  require cluster.run.announced.has(record), record.event == :committed(id)
+  require was_submitted(cluster, id, tile_name, tile)
+  claim quorum.survives_any_two(holders_of(cluster, id, tile_name, tile))
+
+  spec history = cluster.run.history
+  prove is_committed_by(history, record.term, id.position, id.term)
+  soundness.committed_is_durable(history, record.term, id.position, id.term)
+  prove every server: Server {
+    if soundness.is_keeper(history, server, id.position) {
+      holds(cluster, server, id, tile_name, tile)
+    }
+  } by {
+    spec disk = history.disk(server)
+    soundness.commits_agree(
+      history,
+      id.position,
+      record.term,
+      id.term,
+      disk.term,
+      disk.entries[id.position].term,
+    )
+    pieces_are_own_shares(cluster, server, id, tile_name, tile)
+  }
+
+  prove quorum.is_safe_to_commit(holders_of(cluster, id, tile_name, tile))
+}
+
+// Rule 2. If a new leader discards an entry, no earlier leader announces a commit at that position
+// or after it, whether before the discard or later.
+pub proof fn discarded_entries_were_never_committed(
+  cluster: Cluster,
+  discard: Record,
+  discarded: EntryId,
+  commit: Record,
+  committed: EntryId,
+) {
+  require cluster.run.announced.has(discard), discard.event == :discarded(discarded)
+  require cluster.run.announced.has(commit), commit.event == :committed(committed)
+  require commit.term < discard.term
+  claim committed.position < discarded.position
+
+  spec history = cluster.run.history
+  prove truth.is_true_event(history, discard.server, discard.term, :discarded(discarded))
+  prove is_committed_by(history, commit.term, committed.position, committed.term)
+  prove every earlier: Term {
+    if earlier <= commit.term and commits.is_decided(history, earlier, committed.position) {
+      committed.position < discarded.position
+    }
+  } by {
+    soundness.decided_is_possible(history, earlier, committed.position)
+    prove not commits.is_possible(history, earlier, discarded.position)
+  }
+}
+
+// Rule 3. A tile that a leader rebuilds is the one that was submitted, byte for byte.
+pub proof fn rebuilt_tiles_are_the_originals(
+  cluster: Cluster,
+  record: Record,
+  id: EntryId,
+  rebuilt: Tile,
+) {
+  require cluster.run.announced.has(record), record.event == :rebuilt(id, rebuilt)
+  claim any request in cluster.run.requests { request.id == id }
+  claim every request in cluster.run.requests {
+    if request.id == id { request.origin is :update(_, tile) and tile == rebuilt }
+  }
+
+  prove truth.is_true_event(cluster.run.history, record.server, record.term, :rebuilt(id, rebuilt))
+}
+
+// Whatever a server has of an update, committed or not, is the whole tile or its own fragment.
+pub proof fn pieces_are_own_shares(
+  cluster: Cluster,
+  server: Server,
+  id: EntryId,
+  tile_name: Text,
+  tile: Tile,
+) {
+  require was_submitted(cluster, id, tile_name, tile), log_of(cluster, server).find(id) is not none
+  claim holds(cluster, server, id, tile_name, tile)
+
+  spec history = cluster.run.history
+  prove truth.origin_of(history, id) == :update(tile_name, tile)
+  prove matching.is_genuine(history, server, history.disk(server))
+  prove matching.is_share(history, server, id.position, history.disk(server).entries[id.position])
+}
+
+// Whether some server has announced that this entry is committed, or has that on its disk.
+spec fn is_called_committed(cluster: Cluster, id: EntryId) -> Bool {
+  (any record in cluster.run.announced { record.event == :committed(id) }) or any server: Server {
+    id.position < log_of(cluster, server).committed and log_of(cluster, server).find(id) is not none
+  }
+}
+
+// Rule 4. Only one entry is ever called committed at each position.
+pub proof fn servers_agree(cluster: Cluster, one: EntryId, other: EntryId) {
+  require is_called_committed(cluster, one), is_called_committed(cluster, other)
+  require one.position == other.position
+  claim one == other
+
+  spec history = cluster.run.history
+  is_truly_committed(cluster, one)
+  is_truly_committed(cluster, other)
+  prove every term: Term {
+    every other_term: Term {
+      if is_committed_by(history, term, one.position, one.term)
+          and is_committed_by(history, other_term, one.position, other.term) {
+        one.term == other.term
+      }
+    }
+  } by {
+    soundness.commits_agree(history, one.position, term, one.term, other_term, other.term)
+  }
+}
+
+proof fn is_truly_committed(cluster: Cluster, id: EntryId) {
+  require is_called_committed(cluster, id)
+
+  spec history = cluster.run.history
+  claim any term: Term { is_committed_by(history, term, id.position, id.term) }
+
+  prove every server: Server {
+    commits.knows_truly(history, server, truth.disk_of(cluster.nodes[Int(server)]))
+  }
+}
+
+// No two servers announce that they're elected in the same term.
+pub proof fn terms_have_one_leader(cluster: Cluster, one: Record, other: Record) {
+  require cluster.run.announced.has(one), one.event == :elected
+  require cluster.run.announced.has(other), other.event == :elected, other.term == one.term
+  claim one.server == other.server
+
+  elections.one_leader(cluster.run.history, one.server, other.server, one.term)
+}
+
+spec fn is_answered(cluster: Cluster, reading: Request, tile_name: Text, answer: Tile?) -> Bool {
+  cluster.run.requests.has(reading)
+    and reading.origin == :reading(tile_name)
+    and any record in cluster.run.announced { record.event == :answered(reading.id, answer) }
+}
+
+// Whether this tile is a committed version with that name, at `earliest` or later in the log.
+spec fn is_version(cluster: Cluster, tile_name: Text, tile: Tile, earliest: Size) -> Bool {
+  any request in cluster.run.requests {
+    request.origin == :update(tile_name, tile)
+      and request.id.position >= earliest
+      and is_called_committed(cluster, request.id)
+  }
+}
+
+// Rule 5. If an update was announced as committed before a read of its tile began, the read gets
+// that version or a later one.
+pub proof fn reads_are_not_stale(
+  cluster: Cluster,
+  reading: Request,
+  tile_name: Text,
+  answer: Tile?,
+  id: EntryId,
+  tile: Tile,
+) {
+  require is_answered(cluster, reading, tile_name, answer),
+    was_submitted(cluster, id, tile_name, tile)
+  require any at, record in cluster.run.announced {
+    at < reading.announced_before and record.event == :committed(id)
+  }
+
+  claim answer is some(found) and is_version(cluster, tile_name, found, id.position)
+
+  spec history = cluster.run.history
+  spec marker = reading.id
+  answer_is_true(cluster, reading, tile_name, answer)
+  prove cluster.run.is_true_request(reading)
+  prove not runs.is_displaced(history, marker) by {
+    prove every term: Term {
+      every maker: Term {
+        if is_committed_by(history, term, marker.position, maker) { maker == marker.term }
+      }
+    } by {
+      only_entry(cluster, marker, term, maker)
+    }
+  }
+
+  prove id.position < marker.position
+  precedes_marker(cluster, marker, id.position)
+  servers_agree(cluster, id, EntryId {
+    position: id.position,
+    term: history.term_at(marker.term, id.position) else 0,
+  })
+
+  prove truth.origin_in(history, marker.term, id.position) == :update(tile_name, tile)
+  if answer is some(found) {
+    finds_version(cluster, marker, tile_name, found, id.position)
+  }
+}
+
+// Nor does a read ever get a tile that isn't a committed version with that name.
+pub proof fn reads_are_not_made_up(
+  cluster: Cluster,
+  reading: Request,
+  tile_name: Text,
+  found: Tile,
+) {
+  require is_answered(cluster, reading, tile_name, found)
+  claim is_version(cluster, tile_name, found, 0)
+
+  answer_is_true(cluster, reading, tile_name, found)
+  finds_version(cluster, reading.id, tile_name, found, 0)
+}
+
+// Whether some server has committed its log as far as this marker.
+spec fn is_recorded(cluster: Cluster, marker: EntryId) -> Bool {
+  cluster.run.history.term_at(marker.term, marker.position) == marker.term and any server: Server {
+    marker.position < log_of(cluster, server).committed
+      and log_of(cluster, server).find(marker) is not none
+  }
+}
+
+proof fn answer_is_true(cluster: Cluster, reading: Request, tile_name: Text, answer: Tile?) {
+  require is_answered(cluster, reading, tile_name, answer)
+
+  spec history = cluster.run.history
+  spec marker = reading.id
+  claim is_recorded(cluster, marker) and truth.origin_of(history, marker) == :reading(tile_name)
+  claim truth.is_true_read(history, Read { marker, answer: :known(answer) })
+
+  prove cluster.run.is_true_request(reading)
+  prove every record in cluster.run.announced {
+    if record.event == :answered(marker, answer) {
+      is_recorded(cluster, marker)
+        and truth.is_true_read(history, Read { marker, answer: :known(answer) })
+    }
+  } by {
+    prove truth.is_true_event(history, record.server, record.term, :answered(marker, answer))
+    only_entry(
+      cluster,
+      log_of(cluster, record.server).id_at(marker.position),
+      record.term,
+      marker.term,
+    )
+  }
+}
+
+proof fn only_entry(cluster: Cluster, id: EntryId, term: Term, maker: Term) {
+  spec history = cluster.run.history
+
+  require is_called_committed(cluster, id), is_committed_by(history, term, id.position, maker)
+
+  claim maker == id.term
+
+  is_truly_committed(cluster, id)
+  prove every other_term: Term {
+    if is_committed_by(history, other_term, id.position, id.term) { maker == id.term }
+  } by {
+    soundness.commits_agree(history, id.position, term, maker, other_term, id.term)
+  }
+}
+
+// All that comes before a committed marker in its leader's log is committed too.
+proof fn precedes_marker(cluster: Cluster, marker: EntryId, position: Size) {
+  require is_recorded(cluster, marker), position < marker.position
+
+  spec history = cluster.run.history
+  spec id = EntryId { position, term: history.term_at(marker.term, position) else 0 }
+  claim is_called_committed(cluster, id)
+
+  prove every server: Server {
+    if log_of(cluster, server).find(marker) is not none {
+      log_of(cluster, server).find(id) is not none
+    }
+  } by {
+    matching.logs_match(history, server, marker.term, marker.position)
+  }
+}
+
+proof fn finds_version(
+  cluster: Cluster,
+  marker: EntryId,
+  tile_name: Text,
+  found: Tile,
+  earliest: Size,
+) {
+  spec history = cluster.run.history
+
+  require is_recorded(cluster, marker), truth.origin_of(history, marker) == :reading(tile_name)
+  require truth.is_true_read(history, Read { marker, answer: :known(found) })
+  require earliest == 0
+    or (earliest < marker.position
+      and truth.origin_in(history, marker.term, earliest) is some(:update(name, _))
+      and name == tile_name)
+
+  claim is_version(cluster, tile_name, found, earliest)
+
+  prove cluster.run.has_every_update()
+  prove every position in 0..marker.position {
+    if truth.is_last_before(history, marker, tile_name, position)
+        and truth.origin_in(history, marker.term, position) == :update(tile_name, found) {
+      is_version(cluster, tile_name, found, earliest)
+    }
+  } by {
+    precedes_marker(cluster, marker, position)
+  }
+}
