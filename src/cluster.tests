@@ -206,6 +206,18 @@ test "a read gets a tile's last version, after any two servers have failed" (see
   expect cluster.answers(leader, "dock") == ["no such tile"]
 }
 
+test "a leader asks again for a fragment that a read needs, if its first request is lost" {
+  var cluster = led_by_a(1)
+  id = cluster.put("hall", hall)
+  cluster.run_for(500)
+  cluster.split(ServerSet.of([:a]))
+  marker = cluster.begin_read(:a, "hall") else panic("A leads")
+  cluster.heal()
+  events = cluster.events_within(100)
+  expect events.has(rebuilt_hall(id))
+  expect events.has(:answered(marker, Frozen.of(copy hall.bytes)))
+}
+
 test "a leader that's cut off doesn't answer with its old version" (seed: Int) {
   var cluster = led_by_a(seed)
   _ = cluster.put("hall", "a first draft")
@@ -304,4 +316,16 @@ test "the audit notices a server that commits an entry before any leader has" {
   commit_early(edit cluster.nodes[Int(Server.a)])
   _ = cluster.act(:a, :tick)
   expect cluster.audit.violations == [:disagreement(id.position)]
+}
+
+// Lets a server take a turn under the audit, and returns its messages in place of sending them.
+pub fn act_unsent(edit cluster: Cluster, server: Server, input: Input) -> List<(Server, Message)> {
+  var out = Outbox {}
+  if cluster.nodes[Int(server)].handle(input, edit out) is some(id) {
+    if input is :update(tile_name, tile) { cluster.audit.note_update(id, tile_name, tile) }
+    if input is :reading(tile_name) { cluster.audit.note_read(id, tile_name) }
+  }
+
+  cluster.carry_out(server, Outbox { events: out.events })
+  out.messages
 }

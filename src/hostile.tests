@@ -1,0 +1,80 @@
+// Runs the servers under a scheduler that's worse than the simulated network. It holds a message
+// back for any time, delivers it any number of times, and changes leaders in mid-exchange.
+import random
+import ./cluster { Cluster, act_unsent }
+import ./messages { Message }
+import ./network { Packet }
+import ./node { Input }
+import ./servers { Server, ServerSet }
+
+type Scheduler {
+  cluster: Cluster,
+  rng: random.Rng,
+  fresh: List<Packet<Message>> = [],  // sent in this round, and not yet delivered
+  held: List<Packet<Message>> = [],   // every packet so far, to be delivered late or again
+}
+
+fn Scheduler.give(edit self, server: Server, input: Input) {
+  for (to, message) in act_unsent(edit @cluster, server, input) {
+    packet = Packet { from: server, to, message }
+    @fresh.push(packet)
+    @held.push(packet)
+  }
+}
+
+fn Scheduler.deliver(edit self, packet: Packet<Message>) {
+  @give(packet.to, :message(packet.from, packet.message))
+}
+
+// A few servers talk among themselves for a while, and old messages turn up now and then.
+fn Scheduler.play_round(edit self) {
+  // Replies from earlier terms only matter to a server that leads again, so two are favored.
+  chief = Server.all[@rng.below(if @rng.chance(0.6) { 2 } else { 5 })]
+  talking = [chief] + @rng.sample(Server.all, @rng.between(1, 5))
+  @fresh.clear()
+  if @rng.chance(0.7) { @give(chief, :election) }
+  for _ in 0..@rng.below(if @rng.chance(0.5) { 25 } else { 80 }) {
+    match @rng.below(40) {
+      0 | 1 => @give(chief, :update(@any_name(), Frozen.of(@rng.bytes(5))))
+      2 => @give(chief, :reading(@any_name()))
+      3 | 4 => for _ in 0..@rng.between(1, 20) { @give(chief, :tick) }
+      5 => if @rng.chance(0.2) { @give(Server.all[@rng.below(5)], :crash) }
+      6..=9 => if not @held.is_empty() {
+        recent = @held.last_items(@rng.between(1, 200))
+        @deliver(recent[@rng.below(recent.size)])
+      }
+      else => {
+        @fresh.retain(packet => talking.has(packet.from) and talking.has(packet.to))
+        if not @fresh.is_empty() { @deliver(@fresh.swap_remove(@rng.below(@fresh.size))) }
+      }
+    }
+  }
+}
+
+fn Scheduler.any_name(edit self) -> Text {
+  if @rng.chance(0.5) { "hall" } else { "dock" }
+}
+
+test "in any order of messages, no rule is broken, nothing panics, and three servers carry on" (
+  seed: Int,
+  lost: Server,
+  also_lost: Server,
+) {
+  set_time_limit(120s)
+  var scheduler = Scheduler { cluster: Cluster.new(seed), rng: random.new(seed) }
+  for _ in 0..120 { scheduler.play_round() }
+
+  var cluster = take scheduler.cluster
+  for server in [lost, also_lost] { cluster.crash(server) }
+  cluster.run_for(4000)
+  leader = cluster.leader() else panic("there's no leader")
+  id = cluster.submit(leader, "pier", Frozen.of(copy "planks".bytes)) else panic("it leads")
+  marker = cluster.begin_read(leader, "hall") else panic("it leads")
+  cluster.run_for(300)
+  events = cluster.take_records().map(record => record.event)
+  expect events.has(:committed(id))
+  expect events.any(event => event is :answered(answered, _) and answered == marker)
+
+  cluster.audit_logs()
+  expect cluster.audit.violations == []
+}
