@@ -24,6 +24,7 @@ data Progress { rewrites: Size = 0, committed: Size = 0 }
 
 pub type Audit {
   pub readonly violations: List<Violation> = [],
+  noted: Set<Violation> = Set(),  // the same ones, since a broken run may have thousands
   terms_with_leader: Set<Term> = Set(),
   originals: Map<EntryId, Original> = Map(),
   history: List<Commit> = [],
@@ -51,7 +52,7 @@ pub fn Audit.was_discarded(self, id: EntryId) -> Bool { @discarded.has(id) }
 pub fn Audit.check_event(edit self, term: Term, event: Event, logs: [read Log]) {
   match event {
     :elected => {
-      if @terms_with_leader.has(term) { @violations.push(:two_leaders(term)) }
+      if @terms_with_leader.has(term) { @note(:two_leaders(term)) }
       @terms_with_leader.add(term)
     }
     :committed(id) => {
@@ -63,11 +64,9 @@ pub fn Audit.check_event(edit self, term: Term, event: Event, logs: [read Log]) 
       @discarded[id] = max(term, @discarded.get(id) else term)
       @check_discard(id)
     }
-    :rebuilt(id, tile) => if @originals.get(id)?.tile != tile {
-      @violations.push(:rebuilt_wrongly(id))
-    }
+    :rebuilt(id, tile) => if @originals.get(id)?.tile != tile { @note(:rebuilt_wrongly(id)) }
     :answered(marker, tile) => if not @is_right_answer(marker, tile) {
-      @violations.push(:read_wrongly(marker))
+      @note(:read_wrongly(marker))
     }
     :switched_to(_) => {}
   }
@@ -92,9 +91,17 @@ pub fn Audit.check_logs(edit self, logs: [read Log]) {
   for log in logs { @check_agreement(log, 0) }
 }
 
+// The same fault may be seen after several steps, and again at the end.
+fn Audit.note(edit self, violation: Violation) {
+  if @noted.has(violation) { return }
+
+  @noted.add(violation)
+  @violations.push(violation)
+}
+
 fn Audit.check_agreement(edit self, log: Log, start: Size) {
   for position in start..log.committed {
-    if not @is_committed(log.id_at(position)) { @violations.push_unique(:disagreement(position)) }
+    if not @is_committed(log.id_at(position)) { @note(:disagreement(position)) }
   }
 }
 
@@ -108,7 +115,7 @@ fn Audit.add_to_history(edit self, id: EntryId, term: Term) {
     edit commit = @history[id.position]
     commit.leader_term = min(commit.leader_term, term)
   } else {
-    @violations.push(:disagreement(id.position))
+    @note(:disagreement(id.position))
   }
 }
 
@@ -117,7 +124,7 @@ fn Audit.check_discard(edit self, id: EntryId) {
   if @is_committed(id)
       and @discarded.get(id) is some(term)
       and @history[id.position].leader_term <= term {
-    @violations.push(:committed_and_discarded(id))
+    @note(:committed_and_discarded(id))
   }
 }
 
@@ -136,7 +143,7 @@ fn Audit.check_recoverable(edit self, id: EntryId, logs: [read Log]) {
       if recover(sources.filter_map(server => pieces[Int(server)])) == original.tile {
         good_sources.push(sources)
       } else {
-        @violations.push_unique(:unrecoverable(id, lost, also_lost))
+        @note(:unrecoverable(id, lost, also_lost))
       }
     }
   }

@@ -76,9 +76,9 @@ test "it notices a read that misses a committed update" {
   expect audit.violations == [:read_wrongly(marker)]
 }
 
-test "it notices pieces that go missing after a commit" {
+test "it notices pieces that go missing after a commit, and says so once" {
   var audit = audit_of("WWW--", [(1, :committed(update))])
   logs = logs_holding("WWf--")
-  audit.check_logs(borrowed(logs))
+  for _ in 0..2 { audit.check_logs(borrowed(logs)) }
   expect audit.violations == [:unrecoverable(update, :a, :b)]
 }
