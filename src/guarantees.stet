@@ -1,6 +1,8 @@
 // Rules 1 to 5 of NOTES.md, proved of every Cluster that the program can make, at every moment
 // between two turns. They speak only of the five real logs, the requests that leaders took and the
 // events that servers announced, so they can be read without the proof in safety/.
+part safety/conclusions
+
 import ./cluster { Cluster, Record }
 import ./log { EntryId, Log, Term }
 import ./pieces { Tile }
@@ -53,7 +55,6 @@ pub proof fn acknowledged_updates_survive(
   claim quorum.survives_any_two(holders_of(cluster, id, tile_name, tile))
 
   spec history = cluster.run.history
-  prove is_committed_by(history, record.term, id.position, id.term)
   soundness.committed_is_durable(history, record.term, id.position, id.term)
   prove every server: Server {
     if soundness.is_keeper(history, server, id.position) {
@@ -96,9 +97,6 @@ pub proof fn discarded_entries_were_never_committed(
     if earlier <= commit.term and commits.is_decided(history, earlier, committed.position) {
       committed.position < discarded.position
     }
-  } by {
-    soundness.decided_is_possible(history, earlier, committed.position)
-    prove not commits.is_possible(history, earlier, discarded.position)
   }
 }
 
@@ -114,8 +112,6 @@ pub proof fn rebuilt_tiles_are_the_originals(
   claim every request in cluster.run.requests {
     if request.id == id { request.origin is :update(_, tile) and tile == rebuilt }
   }
-
-  prove truth.is_true_event(cluster.run.history, record.server, record.term, :rebuilt(id, rebuilt))
 }
 
 // Whatever a server has of an update, committed or not, is the whole tile or its own fragment.
@@ -128,11 +124,6 @@ pub proof fn pieces_are_own_shares(
 ) {
   require was_submitted(cluster, id, tile_name, tile), log_of(cluster, server).find(id) is not none
   claim holds(cluster, server, id, tile_name, tile)
-
-  spec history = cluster.run.history
-  prove truth.origin_of(history, id) == :update(tile_name, tile)
-  prove matching.is_genuine(history, server, history.disk(server))
-  prove matching.is_share(history, server, id.position, history.disk(server).entries[id.position])
 }
 
 // Whether some server has announced that this entry is committed, or has that on its disk.
@@ -160,17 +151,6 @@ pub proof fn servers_agree(cluster: Cluster, one: EntryId, other: EntryId) {
     }
   } by {
     soundness.commits_agree(history, one.position, term, one.term, other_term, other.term)
-  }
-}
-
-proof fn is_truly_committed(cluster: Cluster, id: EntryId) {
-  require is_called_committed(cluster, id)
-
-  spec history = cluster.run.history
-  claim any term: Term { is_committed_by(history, term, id.position, id.term) }
-
-  prove every server: Server {
-    commits.knows_truly(history, server, truth.disk_of(cluster.nodes[Int(server)]))
   }
 }
 
@@ -219,7 +199,6 @@ pub proof fn reads_are_not_stale(
   spec history = cluster.run.history
   spec marker = reading.id
   answer_is_true(cluster, reading, tile_name, answer)
-  prove cluster.run.is_true_request(reading)
   prove not runs.is_displaced(history, marker) by {
     prove every term: Term {
       every maker: Term {
@@ -230,6 +209,7 @@ pub proof fn reads_are_not_stale(
     }
   }
 
+  // The read's marker was committed, so it comes after all that was committed when it began.
   prove id.position < marker.position
   precedes_marker(cluster, marker, id.position)
   servers_agree(cluster, id, EntryId {
@@ -255,98 +235,4 @@ pub proof fn reads_are_not_made_up(
 
   answer_is_true(cluster, reading, tile_name, found)
   finds_version(cluster, reading.id, tile_name, found, 0)
-}
-
-// Whether some server has committed its log as far as this marker.
-spec fn is_recorded(cluster: Cluster, marker: EntryId) -> Bool {
-  cluster.run.history.term_at(marker.term, marker.position) == marker.term and any server: Server {
-    marker.position < log_of(cluster, server).committed
-      and log_of(cluster, server).find(marker) is not none
-  }
-}
-
-proof fn answer_is_true(cluster: Cluster, reading: Request, tile_name: Text, answer: Tile?) {
-  require is_answered(cluster, reading, tile_name, answer)
-
-  spec history = cluster.run.history
-  spec marker = reading.id
-  claim is_recorded(cluster, marker) and truth.origin_of(history, marker) == :reading(tile_name)
-  claim truth.is_true_read(history, Read { marker, answer: :known(answer) })
-
-  prove cluster.run.is_true_request(reading)
-  prove every record in cluster.run.announced {
-    if record.event == :answered(marker, answer) {
-      is_recorded(cluster, marker)
-        and truth.is_true_read(history, Read { marker, answer: :known(answer) })
-    }
-  } by {
-    prove truth.is_true_event(history, record.server, record.term, :answered(marker, answer))
-    only_entry(
-      cluster,
-      log_of(cluster, record.server).id_at(marker.position),
-      record.term,
-      marker.term,
-    )
-  }
-}
-
-proof fn only_entry(cluster: Cluster, id: EntryId, term: Term, maker: Term) {
-  spec history = cluster.run.history
-
-  require is_called_committed(cluster, id), is_committed_by(history, term, id.position, maker)
-
-  claim maker == id.term
-
-  is_truly_committed(cluster, id)
-  prove every other_term: Term {
-    if is_committed_by(history, other_term, id.position, id.term) { maker == id.term }
-  } by {
-    soundness.commits_agree(history, id.position, term, maker, other_term, id.term)
-  }
-}
-
-// All that comes before a committed marker in its leader's log is committed too.
-proof fn precedes_marker(cluster: Cluster, marker: EntryId, position: Size) {
-  require is_recorded(cluster, marker), position < marker.position
-
-  spec history = cluster.run.history
-  spec id = EntryId { position, term: history.term_at(marker.term, position) else 0 }
-  claim is_called_committed(cluster, id)
-
-  prove every server: Server {
-    if log_of(cluster, server).find(marker) is not none {
-      log_of(cluster, server).find(id) is not none
-    }
-  } by {
-    matching.logs_match(history, server, marker.term, marker.position)
-  }
-}
-
-proof fn finds_version(
-  cluster: Cluster,
-  marker: EntryId,
-  tile_name: Text,
-  found: Tile,
-  earliest: Size,
-) {
-  spec history = cluster.run.history
-
-  require is_recorded(cluster, marker), truth.origin_of(history, marker) == :reading(tile_name)
-  require truth.is_true_read(history, Read { marker, answer: :known(found) })
-  require earliest == 0
-    or (earliest < marker.position
-      and truth.origin_in(history, marker.term, earliest) is some(:update(name, _))
-      and name == tile_name)
-
-  claim is_version(cluster, tile_name, found, earliest)
-
-  prove cluster.run.has_every_update()
-  prove every position in 0..marker.position {
-    if truth.is_last_before(history, marker, tile_name, position)
-        and truth.origin_in(history, marker.term, position) == :update(tile_name, found) {
-      is_version(cluster, tile_name, found, earliest)
-    }
-  } by {
-    precedes_marker(cluster, marker, position)
-  }
 }

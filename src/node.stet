@@ -138,6 +138,7 @@ fn Node.start_election(edit self, edit out: Outbox) {
 
 fn Node.receive(edit self, sender: Server, message: Message, edit out: Outbox) {
   claim is_fair_turn(old self, old out, :message(sender, message), self, out) by {
+    // Taking each kind of message by itself also makes a failure name the kind.
     cases message.body
   }
 
@@ -271,7 +272,6 @@ fn answer_append(edit log: Log, owner: Server, append: Append) -> Body {
   }
 
   for offset, entry in append.entries {
-    invariant log.committed == old log.committed and log.settled == old log.settled
     invariant append.is_stored_up_to(append.after.size + offset, old log, log.entries)
 
     log.store(append.after.size + offset, entry)

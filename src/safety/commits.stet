@@ -160,8 +160,6 @@ pub spec fn allow(history: History, actor: Server, move: Move) -> Bool {
   }
 }
 
-pub proof fn hold_at_first() { claim hold_in(History {}) }
-
 pub proof fn are_kept(history: History, actor: Server, move: Move) {
   require elections.hold_in(history), elections.allow(history, actor, move)
   require matching.hold_in(history), matching.allow(history, actor, move)
@@ -180,8 +178,6 @@ pub proof fn are_kept(history: History, actor: Server, move: Move) {
     promises_are_kept(history, actor, move, server)
     votes_are_kept(history, actor, move, server)
     knowledge_stays_true(history, later, actor, server, history.disk(server))
-    if move is :write(disk) { knowledge_stays_true(history, later, actor, actor, disk) }
-    cases move
   }
 }
 
@@ -232,9 +228,7 @@ proof fn promises_are_kept(history: History, actor: Server, move: Move, server: 
       }
     }
   } by {
-    prove position < history.size(term)
     was_possible(history, later, actor, term, position)
-    cases move
   }
 }
 
@@ -260,7 +254,6 @@ proof fn votes_are_kept(history: History, actor: Server, move: Move, server: Ser
       }
     }
   } by {
-    prove term <= history.disk(server).term
     prove later.promise(server, earlier) == history.promise(server, earlier)
     was_possible(history, later, actor, earlier, position)
     prove history.disk(server).term_at(position) == earlier by {
@@ -313,8 +306,6 @@ pub proof fn was_possible_before(
     }
   }
 
-  prove position < history.size(earlier)
-
   was_possible(history, later, actor, earlier, position)
 }
 
@@ -331,12 +322,6 @@ pub proof fn stays_committed(
     is_committed_by(history, term, position, maker),
     term <= later_term
   claim is_committed_by(later, later_term, position, maker)
-
-  prove every earlier: Term {
-    if is_decided(history, earlier, position) and history.term_at(earlier, position) == maker {
-      is_decided(later, earlier, position) and later.term_at(earlier, position) == maker
-    }
-  }
 }
 
 pub proof fn knowledge_stays_true(

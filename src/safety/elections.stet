@@ -50,14 +50,12 @@ pub spec fn is_in_office(history: History, server: Server) -> Bool {
     and every position, entry in disk.entries { history.term_at(disk.term, position) == entry.term }
 }
 
-pub proof fn hold_at_first() { claim hold_in(History {}) }
-
 pub proof fn are_kept(history: History, actor: Server, move: Move) {
   require hold_in(history), allow(history, actor, move)
 
   spec later = history.after(actor, move)
-  claim history.leads_to(later, actor) by { cases move }
-  claim hold_in(later) by { cases move }
+  claim history.leads_to(later, actor)
+  claim hold_in(later)
 }
 
 pub proof fn one_leader(history: History, one: Server, other: Server, term: Term) {

@@ -159,22 +159,7 @@ spec fn History.is_continued_in(self, later: History, actor: Server, term: Term)
     and every position in 0..@size(term) { later.origin(term, position) == @origin(term, position) }
 }
 
-pub proof fn leads_to_itself(history: History, actor: Server) {
-  claim history.leads_to(history, actor)
-}
-
 pub proof fn steps_join(first: History, second: History, third: History, actor: Server) {
   require first.leads_to(second, actor), second.leads_to(third, actor)
   claim first.leads_to(third, actor)
-}
-
-pub proof fn stays_elected(
-  history: History,
-  later: History,
-  actor: Server,
-  leader: Server,
-  term: Term,
-) {
-  require history.leads_to(later, actor), history.is_elected(leader, term)
-  claim later.is_elected(leader, term)
 }

@@ -74,8 +74,6 @@ pub spec fn allow(history: History, actor: Server, move: Move) -> Bool {
   }
 }
 
-pub proof fn hold_at_first() { claim hold_in(History {}) }
-
 pub proof fn are_kept(history: History, actor: Server, move: Move) {
   require elections.hold_in(history), elections.allow(history, actor, move)
   require hold_in(history), allow(history, actor, move)
@@ -89,10 +87,7 @@ pub proof fn are_kept(history: History, actor: Server, move: Move) {
   }
 
   prove every server: Server { is_genuine(later, server, later.disk(server)) } by {
-    prove is_genuine(history, server, history.disk(server))
     stays_genuine(history, later, actor, server, history.disk(server))
-    if move is :write(disk) { stays_genuine(history, later, actor, actor, disk) }
-    cases move
   }
 }
 
@@ -136,8 +131,6 @@ pub proof fn descends(history: History, term: Term, position: Size) {
     and maker <= term
     and (maker == term) == (position >= history.start(term))
     and agree(history, maker, term, position + 1)
-
-  prove is_well_descended(history, term)
 }
 
 // Entries that are the start of any leader's log are the start of the log of their last one's
@@ -146,8 +139,6 @@ pub proof fn follows_its_tip(history: History, disk: Disk, term: Term) {
   require hold_in(history), follows(history, disk.entries, disk.entries.size, term)
   claim disk.tip().term <= term
   claim follows(history, disk.entries, disk.entries.size, disk.tip().term)
-
-  if disk.entries.size > 0 { descends(history, term, disk.entries.size - 1) }
 }
 
 // A log that has one of a leader's entries has all that come before it too.
@@ -157,7 +148,5 @@ pub proof fn logs_match(history: History, server: Server, term: Term, position: 
   claim follows(history, history.disk(server).entries, position + 1, term)
 
   spec disk = history.disk(server)
-  prove is_genuine(history, server, disk)
-  descends(history, term, position)
   descends(history, disk.tip().term, position)
 }

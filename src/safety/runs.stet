@@ -97,8 +97,6 @@ pub proof fn begins(nodes: [Node]) {
   }
 
   claim Run {}.has_led_to(nodes)
-
-  soundness.is_sound_at_first()
 }
 
 pub proof fn continues(run: Run, nodes: [Node], turn: Turn, later_nodes: [Node]) {
@@ -121,7 +119,6 @@ pub proof fn continues(run: Run, nodes: [Node], turn: Turn, later_nodes: [Node])
     truth.is_true_message(later.history, actor, sent.0, sent.1)
   }
 
-  prove writes.is_ready(run.history, turn)
   turns.turn_is_sound(run.history, turn)
   prove every server: Server { truth.is_true_node(later.history, later_nodes[Int(server)]) } by {
     if server != actor {
@@ -152,12 +149,6 @@ pub proof fn continues(run: Run, nodes: [Node], turn: Turn, later_nodes: [Node])
         stays_displaced(run.history, later.history, actor, id)
       }
     }
-
-    prove later.is_true_request(Request {
-      id,
-      origin: turn.origin(),
-      announced_before: run.announced.size,
-    })
   }
 
   prove later.has_every_update()
@@ -183,8 +174,6 @@ proof fn stays_displaced(history: History, later: History, actor: Server, id: En
         is_committed_by(later, term, id.position, maker)
       }
     }
-  } by {
-    commits.stays_committed(history, later, actor, term, term, id.position, maker)
   }
 }
 
@@ -199,9 +188,7 @@ proof fn comes_too_late(history: History, term: Term, committed: EntryId, id: En
       is_displaced(history, id)
     }
   } by {
-    soundness.decided_is_possible(history, earlier, committed.position)
     matching.descends(history, earlier, id.position)
-    prove is_decided(history, earlier, id.position)
     prove is_committed_by(history, term, id.position, history.term_at(earlier, id.position) else 0)
   }
 }

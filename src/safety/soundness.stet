@@ -50,14 +50,6 @@ pub spec fn is_durable(history: History, position: Size) -> Bool {
   quorum.is_safe_to_commit(keepers(history, position))
 }
 
-pub proof fn is_sound_at_first() {
-  claim is_sound(History {})
-
-  elections.hold_at_first()
-  matching.hold_at_first()
-  commits.hold_at_first()
-}
-
 pub proof fn stays_sound(history: History, actor: Server, move: Move) {
   require is_sound(history), allows(history, actor, move)
 
@@ -74,7 +66,6 @@ pub proof fn stays_sound(history: History, actor: Server, move: Move) {
       committed_is_durable(history, disk.term, position, disk.entries[position].term)
     }
 
-    prove is_durable(history, position)
     stays_durable(history, actor, move, position)
   }
 }
@@ -126,12 +117,6 @@ pub proof fn is_indispensable(
 ) {
   require matching.hold_in(history), is_committed_by(history, term, position, maker), term <= later
   claim not commits.is_dispensable(history, later, position, maker)
-
-  prove every earlier: Term {
-    if is_decided(history, earlier, position) { is_possible(history, earlier, position) }
-  } by {
-    decided_is_possible(history, earlier, position)
-  }
 }
 
 pub proof fn committed_is_durable(history: History, term: Term, position: Size, maker: Term) {
@@ -178,8 +163,6 @@ pub proof fn commits_agree(
 
   prove every earlier: Term {
     if is_decided(history, earlier, position) { is_possible(history, earlier, position) }
-  } by {
-    decided_is_possible(history, earlier, position)
   }
 }
 
@@ -265,13 +248,10 @@ pub proof fn may_discard(
 
   if is_possible(history, earlier, position) {
     prove is_possible(history, earlier, entry.position)
-    prove history.term_at(earlier, entry.position) == entry.term
+
+    // That leaves at most three servers that could promise a piece, and two a full copy.
     prove history.promise(leader, earlier).anchored <= entry.position
-    prove history.promise(one, earlier).anchored
-      <= history.promise(one, earlier).held
-      <= entry.position
-    prove history.promise(other, earlier).anchored
-      <= history.promise(other, earlier).held
-      <= entry.position
+      and history.promise(one, earlier).held <= entry.position
+      and history.promise(other, earlier).held <= entry.position
   }
 }

@@ -181,7 +181,7 @@ pub proof fn message_stays_true(
 ) {
   require is_sound(history), history.leads_to(later, actor)
   require is_true_message(history, sender, receiver, message)
-  claim is_true_message(later, sender, receiver, message) by { cases message.body }
+  claim is_true_message(later, sender, receiver, message)
 
   if message.body is :lacks(entry) {
     lack_stays_true(history, later, actor, sender, message.term, entry)
@@ -195,8 +195,6 @@ pub proof fn message_stays_true(
       spec maker = history.term_at(message.term, position) else 0
       commits.stays_committed(history, later, actor, message.term, message.term, position, maker)
     }
-
-    prove is_true_append(later, message.term, receiver, append)
   }
 }
 
@@ -221,17 +219,14 @@ pub proof fn lack_stays_true(
         later.term_at(earlier, entry.position) != entry.term
       }
     } by {
-      prove later.promise(server, earlier) == history.promise(server, earlier)
       commits.was_possible(history, later, actor, earlier, entry.position)
     }
-
-    prove soundness.lacks(later, server, term, entry)
   }
 }
 
 pub proof fn read_stays_true(history: History, later: History, actor: Server, waiting: Read) {
   require is_sound(history), history.leads_to(later, actor), is_true_read(history, waiting)
-  claim is_true_read(later, waiting) by { cases waiting.answer }
+  claim is_true_read(later, waiting)
 
   spec marker = waiting.marker
   prove origin_of(later, marker) == origin_of(history, marker)
@@ -253,7 +248,7 @@ pub proof fn event_stays_true(
   require is_sound(history),
     history.leads_to(later, actor),
     is_true_event(history, server, term, event)
-  claim is_true_event(later, server, term, event) by { cases event }
+  claim is_true_event(later, server, term, event)
 
   if event is :committed(id) | :answered(id, _) {
     commits.stays_committed(history, later, actor, term, term, id.position, id.term)
@@ -278,7 +273,7 @@ pub proof fn event_stays_true(
 pub proof fn node_stays_true(history: History, later: History, actor: Server, node: Node) {
   require is_sound(history), is_sound(later), history.leads_to(later, actor)
   require node.id != actor, is_true_node(history, node)
-  claim is_true_node(later, node) by { cases node.role }
+  claim is_true_node(later, node)
 
   if later.is_elected(actor, node.term) and later.is_elected(node.id, node.term) {
     elections.one_leader(later, actor, node.id, node.term)

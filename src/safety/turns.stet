@@ -7,7 +7,7 @@ import /src/reads { Read }
 import /src/servers { Server }
 import ./commits
 import ./elections
-import ./history { Disk, History, Promise, leads_to_itself, steps_join }
+import ./history { Disk, History, Promise, steps_join }
 import ./matching
 import ./rules { Turn }
 import ./soundness { is_sound, stays_sound }
@@ -79,10 +79,7 @@ proof fn votes_fairly(history: History, turn: Turn) {
   writes.write_is_allowed(history, turn)
   stays_sound(history, id, :write(written_disk(turn)))
   prove history.ballot(id, turn.now.term)?.candidate == turn.earlier_vote()
-  if turn.now.voted_for != turn.earlier_vote() {
-    stays_sound(written, id, :vote(turn.ballot()))
-    steps_join(history, written, voted, id)
-  }
+  if turn.now.voted_for != turn.earlier_vote() { stays_sound(written, id, :vote(turn.ballot())) }
 }
 
 // A server that leads after its turn, and wasn't in office before, is ready to take office.
@@ -96,15 +93,8 @@ proof fn is_fit_to_lead(history: History, turn: Turn) {
 
   spec own = disk_of(turn.was)
   spec disk = written_disk(turn)
-  prove term == turn.was.term and history.is_elected(id, term) by {
-    if turn.wins() {
-      prove every voter: Server {
-        if turn.has_vote_of(voter) { history.has_voted(voter, term, id) }
-      }
-    }
-  }
+  prove term == turn.was.term and history.is_elected(id, term)
 
-  if history.leader(term) is some(other) { elections.one_leader(history, id, other, term) }
   if turn.wins() { soundness.winner_is_complete(history, id) }
   prove commits.is_complete(history, own)
   writes.write_is_allowed(history, turn)
@@ -140,8 +130,6 @@ proof fn adds_fairly(history: History, turn: Turn) {
       truth.stays_complete(history, voted, id, id, written_disk(turn))
     }
 
-    prove voted.is_elected(id, term)
-    prove elections.adds_one(written_disk(turn), disk_of(turn.now))
     stays_sound(voted, id, :add(disk_of(turn.now), turn.origin()))
     steps_join(history, voted, added, id)
   }
@@ -175,9 +163,6 @@ proof fn promises_fairly(history: History, turn: Turn) {
   adds_fairly(history, turn)
   stays_sound(added, id, :promise(best_promise(added, disk_of(turn.now))))
   steps_join(history, added, later, id)
-  prove best_promise(later, disk_of(turn.now)).held == best_promise(added, disk_of(turn.now)).held
-  prove best_promise(later, disk_of(turn.now)).anchored
-    == best_promise(added, disk_of(turn.now)).anchored
 }
 
 pub proof fn turn_is_sound(history: History, turn: Turn) {
@@ -215,7 +200,7 @@ pub proof fn turn_is_sound(history: History, turn: Turn) {
 
 proof fn knows_truly(history: History, turn: Turn, later: History) {
   require is_ready(history, turn), is_outcome(history, turn, later)
-  claim truth.is_true_role(later, turn.now) by { cases turn.now.role }
+  claim truth.is_true_role(later, turn.now)
 
   spec id = turn.was.id
   spec term = turn.now.term
@@ -238,11 +223,7 @@ proof fn knows_truly(history: History, turn: Turn, later: History) {
   }
 
   if turn.now.role is :leader(leader) {
-    prove best_promise(later, disk_of(turn.now)).anchored == turn.now.log.size()
     prove later.promise(id, term).anchored <= later.promise(id, term).held <= later.size(term)
-    prove every server: Server { truth.is_true_of_follower(later, leader, server) } by {
-      writes.records_stay_true(history, turn, server)
-    }
 
     prove every waiting in leader.reads.waiting {
       waiting.marker.term == term and truth.is_true_read(later, waiting)
@@ -270,9 +251,7 @@ proof fn awaits_truly(history: History, turn: Turn, later: History, waiting: Rea
         answer: :being_rebuilt(entry.position),
       })
 
-      prove history.term_at(turn.now.term, entry.position) == entry.term
       prove truth.is_true_read(history, waiting)
-      truth.read_stays_true(history, later, id, waiting)
     }
   }
 }
@@ -289,17 +268,9 @@ proof fn finds_truly(history: History, node: Node, tile_name: Str, waiting: Read
   require origin_of(history, marker) is some(:reading(name)) and name == tile_name
   require waiting.answer.is_last_version(tile_name, node.log)
 
-  claim truth.is_true_read(history, waiting) by { cases waiting.answer }
+  claim truth.is_true_read(history, waiting)
 
   prove matching.is_genuine(history, node.id, disk_of(node))
-  prove every position, entry in node.log.entries {
-    origin_in(history, node.term, position) is some(origin)
-      and matching.fits(entry, origin, node.id)
-  }
-
-  prove node.log.entries[marker.position].update is none by {
-    matching.descends(history, node.term, marker.position)
-  }
 
   prove every found: Size? {
     if is_last_update(found, tile_name, node.log.entries, node.log.size()) {
@@ -319,10 +290,9 @@ proof fn sends_truly(
     is_outcome(history, turn, later),
     turn.may_send(receiver, message)
   require truth.is_true_role(later, turn.now)
-  claim truth.is_true_message(later, turn.was.id, receiver, message) by { cases message.body }
+  claim truth.is_true_message(later, turn.was.id, receiver, message)
 
   spec id = turn.was.id
-  spec term = turn.now.term
   spec disk = disk_of(turn.now)
   prove matching.is_genuine(later, id, disk) and commits.knows_truly(later, id, disk)
   if message.body is :append(append) {
@@ -336,25 +306,16 @@ proof fn sends_truly(
         disk.entries[append.after.size + offset],
       )
     }
-
-    prove truth.is_true_append(later, term, receiver, append)
   }
 
   if message.body is :accepted(reply) and turn.heard() is some(:append(append)) {
     writes.stores_leaders_log(history, turn, append)
-    prove best_promise(later, disk_of(turn.now)).held >= reply.held
-    prove best_promise(later, disk_of(turn.now)).anchored >= reply.full_copies_end
-  }
-
-  if message.body is :has_fragment(entry, _) | :lacks(entry)
-      and disk.term_at(entry.position) == entry.term {
-    prove matching.is_share(later, id, entry.position, disk.entries[entry.position])
   }
 }
 
 proof fn announces_truly(history: History, turn: Turn, later: History, event: Event) {
   require is_ready(history, turn), is_outcome(history, turn, later), turn.may_announce(event)
-  claim truth.is_true_event(later, turn.was.id, turn.now.term, event) by { cases event }
+  claim truth.is_true_event(later, turn.was.id, turn.now.term, event)
 
   spec id = turn.was.id
   spec term = turn.now.term

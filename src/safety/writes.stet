@@ -5,7 +5,7 @@ import /src/messages { Append }
 import /src/pieces { Tile }
 import /src/servers { Server }
 import ./commits { is_committed_by, is_dispensable, is_possible }
-import ./history { Disk, History, leads_to_itself }
+import ./history { Disk, History }
 import ./matching
 import ./rules { Turn }
 import ./soundness { allows, is_sound }
@@ -42,14 +42,14 @@ pub proof fn write_is_allowed(history: History, turn: Turn) {
         matching.is_share(history, turn.was.id, position, entry)
       } by {
         prove matching.is_genuine(history, turn.was.id, disk_of(turn.was))
+
+        // The one entry that changes gets the tile that both fragments were cut from.
         if entry.update?.piece is some(:full_copy(tile))
             and turn.was.log.gives(id, fragment.value, tile) {
           rebuilds_original(history, turn, id, tile)
         }
       }
     }
-
-    may_reshape(history, turn.was.id, written_disk(turn))
   } else {
     discarding_is_allowed(history, turn)
   }
@@ -76,7 +76,6 @@ proof fn may_reshape(history: History, actor: Server, disk: Disk) {
 
   claim allows(history, actor, :write(disk))
 
-  prove matching.is_genuine(history, actor, own)
   still_knows_truly(history, actor, disk)
 }
 
@@ -94,17 +93,6 @@ proof fn still_knows_truly(history: History, actor: Server, disk: Disk) {
   }
 
   claim commits.knows_truly(history, actor, disk)
-
-  prove commits.knows_truly(history, actor, own)
-  leads_to_itself(history, actor)
-  prove every position in 0..disk.committed {
-    is_committed_by(history, disk.term, position, disk.entries[position].term)
-  } by {
-    if position < own.committed {
-      spec maker = own.entries[position].term
-      commits.stays_committed(history, history, actor, own.term, disk.term, position, maker)
-    }
-  }
 }
 
 pub proof fn rebuilds_original(history: History, turn: Turn, id: EntryId, tile: Tile) {
@@ -115,7 +103,6 @@ pub proof fn rebuilds_original(history: History, turn: Turn, id: EntryId, tile: 
 
   claim truth.origin_of(history, id) is some(:update(_, original)) and tile == original
 
-  prove matching.is_genuine(history, turn.was.id, disk_of(turn.was))
   prove matching.is_share(history, turn.was.id, id.position, turn.was.log.entries[id.position])
 }
 
@@ -150,8 +137,6 @@ proof fn committing_is_allowed(history: History, turn: Turn) {
 pub proof fn records_stay_true(history: History, turn: Turn, server: Server) {
   require is_ready(history, turn)
   claim if turn.now.role is :leader(leader) { truth.is_true_of_follower(history, leader, server) }
-
-  if turn.now.role is :leader(leader) { prove turn.records_truly(leader, server) }
 }
 
 proof fn discarding_is_allowed(history: History, turn: Turn) {
@@ -161,7 +146,6 @@ proof fn discarding_is_allowed(history: History, turn: Turn) {
   claim allows(history, turn.was.id, :write(disk))
 
   spec own = disk_of(turn.was)
-  prove matching.is_genuine(history, turn.was.id, own)
   matching.follows_its_tip(history, disk, own.tip().term)
   still_knows_truly(history, turn.was.id, disk)
   prove every position in disk.entries.size..own.entries.size {
@@ -211,7 +195,6 @@ proof fn storing_is_allowed(history: History, turn: Turn, append: Append) {
   spec own = disk_of(turn.was)
   spec end = append.after.size + append.entries.size
   prove truth.is_true_append(history, disk.term, id, append)
-  prove matching.is_genuine(history, id, own)
   stores_leaders_log(history, turn, append)
   prove disk.entries == turn.now.log.entries
   prove every stored: List<Entry> {
@@ -233,7 +216,6 @@ proof fn storing_is_allowed(history: History, turn: Turn, append: Append) {
     prove every position, entry in own.entries {
       commits.keeps(own, disk, position) or is_dispensable(history, disk.term, position, entry.term)
     } by {
-      prove append.conflicts_by(position, turn.was.log)
       prove every conflict in 0..position + 1 {
         if append.entry_at(conflict) is some(sent) and sent.term != own.entries[conflict].term {
           is_dispensable(history, disk.term, position, entry.term)
@@ -280,7 +262,6 @@ proof fn conflict_is_dispensable(
   } by {
     if history.term_at(earlier, position) == own.entries[position].term {
       matching.logs_match(history, server, earlier, position)
-      prove is_possible(history, earlier, conflict)
     }
   }
 }

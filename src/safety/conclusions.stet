@@ -1,0 +1,106 @@
+// Lemmas that only the guarantees use.
+part of guarantees
+
+proof fn is_truly_committed(cluster: Cluster, id: EntryId) {
+  require is_called_committed(cluster, id)
+
+  spec history = cluster.run.history
+  claim any term: Term { is_committed_by(history, term, id.position, id.term) }
+
+  prove every server: Server {
+    commits.knows_truly(history, server, truth.disk_of(cluster.nodes[Int(server)]))
+  }
+}
+
+// Whether some server has committed its log as far as this marker.
+spec fn is_recorded(cluster: Cluster, marker: EntryId) -> Bool {
+  cluster.run.history.term_at(marker.term, marker.position) == marker.term and any server: Server {
+    marker.position < log_of(cluster, server).committed
+      and log_of(cluster, server).find(marker) is not none
+  }
+}
+
+proof fn answer_is_true(cluster: Cluster, reading: Request, tile_name: Text, answer: Tile?) {
+  require is_answered(cluster, reading, tile_name, answer)
+
+  spec history = cluster.run.history
+  spec marker = reading.id
+  claim is_recorded(cluster, marker) and truth.origin_of(history, marker) == :reading(tile_name)
+  claim truth.is_true_read(history, Read { marker, answer: :known(answer) })
+
+  prove every record in cluster.run.announced {
+    if record.event == :answered(marker, answer) {
+      is_recorded(cluster, marker)
+        and truth.is_true_read(history, Read { marker, answer: :known(answer) })
+    }
+  } by {
+    prove truth.is_true_event(history, record.server, record.term, :answered(marker, answer))
+    only_entry(
+      cluster,
+      log_of(cluster, record.server).id_at(marker.position),
+      record.term,
+      marker.term,
+    )
+  }
+}
+
+proof fn only_entry(cluster: Cluster, id: EntryId, term: Term, maker: Term) {
+  spec history = cluster.run.history
+
+  require is_called_committed(cluster, id), is_committed_by(history, term, id.position, maker)
+
+  claim maker == id.term
+
+  is_truly_committed(cluster, id)
+  prove every other_term: Term {
+    if is_committed_by(history, other_term, id.position, id.term) { maker == id.term }
+  } by {
+    soundness.commits_agree(history, id.position, term, maker, other_term, id.term)
+  }
+}
+
+// All that comes before a committed marker in its leader's log is committed too.
+proof fn precedes_marker(cluster: Cluster, marker: EntryId, position: Size) {
+  require is_recorded(cluster, marker), position < marker.position
+
+  spec history = cluster.run.history
+  spec id = EntryId { position, term: history.term_at(marker.term, position) else 0 }
+  claim is_called_committed(cluster, id)
+
+  prove every server: Server {
+    if log_of(cluster, server).find(marker) is not none {
+      log_of(cluster, server).find(id) is not none
+    }
+  } by {
+    matching.logs_match(history, server, marker.term, marker.position)
+  }
+}
+
+proof fn finds_version(
+  cluster: Cluster,
+  marker: EntryId,
+  tile_name: Text,
+  found: Tile,
+  earliest: Size,
+) {
+  spec history = cluster.run.history
+
+  require is_recorded(cluster, marker), truth.origin_of(history, marker) == :reading(tile_name)
+  require truth.is_true_read(history, Read { marker, answer: :known(found) })
+  require earliest == 0
+    or (earliest < marker.position
+      and truth.origin_in(history, marker.term, earliest) is some(:update(name, _))
+      and name == tile_name)
+
+  claim is_version(cluster, tile_name, found, earliest)
+
+  prove cluster.run.has_every_update()
+  prove every position in 0..marker.position {
+    if truth.is_last_before(history, marker, tile_name, position)
+        and truth.origin_in(history, marker.term, position) == :update(tile_name, found) {
+      is_version(cluster, tile_name, found, earliest)
+    }
+  } by {
+    precedes_marker(cluster, marker, position)
+  }
+}
