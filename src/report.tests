@@ -1,3 +1,4 @@
+import ./script
 import ./simulation { with_bad_fragment }
 
 test "a tile of the right size, with one wrong byte, isn't called identical" {
@@ -16,4 +17,20 @@ test "the last audit finds damage to a version that nobody reads" {
   summary = conclude(edit simulation)
   expect summary.contains("identical to hall#2")
   expect summary.contains("Audit: FAILED\n  entry 1 of term 1 wouldn't survive losing B C\n")
+}
+
+fn Simulation.play(edit self, text: Str) {
+  for step in script.parse(text) { @perform(step) }
+}
+
+test "the report waits for a server that missed many reads" {
+  var simulation = Simulation.new(1)
+  simulation.play("put hall 100\ncrash E\n" + "get hall\n".repeat(20_000) + "crash C D\nrestart E")
+  expect conclude(edit simulation).contains("Recovered: 100 bytes in 1 of 1 tile")
+}
+
+test "the report waits for an election that takes over a second, and for what follows it" {
+  var simulation = Simulation.new(320)
+  simulation.play("elect A\ncrash E\n" + "put hall 1\n".repeat(20_000) + "crash A D\nrestart E")
+  expect conclude(edit simulation).contains("Recovered: 1 byte in 1 of 1 tile")
 }
