@@ -1,5 +1,5 @@
 import ./script
-import ./simulation { with_bad_fragment }
+import ./simulation { Actions, step_for, with_bad_fragment }
 
 test "a tile of the right size, with one wrong byte, isn't called identical" {
   var simulation = with_bad_fragment(version: 2)
@@ -33,4 +33,23 @@ test "the report waits for an election that takes over a second, and for what fo
   var simulation = Simulation.new(320)
   simulation.play("elect A\ncrash E\n" + "put hall 1\n".repeat(20_000) + "crash A D\nrestart E")
   expect conclude(edit simulation).contains("Recovered: 1 byte in 1 of 1 tile")
+}
+
+// Whatever E misses, it needs about three seconds to catch up on this many.
+const backlog = 8000
+
+test "without noise, the report is the same however long the script waits before it ends" (
+  seed: Int,
+  actions: Actions,
+) {
+  set_time_limit(120s)
+  missed = each("", "get hall\n", "put hall 5\n", "send hall 5\n")
+  var hasty = Simulation.new(seed)
+  hasty.play("put hall 5\ncrash E\n{missed.repeat(backlog)}put dock 5\nrestart E")
+  for action in actions { hasty.perform(step_for(action)) }
+  hasty.perform(:noise(0))
+
+  var patient = copy hasty
+  patient.perform(:wait(20_000))
+  expect conclude(edit hasty) == conclude(edit patient)
 }

@@ -43,13 +43,13 @@ test "with three servers down, updates are refused and reads get no answer" (see
   expect simulation.refused == 1 and simulation.get("hall") == :no_answer
 }
 
-type Pause = Int where 0 <= it <= 700
-type Noise = Int where 0 <= it <= 40
-type TileSize = Int where 0 <= it <= 9
-type Name = hall | dock
+pub type Pause = Int where 0 <= it <= 700
+pub type Noise = Int where 0 <= it <= 40
+pub type TileSize = Int where 0 <= it <= 9
+pub type Name = hall | dock
 
 // The steps, with few enough names that they overlap and tiles small enough to try many of them.
-type Action =
+pub type Action =
   | send(Name, TileSize)
   | get(Name)
   | crash(Target)
@@ -60,9 +60,9 @@ type Action =
   | elect(Server)
   | wait(Pause)
 
-type Actions = List<Action> where it.size <= 40
+pub type Actions = List<Action> where it.size <= 40
 
-table step_for(action: Action) -> Step {
+pub table step_for(action: Action) -> Step {
   :send(name, size)  => :send(name.name, :generated(size))
   :get(name)         => :get(name.name)
   :crash(target)     => :crash([target])
