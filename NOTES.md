@@ -30,8 +30,11 @@
   down. An entry that a server missed is no saving.
 - The client always finds the newest leader, and isn't affected by splits or noise. It waits 5
   simulated seconds for a leader, an acknowledgment or a read. It never sends an update twice.
-- Before the report, the simulation runs until a second passes with no change in what's stored. If a
-  read then gets no answer, the remaining tiles are reported as unanswered without being tried.
+- Before the report, the simulation runs until the servers have a leader and have caught up, if three
+  can talk to each other. Noise may prevent that, so it gives up after a minute, plus 50 ms for each
+  entry. It then runs until a second passes with no change in what's stored.
+- If one of the report's reads gets no answer, the remaining tiles are reported as unanswered without
+  being tried.
 - A server's disk is written before its messages leave, and a write is never torn or corrupted.
 - A message takes 1 to 5 ms whatever its size, or up to 600 ms if it's late.
 - A tile's name is made of ASCII letters, digits and `_ - . /`.

@@ -6,6 +6,7 @@ import ./messages { Event, Message, Outbox }
 import ./network { Network, Packet, Percent }
 import ./node { Input, Node, tick_ms }
 import ./pieces { Tile }
+import ./quorum
 import ./safety/rules { Turn }
 import ./safety/runs { Run }
 import ./safety/truth
@@ -62,6 +63,31 @@ pub fn Cluster.leader(self) -> Server? {
 }
 
 pub fn Cluster.leader_term(self) -> Term? { @nodes[Int(try @leader())].term }
+
+// Returns the running servers that can talk to each other, if there are three or more.
+pub fn Cluster.majority(self) -> List<Server>? {
+  for server in Server.all {
+    group = Server.all.filter(other => @is_running(other) and @network.connects(server, other))
+    if quorum.is_majority(ServerSet.of(group)) { return group }
+  }
+
+  none
+}
+
+// Whether a majority has yet to elect a leader, to commit its whole log on each of them, or to
+// shrink their full copies.
+pub fn Cluster.is_catching_up(self) -> Bool {
+  group = @majority() else return false
+  leader = @leader() else return true
+  if not group.has(leader) { return true }
+
+  leading = @nodes[Int(leader)]
+  group.any(server => {
+    node = @nodes[Int(server)]
+    done = if group.size == server_count { node.log.settled } else { node.log.committed }
+    node.term != leading.term or done < leading.log.size()
+  })
+}
 
 // Makes a server's election timer run out now.
 pub fn Cluster.start_election(edit self, server: Server) { _ = @act(server, :election) }

@@ -10,6 +10,11 @@ import ./wording { byte_count, preview, server_list }
 
 const settling_ms = 1000
 
+// Enough noise stops the servers for good, so the wait for them has a limit. Without noise, they
+// catch up on an entry in about a millisecond.
+const max_election_ms = 60_000
+const max_ms_per_entry = 50
+
 // Lets the servers finish what they can, and then reads every tile back from those that are up.
 pub fn conclude(edit simulation: Simulation) -> Text {
   let_servers_catch_up(edit simulation)
@@ -24,11 +29,23 @@ pub fn conclude(edit simulation: Simulation) -> Text {
 
 // A server that missed many updates may need a long time, and a read may have to wait for it.
 fn let_servers_catch_up(edit simulation: Simulation) {
-  loop {
-    before = simulation.cluster.nodes.map(node => usage_of(node.log))
+  entries = simulation.cluster.nodes.map(node => node.log.size()).max() else panic("there are five")
+  deadline_ms = simulation.now_ms() + max_election_ms + entries * max_ms_per_entry
+  while simulation.cluster.is_catching_up() and simulation.now_ms() < deadline_ms {
     simulation.perform(:wait(settling_ms))
-    if simulation.cluster.nodes.map(node => usage_of(node.log)) == before { return }
   }
+
+  // A leader without a majority may still be sending entries too.
+  loop {
+    before = what_is_stored(simulation.cluster)
+    simulation.perform(:wait(settling_ms))
+    if what_is_stored(simulation.cluster) == before { return }
+  }
+}
+
+// A log's size counts its markers, which take no storage.
+fn what_is_stored(cluster: Cluster) -> List<(Size, Usage)> {
+  cluster.nodes.map(node => (node.log.size(), usage_of(node.log)))
 }
 
 table fate_label(fate: Fate) -> Str {

@@ -53,3 +53,9 @@ test "without noise, the report is the same however long the script waits before
   patient.perform(:wait(20_000))
   expect conclude(edit hasty) == conclude(edit patient)
 }
+
+test "the report doesn't wait forever on a network that loses everything" {
+  var simulation = Simulation.new(1)
+  simulation.play("put hall 5\nnoise 100%\nput hall 5")
+  expect conclude(edit simulation).contains("Recovered: 0 bytes in 0 of 1 tile")
+}

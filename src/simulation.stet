@@ -100,7 +100,7 @@ pub fn Simulation.take_timeline(edit self) -> List<Text> { replace(edit @timelin
 
 pub fn Simulation.tell(edit self, line: Str) { @timeline.push("{timestamp(@now_ms())}  {line}") }
 
-fn Simulation.now_ms(self) -> Int { @cluster.network.now_ms }
+pub fn Simulation.now_ms(self) -> Int { @cluster.network.now_ms }
 
 fn Simulation.resolve(edit self, targets: [Target]) -> List<Server> {
   leader = @cluster.leader()
