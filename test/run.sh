@@ -27,3 +27,16 @@ done
 { echo 'crash E'; seq 20000 | sed 's/.*/put tile& 100/'; echo 'crash C D'; echo 'restart E'; } > long
 "$PROGRAM" play --quiet long > out
 expect_line 'Recovered: 2,000,000 bytes in 20,000 of 20,000 tiles, with C D down'
+
+# A long outage takes time in proportion to its script. Each of these needs a few seconds at most.
+play_promptly() {
+  timeout 60 "$PROGRAM" play --quiet - > out || { echo "$1 failed, or took over a minute"; exit 1; }
+}
+
+{ seq 3000 | sed 's/.*/put tile& 100/'; echo 'elect A'; echo 'wait 1s'; echo 'crash B C D E'
+  seq 3000 | sed 's/.*/get tile&/'; } | play_promptly 'reading from a lone leader'
+expect_line 'Updates: 3,000 acknowledged'
+
+{ echo 'elect A'; echo 'wait 1s'; echo 'crash C D E'
+  seq 200000 | sed 's/.*/send hall 1/'; echo 'wait 40000s'; } | play_promptly 'updating two servers'
+expect_line 'Updates: 0 acknowledged, 200,000 not committed'
