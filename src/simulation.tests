@@ -104,6 +104,17 @@ test "whatever happened before, no rule is broken and any three servers carry on
   expect simulation.cluster.audit.violations == []
 }
 
+test "however a read ends, no server is still working on it half a minute later" (
+  seed: Int,
+  actions: Actions,
+) {
+  set_time_limit(120s)
+  simulation = played(seed, actions.map(step_for) + [:get("hall"), :wait(30_000)])
+  for node in simulation.cluster.nodes {
+    if node.role is :leader(leader) { expect leader.reads.waiting == [] }
+  }
+}
+
 test "the timeline leaves out steps that change nothing" {
   var simulation = played(1, [:heal, :restart([:all]), :split(named([:b])), :heal, :heal])
   expect simulation.take_timeline()
