@@ -30,6 +30,7 @@
   down. An entry that a server missed is no saving.
 - The client always finds the newest leader, and isn't affected by splits or noise. It waits 5
   simulated seconds for a leader, an acknowledgment or a read. It never sends an update twice.
+- A leader forgets a read that it hasn't been able to answer after 10 to 20 seconds.
 - Before the report, the simulation runs until the servers have a leader and have caught up, if three
   can talk to each other. Noise may prevent that, so it gives up after a minute, plus 50 ms for each
   entry. It then runs until a second passes with no change in what's stored.

@@ -218,6 +218,16 @@ test "a leader asks again for a fragment that a read needs, if its first request
   expect events.has(:answered(marker, Frozen.of(copy hall.bytes)))
 }
 
+test "a leader keeps a read for nearly ten seconds, whenever it began" {
+  var cluster = led_by_a(1)
+  for server in [Server.c, :d, :e] { cluster.crash(server) }
+  cluster.run_for(each(0, 5000, 9890, 9920))
+  marker = cluster.begin_read(:a, "hall") else panic("A leads")
+  cluster.run_for(9800)
+  cluster.restart(:c)
+  expect cluster.events_within(100).has(:answered(marker, none))
+}
+
 test "a leader that's cut off doesn't answer with its old version" (seed: Int) {
   var cluster = led_by_a(seed)
   _ = cluster.put("hall", "a first draft")

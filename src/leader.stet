@@ -10,6 +10,9 @@ import ./servers { Server, ServerSet, server_count }
 
 const max_batch_entries = 16
 
+// Without a majority, reads would pile up. Each gets at least this long, which outlasts its client.
+const read_sweep_ticks = 1000
+
 pub type Leader {
   pub readonly id: Server,
   pub readonly term: Term,
@@ -55,6 +58,7 @@ pub fn Leader.begin_read(edit self, tile_name: Str, edit log: Log, edit out: Out
 pub fn Leader.tick(edit self, log: Log, edit out: Outbox) {
   @ticks += 1
   if @ticks % heartbeat_ticks == 0 { @requested.clear() }
+  if @ticks % read_sweep_ticks == 0 { @reads.sweep(log) }
   for edit follower in @followers { follower.tick() }
   @carry_on(log, edit out)
 }

@@ -66,8 +66,13 @@ pub type Log {
   pub readonly rewrites: List<Size> = [],
 
   last_committed: Map<Text, Size> = Map(),  // the position of each tile's last committed update
+
+  // No uncommitted entry before this one is a fragment, so a search for one can skip them.
+  whole_end: Size = 0,
 }
   claim @settled <= @committed <= @entries.size
+  claim @whole_end <= @entries.size
+  claim every position in @committed..@whole_end { not @entries[position].is_fragment() }
 
   // A committed entry stays committed, and is never removed. It keeps its term and its tile's name,
   // and its piece too, unless a fragment gives way to a full copy or the entry is settled.
@@ -145,17 +150,26 @@ pub fn Log.end_of_full_copies(self, start: Size, limit: Size) -> Size {
   claim result == limit or @entries[result].is_fragment()
 
   var end = start
-  while end < limit and not @entries[end].is_fragment() { end += 1 }
+  while end < limit and not @entries[end].is_fragment() {
+    end = if @committed <= end < @whole_end { min(@whole_end, limit) } else { end + 1 }
+  }
+
   end
 }
 
-pub fn Log.append(edit self, take entry: Entry) { @entries.push(entry) }
+fn Log.advance_whole_end(edit self) { @whole_end = @end_of_full_copies(@committed, @size()) }
+
+pub fn Log.append(edit self, take entry: Entry) {
+  @entries.push(entry)
+  @advance_whole_end()
+}
 
 pub fn Log.discard_from(edit self, position: Size) {
   require position >= @committed
 
   for removed in position..@size() { @rewrites.push(removed) }
   @entries.truncate(position)
+  @whole_end = min(@whole_end, position)
 }
 
 // Stores an entry that a leader sent, in place of any that conflict with it.
@@ -182,6 +196,7 @@ pub fn Log.store(edit self, position: Size, take entry: Entry) {
     // A fragment never replaces a full copy, which the leader may have counted on to commit.
     @entries[position] = entry
     @rewrites.push(position)
+    @advance_whole_end()
   }
 }
 
@@ -228,6 +243,7 @@ pub fn Log.commit(edit self, size: Size) {
   }
 
   @committed = max(@committed, size)
+  @advance_whole_end()
 }
 
 // Whether it has these entries, except that some settled ones may be cut down to `owner`'s

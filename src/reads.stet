@@ -10,7 +10,7 @@ import ./pieces { Tile }
 pub type Answer = known(Tile?) | being_rebuilt(position: Size)
 pub data Read { marker: EntryId, answer: Answer }
 
-pub type Reads { pub readonly waiting: List<Read> = [] }
+pub type Reads { pub readonly waiting: List<Read> = [], log_size_at_sweep: Size = 0 }
 
 pub fn Reads.new() -> Reads { Reads {} }
 
@@ -21,6 +21,14 @@ pub fn Reads.begin(edit self, tile_name: Str, marker: EntryId, log: Log) {
   }
 
   @waiting.push(Read { marker, answer: look_up(tile_name, log) })
+}
+
+// Drops the reads that were already waiting at the last sweep.
+pub fn Reads.sweep(edit self, log: Log) {
+  claim every waiting in @waiting { (old @waiting).has(waiting) }
+
+  earliest = replace(edit @log_size_at_sweep, log.size())
+  @waiting.retain(waiting => waiting.marker.position >= earliest)
 }
 
 pub fn Reads.positions_to_rebuild(self) -> List<Size> {
