@@ -1,3 +1,4 @@
+import ./network { Percent }
 import ./script
 import ./simulation { Actions, step_for, with_bad_fragment }
 
@@ -58,4 +59,18 @@ test "the report doesn't wait forever on a network that loses everything" {
   var simulation = Simulation.new(1)
   simulation.play("put hall 5\nnoise 100%\nput hall 5")
   expect conclude(edit simulation).contains("Recovered: 0 bytes in 0 of 1 tile")
+}
+
+// Returns a run with this many tiles, which ends with three servers on a noisy network.
+fn ending_in_noise(seed: Int, tiles: Size, noise: Percent) -> Simulation {
+  var simulation = Simulation.new(seed)
+  for number in 0..tiles { simulation.play("put tile{number} 100") }
+  simulation.play("crash A B\nnoise {noise}%")
+  simulation
+}
+
+test "one read that's lost to noise doesn't write off the tiles after it" {
+  var simulation = ending_in_noise(seed: 1, tiles: 2000, noise: 40)
+  summary = conclude(edit simulation)
+  expect 0 < summary.count("the cluster isn't answering") < 100
 }
