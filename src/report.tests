@@ -74,3 +74,13 @@ test "one read that's lost to noise doesn't write off the tiles after it" {
   summary = conclude(edit simulation)
   expect 0 < summary.count("the cluster isn't answering") < 100
 }
+
+test "while three servers can talk, a tile only goes unanswered after its own five seconds" (
+  seed: Int,
+  noise: Percent,
+) {
+  var simulation = ending_in_noise(seed, tiles: 6, noise: noise)
+  start_ms = simulation.now_ms()
+  unanswered = recovery_section(edit simulation).count("the cluster isn't answering")
+  expect simulation.now_ms() - start_ms >= unanswered * 5000
+}
