@@ -34,8 +34,8 @@
 - Before the report, the simulation runs until the servers have a leader and have caught up, if three
   can talk to each other. Noise may prevent that, so it gives up after a minute, plus 50 ms for each
   entry. It then runs until a second passes with no change in what's stored.
-- If one of the report's reads gets no answer, the remaining tiles are reported as unanswered without
-  being tried.
+- The report asks for each tile in turn, unless no three servers can talk to each other. Then it
+  reports them all as unanswered.
 - A server's disk is written before its messages leave, and a write is never torn or corrupted.
 - A message takes 1 to 5 ms whatever its size, or up to 600 ms if it's late.
 - A tile's name is made of ASCII letters, digits and `_ - . /`.

@@ -73,10 +73,12 @@ fn updates_section(simulation: Simulation) -> Text {
 
 fn recovery_section(edit simulation: Simulation) -> Text {
   simulation.tell("every tile is read back")
-  var rows = List<List<Text>>(), recovered_bytes = 0, recovered_tiles = 0, is_answering = true
+  var rows = List<List<Text>>(), recovered_bytes = 0, recovered_tiles = 0
+
+  // Without a majority, each read would only wait for no answer.
+  can_answer = simulation.cluster.majority() is not none
   for name in simulation.versions.keys() {
-    // If one read gets no answer, the rest would only wait as long for none.
-    reading = if is_answering { simulation.get(name) } else { :no_answer }
+    reading = if can_answer { simulation.get(name) } else { :no_answer }
     rows.push(match reading {
       :found(tile) => {
         recovered_bytes += tile.size
@@ -89,10 +91,7 @@ fn recovery_section(edit simulation: Simulation) -> Text {
         ]
       }
       :no_such_tile => [name, "", "no version was committed"]
-      :no_answer => {
-        is_answering = false
-        [name, "", "the cluster isn't answering"]
-      }
+      :no_answer => [name, "", "the cluster isn't answering"]
     })
   }
 
