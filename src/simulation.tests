@@ -133,3 +133,8 @@ pub fn with_bad_fragment(version: Int) -> Simulation {
   damage_fragment(edit simulation.cluster, :a, id)
   simulation
 }
+
+test "a leader that was crashed as `leader` can be restarted as `leader`" {
+  simulation = played(1, [:put("hall", :text("roof")), :crash([:leader]), :restart([:leader])])
+  expect Server.all.all(server => simulation.cluster.is_running(server))
+}
