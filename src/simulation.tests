@@ -138,3 +138,16 @@ test "a leader that was crashed as `leader` can be restarted as `leader`" {
   simulation = played(1, [:put("hall", :text("roof")), :crash([:leader]), :restart([:leader])])
   expect Server.all.all(server => simulation.cluster.is_running(server))
 }
+
+test "whatever a crash stops, a restart with the same words starts again" (
+  seed: Int,
+  actions: Actions,
+  target: Target,
+  pause: Pause,
+) {
+  set_time_limit(120s)
+  var simulation = played(seed, actions.map(step_for) + [:wait(1000)])
+  running = Server.all.filter(server => simulation.cluster.is_running(server))
+  for step in [Step.crash([target]), :wait(pause), :restart([target])] { simulation.perform(step) }
+  expect running.all(server => simulation.cluster.is_running(server))
+}
