@@ -28,6 +28,7 @@ pub type Simulation {
   pub readonly versions: Map<Text, List<EntryId>> = Map(),  // each tile's submissions, in order
   pub readonly refused: Size = 0,                           // how many updates found no leader
   answers: Map<EntryId, Tile?> = Map(),
+  crashed_leaders: List<Server> = [],  // the servers that are down, and led when they crashed
   timeline: List<Text> = [],
   tile_rng: random.Rng,
 }
@@ -48,7 +49,7 @@ pub fn Simulation.perform(edit self, step: Step) {
       :no_answer => "reading {tile_name} gets no answer"
     })
     :crash(targets) => @crash(@resolve(targets))
-    :restart(targets) => @restart(@resolve(targets))
+    :restart(targets) => @restart(servers_named(targets, leaders: @crashed_leaders))
     :split(targets) => @split(@resolve(targets))
     :heal => @heal()
     :noise(percent) => {
@@ -105,14 +106,19 @@ pub fn Simulation.now_ms(self) -> Int { @cluster.network.now_ms }
 fn Simulation.resolve(edit self, targets: [Target]) -> List<Server> {
   leader = @cluster.leader()
   if leader is none and targets.has(:leader) { @tell("there's no leader just now") }
+  servers_named(targets, leaders: Server.all.filter(server => leader == server))
+}
+
+fn servers_named(targets: [Target], leaders: [Server]) -> List<Server> {
   Server.all.filter(server => targets.any(target => match target {
     :server(named) => named == server
-    :leader => leader == server
+    :leader => leaders.has(server)
     :all => true
   }))
 }
 
 fn Simulation.crash(edit self, servers: [Server]) {
+  if @cluster.leader() is some(leader) and servers.has(leader) { @crashed_leaders.push(leader) }
   for server in servers.filter(server => @cluster.is_running(server)) {
     @cluster.crash(server)
     @tell("{server.letter} crashes")
@@ -120,6 +126,7 @@ fn Simulation.crash(edit self, servers: [Server]) {
 }
 
 fn Simulation.restart(edit self, servers: [Server]) {
+  @crashed_leaders.retain(server => not servers.has(server))
   for server in servers.filter(server => not @cluster.is_running(server)) {
     @cluster.restart(server)
     @tell("{server.letter} restarts")

@@ -139,6 +139,19 @@ test "a leader that was crashed as `leader` can be restarted as `leader`" {
   expect Server.all.all(server => simulation.cluster.is_running(server))
 }
 
+test "`restart leader` leaves a server down if it wasn't the leader when it last crashed" {
+  simulation = played(1, [
+    :elect(:a),
+    :wait(100),
+    :crash([:leader]),
+    :restart([:all]),
+    :crash(named([:a, :b])),
+    :restart([:leader]),
+  ])
+
+  expect Server.all.filter(server => not simulation.cluster.is_running(server)) == [:a, :b]
+}
+
 test "whatever a crash stops, a restart with the same words starts again" (
   seed: Int,
   actions: Actions,
