@@ -164,3 +164,8 @@ test "whatever a crash stops, a restart with the same words starts again" (
   for step in [Step.crash([target]), :wait(pause), :restart([target])] { simulation.perform(step) }
   expect running.all(server => simulation.cluster.is_running(server))
 }
+
+test "`split leader` doesn't heal the network when there's no leader" {
+  simulation = played(1, [:split(named([:a, :b])), :split([:leader])])
+  expect not simulation.cluster.network.connects(:a, :c)
+}
