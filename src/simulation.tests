@@ -169,3 +169,21 @@ test "`split leader` doesn't heal the network when there's no leader" {
   simulation = played(1, [:split(named([:a, :b])), :split([:leader])])
   expect not simulation.cluster.network.connects(:a, :c)
 }
+
+fn Simulation.is_split(self) -> Bool {
+  Server.all.any(server => not @cluster.network.connects(:a, server))
+}
+
+test "a network that's split stays so until a step heals it or names every server" (
+  seed: Int,
+  actions: Actions,
+) {
+  set_time_limit(120s)
+  var simulation = played(seed, [:split(named([:a, :b]))])
+  for action in actions {
+    was_split = simulation.is_split()
+    simulation.perform(step_for(action))
+    may_heal = action is :heal | :split(:all, _) | :split(_, :all)
+    if was_split and not may_heal { expect simulation.is_split() }
+  }
+}
