@@ -38,4 +38,7 @@
   reports them all as unanswered.
 - A server's disk is written before its messages leave, and a write is never torn or corrupted.
 - A message takes 1 to 5 ms whatever its size, or up to 600 ms if it's late.
+- The network has at most two sides, so a `split` replaces the one before it, and `split all` heals it.
+- While there's no leader, `leader` names no server in a `crash` or a `split`. A step that names no
+  server does nothing.
 - A tile's name is made of ASCII letters, digits and `_ - . /`.

@@ -134,8 +134,10 @@ fn Simulation.restart(edit self, servers: [Server]) {
 }
 
 fn Simulation.split(edit self, servers: [Server]) {
+  if servers.is_empty() { return }
+
   others = Server.all.filter(server => not servers.has(server))
-  if servers.is_empty() or others.is_empty() { return @heal() }
+  if others.is_empty() { return @heal() }
 
   @cluster.split(ServerSet.of(servers))
   @tell("the network splits into {server_list(servers)} and {server_list(others)}")
