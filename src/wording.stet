@@ -29,3 +29,4 @@ expect preview("Rathausstraße") == `"Rathausstraße"`
 expect preview("a".repeat(41)) == "\"{"a".repeat(40)}\"..."
 expect preview([0x1b, '[', 'm']) == "1b5b6d"
 expect preview([0xff; 9]) == "ffffffffffffffff..."
+expect preview([0xc5]) == "c5"
