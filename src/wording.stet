@@ -30,3 +30,10 @@ expect preview("a".repeat(41)) == "\"{"a".repeat(40)}\"..."
 expect preview([0x1b, '[', 'm']) == "1b5b6d"
 expect preview([0xff; 9]) == "ffffffffffffffff..."
 expect preview([0xc5]) == "c5"
+
+type ShortTile = List<u8> where it.size <= max_shown_binary_bytes
+
+test "every byte of a short tile is shown, as text or in hexadecimal" (tile: ShortTile) {
+  shown = preview(tile)
+  expect shown == codec.hex(tile) or shown.bytes == concat(["\"", tile, "\""])
+}
