@@ -15,9 +15,10 @@ pub fn server_list(servers: [Server]) -> Text { servers.map(server => server.let
 
 // Shows how a tile begins, as text if that's what it is, and otherwise in hexadecimal.
 pub fn preview(tile: [u8]) -> Text {
-  start = tile.first_items(max_shown_text_bytes).trim_partial_char()
+  is_long = tile.size > max_shown_text_bytes
+  start = if is_long { tile[..max_shown_text_bytes].trim_partial_char() } else { tile }
   if start.utf8() is some(text) and not text.char_list().any(char => char.is_unsafe_to_print()) {
-    return "\"{text}\"{if start.size < tile.size { "..." } else { "" }}"
+    return "\"{text}\"{if is_long { "..." } else { "" }}"
   }
 
   ellipsis = if tile.size > max_shown_binary_bytes { "..." } else { "" }
@@ -27,6 +28,7 @@ pub fn preview(tile: [u8]) -> Text {
 expect [0, 1, 1200].map(byte_count) == ["0 bytes", "1 byte", "1,200 bytes"]
 expect preview("Rathausstraße") == `"Rathausstraße"`
 expect preview("a".repeat(41)) == "\"{"a".repeat(40)}\"..."
+expect preview("a".repeat(39) + "ß") == "\"{"a".repeat(39)}\"..."
 expect preview([0x1b, '[', 'm']) == "1b5b6d"
 expect preview([0xff; 9]) == "ffffffffffffffff..."
 expect preview([0xc5]) == "c5"
