@@ -7,7 +7,19 @@
 - **What does "never committed" cover?** Replies can only speak of the past. They prove that no
   earlier leader committed the entry, or still can. If the leader that discards it is replaced, a
   later one may find two fragments elsewhere and commit it after all. So an update that wasn't
-  acknowledged may or may not take effect.
+  acknowledged may or may not take effect. examples/revived.txt shows it. Should the timeline only
+  call a discard final once that leader has committed something in its place?
+- **Should full copies shrink while a server is down?** Here they wait for all five, so one server
+  that's gone for good keeps them forever. `crash D E`, `put hall 1MB`, `restart D` saves 12.5%,
+  though four fragments would be safe and save 50%. Shrinking at four would need a new proof.
+- **Should the report recover tiles from just two servers?** It reads through a leader, which takes
+  three. With three servers down it recovers nothing, even if two fragments are left. Reading their
+  disks would give bytes, but couldn't show that they're the latest version.
+- **Should a run that leaves tiles unanswered exit with 0?** It does, since only a broken rule gives
+  1. So a caller has to read the report to learn whether every tile came back.
+- **Should the client send an update again when its leader is replaced?** It doesn't, so a `put` just
+  after `split leader` is lost, unacknowledged, though four servers can talk. Sending it again could
+  commit it twice, unless updates had ids.
 
 ## Rules that must always hold
 1. An update is acknowledged only when it would remain recoverable after any two servers fail, and
@@ -17,7 +29,7 @@
 4. The servers never disagree about what was committed, or in what order.
 5. Reading a tile never gives an older version than the last one that was acknowledged.
 6. While any three servers can talk to each other, updates are acknowledged and tiles can be read.
-   If one of the three has missed entries, it has to catch up first.
+   They need a leader among them first, and one that has missed entries has to catch up.
 
 ## Other rules
 - A server stops counting toward the four that fragments need after 200 ms of silence, or while it's

@@ -87,6 +87,17 @@ test "the example's timeline has a switch to full copies, a rebuild and a discar
   })
 }
 
+const revived: [u8] = embed "../examples/revived.txt"
+
+test "the other example has an update that's discarded and then committed" with scenarios {
+  with_tool(() => {
+    write_file("revived", revived)
+    printed = run_command("play revived").stdout
+    (_, later) = printed.cut_text("B discards hall#1")
+    expect later is some(rest) and rest.contains("A commits hall#1")
+  })
+}
+
 test "a storm repeats exactly for the same seed, and not for another" with scenarios {
   with_tool(() => {
     first = run_command("storm --updates 8 --tile-size 11 --seed 5")
