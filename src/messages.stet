@@ -2,13 +2,13 @@
 import ./erasure { Fragment }
 import ./log { Entry, EntryId, Log, Term, Tip }
 import ./pieces { Tile }
-import ./servers { Server }
+import ./servers { Serial, Server }
 
 pub data Message { term: Term, body: Body }
 
 pub type Body =
-  | request_vote(Tip)
-  | grant_vote
+  | request_vote(Tip, candidate: Serial)
+  | grant_vote(candidate: Serial)
   | append(Append)  // With no entries, it's a heartbeat.
   | accepted(Accepted)
   | rejected(Rejected)

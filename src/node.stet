@@ -9,7 +9,7 @@ import ./pieces { Tile }
 import ./quorum
 import ./recovery { Recovery }
 import ./safety/rules { Turn, is_fair_turn }
-import ./servers { Server, ServerSet }
+import ./servers { Serial, Server, ServerSet }
 
 pub const tick_ms = 10
 const min_election_ticks = 30
@@ -28,6 +28,7 @@ pub type Role = follower | candidate(votes: ServerSet) | recovering(Recovery) | 
 
 pub type Node {
   pub readonly id: Server,
+  pub readonly serial: Serial = 0,
 
   // These are on its disk, and survive a crash.
   pub readonly term: Term = 0,
@@ -133,7 +134,7 @@ fn Node.start_election(edit self, edit out: Outbox) {
   @voted_for = @id
   @role = :candidate(ServerSet.of([@id]))
   @postpone_election()
-  out.send_to_others(@id, @term, :request_vote(@log.tip()))
+  out.send_to_others(@id, @term, :request_vote(@log.tip(), @serial))
 }
 
 fn Node.receive(edit self, sender: Server, message: Message, edit out: Outbox) {
@@ -151,8 +152,8 @@ fn Node.receive(edit self, sender: Server, message: Message, edit out: Outbox) {
   if message.term > @term { @enter_term(message.term) }
 
   match message.body {
-    :request_vote(tip) => @consider_candidate(sender, tip, edit out)
-    :grant_vote => @count_vote(sender, edit out)
+    :request_vote(tip, serial) => @consider_candidate(sender, serial, tip, edit out)
+    :grant_vote(serial) => @count_vote(sender, serial, edit out)
     :append(append) => {
       @follow_leader()
       out.send(sender, @term, answer_append(edit @log, @id, append))
@@ -187,16 +188,26 @@ fn Node.enter_term(edit self, term: Term) {
   @role = :follower
 }
 
-fn Node.consider_candidate(edit self, candidate: Server, tip: Tip, edit out: Outbox) {
+fn Node.consider_candidate(
+  edit self,
+  candidate: Server,
+  serial: Serial,
+  tip: Tip,
+  edit out: Outbox,
+) {
   if @voted_for is some(chosen) and chosen != candidate { return }
   if tip.is_behind(@log.tip()) { return }
 
   @voted_for = candidate
   @postpone_election()
-  out.send(candidate, @term, :grant_vote)
+  out.send(candidate, @term, :grant_vote(serial))
 }
 
-fn Node.count_vote(edit self, voter: Server, edit out: Outbox) {
+fn Node.count_vote(edit self, voter: Server, serial: Serial, edit out: Outbox) {
+  // An earlier machine with this letter may have stood in the same term. Its voter may have been
+  // replaced too, and have voted again.
+  if serial != @serial { return }
+
   if edit @role is :candidate(votes) {
     votes.add(voter)
     if quorum.is_majority(votes) {

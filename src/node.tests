@@ -17,16 +17,16 @@ const empty_log = Tip { term: 0, size: 0 }
 
 test "a server votes for one candidate in a term, even if it restarts" {
   var node = node_with_entries([])
-  expect node.replies_to(:b, 1, :request_vote(empty_log)) == [:grant_vote]
+  expect node.replies_to(:b, 1, :request_vote(empty_log, 0)) == [:grant_vote(0)]
   node.restart()
-  expect node.replies_to(:c, 1, :request_vote(empty_log)) == []
-  expect node.replies_to(:c, 2, :request_vote(empty_log)) == [:grant_vote]
+  expect node.replies_to(:c, 1, :request_vote(empty_log, 0)) == []
+  expect node.replies_to(:c, 2, :request_vote(empty_log, 0)) == [:grant_vote(0)]
 }
 
 test "a server doesn't vote for a candidate whose log is behind its own" {
   var node = node_with_entries([1, 2])
-  expect node.replies_to(:b, 3, :request_vote(Tip { term: 1, size: 5 })) == []
-  expect node.replies_to(:c, 3, :request_vote(Tip { term: 2, size: 2 })) == [:grant_vote]
+  expect node.replies_to(:b, 3, :request_vote(Tip { term: 1, size: 5 }, 0)) == []
+  expect node.replies_to(:c, 3, :request_vote(Tip { term: 2, size: 2 }, 0)) == [:grant_vote(0)]
 }
 
 test "a repeated vote, or one from an earlier term, doesn't elect a leader" {
@@ -34,11 +34,25 @@ test "a repeated vote, or one from an earlier term, doesn't elect a leader" {
   node.start_election(edit out)
   node.start_election(edit out)
   for (voter, term) in [(Server.b, 2), (:b, 2), (:c, 1)] {
-    _ = node.replies_to(voter, term, :grant_vote)
+    _ = node.replies_to(voter, term, :grant_vote(0))
   }
 
   expect not node.is_leader()
-  _ = node.replies_to(:d, 2, :grant_vote)
+  _ = node.replies_to(:d, 2, :grant_vote(0))
+  expect node.is_leader()
+}
+
+test "a vote names the machine that asked for it, and elects no other with that letter" {
+  var voter = node_with_entries([])
+  expect voter.replies_to(:b, 1, :request_vote(empty_log, 7)) == [:grant_vote(7)]
+
+  var node = node_with_entries([]), out = Outbox {}
+  node.serial = 8
+  node.start_election(edit out)
+  expect out.messages.has((:b, Message { term: 1, body: :request_vote(empty_log, 8) }))
+  for sender in [Server.b, :c] { _ = node.replies_to(sender, 1, :grant_vote(7)) }
+  expect not node.is_leader()
+  for sender in [Server.b, :c] { _ = node.replies_to(sender, 1, :grant_vote(8)) }
   expect node.is_leader()
 }
 
@@ -73,7 +87,7 @@ fn recovering_node() -> Node {
   piece = Piece.fragment(Frozen.of(erasure.cut("roof".bytes, :a)))
   node.log.append(Entry { term: 1, update: Update { tile_name: "hall", piece } })
   for _ in 0..3 { node.start_election(edit out) }
-  for voter in [Server.b, :c] { _ = node.replies_to(voter, 3, :grant_vote) }
+  for voter in [Server.b, :c] { _ = node.replies_to(voter, 3, :grant_vote(0)) }
   node
 }
 

@@ -10,6 +10,10 @@ pub table Server | letter: Str {
 
 pub const server_count = 5
 
+// Tells apart the machines that have had one letter. The first five have 0, and each replacement
+// has a number of its own. Servers only ever compare these for equality.
+pub type Serial = Size
+
 pub type ServerSet { members: [Bool; server_count] = [false; server_count] }
 
 pub fn ServerSet.of(servers: [Server]) -> ServerSet {

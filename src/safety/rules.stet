@@ -55,7 +55,7 @@ pub spec fn Turn.earlier_vote(self) -> Server? {
 
 // The ballot that it casts, if it votes in this turn.
 pub spec fn Turn.ballot(self) -> Ballot {
-  if @heard() is some(:request_vote(tip)) { return Ballot { candidate: @sender(), tip } }
+  if @heard() is some(:request_vote(tip, _)) { return Ballot { candidate: @sender(), tip } }
   Ballot { candidate: @was.id, tip: @was.log.tip() }
 }
 
@@ -75,7 +75,7 @@ pub spec fn Turn.stands(self) -> Bool {
 
 pub spec fn Turn.has_vote_of(self, voter: Server) -> Bool {
   @earlier_role() is :candidate(votes)
-    and (votes.has(voter) or (@heard() is some(:grant_vote) and voter == @sender()))
+    and (votes.has(voter) or (@heard() == :grant_vote(@was.serial) and voter == @sender()))
 }
 
 pub spec fn Turn.wins(self) -> Bool {
@@ -237,8 +237,8 @@ pub spec fn Turn.may_send(self, receiver: Server, message: Message) -> Bool {
   (receiver != @was.id or (receiver == @sender() and @heard() is not none))
     and message.term == @now.term
     and match message.body {
-      :request_vote(tip) => @now.role is :candidate(_) and tip == log.tip()
-      :grant_vote => @now.voted_for == receiver
+      :request_vote(tip, _) => @now.role is :candidate(_) and tip == log.tip()
+      :grant_vote(_) => @now.voted_for == receiver
       :append(append) => @now.is_leader() and append.is_taken_from(log, receiver)
       :accepted(reply) => @stores()
         and @heard() is some(:append(append))

@@ -27,8 +27,8 @@ pub spec fn is_true_message(
   opaque
   term = message.term
   sender != receiver and match message.body {
-    :request_vote(tip) => history.ballot(sender, term) == Ballot { candidate: sender, tip }
-    :grant_vote => history.has_voted(sender, term, receiver)
+    :request_vote(tip, _) => history.ballot(sender, term) == Ballot { candidate: sender, tip }
+    :grant_vote(_) => history.has_voted(sender, term, receiver)
     :append(append) => is_true_append(history, term, receiver, append)
     :accepted(reply) => reply.held <= history.promise(sender, term).held
       and reply.full_copies_end <= history.promise(sender, term).anchored
