@@ -15,6 +15,22 @@ pub type Body =
   | request_fragment(EntryId)
   | has_fragment(EntryId, Frozen<Fragment>)
   | lacks(EntryId)
+  | repair(RepairBody)  // A newcomer has no term yet, so these are heard in any term.
+
+// What a newcomer asks the others, and what they answer.
+pub type RepairBody =
+  | inquire(Inquiry)
+  | status(Inquiry, leads: Tip?)              // A leader says where its log ends.
+  | under_repair(asker: Serial, own: Serial)  // another newcomer's answer
+  | request_entries(start: Size)
+  | entries(Batch)
+
+// An answer repeats this, which shows that it was given after both machines were put in. `partner`
+// is another newcomer that the asker has heard from, or else the asker itself.
+pub data Inquiry { asker: Serial, partner: Serial }
+
+// The sender's own pieces of some committed entries.
+pub data Batch { start: Size, entries: List<Entry>, settled: Size }
 
 // Asks a follower to store these entries, if its log reaches `after`.
 pub data Append { request: Size, after: Tip, entries: List<Entry>, committed: Size, settled: Size }
@@ -84,6 +100,7 @@ pub type Event =
   | rebuilt(EntryId, Tile)
   | discarded(EntryId)
   | answered(marker: EntryId, Tile?)  // a read, which gets none if there is no such tile
+  | repaired
   | committed(EntryId)  // If the entry is from the leader's own term, this acknowledges it.
 
 // What a server wants done, once its changes are on its disk.

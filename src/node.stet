@@ -4,10 +4,11 @@ import random
 import ./erasure { Fragment }
 import ./leader { Leader }
 import ./log { EntryId, Log, Term, Tip }
-import ./messages { Accepted, Append, Body, Message, Outbox, Rejected }
+import ./messages { Accepted, Append, Body, Message, Outbox, Rejected, RepairBody }
 import ./pieces { Tile }
 import ./quorum
 import ./recovery { Recovery }
+import ./repair { Repair }
 import ./safety/rules { Turn, is_fair_turn }
 import ./servers { Serial, Server, ServerSet }
 
@@ -34,6 +35,7 @@ pub type Node {
   pub readonly term: Term = 0,
   pub readonly voted_for: Server? = none,
   pub readonly log: Log = Log.new(),
+  pub readonly repair: Repair? = none,  // A newcomer has one until it can stand in.
 
   pub readonly role: Role = :follower,
   ticks_to_election: Int = 0,
@@ -68,21 +70,64 @@ pub fn Node.new(id: Server, take rng: random.Rng) -> Node {
   node
 }
 
+// Returns a blank machine, which knows only that it replaces another.
+pub fn Node.newcomer(id: Server, serial: Serial, take rng: random.Rng) -> Node {
+  Node { id, serial, repair: Repair.new(id, serial), rng }
+}
+
+pub fn Node.is_under_repair(self) -> Bool { @repair is not none }
+
 // Returns the id of the update or the read, if that's the input and this server is the leader.
 pub fn Node.handle(edit self, input: Input, edit out: Outbox) -> EntryId? {
   claim is_fair_turn(old self, old out, input, self, out)
   claim result == Turn { was: old self, input, now: self, out }.receipt()
 
+  if @is_under_repair() {
+    @carry_on_repair(input, edit out)
+    return none
+  }
+
   match input {
     :tick => @tick(edit out)
     :election => @start_election(edit out)
     :crash => @restart()
-    :message(sender, message) => @receive(sender, message, edit out)
+    :message(sender, message) => if message.body is :repair(body) {
+      @answer_newcomer(sender, body, edit out)
+    } else {
+      @receive(sender, message, edit out)
+    }
     :update(tile_name, tile) => return @submit(tile_name, tile, edit out)
     :reading(tile_name) => return @begin_read(tile_name, edit out)
   }
 
   none
+}
+
+// A newcomer takes no part in elections or in replication.
+fn Node.carry_on_repair(edit self, input: Input, edit out: Outbox) {
+  edit repair = @repair else panic("it's under repair")
+  match input {
+    :tick => repair.tick(@log, edit out)
+    :crash => repair.restart()
+    :message(sender, message) => if message.body is :repair(body) {
+      repair.receive(sender, message.term, body, edit @log, edit out)
+    }
+    :election | :update(_, _) | :reading(_) => {}
+  }
+
+  @term = repair.term_to_join(@log) else return
+
+  // The old server may have voted in this term. A vote for itself rules out any other.
+  @voted_for = @id
+  @repair = none
+  @postpone_election()
+  out.events.push(:repaired)
+}
+
+fn Node.answer_newcomer(self, newcomer: Server, body: RepairBody, edit out: Outbox) {
+  if repair.answer(body, @log, @is_leader()) is some(reply) {
+    out.send(newcomer, @term, :repair(reply))
+  }
 }
 
 // Forgets all that isn't on the disk.
@@ -172,6 +217,7 @@ fn Node.receive(edit self, sender: Server, message: Message, edit out: Outbox) {
     :lacks(entry) => if edit @role is :recovering(recovery) {
       recovery.handle_lack(sender, entry, edit @log, edit out)
     }
+    :repair(_) => panic("a newcomer's messages are answered whatever their term")
   }
 
   if @role is :recovering(recovery) and recovery.is_finished() {

@@ -1,4 +1,5 @@
 import ./log { Entry, Update, damage_log }
+import ./messages { Batch, Inquiry }
 import ./pieces { Piece }
 
 fn node_with_entries(terms: [Term]) -> Node {
@@ -9,7 +10,7 @@ fn node_with_entries(terms: [Term]) -> Node {
 
 fn Node.replies_to(edit self, sender: Server, term: Term, body: Body) -> List<Body> {
   var out = Outbox {}
-  @receive(sender, Message { term, body }, edit out)
+  _ = @handle(:message(sender, Message { term, body }), edit out)
   out.messages.map(((_, message)) => message.body)
 }
 
@@ -151,6 +152,41 @@ test "a marker on three servers doesn't commit the fragments that they hold befo
   expect node.log.committed == 0
   node.hear_accepted([:b, :c], term: 3, held: 2, full_copies_end: 2)
   expect node.log.committed == 2
+}
+
+test "a newcomer doesn't vote, stand, take entries or say that it lacks one, even after a crash" {
+  var node = Node.newcomer(:a, 1, random.new(1)), out = Outbox {}
+  for input in [Input.crash, :election, :reading("hall")] {
+    expect node.handle(input, edit out) is none
+  }
+
+  expect out == Outbox {}
+  for _ in 0..10 * max_election_ticks { _ = node.handle(:tick, edit out) }
+  expect out.messages.all(((_, message)) => message.body is :repair(:inquire(_)))
+
+  entries = [Entry { term: 2 }]
+  append = Append { request: 1, after: empty_log, entries, committed: 0, settled: 0 }
+  for body in [Body.request_vote(empty_log, 0), :append(append), :request_fragment(unfinished)] {
+    expect node.replies_to(:b, 2, body) == []
+  }
+
+  expect node.is_under_repair() and node.log.size() == 0
+}
+
+test "a repaired server doesn't vote in the term that it joins, but does in the next" {
+  var node = Node.newcomer(:a, 1, random.new(1))
+  tip = Tip { term: 2, size: 1 }
+  inquiry = Inquiry { asker: 1, partner: 1 }
+  _ = node.replies_to(:b, 2, :repair(:status(inquiry, tip)))
+  for sender in [Server.c, :d, :e] {
+    batch = Batch { start: 0, entries: [Entry { term: 2 }], settled: 0 }
+    _ = node.replies_to(sender, 2, :repair(:entries(batch)))
+    _ = node.replies_to(sender, 2, :repair(:status(inquiry, none)))
+  }
+
+  expect not node.is_under_repair()
+  expect node.replies_to(:c, 2, :request_vote(tip, 0)) == []
+  expect node.replies_to(:c, 3, :request_vote(tip, 0)) == [:grant_vote(0)]
 }
 
 pub fn damage_node(edit node: Node, position: Size) { damage_log(edit node.log, position) }

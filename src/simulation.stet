@@ -201,7 +201,7 @@ fn Simulation.observe(edit self, record: Record) {
       submission.is_acknowledged = true
     }
     :answered(marker, tile) => @answers[marker] = tile
-    :elected | :switched_to(_) | :rebuilt(_, _) | :discarded(_) => {}
+    :elected | :switched_to(_) | :rebuilt(_, _) | :discarded(_) | :repaired => {}
   }
 }
 
@@ -217,6 +217,7 @@ fn Simulation.describe(self, record: Record) -> Text? {
     }
     :rebuilt(id, _) => "rebuilds {try @label(id)} from two fragments"
     :discarded(id) => "discards {try @label(id)}, which replies prove was never committed"
+    :repaired => "is repaired"
     :answered(_, _) => none
   }
 }

@@ -248,7 +248,7 @@ pub spec fn Turn.may_send(self, receiver: Server, message: Message) -> Bool {
         and every position in reply.committed..reply.full_copies_end {
           not log.entries[position].is_fragment()
         }
-      :rejected(_) | :request_fragment(_) => true
+      :rejected(_) | :request_fragment(_) | :repair(_) => true
       :has_fragment(entry, fragment) =>
         log.find(entry)?.update is some(held) and held.piece.has_as_fragment(fragment, @was.id)
       :lacks(entry) => log.find(entry)?.update is none
@@ -260,6 +260,7 @@ pub spec fn Turn.may_announce(self, event: Event) -> Bool {
   match event {
     :elected => @wins()
     :switched_to(_) => true
+    :repaired => false
     :rebuilt(id, tile) => @heard() is some(:has_fragment(entry, fragment))
       and entry == id
       and @was.log.gives(id, fragment.value, tile)
