@@ -4,7 +4,7 @@ import ./erasure
 import ./log { EntryId, Log, Term }
 import ./messages { Event }
 import ./pieces { Piece, Tile }
-import ./servers { Server, server_count }
+import ./servers { Server, ServerSet, server_count }
 
 pub type Violation =
   | two_leaders(Term)
@@ -13,6 +13,8 @@ pub type Violation =
   | committed_and_discarded(EntryId)
   | rebuilt_wrongly(EntryId)
   | read_wrongly(marker: EntryId)
+  | wrong_piece(newcomer: Server, EntryId)
+  | missing_piece(newcomer: Server, EntryId)
 
 // `leader_term` is the earliest term in which a leader committed the entry.
 data Commit { id: EntryId, leader_term: Term }
@@ -32,6 +34,10 @@ pub type Audit {
   discarded: Map<EntryId, Term> = Map(),       // the latest term in which a leader discarded each
   reads: Map<EntryId, Read> = Map(),
   checked: [Progress; server_count] = [Progress {}; server_count],
+  replaced: ServerSet = ServerSet.of([]),
+
+  // For each server that's under repair, how many entries were committed before it came.
+  under_repair: Map<Server, Size> = Map(),
 }
 
 pub fn Audit.new() -> Audit { Audit {} }
@@ -42,6 +48,25 @@ pub fn Audit.note_update(edit self, id: EntryId, tile_name: Str, tile: Tile) {
 
 pub fn Audit.note_read(edit self, marker: EntryId, tile_name: Str) {
   @reads[marker] = Read { tile_name, committed_before: @history.size }
+}
+
+pub fn Audit.note_replacement(edit self, server: Server) {
+  @replaced.add(server)
+  @under_repair[server] = @history.size
+  @checked[Int(server)] = Progress {}
+}
+
+// Checks that a newcomer has what it missed, and that another server may now fail in its place.
+pub fn Audit.check_repair(edit self, server: Server, logs: [read Log]) {
+  missed = @under_repair.swap_remove(server) else panic("only a newcomer is repaired")
+  for position in 0..@history.size {
+    id = @history[position].id
+    if position < missed and logs[Int(server)].find(id) is none {
+      @note(:missing_piece(server, id))
+    }
+
+    @check_recoverable(id, logs)
+  }
 }
 
 pub fn Audit.is_committed(self, id: EntryId) -> Bool { @history.get(id.position)?.id == id }
@@ -80,15 +105,21 @@ pub fn Audit.check_changes(edit self, server: Server, logs: [read Log]) {
   before = replace(edit @checked[Int(server)], now)
   for position in log.rewrites[before.rewrites..] {
     if position < @history.size { @check_recoverable(@history[position].id, logs) }
+    if position < log.size() { @check_pieces(server, log, position, position + 1) }
   }
 
+  @check_pieces(server, log, before.committed, log.committed)
   @check_agreement(log, before.committed)
 }
 
 // Checks that all that was ever committed is still safe, and that no server thinks otherwise.
 pub fn Audit.check_logs(edit self, logs: [read Log]) {
   for position in 0..@history.size { @check_recoverable(@history[position].id, logs) }
-  for log in logs { @check_agreement(log, 0) }
+  for server in Server.all {
+    log = logs[Int(server)]
+    @check_pieces(server, log, 0, log.size())
+    @check_agreement(log, 0)
+  }
 }
 
 // The same fault may be seen after several steps, and again at the end.
@@ -102,6 +133,23 @@ fn Audit.note(edit self, violation: Violation) {
 fn Audit.check_agreement(edit self, log: Log, start: Size) {
   for position in start..log.committed {
     if not @is_committed(log.id_at(position)) { @note(:disagreement(position)) }
+  }
+}
+
+// Compares a newcomer's pieces with the original tiles.
+fn Audit.check_pieces(edit self, server: Server, log: Log, start: Size, end: Size) {
+  if not @replaced.has(server) { return }
+
+  for position in start..end {
+    id = log.id_at(position)
+    original = @originals.get(id) else continue
+    is_right = match piece_of(log, id, original.tile_name) {
+      some(:full_copy(tile)) => tile == original.tile
+      some(:fragment(fragment)) => fragment.value == erasure.cut(original.tile.value, server)
+      none => false
+    }
+
+    if not is_right { @note(:wrong_piece(server, id)) }
   }
 }
 
@@ -128,7 +176,8 @@ fn Audit.check_discard(edit self, id: EntryId) {
   }
 }
 
-// Takes away each pair of servers in turn, and rebuilds the tile from what's left.
+// Takes away each pair of servers in turn, and rebuilds the tile from what's left. A server that's
+// under repair has failed already, so it has to be one of the pair.
 fn Audit.check_recoverable(edit self, id: EntryId, logs: [read Log]) {
   original = @originals.get(id) else return  // A marker has no tile.
   pieces = logs.map(log => piece_of(log, id, original.tile_name))
@@ -137,6 +186,8 @@ fn Audit.check_recoverable(edit self, id: EntryId, logs: [read Log]) {
   var good_sources = List<List<Server>>()
   for at, lost in Server.all {
     for also_lost in Server.all[at + 1..] {
+      if @under_repair.any((server, _) => server != lost and server != also_lost) { continue }
+
       sources = sources_without(lost, also_lost, pieces)
       if good_sources.has(sources) { continue }
 

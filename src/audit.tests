@@ -7,7 +7,8 @@ const marker = EntryId { position: 1, term: 1 }
 fn tile(text: Str) -> Tile { Frozen.of(copy text.bytes) }
 
 // `held` has a letter for each server: W for the whole tile, f for its fragment, x for a fragment
-// of some other tile, n for its fragment under the wrong name, and - for nothing.
+// of some other tile, X for all of that tile, n for its fragment under the wrong name, o for
+// A's fragment, and - for nothing.
 fn logs_holding(held: Str) -> List<Log> {
   Server.all.map(server => {
     var log = Log.new()
@@ -15,6 +16,8 @@ fn logs_holding(held: Str) -> List<Log> {
       'W' => :full_copy(tile("roof"))
       'f' | 'n' => :fragment(Frozen.of(erasure.cut("roof".bytes, server)))
       'x' => :fragment(Frozen.of(erasure.cut("wall".bytes, server)))
+      'X' => :full_copy(tile("wall"))
+      'o' => :fragment(Frozen.of(erasure.cut("roof".bytes, :a)))
       else => return log
     }
 
@@ -81,4 +84,50 @@ test "it notices pieces that go missing after a commit, and says so once" {
   logs = logs_holding("WWf--")
   for _ in 0..2 { audit.check_logs(borrowed(logs)) }
   expect audit.violations == [:unrecoverable(update, :a, :b)]
+}
+
+// Returns an audit that saw the update committed on all five, and then these servers replaced.
+fn after_replacing(servers: [Server]) -> Audit {
+  var audit = audit_of("fffff", [(1, :committed(update))])
+  for server in servers { audit.note_replacement(server) }
+  audit
+}
+
+fn faults_under_repair(servers: List<Server>, held: Str) -> List<Violation> {
+  var audit = after_replacing(servers)
+  logs = logs_holding(held)
+  audit.check_logs(borrowed(logs))
+  audit.violations
+}
+
+test "a server under repair counts as one of the two failures, whatever it holds" {
+  expect faults_under_repair([:e], "fff--") == []
+  expect faults_under_repair([:d, :e], "ff---") == []
+  expect faults_under_repair([:e], "W---W") == [:unrecoverable(update, :a, :e)]
+  expect faults_under_repair([:d, :e], "f--WW") == [:unrecoverable(update, :d, :e)]
+}
+
+test "it notices a newcomer's piece that isn't the whole tile or its own fragment" {
+  expect faults_under_repair([:e], each("fffff", "ffffW")) == []
+  expect faults_under_repair([:e], each("ffffx", "ffffX", "ffffn", "ffffo"))
+    == [:wrong_piece(:e, update)]
+}
+
+test "it notices a wrong piece at the step that stores it" {
+  var audit = after_replacing([:e]), logs = logs_holding("ffffx")
+  logs[4].commit(1)
+  audit.check_changes(:e, borrowed(logs))
+  expect audit.violations == [:wrong_piece(:e, update)]
+}
+
+test "it notices a repair that ends too soon" {
+  (held, violation) = each(
+    ("ffff-", Violation.missing_piece(:e, update)),
+    ("WW--f", Violation.unrecoverable(update, :a, :b)),
+  )
+
+  var audit = after_replacing([:e])
+  logs = logs_holding(held)
+  audit.check_repair(:e, borrowed(logs))
+  expect audit.violations == [violation]
 }

@@ -163,6 +163,8 @@ fn describe(violation: Violation) -> Text {
     :committed_and_discarded(id) => "{entry(id)} was committed, and also discarded"
     :rebuilt_wrongly(id) => "{entry(id)} was rebuilt with the wrong bytes"
     :read_wrongly(id) => "the read at {entry(id)} got the wrong answer"
+    :wrong_piece(server, id) => "{server.letter} holds the wrong bytes for {entry(id)}"
+    :missing_piece(server, id) => "{server.letter} was called repaired without {entry(id)}"
   }
 }
 
