@@ -18,6 +18,8 @@ pub type Cluster {
   pub readonly network: Network<Message>,
   pub readonly nodes: List<Node>,
   pub readonly audit: Audit = Audit.new(),
+  pub readonly replacements: Size = 0,  // how many blank machines have been put in
+  seed: Int,
   is_up: [Bool; server_count] = [true; server_count],
   records: List<Record> = [],
   pub readonly run: ProofOnly<Run> = proof_only(Run {}),
@@ -40,7 +42,7 @@ spec fn is_true_packet(run: Run, packet: Packet<Message>) -> Bool {
 pub fn Cluster.new(seed: Int) -> Cluster {
   nodes = Server.all.map(id => Node.new(id, random.stream(seed, Int(id))))
   proof runs.begins(nodes)
-  Cluster { network: Network.new(random.stream(seed, server_count)), nodes }
+  Cluster { network: Network.new(random.stream(seed, server_count)), nodes, seed }
 }
 
 pub fn Cluster.is_running(self, server: Server) -> Bool { @is_up[Int(server)] }
@@ -51,6 +53,30 @@ pub fn Cluster.crash(edit self, server: Server) {
 }
 
 pub fn Cluster.restart(edit self, server: Server) { @is_up[Int(server)] = true }
+
+pub fn Cluster.is_under_repair(self, server: Server) -> Bool {
+  @nodes[Int(server)].is_under_repair()
+}
+
+// Puts a blank machine in the place of each of these servers. If that would leave too many under
+// repair, it replaces none and returns false.
+pub fn Cluster.replace(edit self, servers: [Server]) -> Bool {
+  newcomers = ServerSet.those(server => servers.has(server) or @is_under_repair(server))
+  if not quorum.can_spare(newcomers) { return false }
+
+  for server in servers { @put_in_newcomer(server) }
+  true
+}
+
+fn Cluster.put_in_newcomer(edit self, server: Server) {
+  @replacements += 1
+
+  // Negative streams are left for newcomers, however many there are.
+  rng = random.stream(@seed, -@replacements)
+  @nodes[Int(server)] = Node.newcomer(server, @replacements, rng)
+  @is_up[Int(server)] = true
+  @audit.note_replacement(server)
+}
 
 pub fn Cluster.split(edit self, servers: ServerSet) { @network.split(servers) }
 pub fn Cluster.heal(edit self) { @network.heal() }
@@ -64,22 +90,27 @@ pub fn Cluster.leader(self) -> Server? {
 
 pub fn Cluster.leader_term(self) -> Term? { @nodes[Int(try @leader())].term }
 
-// Returns the running servers that can talk to each other, if there are three or more.
+fn Cluster.can_reach(self, server: Server, other: Server) -> Bool {
+  @is_running(other) and @network.connects(server, other)
+}
+
+// Returns the running servers that can talk to each other and aren't under repair, if there are
+// three or more.
 pub fn Cluster.majority(self) -> List<Server>? {
   for server in Server.all {
-    group = Server.all.filter(other => @is_running(other) and @network.connects(server, other))
+    group = Server.all.filter(other => @can_reach(server, other) and not @is_under_repair(other))
     if quorum.is_majority(ServerSet.of(group)) { return group }
   }
 
   none
 }
 
-// Whether a majority has yet to elect a leader, to commit its whole log on each of them, or to
-// shrink their full copies.
+// Whether a majority has yet to elect a leader, to commit its whole log on each of them, to
+// shrink their full copies, or to finish a repair that it can.
 pub fn Cluster.is_catching_up(self) -> Bool {
   group = @majority() else return false
   leader = @leader() else return true
-  if not group.has(leader) { return true }
+  if not group.has(leader) or Server.all.any(server => @can_repair(leader, server)) { return true }
 
   leading = @nodes[Int(leader)]
   group.any(server => {
@@ -87,6 +118,14 @@ pub fn Cluster.is_catching_up(self) -> Bool {
     done = if group.size == server_count { node.log.settled } else { node.log.committed }
     node.term != leading.term or done < leading.log.size()
   })
+}
+
+// Whether a server is under repair, and the leader can reach it and all that it has to hear from.
+fn Cluster.can_repair(self, leader: Server, server: Server) -> Bool {
+  repair = @nodes[Int(server)].repair else return false
+  Server.all.all(
+    other => @can_reach(leader, other) or (other != server and not repair.awaits(other))
+  )
 }
 
 // Makes a server's election timer run out now.
@@ -181,6 +220,7 @@ fn Cluster.carry_out(edit self, server: Server, out: Outbox) {
   term = @nodes[Int(server)].term
   for event in out.events {
     @audit.check_event(term, event, logs_of(@nodes))
+    if event is :repaired { @audit.check_repair(server, logs_of(@nodes)) }
     @records.push(Record { server, term, event })
   }
 

@@ -272,6 +272,81 @@ test "a fourth server that's far behind doesn't hold up an update" {
   expect cluster.events_within(1000).has(:switched_to(:fragments))
 }
 
+fn Cluster.newcomers(self) -> List<Server> { Server.all.filter(server => @is_under_repair(server)) }
+
+test "any one or two servers can be replaced, and get their fragments of every version" (
+  seed: Int,
+) {
+  var cluster = led_by_a(seed)
+  ids = List.filled_by(20, _ => cluster.put("hall", hall))
+  cluster.run_for(500)
+  expect cluster.replace([each(Server.all), each(Server.all)])
+  _ = cluster.events_within(3000)
+  expect cluster.newcomers() == []
+  expect ids.all(id => cluster.bytes_held(id) == [10, 10, 10, 10, 10])
+}
+
+test "a replacement that would leave three under repair changes nothing" {
+  var cluster = led_by_a(1)
+  expect not cluster.replace([:a, :b, :c]) and cluster.newcomers() == []
+  expect cluster.replace([:d, :e]) and not cluster.replace([:c, :d])
+  expect cluster.replace([:e]) and cluster.newcomers() == [:d, :e] and cluster.replacements == 3
+}
+
+test "a repair neither unseats the leader nor is outrun by its updates" (seed: Int) {
+  var cluster = led_by_a(seed)
+  expect cluster.replace([:d, :e])
+  ids = List.filled_by(500, _ => {
+    cluster.run_for(1)
+    cluster.put("hall", hall)
+  })
+
+  expect cluster.newcomers() == []
+  events = cluster.events_within(1000)
+  expect not events.has(:elected) and ids.all(id => events.has(:committed(id)))
+}
+
+test "a repair waits for a server that's down, while the other three carry on" (seed: Int) {
+  var cluster = led_by_a(seed)
+  cluster.crash(:d)
+  expect cluster.replace([:e])
+  id = cluster.put("hall", hall)
+  expect cluster.events_within(2000) == [:switched_to(:full_copies), :committed(id)]
+  expect not cluster.is_catching_up()
+
+  cluster.restart(:d)
+  expect cluster.is_catching_up() and cluster.events_within(1000).has(:repaired)
+  expect cluster.bytes_held(id) == [10, 10, 10, 10, 10]
+}
+
+test "two servers and a newcomer commit nothing, and elect nobody" (seed: Int) {
+  var cluster = led_by_a(seed)
+  for server in [Server.d, :e] { cluster.crash(server) }
+  expect cluster.replace([:c]) and cluster.majority() is none
+  _ = cluster.put("hall", hall)
+  expect cluster.events_within(2000) == [:switched_to(:full_copies)]
+
+  cluster.start_election(each(Server.a, :c))
+  expect not cluster.events_within(2000).has(:elected)
+}
+
+test "a newcomer takes over a full copy that the old server was counted on for" (seed: Int) {
+  var cluster = led_by_a(seed)
+  for server in [Server.d, :e] { cluster.crash(server) }
+  id = cluster.put("hall", hall)
+
+  // C goes before it hears of the commit, so the entry can't be settled without its newcomer.
+  while not cluster.events_within(1).has(:committed(id)) {}
+  expect cluster.replace([:c])
+  for server in [Server.d, :e] { cluster.restart(server) }
+  while cluster.is_under_repair(:c) { cluster.run_one_ms() }
+  expect cluster.bytes_held(id)[2] == 20
+
+  for server in [Server.a, :b] { cluster.crash(server) }
+  cluster.run_for(3000)
+  expect cluster.answers(cluster.leader() else panic("there's no leader"), "hall") == [hall]
+}
+
 // The rest show that the audit sees what happens in a run, by making a run go wrong.
 
 pub fn damage_fragment(edit cluster: Cluster, server: Server, id: EntryId) {
@@ -326,6 +401,16 @@ test "the audit notices a server that commits an entry before any leader has" {
   commit_early(edit cluster.nodes[Int(Server.a)])
   _ = cluster.act(:a, :tick)
   expect cluster.audit.violations == [:disagreement(id.position)]
+}
+
+test "the audit is shown each replacement and each repair" {
+  var cluster = led_by_a(1)
+  id = cluster.put("hall", hall)
+  cluster.run_for(500)
+  expect cluster.replace([:e])
+  cluster.carry_out(:e, Outbox { events: [:repaired] })
+  marker = EntryId { position: 0, term: 1 }
+  expect cluster.audit.violations == [:missing_piece(:e, marker), :missing_piece(:e, id)]
 }
 
 // Lets a server take a turn under the audit, and returns its messages in place of sending them.

@@ -10,6 +10,7 @@ import ./servers { Server, ServerSet }
 type Scheduler {
   cluster: Cluster,
   rng: random.Rng,
+  loses_disks: Bool = false,
   fresh: List<Packet<Message>> = [],  // sent in this round, and not yet delivered
   held: List<Packet<Message>> = [],   // every packet so far, to be delivered late or again
 }
@@ -39,6 +40,7 @@ fn Scheduler.play_round(edit self) {
       2 => @give(chief, :reading(@any_name()))
       3 | 4 => for _ in 0..@rng.between(1, 20) { @give(chief, :tick) }
       5 => if @rng.chance(0.2) { @give(Server.all[@rng.below(5)], :crash) }
+      6 if @loses_disks and @rng.chance(0.3) => @lose_disk()
       6..=9 => if not @held.is_empty() {
         recent = @held.last_items(@rng.between(1, 200))
         @deliver(recent[@rng.below(recent.size)])
@@ -50,6 +52,23 @@ fn Scheduler.play_round(edit self) {
     }
   }
 }
+
+// A repair needs all five servers and a leader that commits. So they all talk for a while, though
+// some messages are still held back, old ones turn up and more disks may be lost.
+fn Scheduler.play_repair_round(edit self) {
+  @fresh.clear()
+  for _ in 0..@rng.below(80) {
+    for server in Server.all { @give(server, :tick) }
+    if @rng.chance(0.01) { @lose_disk() }
+    if not @held.is_empty() { @deliver(@held[@rng.below(@held.size)]) }
+    while not @fresh.is_empty() {
+      packet = @fresh.swap_remove(@rng.below(@fresh.size))
+      if @rng.chance(0.8) { @deliver(packet) }
+    }
+  }
+}
+
+fn Scheduler.lose_disk(edit self) { _ = @cluster.replace([Server.all[@rng.below(5)]]) }
 
 fn Scheduler.any_name(edit self) -> Text {
   if @rng.chance(0.5) { "hall" } else { "dock" }
@@ -74,6 +93,25 @@ test "in any order of messages, no rule is broken, nothing panics, and three ser
   events = cluster.take_records().map(record => record.event)
   expect events.has(:committed(id))
   expect events.any(event => event is :answered(answered, _) and answered == marker)
+
+  cluster.audit_logs()
+  expect cluster.audit.violations == []
+}
+
+test "nor is one broken when disks are lost as well, and every repair then finishes" (seed: Int) {
+  set_time_limit(120s)
+  var scheduler = Scheduler { cluster: Cluster.new(seed), rng: random.new(seed), loses_disks: true }
+  for _ in 0..120 {
+    scheduler.play_round()
+    if scheduler.rng.chance(0.4) { scheduler.play_repair_round() }
+  }
+
+  var cluster = take scheduler.cluster
+  cluster.run_for(5000)
+  expect not cluster.is_catching_up()
+  expect cluster.nodes.all(
+    node => not node.is_under_repair() and node.log.settled == node.log.size()
+  )
 
   cluster.audit_logs()
   expect cluster.audit.violations == []

@@ -36,6 +36,9 @@ pub spec fn survives_any_two(holders: Holders) -> Bool {
 
 pub fn is_majority(servers: ServerSet) -> Bool { servers.count() > tolerated_failures }
 
+// Whether the cluster can do without these servers.
+pub fn can_spare(servers: ServerSet) -> Bool { servers.count() <= tolerated_failures }
+
 // Whether a fragment on each of these servers would be safe, with no full copy anywhere.
 pub fn is_enough_for_fragments(servers: ServerSet) -> Bool {
   servers.count() >= tolerated_failures + fragments_to_rebuild
