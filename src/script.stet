@@ -5,7 +5,7 @@ import ./servers { Server }
 import ./steps { Content, Step, Target }
 
 pub table Problem  | message: LogLine {
-  unknown_step     | "expected put, send, get, crash, restart, split, heal, noise, elect or wait"
+  unknown_step     | "expected put, send, get, crash, restart, replace, split, heal, noise, elect or wait"
   bad_update       | "expected a tile's name, and then a size such as 4MB or a \"text\" in quotes"
   bad_name         | "expected one tile's name, made of letters, digits and _ - . /"
   bad_targets      | "expected one or more of A, B, C, D, E, leader and all"
@@ -39,6 +39,7 @@ fn parse_step(line: Str) -> Step {
     "get" => :get(parse_name(rest))
     "crash" => :crash(parse_targets(rest))
     "restart" => :restart(parse_targets(rest))
+    "replace" => :replace(parse_targets(rest))
     "split" => :split(parse_targets(rest))
     "heal" => if rest.is_empty() { :heal } else { fail Problem.unexpected_words }
     "noise" => :noise(parse_percent(rest) else fail Problem.bad_percent)

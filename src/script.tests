@@ -7,6 +7,7 @@ test parse_step {
   "  get\thall "          => :get("hall")
   "crash leader  b"       => :crash([:leader, :server(:b)])
   "restart all"           => :restart([:all])
+  "replace leader d"      => :replace([:leader, :server(:d)])
   "split A E"             => :split([:server(:a), :server(:e)])
   "heal"                  => :heal
   "noise 100%"            => :noise(100)
@@ -29,6 +30,7 @@ test problem_in {
   "get"                       => :bad_name
   "get hall dock"             => :bad_name
   "crash"                     => :bad_targets
+  "replace"                   => :bad_targets
   "split A F"                 => :bad_targets
   "heal A"                    => :unexpected_words
   "noise 101%"                => :bad_percent

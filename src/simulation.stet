@@ -27,6 +27,8 @@ pub type Simulation {
   pub readonly submissions: Map<EntryId, Submission> = Map(),
   pub readonly versions: Map<Text, List<EntryId>> = Map(),  // each tile's submissions, in order
   pub readonly refused: Size = 0,                           // how many updates found no leader
+  pub readonly repairs: Size = 0,
+  pub readonly refused_replacements: Size = 0,
   answers: Map<EntryId, Tile?> = Map(),
   crashed_leaders: List<Server> = [],  // the servers that are down, and led when they crashed
   timeline: List<Text> = [],
@@ -50,18 +52,14 @@ pub fn Simulation.perform(edit self, step: Step) {
     })
     :crash(targets) => @crash(@resolve(targets))
     :restart(targets) => @restart(servers_named(targets, leaders: @crashed_leaders))
+    :replace(targets) => @replace(@resolve(targets))
     :split(targets) => @split(@resolve(targets))
     :heal => @heal()
     :noise(percent) => {
       @cluster.set_noise(percent)
       @tell("the network's noise is {percent}%")
     }
-    :elect(server) => {
-      @cluster.start_election(server)
-      @tell(
-        "{server.letter} {if @cluster.is_running(server) { "calls an election" } else { "is down" }}"
-      )
-    }
+    :elect(server) => @elect(server)
     :wait(ms) => for _ in 0..ms { @run_one_ms() }
   }
 }
@@ -133,6 +131,28 @@ fn Simulation.restart(edit self, servers: [Server]) {
   }
 }
 
+fn Simulation.replace(edit self, servers: [Server]) {
+  if not @cluster.replace(servers) {
+    @refused_replacements += servers.size
+    reason = "more than two servers would be under repair"
+    return @tell("replacing {server_list(servers)} is refused, since {reason}")
+  }
+
+  @crashed_leaders.retain(server => not servers.has(server))
+  for server in servers {
+    @tell("{server.letter} is replaced, and starts with an empty disk")
+  }
+}
+
+fn Simulation.elect(edit self, server: Server) {
+  @cluster.start_election(server)
+  if not @cluster.is_running(server) {
+    @tell("{server.letter} is down")
+  } else if not @cluster.is_under_repair(server) {
+    @tell("{server.letter} calls an election")
+  }
+}
+
 fn Simulation.split(edit self, servers: [Server]) {
   if servers.is_empty() { return }
 
@@ -201,7 +221,8 @@ fn Simulation.observe(edit self, record: Record) {
       submission.is_acknowledged = true
     }
     :answered(marker, tile) => @answers[marker] = tile
-    :elected | :switched_to(_) | :rebuilt(_, _) | :discarded(_) | :repaired => {}
+    :repaired => @repairs += 1
+    :elected | :switched_to(_) | :rebuilt(_, _) | :discarded(_) => {}
   }
 }
 

@@ -1,13 +1,16 @@
 import ./cluster { damage_fragment }
 
+fn Simulation.play_audited(edit self, steps: [Step]) {
+  for step in steps {
+    @perform(step)
+    @audit_logs()
+    expect @cluster.audit.violations == []
+  }
+}
+
 fn played(seed: Int, steps: [Step]) -> Simulation {
   var simulation = Simulation.new(seed)
-  for step in steps {
-    simulation.perform(step)
-    simulation.audit_logs()
-    expect simulation.cluster.audit.violations == []
-  }
-
+  simulation.play_audited(steps)
   simulation
 }
 
@@ -54,6 +57,7 @@ pub type Action =
   | get(Name)
   | crash(Target)
   | restart(Target)
+  | replace(Target)
   | split(Target, Target)
   | heal
   | noise(Noise)
@@ -67,6 +71,7 @@ pub table step_for(action: Action) -> Step {
   :get(name)         => :get(name.name)
   :crash(target)     => :crash([target])
   :restart(target)   => :restart([target])
+  :replace(target)   => :replace([target])
   :split(one, other) => :split([one, other])
   :heal              => :heal
   :noise(percent)    => :noise(percent)
@@ -81,15 +86,12 @@ test "whatever happened before, no rule is broken and any three servers carry on
   also_lost: Server,
 ) {
   set_time_limit(120s)
-  ending: List<Step> = [
-    :heal,
-    :noise(0),
-    :restart([:all]),
-    :crash(named([lost, also_lost])),
-    :wait(3000),
-    :put("pier", :text("planks")),
-  ]
-  var simulation = played(seed, actions.map(step_for) + ending)
+  var simulation = played(seed, actions.map(step_for) + [:heal, :noise(0), :restart([:all])])
+
+  // The servers that are under repair take the place of those that would be lost.
+  newcomers = Server.all.filter(server => simulation.cluster.is_under_repair(server))
+  failed = (newcomers + [lost, also_lost])[..2]
+  simulation.play_audited([:crash(named(failed)), :wait(3000), :put("pier", :text("planks"))])
   expect simulation.fates().last() == :acknowledged
   expect simulation.get("pier") == found("planks")
 
@@ -186,4 +188,59 @@ test "a network that's split stays so until a step heals it or names every serve
     may_heal = action is :heal | :split(:all, _) | :split(_, :all)
     if was_split and not may_heal { expect simulation.is_split() }
   }
+}
+
+test "whatever happened before, five servers that can talk finish their repairs in five seconds" (
+  seed: Int,
+  actions: Actions,
+  target: Target,
+) {
+  set_time_limit(120s)
+  ending: List<Step> = [:replace([target]), :heal, :noise(0), :restart([:all]), :wait(5000)]
+  simulation = played(seed, actions.map(step_for) + ending)
+  for node in simulation.cluster.nodes {
+    expect not node.is_under_repair() and not node.log.entries.any(entry => entry.is_full_copy())
+    expect simulation.submissions.all(
+      (id, _) => node.log.find(id) is not none or not simulation.cluster.audit.is_committed(id)
+    )
+  }
+}
+
+fn Simulation.events(edit self) -> List<Text> { @take_timeline().map(line => "{line[10..]}") }
+
+test "the timeline tells of each replacement, refusal and repair, and of no newcomer's election" {
+  var simulation = played(1, [
+    :replace([:leader]),
+    :replace(named([:e, :b])),
+    :replace(named([:d, :c])),
+    :elect(:e),
+    :elect(:a),
+    :wait(1000),
+  ])
+
+  expect simulation.events() == [
+    "there's no leader just now",
+    "B is replaced, and starts with an empty disk",
+    "E is replaced, and starts with an empty disk",
+    "replacing C D is refused, since more than two servers would be under repair",
+    "A calls an election",
+    "A is elected for term 1",
+    "E is repaired",
+    "B is repaired",
+  ]
+}
+
+test "a newcomer starts at once, on the same side of a split, and a restart doesn't repair it" {
+  e = named([:e])
+  var simulation = played(1, [:split(e), :crash(e), :replace(e)])
+  expect simulation.cluster.is_running(:e)
+  simulation.play_audited([:crash(e), :restart(e), :wait(5000)])
+  expect simulation.cluster.is_under_repair(:e)
+}
+
+test "`restart leader` doesn't start a machine that replaced the leader" {
+  a = named([:a])
+  simulation =
+    played(1, [:elect(:a), :wait(100), :crash(a), :replace(a), :crash(a), :restart([:leader])])
+  expect not simulation.cluster.is_running(:a)
 }

@@ -8,6 +8,7 @@ pub type Step =
   | get(tile_name: Text)
   | crash(List<Target>)
   | restart(List<Target>)
+  | replace(List<Target>)
   | split(List<Target>)
   | heal
   | noise(Percent)
