@@ -17,14 +17,20 @@ const max_ms_per_entry = 50
 
 // Lets the servers finish what they can, and then reads every tile back from those that are up.
 pub fn conclude(edit simulation: Simulation) -> Text {
-  let_servers_catch_up(edit simulation)
+  // A repair that ends late may make a majority, or leave its server with more to catch up on.
+  loop {
+    repairs = simulation.repairs
+    let_servers_catch_up(edit simulation)
+    if simulation.repairs == repairs { break }
+  }
 
   // Storage is measured first, since a leader may keep the tiles that it rebuilds for the reads.
   storage = storage_section(simulation.cluster)
   recovery = recovery_section(edit simulation)
   simulation.audit_logs()
   audit = audit_section(simulation.cluster.audit.violations)
-  [updates_section(simulation), recovery, storage, audit].join("\n")
+  counts = updates_section(simulation) + replacements_section(simulation)
+  [counts, recovery, storage, audit].join("\n")
 }
 
 // A server that missed many updates may need a long time, and a read may have to wait for it.
@@ -71,6 +77,19 @@ fn updates_section(simulation: Simulation) -> Text {
   "Updates: {counts.join(", ")}\n"
 }
 
+fn replacements_section(simulation: Simulation) -> Text {
+  replaced = simulation.cluster.replacements
+  refused = simulation.refused_replacements
+  if replaced == 0 and refused == 0 { return "" }
+
+  var counts = "{simulation.repairs.with_commas()} repaired"
+  for (count, label) in [(replaced - simulation.repairs, "unfinished"), (refused, "refused")] {
+    if count > 0 { counts.add(", {count.with_commas()} {label}") }
+  }
+
+  "Replacements: {counts}\n"
+}
+
 fn recovery_section(edit simulation: Simulation) -> Text {
   simulation.tell("every tile is read back")
   var rows = List<List<Text>>(), recovered_bytes = 0, recovered_tiles = 0
@@ -95,11 +114,18 @@ fn recovery_section(edit simulation: Simulation) -> Text {
     })
   }
 
-  down = Server.all.filter(server => not simulation.cluster.is_running(server))
-  outage = if down.is_empty() { "" } else { ", with {server_list(down)} down" }
   tiles = "{recovered_tiles.with_commas()} of {rows.size.with_noun("tile", "tiles")}"
-  "Recovered: {byte_count(recovered_bytes)} in {tiles}{outage}\n"
+  "Recovered: {byte_count(recovered_bytes)} in {tiles}{outage(simulation.cluster)}\n"
     + indented_table(rows, [:left, :right])
+}
+
+fn outage(cluster: Cluster) -> Text {
+  down = Server.all.filter(server => not cluster.is_running(server))
+  newcomers = Server.all.filter(server => cluster.is_under_repair(server) and not down.has(server))
+  var halves = List<Text>()
+  if not down.is_empty() { halves.push("{server_list(down)} down") }
+  if not newcomers.is_empty() { halves.push("{server_list(newcomers)} under repair") }
+  if halves.is_empty() { "" } else { ", with {halves.join(" and ")}" }
 }
 
 fn verdict(expected: read Submission?, tile: Tile) -> Text {

@@ -84,3 +84,28 @@ test "while three servers can talk, a tile only goes unanswered after its own fi
   unanswered = recovery_section(edit simulation).count("the cluster isn't answering")
   expect simulation.now_ms() - start_ms >= unanswered * 5000
 }
+
+fn summary_of(text: Str) -> Text {
+  var simulation = Simulation.new(1)
+  simulation.play(text)
+  conclude(edit simulation)
+}
+
+test "replacements are only counted if a step names a server, and then each server once" {
+  expect not summary_of("replace leader").contains("Replacements")
+  expect summary_of("replace A B C").contains("\nReplacements: 0 repaired, 3 refused\n")
+  expect summary_of("replace A A").contains("\nReplacements: 1 repaired\n")
+}
+
+test "a newcomer is listed as under repair, unless it's down" {
+  expect summary_of("replace D E\nsplit D E").contains("0 tiles, with D E under repair\n")
+  expect summary_of("replace E\ncrash E").contains("0 tiles, with E down\n")
+}
+
+test "the report waits for a repair whose end makes a majority, and for what follows it" {
+  summary = summary_of(
+    "elect A\ncrash E\n" + "put hall 1\n".repeat(20_000) + "replace E\nwait 200ms\ncrash C D"
+  )
+
+  expect summary.contains("Replacements: 1 repaired\n\nRecovered: 1 byte in 1 of 1 tile, with C D")
+}
