@@ -23,6 +23,7 @@ data StormOptions {
   updates: Size = 40,  // how many updates to send
   tile_size: TileSize = TileSize { bytes: 1_000_000 },  // such as 500KB or 4MiB
   noise: Percent = 5,  // the chance that a message is lost, that it's repeated and that it's late
+  replacements: Size = 0,  // how many times to replace a server with a blank one
 }
 
 data TileSize { bytes: Size }
@@ -38,7 +39,10 @@ TileSize is FromText {
 }
 
 StormOptions is cli.Cli {
-  updates as "--updates N", tile_size as "--tile-size SIZE", noise as "--noise PERCENT"
+  updates as "--updates N",
+  tile_size as "--tile-size SIZE",
+  noise as "--noise PERCENT",
+  replacements as "--replacements N"
 }
 
 Options is cli.Cli {
@@ -81,6 +85,7 @@ fn main() -> u8 {
       updates: storm.updates,
       tile_size: storm.tile_size.bytes,
       noise: storm.noise,
+      replacements: storm.replacements,
     }.steps(options.seed)
     :play(file) => read_script(file) catch e {
       return match e {

@@ -107,9 +107,17 @@ test "a storm repeats exactly for the same seed, and not for another" with scena
   })
 }
 
+test "a storm makes the replacements that it's asked for, and none by default" with scenarios {
+  with_tool(() => {
+    storm = "storm --updates 8 --tile-size 11"
+    expect run_command("{storm} --replacements 3").stdout.contains("\nReplacements: 3 repaired\n")
+    expect not run_command(storm).stdout.contains("eplace")
+  })
+}
+
 test "a storm's options are checked" with scenarios {
   with_tool(() => {
-    for option in ["--updates -1", "--tile-size large", "--noise 101"] {
+    for option in ["--updates -1", "--tile-size large", "--noise 101", "--replacements -1"] {
       expect run_command("storm {option}").exit_code == 2
     }
   })

@@ -2,6 +2,7 @@
 import random
 import ./cluster { Cluster, Record }
 import ./log { EntryId }
+import ./network { Percent }
 import ./pieces { Tile }
 import ./servers { Server, ServerSet }
 import ./steps { Content, Step, Target }
@@ -55,12 +56,10 @@ pub fn Simulation.perform(edit self, step: Step) {
     :replace(targets) => @replace(@resolve(targets))
     :split(targets) => @split(@resolve(targets))
     :heal => @heal()
-    :noise(percent) => {
-      @cluster.set_noise(percent)
-      @tell("the network's noise is {percent}%")
-    }
+    :noise(percent) => @set_noise(percent)
     :elect(server) => @elect(server)
     :wait(ms) => for _ in 0..ms { @run_one_ms() }
+    :finish_repair(server) => @finish_repair(server)
   }
 }
 
@@ -142,6 +141,23 @@ fn Simulation.replace(edit self, servers: [Server]) {
   for server in servers {
     @tell("{server.letter} is replaced, and starts with an empty disk")
   }
+}
+
+// If a server is under repair, this ends every other failure and waits for it.
+fn Simulation.finish_repair(edit self, server: Server) {
+  if not @cluster.is_under_repair(server) { return }
+
+  @heal()
+  @restart(Server.all)
+  noise = @cluster.network.noise
+  if noise > 0 { @set_noise(0) }
+  while @cluster.is_under_repair(server) { @run_one_ms() }
+  if noise > 0 { @set_noise(noise) }
+}
+
+fn Simulation.set_noise(edit self, noise: Percent) {
+  @cluster.set_noise(noise)
+  @tell("the network's noise is {noise}%")
 }
 
 fn Simulation.elect(edit self, server: Server) {

@@ -14,6 +14,7 @@ pub type Step =
   | noise(Percent)
   | elect(Server)
   | wait(ms: Size)
+  | finish_repair(Server)  // Only a storm has this step.
 
 pub type Content = text(Text) | generated(bytes: Size)
 pub type Target = server(Server) | leader | all

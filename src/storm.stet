@@ -4,12 +4,13 @@ import ./network { Percent }
 import ./servers { Server }
 import ./steps { Step, Target }
 
-pub data Storm { updates: Size, tile_size: Size, noise: Percent }
+pub data Storm { updates: Size, tile_size: Size, noise: Percent, replacements: Size = 0 }
 
 const tile_names = ["hall", "dock", "tower", "station", "bridge", "market", "museum", "arena"]
 
-// A stream of random numbers that the cluster doesn't use.
+// Streams of random numbers that the cluster doesn't use.
 const storm_stream = 100
+const replacement_stream = 101
 
 pub fn Storm.steps(self, seed: Int) -> List<Step> {
   var rng = random.stream(seed, storm_stream)
@@ -32,7 +33,32 @@ pub fn Storm.steps(self, seed: Int) -> List<Step> {
   }
 
   // The tiles then have to be recovered without two of the servers.
-  steps + [:noise(0), :wait(3000), :crash(any_servers(edit rng, 2))]
+  with_replacements(steps, @replacements, seed)
+    + [:noise(0), :wait(3000), :crash(any_servers(edit rng, 2))]
+}
+
+// Puts each replacement after a random step, and has every repair finish by the end.
+fn with_replacements(steps: [Step], count: Size, seed: Int) -> List<Step> {
+  var rng = random.stream(seed, replacement_stream)
+  var counts_after = List.filled(steps.size, 0)
+  for _ in 0..count { counts_after[rng.below(steps.size)] += 1 }
+
+  var woven = List<Step>()
+  var newcomers = List<Server>()  // those that may be under repair, oldest first
+  for at, step in steps {
+    woven.push(step)
+    for _ in 0..counts_after[at] {
+      // A third would be refused.
+      if newcomers.size == 2 { woven.push(:finish_repair(newcomers.remove(0))) }
+
+      others = Server.all.filter(server => not newcomers.has(server))
+      chosen = others[rng.below(others.size)]
+      woven.push(:replace([:server(chosen)]))
+      newcomers.push(chosen)
+    }
+  }
+
+  woven + newcomers.map(server => Step.finish_repair(server))
 }
 
 fn any_name(edit rng: random.Rng) -> Str { tile_names[rng.below(tile_names.size)] }

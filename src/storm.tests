@@ -15,7 +15,10 @@ test "after a storm and the loss of two servers, every tile is its last committe
   seed: Int,
 ) {
   set_time_limit(120s)
-  var simulation = weather(Storm { updates: 20, tile_size: 7, noise: each(0, 10, 30) }, seed)
+  var simulation = weather(
+    Storm { updates: 20, tile_size: 7, noise: each(0, 10, 30), replacements: each(0, 4) },
+    seed,
+  )
   for name in tile_names {
     expected = simulation.last_committed(name)?.tile
     reading = simulation.get(name)
@@ -30,4 +33,13 @@ test "a storm sends every update, and is rough enough for each fate to befall on
   simulation = weather(Storm { updates: 150, tile_size: 7, noise: 5 }, 1)
   expect simulation.submissions.size + simulation.refused == 150
   expect Fate.all.all(fate => simulation.submissions.any((id, _) => simulation.fate(id) == fate))
+}
+
+test "none of a storm's replacements is refused, and each is repaired before the final crash" (
+  seed: Int,
+) {
+  set_time_limit(120s)
+  (updates, noise) = each((0, 5), (1, 0), (3, 100), (12, 20))
+  simulation = weather(Storm { updates, tile_size: 7, noise, replacements: 7 }, seed)
+  expect simulation.cluster.replacements == 7 and simulation.repairs == 7
 }
