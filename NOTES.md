@@ -30,7 +30,8 @@ None.
   shrinks.
 - A newcomer keeps a full copy of each entry that the others haven't shrunk yet, since the old server
   may have been counted on for one. Those shrink with the rest.
-- What the old server told a leader still counts, since the repair makes it true again.
+- A leader stops counting the old server's pieces when it hears from the newcomer. Until then it may
+  commit with one, as it may with a crashed server's. The repair then has to restore that piece.
 - A new leader discards an entry as soon as it has the proof, even if a slower server has a fragment.
 - The log is never compacted, so a tile's old versions stay, and count as storage.
 - Storage saved compares each piece with a full copy on the same server, including servers that are

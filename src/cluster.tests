@@ -330,6 +330,20 @@ test "two servers and a newcomer commit nothing, and elect nobody" (seed: Int) {
   expect not cluster.events_within(2000).has(:elected)
 }
 
+test "a leader that has heard from a newcomer doesn't count the old server's copy" (seed: Int) {
+  var cluster = led_by_a(seed)
+  for server in [Server.b, :d, :e] { cluster.crash(server) }
+  id = cluster.put("hall", hall)
+  cluster.run_for(500)
+  expect cluster.bytes_held(id) == [20, 0, 20, 0, 0] and cluster.replace([:c])
+
+  cluster.run_for(20)
+  cluster.restart(:b)
+  expect not cluster.events_within(200).has(:committed(id))
+  cluster.restart(:d)
+  expect cluster.events_within(200).has(:committed(id))
+}
+
 test "a newcomer takes over a full copy that the old server was counted on for" (seed: Int) {
   var cluster = led_by_a(seed)
   for server in [Server.d, :e] { cluster.crash(server) }

@@ -65,3 +65,11 @@ pub fn Follower.note_rejected(edit self, reply: Rejected) {
   @next = max(reply.retry_from, @held)
   @is_busy = false
 }
+
+// Its disk was lost. Once it's repaired, its first reply will say where to carry on.
+pub fn Follower.forget(edit self, next: Size) {
+  @full_copies_end = 0
+  @committed = 0
+  @held = 0
+  @next = next
+}

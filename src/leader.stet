@@ -116,6 +116,10 @@ pub fn Leader.handle_rejected(
   @carry_on(log, edit out)
 }
 
+pub fn Leader.note_newcomer(edit self, server: Server, log: Log) {
+  @followers[Int(server)].forget(log.size())
+}
+
 pub fn Leader.handle_fragment(
   edit self,
   entry: EntryId,

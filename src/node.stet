@@ -124,7 +124,8 @@ fn Node.carry_on_repair(edit self, input: Input, edit out: Outbox) {
   out.events.push(:repaired)
 }
 
-fn Node.answer_newcomer(self, newcomer: Server, body: RepairBody, edit out: Outbox) {
+fn Node.answer_newcomer(edit self, newcomer: Server, body: RepairBody, edit out: Outbox) {
+  if body is :inquire(_) and edit @role is :leader(leader) { leader.note_newcomer(newcomer, @log) }
   if repair.answer(body, @log, @is_leader()) is some(reply) {
     out.send(newcomer, @term, :repair(reply))
   }

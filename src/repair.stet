@@ -1,8 +1,8 @@
 // What a newcomer does before it stands in for a server whose disk was lost.
 //
-// The others never learn that anything was lost. They go on relying on whatever the old server told
-// them, and its messages may still arrive. So the newcomer takes no part until it can keep every
-// promise that the old server may have made, and to the others the repair looks like a long crash.
+// The others may go on relying on whatever the old server told them, and its messages may still
+// arrive. So the newcomer takes no part until it can keep every promise that the old server may
+// have made. To the others, a repair is then no worse than a long crash.
 //
 // - The old server may have voted. So the newcomer waits for a leader whose term is as late as that
 //   of each other server, and only votes in the terms after it.
