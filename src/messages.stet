@@ -32,6 +32,12 @@ pub data Inquiry { asker: Serial, partner: Serial }
 // The sender's own pieces of some committed entries.
 pub data Batch { start: Size, entries: List<Entry>, settled: Size }
 
+pub spec fn Batch.is_taken_from(self, log: Log) -> Bool {
+  @settled == log.settled
+    and @start + @entries.size <= log.committed
+    and every offset, entry in @entries { entry == log.entries[@start + offset] }
+}
+
 // Asks a follower to store these entries, if its log reaches `after`.
 pub data Append { request: Size, after: Tip, entries: List<Entry>, committed: Size, settled: Size }
 

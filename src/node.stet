@@ -9,7 +9,7 @@ import ./pieces { Tile }
 import ./quorum
 import ./recovery { Recovery }
 import ./repair { Repair }
-import ./safety/rules { Turn, is_fair_turn }
+import ./safety/rules { Turn, is_fair_repair_turn, is_fair_turn }
 import ./servers { Serial, Server, ServerSet }
 
 pub const tick_ms = 10
@@ -52,6 +52,9 @@ pub type Node {
       and every position in @log.committed..@log.size() { not @log.entries[position].is_fragment() }
   }
 
+  // A newcomer hasn't voted, and neither leads nor stands.
+  claim if @repair is not none { @role is :follower and @term == 0 and @voted_for is none }
+
   // A server never goes back to an earlier term, or changes its vote within one.
   claim every method {
     @term > old @term
@@ -63,7 +66,7 @@ pub spec fn Node.is_new(self) -> Bool {
 }
 
 pub fn Node.new(id: Server, take rng: random.Rng) -> Node {
-  claim result.id == id and result.is_new()
+  claim result.id == id and result.serial == 0 and result.is_new() and not result.is_under_repair()
 
   var node = Node { id, rng }
   node.restart()
@@ -72,6 +75,9 @@ pub fn Node.new(id: Server, take rng: random.Rng) -> Node {
 
 // Returns a blank machine, which knows only that it replaces another.
 pub fn Node.newcomer(id: Server, serial: Serial, take rng: random.Rng) -> Node {
+  claim result.id == id and result.serial == serial and result.log.size() == 0
+  claim result.repair is some(repair) and identical(repair, Repair.new(id, serial))
+
   Node { id, serial, repair: Repair.new(id, serial), rng }
 }
 
@@ -79,7 +85,12 @@ pub fn Node.is_under_repair(self) -> Bool { @repair is not none }
 
 // Returns the id of the update or the read, if that's the input and this server is the leader.
 pub fn Node.handle(edit self, input: Input, edit out: Outbox) -> EntryId? {
-  claim is_fair_turn(old self, old out, input, self, out)
+  claim if (old self).is_under_repair() {
+    is_fair_repair_turn(old self, old out, input, self, out)
+  } else {
+    is_fair_turn(old self, old out, input, self, out)
+  }
+
   claim result == Turn { was: old self, input, now: self, out }.receipt()
 
   if @is_under_repair() {
@@ -105,6 +116,8 @@ pub fn Node.handle(edit self, input: Input, edit out: Outbox) -> EntryId? {
 
 // A newcomer takes no part in elections or in replication.
 fn Node.carry_on_repair(edit self, input: Input, edit out: Outbox) {
+  claim is_fair_repair_turn(old self, old out, input, self, out)
+
   edit repair = @repair else panic("it's under repair")
   match input {
     :tick => repair.tick(@log, edit out)
@@ -163,6 +176,7 @@ fn Node.begin_read(edit self, tile_name: Str, edit out: Outbox) -> EntryId? {
 }
 
 fn Node.tick(edit self, edit out: Outbox) {
+  require not @is_under_repair()
   claim is_fair_turn(old self, old out, :tick, self, out)
 
   match edit @role {
@@ -176,6 +190,8 @@ fn Node.tick(edit self, edit out: Outbox) {
 }
 
 fn Node.start_election(edit self, edit out: Outbox) {
+  require not @is_under_repair()
+
   @term += 1
   @voted_for = @id
   @role = :candidate(ServerSet.of([@id]))
@@ -184,6 +200,7 @@ fn Node.start_election(edit self, edit out: Outbox) {
 }
 
 fn Node.receive(edit self, sender: Server, message: Message, edit out: Outbox) {
+  require not @is_under_repair()
   claim is_fair_turn(old self, old out, :message(sender, message), self, out) by {
     // Taking each kind of message by itself also makes a failure name the kind.
     cases message.body
@@ -227,7 +244,7 @@ fn Node.receive(edit self, sender: Server, message: Message, edit out: Outbox) {
 }
 
 fn Node.enter_term(edit self, term: Term) {
-  require term > @term
+  require term > @term, not @is_under_repair()
 
   if @role is :recovering(_) | :leader(_) { @postpone_election() }
   @term = term
@@ -242,6 +259,8 @@ fn Node.consider_candidate(
   tip: Tip,
   edit out: Outbox,
 ) {
+  require not @is_under_repair()
+
   if @voted_for is some(chosen) and chosen != candidate { return }
   if tip.is_behind(@log.tip()) { return }
 

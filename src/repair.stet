@@ -75,7 +75,8 @@ pub fn Repair.receive(
   }
 }
 
-fn Repair.is_known_term(self, term: Term) -> Bool { @goal is some(goal) and term <= goal.term }
+// Whether it has heard from a leader of this term, or of a later one.
+pub fn Repair.is_known_term(self, term: Term) -> Bool { @goal is some(goal) and term <= goal.term }
 
 fn Repair.note_status(edit self, sender: Server, term: Term, leads: Tip?) {
   // The goal only moves for a new leader, so that a steady flow of updates can't outrun the repair.
@@ -108,9 +109,47 @@ fn Repair.use_batch(edit self, sender: Server, batch: Batch, edit log: Log, edit
   }
 }
 
+// Whether `later` is the log with whole entries added from both batches, committed, and then
+// settled as far as the first batch says.
+pub spec fn stores_both(one: Batch, other: Batch, owner: Server, log: Log, later: Log) -> Bool {
+  opaque
+  later.committed == later.size()
+    and log.settled <= later.settled <= max(log.settled, one.settled)
+    and any stored: List<Entry> {
+      are_added(one, other, log.entries, stored) and later.is_settled_from(stored, owner)
+    }
+}
+
+pub spec fn are_added(one: Batch, other: Batch, entries: [Entry], stored: [Entry]) -> Bool {
+  entries.size <= stored.size <= entries.size + min(one.entries.size, other.entries.size)
+    and every position, entry in stored {
+      offset = position - entries.size
+      if offset < 0 {
+        entry == entries[position]
+      } else {
+        is_whole_of(entry, one.entries[offset], other.entries[offset])
+      }
+    }
+}
+
+// Whether it's a marker or a full copy that one of two servers has, or that their fragments give.
+pub spec fn is_whole_of(entry: Entry, one: Entry, other: Entry) -> Bool {
+  (not entry.is_fragment() and (entry == one or entry == other))
+    or (entry.completes(one)
+      and entry.update?.piece is some(:full_copy(tile))
+      and one.update?.piece is some(:fragment(first))
+      and other.update?.piece is some(:fragment(second))
+      and erasure.is_rebuilt_from(tile.value, first.value, second.value))
+}
+
 // Adds the entries that are in both of two servers' batches.
 fn store_both(one: Batch, other: Batch, owner: Server, edit log: Log) {
+  claim stores_both(one, other, owner, old log, log)
+
   for offset in 0..min(one.entries.size, other.entries.size) {
+    invariant log.size() == old log.entries.size + offset and log.settled == old log.settled
+    invariant are_added(one, other, old log.entries, log.entries)
+
     log.append(whole_entry(one.entries[offset], other.entries[offset]))
   }
 
@@ -118,8 +157,9 @@ fn store_both(one: Batch, other: Batch, owner: Server, edit log: Log) {
   log.settle(min(one.settled, log.size()), owner)
 }
 
-// Returns a marker or a full copy, from what two servers have of one entry.
 fn whole_entry(one: Entry, other: Entry) -> Entry {
+  claim is_whole_of(result, one, other)
+
   update = one.update else return one
   :fragment(first) = update.piece else return one
   some(:fragment(second)) = other.update?.piece else return other

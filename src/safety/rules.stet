@@ -1,11 +1,15 @@
-// What one server may do in one turn, going only by what it has and what it's told. `Node.handle`
-// is proved to keep these rules, and they're all that the rest of the proof knows of its code.
+// What a server that isn't under repair may do in one turn, going only by what it has and what it's
+// told. `Node.handle` is proved to keep these rules, and they're all that the rest of the proof
+// knows of its code.
+part repair_rules
+
 import /src/leader { Leader }
-import /src/log { Entry, EntryId }
-import /src/messages { Body, Event, Message, Outbox }
+import /src/log { Entry, EntryId, Log }
+import /src/messages { Body, Event, Inquiry, Message, Outbox, RepairBody }
 import /src/node { Input, Node, Role }
 import /src/quorum
 import /src/reads { Read }
+import /src/repair { Repair }
 import /src/servers { Server, ServerSet }
 import ./history { Ballot, Origin }
 import ./matching
@@ -27,6 +31,8 @@ pub spec fn is_fair_turn(
 
 pub spec fn Turn.keeps_rules(self) -> Bool {
   @now.id == @was.id
+    and @now.serial == @was.serial
+    and @now.is_under_repair() == @was.is_under_repair()
     and @now.term >= @was.term
     and @keeps_vote_rule()
     and @keeps_role_rule()
@@ -62,11 +68,13 @@ pub spec fn Turn.ballot(self) -> Ballot {
 // It votes once in a term, and for a log that isn't behind its own.
 pub spec fn Turn.keeps_vote_rule(self) -> Bool {
   opaque
-  @now.voted_for == @earlier_vote()
-    or (@earlier_vote() is none
-      and @now.voted_for == @ballot().candidate
-      and @leaves_log_alone()
-      and not @ballot().tip.is_behind(@was.log.tip()))
+  @now.voted_for == @earlier_vote() or (@earlier_vote() is none and @backs_ballot())
+}
+
+pub spec fn Turn.backs_ballot(self) -> Bool {
+  @now.voted_for == @ballot().candidate
+    and @leaves_log_alone()
+    and not @ballot().tip.is_behind(@was.log.tip())
 }
 
 pub spec fn Turn.stands(self) -> Bool {
@@ -234,11 +242,15 @@ pub spec fn Turn.discards(self) -> Bool {
 pub spec fn Turn.may_send(self, receiver: Server, message: Message) -> Bool {
   opaque
   log = @now.log
-  (receiver != @was.id or (receiver == @sender() and @heard() is not none))
+  (receiver != @was.id or (receiver == @sender() and @input is :message(_, _)))
     and message.term == @now.term
     and match message.body {
-      :request_vote(tip, _) => @now.role is :candidate(_) and tip == log.tip()
-      :grant_vote(_) => @now.voted_for == receiver
+      :request_vote(tip, serial) =>
+        @now.role is :candidate(_) and tip == log.tip() and serial == @was.serial
+      :grant_vote(serial) => @heard() is some(:request_vote(_, asked))
+        and serial == asked
+        and receiver == @sender()
+        and @backs_ballot()
       :append(append) => @now.is_leader() and append.is_taken_from(log, receiver)
       :accepted(reply) => @stores()
         and @heard() is some(:append(append))
@@ -248,11 +260,29 @@ pub spec fn Turn.may_send(self, receiver: Server, message: Message) -> Bool {
         and every position in reply.committed..reply.full_copies_end {
           not log.entries[position].is_fragment()
         }
-      :rejected(_) | :request_fragment(_) | :repair(_) => true
+      :rejected(_) => true
+      :request_fragment(_) => @now.role is :recovering(_) | :leader(_)
       :has_fragment(entry, fragment) =>
         log.find(entry)?.update is some(held) and held.piece.has_as_fragment(fragment, @was.id)
-      :lacks(entry) => log.find(entry)?.update is none
+      :lacks(entry) => @heard() == :request_fragment(entry)
+        and receiver == @sender()
+        and log.find(entry)?.update is none
+      :repair(body) => receiver == @sender() and @may_tell_newcomer(body)
     }
+}
+
+// Returns what it was told about a repair, in any term.
+pub spec fn Turn.heard_of_repair(self) -> RepairBody? {
+  if @input is :message(_, message) and message.body is :repair(body) { body } else { none }
+}
+
+pub spec fn Turn.may_tell_newcomer(self, body: RepairBody) -> Bool {
+  match body {
+    :status(inquiry, leads) => @heard_of_repair() == :inquire(inquiry)
+      and if leads is some(tip) { @now.is_leader() and tip == @now.log.tip() }
+    :entries(batch) => batch.is_taken_from(@now.log)
+    :inquire(_) | :under_repair(_, _) | :request_entries(_) => false
+  }
 }
 
 pub spec fn Turn.may_announce(self, event: Event) -> Bool {

@@ -2,7 +2,7 @@
 // each stays true however late it's acted on, which is why the network's order doesn't matter.
 import /src/erasure
 import /src/leader { Leader }
-import /src/log { EntryId, Term }
+import /src/log { Entry, EntryId, Term }
 import /src/messages { Append, Event, Message }
 import /src/node { Node }
 import /src/reads { Read }
@@ -27,17 +27,40 @@ pub spec fn is_true_message(
   opaque
   term = message.term
   sender != receiver and match message.body {
-    :request_vote(tip, _) => history.ballot(sender, term) == Ballot { candidate: sender, tip }
-    :grant_vote(_) => history.has_voted(sender, term, receiver)
     :append(append) => is_true_append(history, term, receiver, append)
     :accepted(reply) => reply.held <= history.promise(sender, term).held
       and reply.full_copies_end <= history.promise(sender, term).anchored
       and reply.committed <= history.disk(sender).committed
-    :rejected(_) | :request_fragment(_) | :repair(_) => true
+    :rejected(_) => true
+    :request_fragment(_) => history.is_elected(sender, term)
     :has_fragment(entry, fragment) => origin_of(history, entry) is some(:update(_, tile))
       and erasure.is_cut_from(fragment.value, tile.value)
-    :lacks(entry) => is_true_lack(history, sender, term, entry)
+    :lacks(entry) =>
+      history.is_elected(receiver, term) and is_true_lack(history, sender, term, entry)
+    :repair(:entries(batch)) =>
+      are_committed(history, sender, term, batch.start, batch.entries, batch.settled)
+
+    // What these mean depends on which machines have been replaced, so they're in roster.stet.
+    :request_vote(_, _) | :grant_vote(_) | :repair(_) => true
   }
+}
+
+// Whether these are a server's shares of the entries from `start` on, which were committed by
+// `term`, and all five servers have committed the first `settled`.
+pub spec fn are_committed(
+  history: History,
+  server: Server,
+  term: Term,
+  start: Size,
+  entries: [Entry],
+  settled: Size,
+) -> Bool {
+  opaque
+  (every offset, entry in entries {
+    start + offset < history.size(entry.term)
+      and matching.is_share(history, server, start + offset, entry)
+      and is_committed_by(history, term, start + offset, entry.term)
+  }) and every other: Server { settled <= history.disk(other).committed }
 }
 
 pub spec fn is_true_append(history: History, term: Term, receiver: Server, append: Append) -> Bool {
@@ -130,8 +153,16 @@ pub spec fn disk_of(node: Node) -> Disk {
 
 pub spec fn is_true_node(history: History, node: Node) -> Bool {
   history.disk(node.id) == disk_of(node)
-    and history.ballot(node.id, node.term)?.candidate == node.voted_for
+    and is_true_vote(history, node)
     and is_true_role(history, node)
+}
+
+// A vote for a machine that has been replaced needn't be in the history. And a server that has just
+// been repaired calls its vote its own, whoever the old server gave it to.
+pub spec fn is_true_vote(history: History, node: Node) -> Bool {
+  if history.ballot(node.id, node.term) is some(ballot) {
+    node.voted_for == ballot.candidate or node.voted_for == node.id
+  }
 }
 
 pub spec fn is_true_role(history: History, node: Node) -> Bool {
@@ -187,6 +218,12 @@ pub proof fn message_stays_true(
     lack_stays_true(history, later, actor, sender, message.term, entry)
   }
 
+  if message.body is :repair(:entries(batch)) {
+    stay_committed(
+      history, later, actor, sender, message.term, batch.start, batch.entries, batch.settled,
+    )
+  }
+
   if message.body is :append(append) {
     prove every position in 0..append.committed {
       later.term_at(message.term, position) is some(maker)
@@ -195,6 +232,28 @@ pub proof fn message_stays_true(
       spec maker = history.term_at(message.term, position) else 0
       commits.stays_committed(history, later, actor, message.term, message.term, position, maker)
     }
+  }
+}
+
+pub proof fn stay_committed(
+  history: History,
+  later: History,
+  actor: Server,
+  server: Server,
+  term: Term,
+  start: Size,
+  entries: [Entry],
+  settled: Size,
+) {
+  require history.leads_to(later, actor),
+    are_committed(history, server, term, start, entries, settled)
+  claim are_committed(later, server, term, start, entries, settled)
+
+  prove every offset, entry in entries {
+    start + offset < later.size(entry.term)
+      and is_committed_by(later, term, start + offset, entry.term)
+  } by {
+    commits.stays_committed(history, later, actor, term, term, start + offset, entry.term)
   }
 }
 

@@ -33,8 +33,19 @@ spec fn after_adding(history: History, turn: Turn) -> History {
 spec fn after_voting(history: History, turn: Turn) -> History {
   opaque
   written = history.after(turn.was.id, :write(written_disk(turn)))
-  if turn.now.voted_for == turn.earlier_vote() { return written }
+  if not casts_ballot(history, turn) { return written }
   written.after(turn.was.id, :vote(turn.ballot()))
+}
+
+// Whether it backs itself, or a candidate that the history knows to have stood.
+spec fn backs_true_ballot(history: History, turn: Turn) -> Bool {
+  candidate = turn.ballot().candidate
+  turn.backs_ballot()
+    and (candidate == turn.was.id or history.ballot(candidate, turn.now.term) == turn.ballot())
+}
+
+spec fn casts_ballot(history: History, turn: Turn) -> Bool {
+  backs_true_ballot(history, turn) and history.ballot(turn.was.id, turn.now.term) is none
 }
 
 // A server counts as having promised all that it could, whether or not it has replied yet.
@@ -63,8 +74,9 @@ spec fn has_voted(history: History, turn: Turn, later: History) -> Bool {
   term = turn.now.term
   is_sound(later)
     and history.leads_to(later, id)
-    and later.ballot(id, term)?.candidate == turn.now.voted_for
-    and (if turn.now.voted_for != turn.earlier_vote() { later.ballot(id, term) == turn.ballot() })
+    and truth.is_true_vote(later, turn.now)
+    and (if backs_true_ballot(history, turn) { later.ballot(id, term) is not none })
+    and (if casts_ballot(history, turn) { later.ballot(id, term) == turn.ballot() })
 }
 
 proof fn votes_fairly(history: History, turn: Turn) {
@@ -78,8 +90,11 @@ proof fn votes_fairly(history: History, turn: Turn) {
   spec written = history.after(id, :write(written_disk(turn)))
   writes.write_is_allowed(history, turn)
   stays_sound(history, id, :write(written_disk(turn)))
-  prove history.ballot(id, turn.now.term)?.candidate == turn.earlier_vote()
-  if turn.now.voted_for != turn.earlier_vote() { stays_sound(written, id, :vote(turn.ballot())) }
+  prove if history.ballot(id, turn.now.term) is some(ballot) {
+    turn.earlier_vote() == ballot.candidate or turn.earlier_vote() == id
+  }
+
+  if casts_ballot(history, turn) { stays_sound(written, id, :vote(turn.ballot())) }
 }
 
 // A server that leads after its turn, and wasn't in office before, is ready to take office.
@@ -173,6 +188,13 @@ pub proof fn turn_is_sound(history: History, turn: Turn) {
   claim is_sound(later) and history.leads_to(later, id) and truth.is_true_node(later, turn.now)
   claim every sent in turn.out.messages { truth.is_true_message(later, id, sent.0, sent.1) }
   claim every event in turn.out.events { truth.is_true_event(later, id, turn.now.term, event) }
+
+  claim if turn.backs_ballot()
+      and turn.sender() != id
+      and turn.heard() is some(:request_vote(_, _))
+      and history.ballot(turn.sender(), turn.now.term) == turn.ballot() {
+    later.has_voted(id, turn.now.term, turn.sender())
+  }
 
   // An update or a read gets an id that's new, and that stands for it from then on.
   claim if turn.receipt() is some(receipt) {

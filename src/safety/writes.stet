@@ -16,6 +16,10 @@ pub spec fn is_ready(history: History, turn: Turn) -> Bool {
   is_sound(history)
     and truth.is_true_node(history, turn.was)
     and turn.keeps_rules()
+    and not turn.was.is_under_repair()
+    and (if turn.heard() == :grant_vote(turn.was.serial) {
+      history.has_voted(turn.sender(), turn.now.term, turn.was.id)
+    })
     and if turn.input is :message(sender, message) {
       truth.is_true_message(history, sender, turn.was.id, message)
     }
