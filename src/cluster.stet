@@ -9,7 +9,6 @@ import ./pieces { Tile }
 import ./quorum
 import ./safety/rules { Turn }
 import ./safety/runs { Run }
-import ./safety/truth
 import ./servers { Server, ServerSet, server_count }
 
 pub data Record { server: Server, term: Term, event: Event }
@@ -25,7 +24,7 @@ pub type Cluster {
   pub readonly run: ProofOnly<Run> = proof_only(Run {}),
 }
   // src/guarantees.stet draws the rules that users rely on from these.
-  claim @run.has_led_to(@nodes)
+  claim @run.has_led_to(@nodes) and @run.roster.latest == @replacements
   claim every record in @records { @run.announced.has(record) }
   claim every item in @network.carried() { is_true_packet(@run, item.packet) }
 
@@ -36,7 +35,7 @@ pub type Cluster {
   }
 
 spec fn is_true_packet(run: Run, packet: Packet<Message>) -> Bool {
-  truth.is_true_message(run.history, packet.from, packet.to, packet.message)
+  run.may_carry(packet.from, packet.to, packet.message)
 }
 
 pub fn Cluster.new(seed: Int) -> Cluster {
@@ -64,16 +63,32 @@ pub fn Cluster.replace(edit self, servers: [Server]) -> Bool {
   newcomers = ServerSet.those(server => servers.has(server) or @is_under_repair(server))
   if not quorum.can_spare(newcomers) { return false }
 
-  for server in servers { @put_in_newcomer(server) }
+  for server in servers {
+    invariant every other: Server {
+      if @is_under_repair(other) { newcomers.has(other) }
+    }
+
+    @put_in_newcomer(server)
+  }
+
   true
 }
 
 fn Cluster.put_in_newcomer(edit self, server: Server) {
+  proved require quorum.can_spare(
+    ServerSet.those(other => other == server or @is_under_repair(other))
+  )
+  claim every other: Server {
+    @is_under_repair(other) == (other == server or (old self).is_under_repair(other))
+  }
+
   @replacements += 1
 
   // Negative streams are left for newcomers, however many there are.
   rng = random.stream(@seed, -@replacements)
   @nodes[Int(server)] = Node.newcomer(server, @replacements, rng)
+  @run = proof_only(@run.after_replacing(@nodes[Int(server)]))
+  proof runs.outlasts_replacement(old @run, old @nodes, @nodes[Int(server)], @nodes)
   @is_up[Int(server)] = true
   @audit.note_replacement(server)
 }
@@ -175,9 +190,7 @@ pub fn Cluster.take_records(edit self) -> List<Record> {
 
 // Lets a server do one thing, unless it's down, and carries out what it asks for.
 fn Cluster.act(edit self, server: Server, input: Input) -> EntryId? {
-  proved require if input is :message(from, message) {
-    truth.is_true_message(@run.history, from, server, message)
-  }
+  proved require if input is :message(from, message) { @run.may_carry(from, server, message) }
 
   claim if result is some(id) { @run.has_just_taken(id, rules.origin_for(input), old @run) }
 
@@ -188,26 +201,12 @@ fn Cluster.act(edit self, server: Server, input: Input) -> EntryId? {
   spec turn = Turn { was: (old @nodes)[Int(server)], input, now: @nodes[Int(server)], out }
   @run = proof_only(@run.after(turn))
   proof runs.continues(old @run, old @nodes, turn, @nodes)
-  prove every item in @network.carried() { is_true_packet(@run, item.packet) } by {
-    spec packet = item.packet
-    truth.message_stays_true(
-      (old @run).history,
-      @run.history,
-      server,
-      packet.from,
-      packet.to,
-      packet.message,
-    )
-  }
-
   @carry_out(server, out)
   id
 }
 
 fn Cluster.carry_out(edit self, server: Server, out: Outbox) {
-  proved require every sent in out.messages {
-    truth.is_true_message(@run.history, server, sent.0, sent.1)
-  }
+  proved require every sent in out.messages { @run.may_carry(server, sent.0, sent.1) }
 
   proved require every event in out.events {
     @run.announced.has(Record { server, term: @nodes[Int(server)].term, event })

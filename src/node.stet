@@ -62,11 +62,20 @@ pub type Node {
   }
 
 pub spec fn Node.is_new(self) -> Bool {
-  @term == 0 and @voted_for is none and @log.size() == 0 and @role is :follower
+  @term == 0
+    and @voted_for is none
+    and @log.size() == 0
+    and @role is :follower
+    and @serial == 0
+    and not @is_under_repair()
+}
+
+pub spec fn Node.is_blank(self) -> Bool {
+  @log.size() == 0 and @repair is some(repair) and identical(repair, Repair.new(@id, @serial))
 }
 
 pub fn Node.new(id: Server, take rng: random.Rng) -> Node {
-  claim result.id == id and result.serial == 0 and result.is_new() and not result.is_under_repair()
+  claim result.id == id and result.is_new()
 
   var node = Node { id, rng }
   node.restart()
@@ -75,8 +84,7 @@ pub fn Node.new(id: Server, take rng: random.Rng) -> Node {
 
 // Returns a blank machine, which knows only that it replaces another.
 pub fn Node.newcomer(id: Server, serial: Serial, take rng: random.Rng) -> Node {
-  claim result.id == id and result.serial == serial and result.log.size() == 0
-  claim result.repair is some(repair) and identical(repair, Repair.new(id, serial))
+  claim result.id == id and result.serial == serial and result.is_blank()
 
   Node { id, serial, repair: Repair.new(id, serial), rng }
 }
