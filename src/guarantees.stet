@@ -1,6 +1,7 @@
-// Rules 1 to 5 of NOTES.md, proved of every Cluster that the program can make, at every moment
-// between two turns. They speak only of the five real logs, the requests that leaders took and the
-// events that servers announced, so they can be read without the proof in safety/.
+// Rules 1 to 5, 7 and 9 of NOTES.md, proved of every Cluster that the program can make, at every
+// moment between two turns, whichever disks it has lost. They speak only of the five real logs, the
+// lost disks, the requests that leaders took and the events that servers announced, so they can be
+// read without the proof in safety/.
 part safety/conclusions
 
 import ./cluster { Cluster, Record }
@@ -10,13 +11,22 @@ import ./quorum { Holders }
 import ./reads { Read }
 import ./safety/commits { is_committed_by }
 import ./safety/elections
+import ./safety/history { Disk }
 import ./safety/matching
+import ./safety/newcomers
 import ./safety/runs { Request }
 import ./safety/soundness
 import ./safety/truth
 import ./servers { Server, ServerSet }
 
 spec fn log_of(cluster: Cluster, server: Server) -> Log { cluster.nodes[Int(server)].log }
+
+// A server's disk, or while it's under repair, the one that it had before.
+spec fn standing_disk(cluster: Cluster, server: Server) -> Disk { cluster.run.history.disk(server) }
+
+spec fn newcomers_of(cluster: Cluster) -> ServerSet {
+  ServerSet.those(server => cluster.is_under_repair(server))
+}
 
 spec fn was_submitted(cluster: Cluster, id: EntryId, tile_name: Text, tile: Tile) -> Bool {
   any request in cluster.run.requests {
@@ -41,8 +51,20 @@ spec fn holders_of(cluster: Cluster, id: EntryId, tile_name: Text, tile: Tile) -
   }
 }
 
+spec fn are_among(servers: ServerSet, one: Server, other: Server) -> Bool {
+  every server: Server {
+    if servers.has(server) { server == one or server == other }
+  }
+}
+
+// So there are always two servers for rule 1 to speak of.
+pub proof fn at_most_two_are_under_repair(cluster: Cluster) {
+  claim newcomers_of(cluster).count() <= 2
+}
+
 // Rule 1. From the moment that an update is announced as committed, losing any two servers leaves
-// a full copy of its tile, or two different fragments of it.
+// a full copy of its tile, or two different fragments of it. Each server that's under repair has to
+// be one of the two.
 pub proof fn acknowledged_updates_survive(
   cluster: Cluster,
   record: Record,
@@ -52,13 +74,23 @@ pub proof fn acknowledged_updates_survive(
 ) {
   require cluster.run.announced.has(record), record.event == :committed(id)
   require was_submitted(cluster, id, tile_name, tile)
-  claim quorum.survives_any_two(holders_of(cluster, id, tile_name, tile))
+
+  spec holders = holders_of(cluster, id, tile_name, tile)
+  claim if newcomers_of(cluster).count() == 0 { quorum.survives_any_two(holders) }
+  claim every lost: Server {
+    every also_lost: Server {
+      if are_among(newcomers_of(cluster), lost, also_lost) {
+        quorum.survives(holders, lost, also_lost)
+      }
+    }
+  }
 
   spec history = cluster.run.history
   soundness.committed_is_durable(history, record.term, id.position, id.term)
   prove every server: Server {
-    if soundness.is_keeper(history, server, id.position) {
+    if soundness.is_keeper(history, server, id.position) and not cluster.is_under_repair(server) {
       holds(cluster, server, id, tile_name, tile)
+        and history.disk(server).entries == log_of(cluster, server).entries
     }
   } by {
     spec disk = history.disk(server)
@@ -73,7 +105,14 @@ pub proof fn acknowledged_updates_survive(
     pieces_are_own_shares(cluster, server, id, tile_name, tile)
   }
 
-  prove quorum.is_safe_to_commit(holders_of(cluster, id, tile_name, tile))
+  spec keepers = soundness.keepers(history, id.position)
+  prove quorum.is_consistent(keepers) and quorum.survives_any_two(keepers)
+  prove every server: Server {
+    if not cluster.is_under_repair(server) {
+      (if keepers.any_piece.has(server) { holders.any_piece.has(server) })
+        and if keepers.full_copy.has(server) { holders.full_copy.has(server) }
+    }
+  }
 }
 
 // Rule 2. If a new leader discards an entry, no earlier leader announces a commit at that position
@@ -114,7 +153,8 @@ pub proof fn rebuilt_tiles_are_the_originals(
   }
 }
 
-// Whatever a server has of an update, committed or not, is the whole tile or its own fragment.
+// Rule 9. Whatever a server has of an update, committed or not, is the whole tile or its own
+// fragment. That goes for a newcomer too.
 pub proof fn pieces_are_own_shares(
   cluster: Cluster,
   server: Server,
@@ -126,11 +166,18 @@ pub proof fn pieces_are_own_shares(
   claim holds(cluster, server, id, tile_name, tile)
 }
 
-// Whether some server has announced that this entry is committed, or has that on its disk.
+// Whether some server has announced that this entry is committed, or has that on its disk, or is
+// under repair and had that on the disk that it lost.
 spec fn is_called_committed(cluster: Cluster, id: EntryId) -> Bool {
   (any record in cluster.run.announced { record.event == :committed(id) }) or any server: Server {
-    id.position < log_of(cluster, server).committed and log_of(cluster, server).find(id) is not none
+    log = log_of(cluster, server)
+    (id.position < log.committed and log.find(id) is not none)
+      or (cluster.is_under_repair(server) and has_committed(standing_disk(cluster, server), id))
   }
+}
+
+spec fn has_committed(disk: Disk, id: EntryId) -> Bool {
+  id.position < disk.committed and disk.term_at(id.position) == id.term
 }
 
 // Rule 4. Only one entry is ever called committed at each position.

@@ -8,16 +8,22 @@ proof fn is_truly_committed(cluster: Cluster, id: EntryId) {
   claim any term: Term { is_committed_by(history, term, id.position, id.term) }
 
   prove every server: Server {
-    commits.knows_truly(history, server, truth.disk_of(cluster.nodes[Int(server)]))
+    commits.knows_truly(history, server, history.disk(server))
+      and cluster.run.is_true_of(cluster.nodes[Int(server)])
   }
 }
 
 // Whether some server has committed its log as far as this marker.
 spec fn is_recorded(cluster: Cluster, marker: EntryId) -> Bool {
-  cluster.run.history.term_at(marker.term, marker.position) == marker.term and any server: Server {
-    marker.position < log_of(cluster, server).committed
-      and log_of(cluster, server).find(marker) is not none
-  }
+  cluster.run.history.term_at(marker.term, marker.position) == marker.term
+    and any server: Server { has_committed(standing_disk(cluster, server), marker) }
+}
+
+proof fn is_called_so(cluster: Cluster, server: Server, id: EntryId) {
+  require has_committed(standing_disk(cluster, server), id)
+  claim is_called_committed(cluster, id)
+
+  prove cluster.run.is_true_of(cluster.nodes[Int(server)])
 }
 
 proof fn answer_is_true(cluster: Cluster, reading: Request, tile_name: Text, answer: Tile?) {
@@ -35,12 +41,10 @@ proof fn answer_is_true(cluster: Cluster, reading: Request, tile_name: Text, ans
     }
   } by {
     prove truth.is_true_event(history, record.server, record.term, :answered(marker, answer))
-    only_entry(
-      cluster,
-      log_of(cluster, record.server).id_at(marker.position),
-      record.term,
-      marker.term,
-    )
+    spec entry = standing_disk(cluster, record.server).entries[marker.position]
+    spec id = EntryId { position: marker.position, term: entry.term }
+    is_called_so(cluster, record.server, id)
+    only_entry(cluster, id, record.term, marker.term)
   }
 }
 
@@ -68,11 +72,10 @@ proof fn precedes_marker(cluster: Cluster, marker: EntryId, position: Size) {
   claim is_called_committed(cluster, id)
 
   prove every server: Server {
-    if log_of(cluster, server).find(marker) is not none {
-      log_of(cluster, server).find(id) is not none
-    }
+    if has_committed(standing_disk(cluster, server), marker) { is_called_committed(cluster, id) }
   } by {
     matching.logs_match(history, server, marker.term, marker.position)
+    is_called_so(cluster, server, id)
   }
 }
 
