@@ -40,3 +40,26 @@ expect_line 'Updates: 3,000 acknowledged'
 { echo 'elect A'; echo 'wait 1s'; echo 'crash C D E'
   seq 200000 | sed 's/.*/send hall 1/'; echo 'wait 40000s'; } | play_promptly 'updating two servers'
 expect_line 'Updates: 0 acknowledged, 200,000 not committed'
+
+# A repair takes time in proportion to what was stored.
+{ seq 20000 | sed 's/.*/put tile& 100/'; echo 'replace leader'; } | play_promptly 'repairing small tiles'
+expect_line 'Replacements: 1 repaired'
+expect_line 'Recovered: 2,000,000 bytes in 20,000 of 20,000 tiles'
+expect_line 'Storage saved: 5,000,000 bytes (50.0%)'
+
+{ seq 200 | sed 's/.*/put tile& 2MB/'; echo 'replace A B'; } | play_promptly 'repairing large tiles'
+expect_line 'Replacements: 2 repaired'
+expect_line 'Recovered: 400,000,000 bytes in 200 of 200 tiles'
+expect_line 'Storage saved: 1,000,000,000 bytes (50.0%)'
+
+# Every replacement in a storm is repaired, and storage ends as if there had been none.
+for seed in $(seq 100); do
+  "$PROGRAM" storm --quiet --seed "$seed" --updates 100 --tile-size 100 --noise $((seed % 40)) \
+    --replacements "$seed" > out || { echo "the storm with seed $seed failed: $(cat out)"; exit 1; }
+  expect_line "Replacements: $seed repaired"
+  expect_line '(50.0%)'
+  if grep -E "DIFFERS|isn't answering|unfinished|refused" out; then
+    echo "the storm with seed $seed didn't finish its repairs, or recover its tiles"
+    exit 1
+  fi
+done
