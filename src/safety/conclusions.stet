@@ -22,8 +22,6 @@ spec fn is_recorded(cluster: Cluster, marker: EntryId) -> Bool {
 proof fn is_called_so(cluster: Cluster, server: Server, id: EntryId) {
   require has_committed(standing_disk(cluster, server), id)
   claim is_called_committed(cluster, id)
-
-  prove cluster.run.is_true_of(cluster.nodes[Int(server)])
 }
 
 proof fn answer_is_true(cluster: Cluster, reading: Request, tile_name: Text, answer: Tile?) {
@@ -43,7 +41,6 @@ proof fn answer_is_true(cluster: Cluster, reading: Request, tile_name: Text, ans
     prove truth.is_true_event(history, record.server, record.term, :answered(marker, answer))
     spec entry = standing_disk(cluster, record.server).entries[marker.position]
     spec id = EntryId { position: marker.position, term: entry.term }
-    is_called_so(cluster, record.server, id)
     only_entry(cluster, id, record.term, marker.term)
   }
 }

@@ -77,8 +77,6 @@ proof fn keeps_what_is_possible(history: History, later: History, last: Term) {
       is_possible(later, term, position) == is_possible(history, term, position)
     }
   }
-
-  keeps_elections(history, later, last)
 }
 
 pub proof fn keeps_commits(history: History, later: History, last: Term) {
@@ -155,8 +153,6 @@ pub proof fn event_stays_true(
   require forgets(history, later, last), truth.is_true_event(history, server, term, event)
   claim truth.is_true_event(later, server, term, event)
 
-  keeps_elections(history, later, last)
-  keeps_what_is_possible(history, later, last)
   keeps_commits(history, later, last)
   if event is :answered(marker, tile) {
     read_stays_true(history, later, last, Read { marker, answer: :known(tile) })

@@ -80,24 +80,10 @@ pub proof fn turn_is_sound(history: History, roster: Roster, turn: Turn) {
         }
       }
     } by {
-      learns_truly(history, roster, turn, earlier, repair)
       copies_truly(history, roster, turn, earlier, repair)
       if not turn.now.is_under_repair() { may_join(history, roster, repair, turn.now) }
     }
   }
-}
-
-proof fn learns_truly(
-  history: History,
-  roster: Roster,
-  turn: Turn,
-  earlier: Repair,
-  repair: Repair,
-) {
-  require is_ready(history, roster, turn), turn.was.repair is some(was) and identical(was, earlier)
-  require rules.may_learn(earlier, turn.input, repair)
-  claim roster.is_true_repair(history, repair)
-  claim repair.id == earlier.id and known_term(repair) >= known_term(earlier)
 }
 
 proof fn copies_truly(
@@ -194,16 +180,9 @@ proof fn stores_truly(
       matching.is_share(history, owner, position, entry)
         and is_committed_by(history, term, position, entry.term)
     }
-
-    prove every position, entry in later.entries {
-      matching.is_share(history, owner, position, entry)
-        and is_committed_by(history, term, position, entry.term)
-    }
   }
 }
 
-// It has heard from its witness, so the lost disk is from no later a term than its leader's. And it
-// has all that this leader had, so the lost disk's log isn't ahead of its own.
 proof fn may_join(history: History, roster: Roster, repair: Repair, node: Node) {
   require is_sound(history), roster.fits(history), roster.is_true_repair(history, repair)
   require has_true_copy(history, repair, node.log), repair.term_to_join(node.log) == node.term
@@ -211,11 +190,11 @@ proof fn may_join(history: History, roster: Roster, repair: Repair, node: Node) 
   spec disk = disk_of(node)
   claim soundness.allows(history, repair.id, :write(disk))
 
-  spec lost = history.disk(repair.id)
-  prove not repair.awaits(roster.witness_for(repair.inquiry))
-  prove lost.term <= disk.term
-  prove matching.is_genuine(history, repair.id, lost)
-  prove not disk.tip().is_behind(lost.tip())
+  // It has heard from its witness, so the lost disk is from no later a term than its leader's.
+  prove history.disk(repair.id).term <= disk.term
+
+  // It has all that this leader had, so the lost disk's log isn't ahead of its own.
+  prove not disk.tip().is_behind(history.disk(repair.id).tip())
   may_take_over(history, repair.id, disk)
 }
 
@@ -230,11 +209,6 @@ proof fn may_take_over(history: History, server: Server, disk: Disk) {
   }
 
   claim soundness.allows(history, server, :write(disk))
-
-  prove every position, entry in disk.entries {
-    matching.is_share(history, server, position, entry)
-      and is_committed_by(history, disk.term, position, entry.term)
-  }
 
   is_a_leaders_log(history, disk)
   prove every position, entry in lost.entries {
@@ -251,10 +225,7 @@ proof fn may_take_over(history: History, server: Server, disk: Disk) {
 
   prove every position in 0..lost.committed { position < disk.committed } by {
     prove commits.knows_truly(history, server, lost)
-    soundness.is_indispensable(history, lost.term, disk.term, position, lost.entries[position].term)
   }
-
-  prove commits.knows_truly(history, server, disk)
 }
 
 spec fn is_all_committed(history: History, disk: Disk) -> Bool {
@@ -277,15 +248,11 @@ proof fn is_a_leaders_log(history: History, disk: Disk) {
           and matching.follows(history, disk.entries, disk.entries.size, disk.tip().term)
       }
     } by {
-      soundness.decided_is_possible(history, term, last)
       prove every position, entry in disk.entries {
         history.term_at(term, position) == entry.term
       } by {
-        prove is_possible(history, term, position)
         committed_is_the_only_one(history, disk.term, position, entry.term, term)
       }
-
-      matching.follows_its_tip(history, disk, term)
     }
   }
 }
@@ -306,15 +273,11 @@ proof fn has_what_is_possible(
 
   claim disk.term_at(position) == lost.entries[position].term
 
-  if position < disk.entries.size {
-    committed_is_the_only_one(history, disk.term, position, disk.entries[position].term, term)
-  } else if disk.entries.size > 0 {
+  if 0 < disk.entries.size <= position {
     // The lost disk would have the new one's last entry and more, and so be ahead of it.
     spec last = disk.entries.size - 1
-    prove is_possible(history, term, last)
     committed_is_the_only_one(history, disk.term, last, disk.entries[last].term, term)
     matching.logs_match(history, server, term, position)
-    prove matching.is_genuine(history, server, lost)
     matching.descends(history, lost.tip().term, last)
   }
 }

@@ -169,8 +169,6 @@ pub proof fn continues(run: Run, nodes: [Node], turn: Turn, later_nodes: [Node])
   claim later.has_led_to(later_nodes) and later.keeps_messages_of(run)
   claim every sent in turn.out.messages { later.may_carry(turn.was.id, sent.0, sent.1) }
 
-  spec actor = turn.was.id
-  prove is_sound(run.history) and run.roster.fits(run.history) and run.is_true_of(turn.was)
   if turn.was.is_under_repair() {
     continues_repair(run, nodes, turn, later_nodes)
   } else {
@@ -188,10 +186,8 @@ proof fn continues_service(run: Run, nodes: [Node], turn: Turn, later_nodes: [No
 
   spec actor = turn.was.id
   prove is_sound(run.history) and run.roster.fits(run.history) and run.is_true_of(turn.was)
-  prove writes.is_ready(run.history, turn)
   turns.turn_is_sound(run.history, turn)
   outlasts_moves(run, nodes, later, actor)
-  prove later.is_true_of(turn.now)
   prove every sent in turn.out.messages { later.may_carry(actor, sent.0, sent.1) } by {
     speaks_truly(run, turn, sent.0, sent.1)
   }
@@ -241,7 +237,6 @@ proof fn continues_repair(run: Run, nodes: [Node], turn: Turn, later_nodes: [Nod
   spec actor = turn.was.id
   prove is_sound(run.history) and run.roster.fits(run.history) and run.is_true_of(turn.was)
   newcomers.turn_is_sound(run.history, run.roster, turn)
-  prove every sent in turn.out.messages { run.may_carry(actor, sent.0, sent.1) }
   if not turn.now.is_under_repair() {
     soundness.stays_sound(run.history, actor, :write(truth.disk_of(turn.now)))
     outlasts_moves(run, nodes, later, actor)
@@ -249,7 +244,6 @@ proof fn continues_repair(run: Run, nodes: [Node], turn: Turn, later_nodes: [Nod
 
   prove later.is_true_of(turn.now)
   prove every request in run.requests { later.is_true_request(request) }
-  prove later.has_every_update()
 }
 
 // All that was true stays so when one server, which is then a member, makes some moves.
@@ -286,7 +280,6 @@ proof fn outlasts_moves(run: Run, nodes: [Node], later: Run, actor: Server) {
     prove run.is_true_of(node)
     if server != actor {
       if node.repair is some(repair) {
-        roster.repair_stays_true(run.roster, run.history, later.roster, later.history, repair)
         newcomers.copy_stays_true(run.history, later.history, actor, repair, node.log)
       } else {
         truth.node_stays_true(run.history, later.history, actor, node)
@@ -366,8 +359,6 @@ proof fn requests_outlast_replacement(run: Run, later: Run, last: Term) {
   require run.has_every_update(), every request in run.requests { run.is_true_request(request) }
   claim later.has_every_update()
   claim every request in run.requests { later.is_true_request(request) } by {
-    prove run.is_true_request(request)
-    prove origin_of(later.history, request.id) == origin_of(run.history, request.id)
     prove if is_displaced(run.history, request.id) { is_displaced(later.history, request.id) } by {
       forgetting.keeps_commits(run.history, later.history, last)
     }

@@ -312,7 +312,10 @@ proof fn sends_truly(
     is_outcome(history, turn, later),
     turn.may_send(receiver, message)
   require truth.is_true_role(later, turn.now)
-  claim truth.is_true_message(later, turn.was.id, receiver, message)
+  claim truth.is_true_message(later, turn.was.id, receiver, message) by {
+    // One kind of message at a time is much quicker to prove.
+    cases message.body
+  }
 
   spec id = turn.was.id
   spec disk = disk_of(turn.now)
