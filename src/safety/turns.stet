@@ -312,10 +312,7 @@ proof fn sends_truly(
     is_outcome(history, turn, later),
     turn.may_send(receiver, message)
   require truth.is_true_role(later, turn.now)
-  claim truth.is_true_message(later, turn.was.id, receiver, message) by {
-    // One kind of message at a time is much quicker to prove.
-    cases message.body
-  }
+  claim truth.is_true_message(later, turn.was.id, receiver, message)
 
   spec id = turn.was.id
   spec disk = disk_of(turn.now)
@@ -336,6 +333,16 @@ proof fn sends_truly(
   if message.body is :accepted(reply) and turn.heard() is some(:append(append)) {
     writes.stores_leaders_log(history, turn, append)
   }
+
+  // This case is much quicker to prove by itself.
+  if message.body is :lacks(entry) { lacks_truly(later, turn.now, entry) }
+}
+
+// A server keeps what it promised, so it can't have promised an update that it doesn't have.
+proof fn lacks_truly(history: History, node: Node, entry: EntryId) {
+  require is_sound(history), history.disk(node.id) == disk_of(node)
+  require node.log.find(entry)?.update is none
+  claim truth.is_true_lack(history, node.id, node.term, entry)
 }
 
 proof fn announces_truly(history: History, turn: Turn, later: History, event: Event) {
