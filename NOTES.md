@@ -1,7 +1,11 @@
 # Notes
 
 ## Open questions
-None.
+- Should an office that's cut off be able to read the version that its server has, though it may be
+  old? Rule 5 forbids that, so for now such a read gets no answer.
+- Should rule 12 cover a plain `get` too? If a leader crashes just after it shrinks a tile, the next
+  may not have heard, and keeps the full copy that it rebuilds for a plain `get` until all five are
+  back. Changing that would change what such runs print, so it's as it was.
 
 ## Rules that must always hold
 1. An update is acknowledged only when it would remain recoverable after any two servers fail, and
@@ -10,7 +14,8 @@ None.
    still can. A later leader may find two fragments and commit it, as examples/revived.txt shows.
 3. A rebuilt tile matches the original byte for byte, whichever two fragments it came from.
 4. The servers never disagree about what was committed, or in what order.
-5. Reading a tile never gives an older version than the last one that was acknowledged.
+5. Reading a tile never gives an older version than the last one that was acknowledged. That goes
+   for a read from a named server too.
 6. While any three servers can talk to each other, updates are acknowledged and tiles can be read.
    They need a leader among them first, and one that has missed entries has to catch up. A server
    under repair isn't one of the three.
@@ -21,6 +26,9 @@ None.
 9. Each piece that a newcomer holds is the whole tile or its own fragment, byte for byte.
 10. A repair finishes once all five servers are up and can talk. By then the newcomer has a piece of
     every update that was committed before it came.
+11. A tile that's read from a named server matches an original of that name, byte for byte.
+12. Once a tile has shrunk to fragments, reading it from a named server leaves every server's storage
+    as it was.
 
 ## Other rules
 - A server stops counting toward the four that fragments need after 200 ms of silence, or while it's
@@ -39,6 +47,13 @@ None.
 - The client always finds the newest leader, and isn't affected by splits or noise. It waits 5
   simulated seconds for a leader, an acknowledgment or a read. It never sends an update twice.
 - A leader forgets a read that it hasn't been able to answer after 10 to 20 seconds.
+- A named server only answers once a leader has committed a marker for that read, and the server has
+  caught up as far as that. So it gives no answer without a majority, even if it has the whole tile,
+  or while it's under repair. A marker has no tile, and doesn't count as storage.
+- A named server asks one other server at a time for a fragment, and the leader last. It asks for
+  what it still needs every 50 ms. It forgets the read after 10 seconds, or when it gets another.
+- A named server's rebuild has a line in the timeline, as a leader's does. It keeps no copy.
+- The client waits the whole 5 seconds for a named server that's down.
 - Before the report, the simulation runs until the servers have a leader and have caught up, if three
   can talk to each other, and until the repairs that can finish have. Noise may prevent that, so it
   gives up after a minute, plus 50 ms for each entry. It then runs until a second passes with no
