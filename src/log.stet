@@ -142,6 +142,27 @@ pub fn Log.find_last_update(self, tile_name: Str) -> Size? {
   @last_committed.get(tile_name)
 }
 
+pub fn Log.has_committed(self, id: EntryId) -> Bool {
+  id.position < @committed and @find(id) is not none
+}
+
+// Returns the position of a tile's last update among the first `end` entries, which are committed.
+pub fn Log.find_committed_update(self, tile_name: Str, end: Size) -> Size? {
+  require end <= @committed
+  claim is_last_update(result, tile_name, @entries, end)
+
+  latest = try @last_committed.get(tile_name)
+  if latest < end { return latest }
+
+  for position in reverse 0..end {
+    if @entries[position].update is some(update) and update.tile_name == tile_name {
+      return position
+    }
+  }
+
+  none
+}
+
 // Returns where the run of full copies and markers that begins at `start` ends, up to `limit`.
 pub fn Log.end_of_full_copies(self, start: Size, limit: Size) -> Size {
   require start <= limit <= @size()
@@ -214,7 +235,15 @@ pub spec fn Log.is_rebuilt_as(self, id: EntryId, other: Fragment, entry: Entry) 
 }
 
 // Returns an entry's tile, from this server's fragment and another's, or none if the log has no
-// such fragment. The log keeps the full copy until the entry is settled.
+// such fragment.
+pub fn Log.combine(self, id: EntryId, other: Fragment) -> Tile? {
+  claim if result is some(tile) { @gives(id, other, tile) }
+
+  some(:fragment(own)) = @find(id)?.update?.piece else return none
+  Frozen.of(erasure.rebuild(own.value, other))
+}
+
+// The same, except that the log keeps the full copy until the entry is settled.
 pub fn Log.rebuild(edit self, id: EntryId, other: Fragment) -> Tile? {
   claim (result is not none) == ((old self).find(id) is some(entry) and entry.is_fragment())
   claim if result is some(tile) { (old self).gives(id, other, tile) }
@@ -228,8 +257,7 @@ pub fn Log.rebuild(edit self, id: EntryId, other: Fragment) -> Tile? {
   }
 
   update = try @find(id)?.update
-  :fragment(own) = update.piece else return none
-  tile = Frozen.of(erasure.rebuild(own.value, other))
+  tile = try @combine(id, other)
   rebuilt = Update { tile_name: update.tile_name, piece: :full_copy(tile) }
   @store(id.position, Entry { term: id.term, update: rebuilt })
   tile

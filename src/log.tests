@@ -61,6 +61,21 @@ test "a tile's last update is found on either side of the committed ones' end" {
   expect log.find_last_update("hall") == 1
 }
 
+test "a tile's last update is found before any committed position" {
+  marker = Entry { term: 1 }
+  var log = Log { entries: [marker, fragment(1), marker, full_copy(1), marker, fragment(1)] }
+  log.commit(5)
+  expect [0, 1, 2, 3, 4, 5].map(end => log.find_committed_update("hall", end))
+    == [none, none, 1, 1, 3, 3]
+  expect log.find_committed_update("dock", 5) is none
+}
+
+test "an entry isn't committed if another term's is, at its position" {
+  log = Log { entries: [fragment(2), fragment(2)], committed: 1 }
+  expect log.has_committed(log.id_at(0)) and not log.has_committed(log.id_at(1))
+  expect not log.has_committed(EntryId { position: 0, term: 1 })
+}
+
 // Flips the bits of a fragment's first byte, as a bad disk would. No server's rules can do that.
 pub fn damage_log(edit log: Log, position: Size) {
   edit update = log.entries[position].update else panic("a marker has no bytes")
