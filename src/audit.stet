@@ -93,7 +93,7 @@ pub fn Audit.check_event(edit self, term: Term, event: Event, logs: [read Log]) 
     :answered(marker, tile) => if not @is_right_answer(marker, tile) {
       @note(:read_wrongly(marker))
     }
-    :switched_to(_) | :repaired => {}
+    :switched_to(_) | :repaired | :served(_, _, _) => {}
   }
 }
 

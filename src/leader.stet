@@ -55,6 +55,14 @@ pub fn Leader.begin_read(edit self, tile_name: Str, edit log: Log, edit out: Out
   marker
 }
 
+// Adds a marker for a read that a named server will answer.
+pub fn Leader.add_marker(edit self, edit log: Log, edit out: Outbox) -> EntryId {
+  marker = EntryId { position: log.size(), term: @term }
+  log.append(Entry { term: @term })
+  @carry_on(log, edit out)
+  marker
+}
+
 pub fn Leader.tick(edit self, log: Log, edit out: Outbox) {
   @ticks += 1
   if @ticks % heartbeat_ticks == 0 { @requested.clear() }

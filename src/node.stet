@@ -4,7 +4,8 @@ import random
 import ./erasure { Fragment }
 import ./leader { Leader }
 import ./log { EntryId, Log, Term, Tip }
-import ./messages { Accepted, Append, Body, Message, Outbox, Rejected, RepairBody }
+import ./messages { Accepted, Append, Body, Message, Outbox, Query, ReadBody, Rejected, RepairBody }
+import ./named_read { NamedRead }
 import ./pieces { Tile }
 import ./quorum
 import ./recovery { Recovery }
@@ -24,6 +25,7 @@ pub type Input =
   | message(sender: Server, Message)
   | update(tile_name: Text, Tile)
   | reading(tile_name: Text)
+  | query(Query)  // a read that any server takes
 
 pub type Role = follower | candidate(votes: ServerSet) | recovering(Recovery) | leader(Leader)
 
@@ -38,6 +40,7 @@ pub type Node {
   pub readonly repair: Repair? = none,  // A newcomer has one until it can stand in.
 
   pub readonly role: Role = :follower,
+  pub readonly named_read: NamedRead? = none,  // The client only waits for one at a time.
   ticks_to_election: Int = 0,
   rng: random.Rng,
 }
@@ -110,26 +113,34 @@ pub fn Node.handle(edit self, input: Input, edit out: Outbox) -> EntryId? {
     :tick => @tick(edit out)
     :election => @start_election(edit out)
     :crash => @restart()
-    :message(sender, message) => if message.body is :repair(body) {
-      @answer_newcomer(sender, body, edit out)
-    } else {
-      @receive(sender, message, edit out)
+    :message(sender, message) => match message.body {
+      :repair(body) => @answer_newcomer(sender, body, edit out)
+      :named_read(body) => @hear_of_named_read(sender, body, edit out)
+      else => @receive(sender, message, edit out)
     }
     :update(tile_name, tile) => return @submit(tile_name, tile, edit out)
     :reading(tile_name) => return @begin_read(tile_name, edit out)
+    :query(query) => @named_read = NamedRead.new(query)
   }
 
   none
 }
 
-// A newcomer takes no part in elections or in replication.
+// A newcomer takes no part in elections or in replication, and a query has to wait.
 fn Node.carry_on_repair(edit self, input: Input, edit out: Outbox) {
   claim is_fair_repair_turn(old self, old out, input, self, out)
 
   edit repair = @repair else panic("it's under repair")
   match input {
-    :tick => repair.tick(@log, edit out)
-    :crash => repair.restart()
+    :tick => {
+      repair.tick(@log, edit out)
+      named_read.tick(edit @named_read)
+    }
+    :crash => {
+      repair.restart()
+      @named_read = none
+    }
+    :query(query) => @named_read = NamedRead.new(query)
     :message(sender, message) => if message.body is :repair(body) {
       repair.receive(sender, message.term, body, edit @log, edit out)
     }
@@ -155,6 +166,7 @@ fn Node.answer_newcomer(edit self, newcomer: Server, body: RepairBody, edit out:
 // Forgets all that isn't on the disk.
 fn Node.restart(edit self) {
   @role = :follower
+  @named_read = none
   @postpone_election()
 }
 
@@ -193,6 +205,41 @@ fn Node.tick(edit self, edit out: Outbox) {
     :follower | :candidate(_) => {
       @ticks_to_election -= 1
       if @ticks_to_election <= 0 { @start_election(edit out) }
+    }
+  }
+
+  named_read.tick(edit @named_read)
+  @carry_on_named_read(edit out)
+}
+
+fn Node.carry_on_named_read(edit self, edit out: Outbox) {
+  edit reading = @named_read else return
+  if not reading.is_due() { return }
+
+  if not reading.needs_marker(@term, @log) {
+    if reading.carry_on(@id, @term, @log, edit out) { @named_read = none }
+  } else if edit @role is :leader(leader) {
+    reading.note_marker(@id, leader.add_marker(edit @log, edit out))
+  } else {
+    // A follower doesn't record who leads.
+    out.send_to_others(@id, @term, :named_read(:request_marker(reading.query)))
+  }
+}
+
+fn Node.hear_of_named_read(edit self, sender: Server, body: ReadBody, edit out: Outbox) {
+  match body {
+    :request_marker(query) => if edit @role is :leader(leader) {
+      marker = leader.add_marker(edit @log, edit out)
+      out.send(sender, @term, :named_read(:marker(query, marker)))
+    }
+    :marker(query, marker) => if edit @named_read is some(reading) and reading.query == query {
+      reading.note_marker(sender, marker)
+    }
+    :fetch(entry) => if @log.find(entry)?.update is some(update) {
+      out.send(sender, @term, :named_read(:fetched(entry, update.piece.fragment_for(@id))))
+    }
+    :fetched(entry, fragment) => if @named_read is some(reading) {
+      if reading.use_fragment(entry, fragment.value, @log, edit out) { @named_read = none }
     }
   }
 }
@@ -243,7 +290,7 @@ fn Node.receive(edit self, sender: Server, message: Message, edit out: Outbox) {
     :lacks(entry) => if edit @role is :recovering(recovery) {
       recovery.handle_lack(sender, entry, edit @log, edit out)
     }
-    :repair(_) => panic("a newcomer's messages are answered whatever their term")
+    :repair(_) | :named_read(_) => panic("these messages are heard whatever their term")
   }
 
   if @role is :recovering(recovery) and recovery.is_finished() {

@@ -104,7 +104,12 @@ pub spec fn Answer.is_last_version(self, tile_name: Str, log: Log) -> Bool {
 fn look_up(tile_name: Str, log: Log) -> Answer {
   claim result.is_last_version(tile_name, log)
 
-  position = log.find_last_update(tile_name) else return :known(none)
+  answer_from(log.find_last_update(tile_name), log)
+}
+
+// Returns what a log can say by itself of the update that was found in it, if one was.
+pub fn answer_from(found: Size?, log: Log) -> Answer {
+  position = found else return :known(none)
   update = log.entries[position].update else panic("the entry that was found is an update")
   match update.piece {
     :full_copy(tile) => :known(tile)

@@ -238,7 +238,7 @@ fn Simulation.observe(edit self, record: Record) {
     }
     :answered(marker, tile) => @answers[marker] = tile
     :repaired => @repairs += 1
-    :elected | :switched_to(_) | :rebuilt(_, _) | :discarded(_) => {}
+    :elected | :switched_to(_) | :rebuilt(_, _) | :discarded(_) | :served(_, _, _) => {}
   }
 }
 
@@ -255,7 +255,7 @@ fn Simulation.describe(self, record: Record) -> Text? {
     :rebuilt(id, _) => "rebuilds {try @label(id)} from two fragments"
     :discarded(id) => "discards {try @label(id)}, which replies prove was never committed"
     :repaired => "is repaired"
-    :answered(_, _) => none
+    :answered(_, _) | :served(_, _, _) => none
   }
 }
 

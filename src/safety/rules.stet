@@ -160,7 +160,7 @@ pub spec fn origin_for(input: Input) -> Origin {
   match input {
     :update(tile_name, tile) => :update(tile_name, tile)
     :reading(tile_name) => :reading(tile_name)
-    :tick | :election | :crash | :message(_, _) => :taking_office
+    :tick | :election | :crash | :message(_, _) | :query(_) => :taking_office
   }
 }
 
@@ -268,6 +268,7 @@ pub spec fn Turn.may_send(self, receiver: Server, message: Message) -> Bool {
         and receiver == @sender()
         and log.find(entry)?.update is none
       :repair(body) => receiver == @sender() and @may_tell_newcomer(body)
+      :named_read(_) => false
     }
 }
 
@@ -290,7 +291,7 @@ pub spec fn Turn.may_announce(self, event: Event) -> Bool {
   match event {
     :elected => @wins()
     :switched_to(_) => true
-    :repaired => false
+    :repaired | :served(_, _, _) => false
     :rebuilt(id, tile) => @heard() is some(:has_fragment(entry, fragment))
       and entry == id
       and @was.log.gives(id, fragment.value, tile)

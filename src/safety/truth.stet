@@ -31,7 +31,7 @@ pub spec fn is_true_message(
     :accepted(reply) => reply.held <= history.promise(sender, term).held
       and reply.full_copies_end <= history.promise(sender, term).anchored
       and reply.committed <= history.disk(sender).committed
-    :rejected(_) => true
+    :rejected(_) | :named_read(_) => true
     :request_fragment(_) => history.is_elected(sender, term)
     :has_fragment(entry, fragment) => origin_of(history, entry) is some(:update(_, tile))
       and erasure.is_cut_from(fragment.value, tile.value)
@@ -90,7 +90,7 @@ pub spec fn is_true_event(history: History, server: Server, term: Term, event: E
   opaque
   match event {
     :elected => history.is_elected(server, term)
-    :switched_to(_) | :repaired => true
+    :switched_to(_) | :repaired | :served(_, _, _) => true
     :rebuilt(id, tile) => origin_of(history, id) is some(:update(_, original)) and tile == original
     :discarded(id) => history.is_elected(server, term) and every earlier: Term {
       if earlier < term { not is_possible(history, earlier, id.position) }
