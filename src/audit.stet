@@ -2,7 +2,7 @@
 // every disk and knows the original tiles. It uses none of the servers' counting rules.
 import ./erasure
 import ./log { EntryId, Log, Term }
-import ./messages { Event }
+import ./messages { Event, Query }
 import ./pieces { Piece, Tile }
 import ./servers { Server, ServerSet, server_count }
 
@@ -33,6 +33,7 @@ pub type Audit {
   versions: Map<Text, List<EntryId>> = Map(),  // each tile's committed updates, in order
   discarded: Map<EntryId, Term> = Map(),       // the latest term in which a leader discarded each
   reads: Map<EntryId, Read> = Map(),
+  queries: Map<Query, Read> = Map(),
   checked: [Progress; server_count] = [Progress {}; server_count],
   replaced: ServerSet = ServerSet.of([]),
 
@@ -48,6 +49,10 @@ pub fn Audit.note_update(edit self, id: EntryId, tile_name: Str, tile: Tile) {
 
 pub fn Audit.note_read(edit self, marker: EntryId, tile_name: Str) {
   @reads[marker] = Read { tile_name, committed_before: @history.size }
+}
+
+pub fn Audit.note_query(edit self, query: Query) {
+  @queries[query] = Read { tile_name: query.tile_name, committed_before: @history.size }
 }
 
 pub fn Audit.note_replacement(edit self, server: Server) {
@@ -73,7 +78,7 @@ pub fn Audit.is_committed(self, id: EntryId) -> Bool { @history.get(id.position)
 
 pub fn Audit.was_discarded(self, id: EntryId) -> Bool { @discarded.has(id) }
 
-// Checks an event from the leader of `term`, against the five logs as they are at that moment.
+// Checks an event from a server in `term`, against the five logs as they are at that moment.
 pub fn Audit.check_event(edit self, term: Term, event: Event, logs: [read Log]) {
   match event {
     :elected => {
@@ -90,10 +95,13 @@ pub fn Audit.check_event(edit self, term: Term, event: Event, logs: [read Log]) 
       @check_discard(id)
     }
     :rebuilt(id, tile) => if @originals.get(id)?.tile != tile { @note(:rebuilt_wrongly(id)) }
-    :answered(marker, tile) => if not @is_right_answer(marker, tile) {
+    :answered(marker, tile) => if not @is_right_answer(@reads.get(marker), marker, tile) {
       @note(:read_wrongly(marker))
     }
-    :switched_to(_) | :repaired | :served(_, _, _) => {}
+    :served(query, marker, tile) => if not @is_right_answer(@queries.get(query), marker, tile) {
+      @note(:read_wrongly(marker))
+    }
+    :switched_to(_) | :repaired => {}
   }
 }
 
@@ -225,8 +233,8 @@ fn recover(pieces: [Piece]) -> Tile? {
 }
 
 // A read has to take its place in the history after all that was committed when it began.
-fn Audit.is_right_answer(self, marker: EntryId, answer: Tile?) -> Bool {
-  begun = @reads.get(marker) else return false
+fn Audit.is_right_answer(self, asked: read Read?, marker: EntryId, answer: Tile?) -> Bool {
+  begun = asked else return false
   if not @is_committed(marker) or marker.position < begun.committed_before { return false }
 
   versions = @versions.get(begun.tile_name) else return answer is none

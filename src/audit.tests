@@ -79,6 +79,19 @@ test "it notices a read that misses a committed update" {
   expect audit.violations == [:read_wrongly(marker)]
 }
 
+test "it notices a named server's answer that's wrong, or rests on a marker from before the query" {
+  query = Query { number: 0, tile_name: "hall" }
+  logs = logs_holding("fffff")
+  (is_marker_new, answer) =
+    each<(Bool, Tile?)>((true, none), (true, tile("wall")), (false, tile("roof")))
+  var audit = audit_of("fffff", [(1, :committed(update))])
+  if is_marker_new { audit.note_query(query) }
+  audit.check_event(1, :committed(marker), borrowed(logs))
+  if not is_marker_new { audit.note_query(query) }
+  audit.check_event(1, :served(query, marker, answer), borrowed(logs))
+  expect audit.violations == [:read_wrongly(marker)]
+}
+
 test "it notices pieces that go missing after a commit, and says so once" {
   var audit = audit_of("WWW--", [(1, :committed(update))])
   logs = logs_holding("WWf--")

@@ -2,7 +2,7 @@
 import random
 import ./audit { Audit }
 import ./log { EntryId, Log, Term }
-import ./messages { Event, Message, Outbox }
+import ./messages { Event, Message, Outbox, Query }
 import ./network { Network, Packet, Percent }
 import ./node { Input, Node, tick_ms }
 import ./pieces { Tile }
@@ -18,6 +18,7 @@ pub type Cluster {
   pub readonly nodes: List<Node>,
   pub readonly audit: Audit = Audit.new(),
   pub readonly replacements: Size = 0,  // how many blank machines have been put in
+  queries: Size = 0,
   seed: Int,
   is_up: [Bool; server_count] = [true; server_count],
   records: List<Record> = [],
@@ -162,6 +163,20 @@ pub fn Cluster.begin_read(edit self, server: Server, tile_name: Str) -> EntryId?
   marker = @act(server, :reading(tile_name))
   if marker is some(begun) { @audit.note_read(begun, tile_name) }
   marker
+}
+
+// Asks any server for a tile. The answer will name the query. One that's down never hears of it.
+pub fn Cluster.begin_named_read(edit self, server: Server, tile_name: Str) -> Query {
+  query = @new_query(tile_name)
+  _ = @act(server, :query(query))
+  query
+}
+
+fn Cluster.new_query(edit self, tile_name: Str) -> Query {
+  query = Query { number: @queries, tile_name }
+  @queries += 1
+  @audit.note_query(query)
+  query
 }
 
 pub fn Cluster.run_for(edit self, ms: Int) {

@@ -361,6 +361,126 @@ test "a newcomer takes over a full copy that the old server was counted on for" 
   expect cluster.answers(cluster.leader() else panic("there's no leader"), "hall") == [hall]
 }
 
+// Returns the answers to a query within this time.
+fn Cluster.served(edit self, query: Query, ms: Int) -> List<Text> {
+  @events_within(ms).filter_map(event => {
+    :served(answered, _, found) = event else return none
+    if answered != query { return none }
+    tile = found else return "no such tile"
+    tile.value.utf8_lossy()
+  })
+}
+
+fn Cluster.named_answers(edit self, server: Server, tile_name: Str, ms: Int = 300) -> List<Text> {
+  query = @begin_named_read(server, tile_name)
+  @served(query, ms)
+}
+
+test "any server reads a tile's last version, and every piece stays as it was" (seed: Int) {
+  var cluster = led_by_a(seed)
+  _ = cluster.put("hall", "a first draft")
+  id = cluster.put("hall", hall)
+  _ = cluster.put("empty", "")
+  server = each(Server.all)
+  expect cluster.named_answers(server, "hall") == [hall]
+  expect cluster.bytes_held(id) == [10, 10, 10, 10, 10]
+
+  rewrites = cluster.nodes.map(node => node.log.rewrites.size)
+  expect cluster.named_answers(server, "hall") == [hall]
+  expect cluster.named_answers(server, "empty") == [""]
+  expect cluster.named_answers(server, "dock") == ["no such tile"]
+  expect cluster.nodes.map(node => node.log.rewrites.size) == rewrites
+}
+
+test "a tile stays shrunk if it's read from a server that hasn't heard that it is" (seed: Int) {
+  var cluster = led_by_a(seed)
+  id = cluster.put("hall", hall)
+  while cluster.bytes_held(id)[0] == 20 { cluster.run_one_ms() }
+  cluster.split(ServerSet.of([:a]))
+  cluster.start_election(:b)
+  server = each(Server.b, :c)
+  expect cluster.named_answers(server, "hall") == [hall]
+  expect cluster.nodes[Int(server)].log.settled <= id.position
+  expect cluster.bytes_held(id) == [10, 10, 10, 10, 10]
+}
+
+test "a server with a full copy fetches nothing" (seed: Int) {
+  var cluster = led_by_a(seed)
+  for server in [Server.d, :e] { cluster.crash(server) }
+  _ = cluster.put("hall", hall)
+  _ = cluster.events_within(500)
+  query = cluster.begin_named_read(:b, "hall")
+  marker = EntryId { position: 2, term: 1 }
+  expect cluster.events_within(300)
+    == [:committed(marker), :served(query, marker, Frozen.of(copy hall.bytes))]
+}
+
+test "a server that's cut off doesn't answer with its old version, until it has the new" (
+  seed: Int,
+) {
+  var cluster = led_by_a(seed)
+  _ = cluster.put("hall", "a first draft")
+  cluster.run_for(200)
+  cluster.split(ServerSet.of([:a, :b]))
+  cluster.start_election(:c)
+  cluster.run_for(100)
+  id = cluster.put("hall", hall)
+  expect cluster.events_within(500).has(:committed(id))
+
+  query = cluster.begin_named_read(each(Server.a, :b), "hall")
+  expect cluster.served(query, 2000) == []
+  cluster.heal()
+  expect cluster.served(query, 3000) == [hall]
+}
+
+test "a server that has just restarted doesn't answer with what it had" (seed: Int) {
+  var cluster = led_by_a(seed)
+  _ = cluster.put("hall", "a first draft")
+  cluster.run_for(200)
+  cluster.crash(:e)
+  _ = cluster.put("hall", hall)
+  cluster.run_for(200)
+  cluster.restart(:e)
+  expect cluster.named_answers(:e, "hall") == [hall]
+}
+
+test "a newcomer answers once it's repaired, and not before" (seed: Int) {
+  var cluster = led_by_a(seed)
+  _ = cluster.put("hall", hall)
+  cluster.run_for(200)
+  cluster.crash(:d)
+  expect cluster.replace([:e])
+  query = cluster.begin_named_read(:e, "hall")
+  expect cluster.served(query, 1000) == []
+  cluster.restart(:d)
+  expect cluster.served(query, 1000) == [hall]
+}
+
+test "a read outlasts the loss of its messages, or of its leader, at any moment" {
+  var cluster = led_by_a(1)
+  _ = cluster.put("hall", hall)
+  cluster.run_for(200)
+  query = cluster.begin_named_read(:c, "hall")
+  early = cluster.served(query, each(0..130))
+  loses_leader = each(false, true)
+  if loses_leader { cluster.crash(:a) } else { cluster.split(ServerSet.of([:c])) }
+  meanwhile = cluster.served(query, 5)
+  cluster.heal()
+  expect early + meanwhile + cluster.served(query, if loses_leader { 2000 } else { 300 }) == [hall]
+}
+
+test "all five servers answer at once, while the tile keeps being updated" (seed: Int) {
+  var cluster = led_by_a(seed)
+  _ = cluster.put("hall", hall)
+  for server in Server.all { _ = cluster.begin_named_read(server, "hall") }
+  for version in 0..200 {
+    _ = cluster.put("hall", "version {version}")
+    cluster.run_one_ms()
+  }
+
+  expect cluster.events_within(0).count(event => event is :served(_, _, some(_))) == 5
+}
+
 // The rest show that the audit sees what happens in a run, by making a run go wrong.
 
 pub fn damage_fragment(edit cluster: Cluster, server: Server, id: EntryId) {
@@ -374,6 +494,17 @@ test "the audit is shown each rebuild, and each read's answer" {
   damage_fragment(edit cluster, :a, id)
   marker = cluster.begin_read(:a, "hall") else panic("A leads")
   cluster.run_for(100)
+  expect cluster.audit.violations == [:rebuilt_wrongly(id), :read_wrongly(marker)]
+}
+
+test "the audit is shown a named server's rebuild and answer" {
+  var cluster = led_by_a(1)
+  id = cluster.put("hall", hall)
+  cluster.run_for(500)
+  damage_fragment(edit cluster, :c, id)
+  _ = cluster.begin_named_read(:c, "hall")
+  cluster.run_for(300)
+  marker = EntryId { position: 2, term: 1 }
   expect cluster.audit.violations == [:rebuilt_wrongly(id), :read_wrongly(marker)]
 }
 
