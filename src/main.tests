@@ -368,3 +368,191 @@ test "a replacement of no known server isn't played" with scenarios {
       == CommandResult { exit_code: 2, stderr }
   })
 }
+
+test "reads from named servers are listed in the report, and a plain one isn't" with scenarios {
+  input = """
+    elect A
+    put hall "twelve bytes"
+    wait 1s
+    get hall from C
+    get hall
+    get hall from a
+    """
+
+  expect_report(input, """
+    Updates: 1 acknowledged
+
+    Reads from named servers:
+      hall from C gives 12 bytes: "twelve bytes"
+      hall from A gives 12 bytes: "twelve bytes"
+
+    Recovered: 12 bytes in 1 of 1 tile
+      hall  12 bytes  identical to hall#1  "twelve bytes"
+
+    Storage saved: 30 bytes (50.0%), by holding 30 where full copies would take 60
+      A  6 bytes  1 fragment  0 full copies
+      B  6 bytes  1 fragment  0 full copies
+      C  6 bytes  1 fragment  0 full copies
+      D  6 bytes  1 fragment  0 full copies
+      E  6 bytes  1 fragment  0 full copies
+
+    Audit: no rule was broken
+
+    """)
+}
+
+test "a named server gives the last version or finds none, and a tile may be called `from`"
+    with scenarios {
+  input = """
+    elect A
+    put hall "flat roof"
+    put hall "pitched roof."
+    put from "x"
+    wait 1s
+    get hall from E
+    get dock from B
+    get from
+    get from from D
+    """
+
+  expect_report(input, """
+    Updates: 3 acknowledged
+
+    Reads from named servers:
+      hall from E gives 13 bytes: "pitched roof."
+      dock from B finds no such tile
+      from from D gives 1 byte: "x"
+
+    Recovered: 14 bytes in 2 of 2 tiles
+      hall  13 bytes  identical to hall#2  "pitched roof."
+      from    1 byte  identical to from#1  "x"
+
+    Storage saved: 50 bytes (43.5%), by holding 65 where full copies would take 115
+      A  13 bytes  3 fragments  0 full copies
+      B  13 bytes  3 fragments  0 full copies
+      C  13 bytes  3 fragments  0 full copies
+      D  13 bytes  3 fragments  0 full copies
+      E  13 bytes  3 fragments  0 full copies
+
+    Audit: no rule was broken
+
+    """)
+}
+
+test "each of three servers answers, and one that's down doesn't" with scenarios {
+  input = """
+    elect A
+    put hall "twelve bytes"
+    wait 1s
+    crash A B
+    wait 3s
+    get hall from A
+    get hall from C
+    get hall from D
+    get hall from E
+    """
+
+  expect_report(input, """
+    Updates: 1 acknowledged
+
+    Reads from named servers:
+      hall from A gets no answer
+      hall from C gives 12 bytes: "twelve bytes"
+      hall from D gives 12 bytes: "twelve bytes"
+      hall from E gives 12 bytes: "twelve bytes"
+
+    Recovered: 12 bytes in 1 of 1 tile, with A B down
+      hall  12 bytes  identical to hall#1  "twelve bytes"
+
+    Storage saved: 30 bytes (50.0%), by holding 30 where full copies would take 60
+      A  6 bytes  1 fragment  0 full copies
+      B  6 bytes  1 fragment  0 full copies
+      C  6 bytes  1 fragment  0 full copies
+      D  6 bytes  1 fragment  0 full copies
+      E  6 bytes  1 fragment  0 full copies
+
+    Audit: no rule was broken
+
+    """)
+}
+
+test "a named server answers from a full copy, or from a fragment that it caught up on"
+    with scenarios {
+  input = """
+    elect A
+    wait 1s
+    crash D E
+    wait 1s
+    put hall "twelve bytes"
+    wait 1s
+    get hall from B
+    restart all
+    wait 3s
+    get hall from E
+    """
+
+  expect_report(input, """
+    Updates: 1 acknowledged
+
+    Reads from named servers:
+      hall from B gives 12 bytes: "twelve bytes"
+      hall from E gives 12 bytes: "twelve bytes"
+
+    Recovered: 12 bytes in 1 of 1 tile
+      hall  12 bytes  identical to hall#1  "twelve bytes"
+
+    Storage saved: 30 bytes (50.0%), by holding 30 where full copies would take 60
+      A  6 bytes  1 fragment  0 full copies
+      B  6 bytes  1 fragment  0 full copies
+      C  6 bytes  1 fragment  0 full copies
+      D  6 bytes  1 fragment  0 full copies
+      E  6 bytes  1 fragment  0 full copies
+
+    Audit: no rule was broken
+
+    """)
+}
+
+test "a server answers once it has been replaced and repaired" with scenarios {
+  input = """
+    elect A
+    put hall "twelve bytes"
+    wait 1s
+    replace E
+    wait 6s
+    get hall from E
+    """
+
+  expect_report(input, """
+    Updates: 1 acknowledged
+    Replacements: 1 repaired
+
+    Reads from named servers:
+      hall from E gives 12 bytes: "twelve bytes"
+
+    Recovered: 12 bytes in 1 of 1 tile
+      hall  12 bytes  identical to hall#1  "twelve bytes"
+
+    Storage saved: 30 bytes (50.0%), by holding 30 where full copies would take 60
+      A  6 bytes  1 fragment  0 full copies
+      B  6 bytes  1 fragment  0 full copies
+      C  6 bytes  1 fragment  0 full copies
+      D  6 bytes  1 fragment  0 full copies
+      E  6 bytes  1 fragment  0 full copies
+
+    Audit: no rule was broken
+
+    """)
+}
+
+test "a read from anything but one server's letter isn't played" with scenarios {
+  with_tool(() => {
+    for (input, line) in [
+      ("put hall \"twelve bytes\"\nget hall from leader\n", 2),
+      ("get hall from C D\n", 1),
+    ] {
+      stderr = "fragments: line {line}: expected one of A, B, C, D and E\n"
+      expect run_command("play --quiet -", input: input) == CommandResult { exit_code: 2, stderr }
+    }
+  })
+}

@@ -30,7 +30,7 @@ pub fn conclude(edit simulation: Simulation) -> Text {
   simulation.audit_logs()
   audit = audit_section(simulation.cluster.audit.violations)
   counts = updates_section(simulation) + replacements_section(simulation)
-  [counts, recovery, storage, audit].join("\n")
+  [counts + named_reads_section(simulation), recovery, storage, audit].join("\n")
 }
 
 // A server that missed many updates may need a long time, and a read may have to wait for it.
@@ -88,6 +88,12 @@ fn replacements_section(simulation: Simulation) -> Text {
   }
 
   "Replacements: {counts}\n"
+}
+
+// It begins with the blank line that sets it apart, if there's anything to list.
+fn named_reads_section(simulation: Simulation) -> Text {
+  if simulation.named_reads.is_empty() { return "" }
+  "\nReads from named servers:\n" + simulation.named_reads.map(line => "  {line}\n").join("")
 }
 
 fn recovery_section(edit simulation: Simulation) -> Text {

@@ -97,6 +97,13 @@ test "replacements are only counted if a step names a server, and then each serv
   expect summary_of("replace A A").contains("\nReplacements: 1 repaired\n")
 }
 
+test "named reads come after the replacements, and aren't lined up in columns" {
+  expect summary_of("replace E\nget a from E\nget harbor from B").contains(
+    "Replacements: 1 repaired\n\nReads from named servers:\n"
+      + "  a from E finds no such tile\n  harbor from B finds no such tile\n\nRecovered:"
+  )
+}
+
 test "a newcomer is listed as under repair, unless it's down" {
   expect summary_of("replace D E\nsplit D E").contains("0 tiles, with D E under repair\n")
   expect summary_of("replace E\ncrash E").contains("0 tiles, with E down\n")

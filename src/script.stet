@@ -36,7 +36,7 @@ fn parse_step(line: Str) -> Step {
       content = parse_content(description) else fail Problem.bad_update
       if verb == "put" { :put(parse_name(name), content) } else { :send(parse_name(name), content) }
     }
-    "get" => :get(parse_name(rest))
+    "get" => parse_get(rest)
     "crash" => :crash(parse_targets(rest))
     "restart" => :restart(parse_targets(rest))
     "replace" => :replace(parse_targets(rest))
@@ -47,6 +47,12 @@ fn parse_step(line: Str) -> Step {
     "wait" => :wait(parse_ms(rest) else fail Problem.bad_time)
     else => fail Problem.unknown_step
   }
+}
+
+fn parse_get(text: Str) -> Step {
+  (name, rest) = first_word(text)
+  ("from", server) = first_word(rest) else return :get(parse_name(text))
+  :get_from(parse_name(name), parse_server(server) else fail Problem.bad_server)
 }
 
 const spaces = ascii_set(" \t")

@@ -5,6 +5,9 @@ test parse_step {
   `send hall "a # "b" c"` => :send("hall", :text(`a # "b" c`))
   `put hall ""`           => :put("hall", :text(""))
   "  get\thall "          => :get("hall")
+  "get hall  from\tc "    => :get_from("hall", :c)
+  "get from"              => :get("from")
+  "get from from D"       => :get_from("from", :d)
   "crash leader  b"       => :crash([:leader, :server(:b)])
   "restart all"           => :restart([:all])
   "replace leader d"      => :replace([:leader, :server(:d)])
@@ -29,6 +32,13 @@ test problem_in {
   "put h*ll 4"                => :bad_name
   "get"                       => :bad_name
   "get hall dock"             => :bad_name
+  "get from C"                => :bad_name
+  "get hall FROM C"           => :bad_name
+  "get h*ll from C"           => :bad_name
+  "get hall from"             => :bad_server
+  "get hall from leader"      => :bad_server
+  "get hall from all"         => :bad_server
+  "get hall from C D"         => :bad_server
   "crash"                     => :bad_targets
   "replace"                   => :bad_targets
   "split A F"                 => :bad_targets

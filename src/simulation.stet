@@ -2,6 +2,7 @@
 import random
 import ./cluster { Cluster, Record }
 import ./log { EntryId }
+import ./messages { Query }
 import ./network { Percent }
 import ./pieces { Tile }
 import ./servers { Server, ServerSet }
@@ -23,6 +24,18 @@ pub fn Submission.label(self) -> Text { "{@tile_name}#{@version}" }
 
 pub type Reading = found(Tile) | no_such_tile | no_answer
 
+fn reading_of(answer: Tile?) -> Reading {
+  if answer is some(tile) { :found(tile) } else { :no_such_tile }
+}
+
+fn Reading.outcome(self) -> Text {
+  match self {
+    :found(tile) => "gives {byte_count(tile.size)}: {preview(tile.value)}"
+    :no_such_tile => "finds no such tile"
+    :no_answer => "gets no answer"
+  }
+}
+
 pub type Simulation {
   pub readonly cluster: Cluster,
   pub readonly submissions: Map<EntryId, Submission> = Map(),
@@ -30,7 +43,9 @@ pub type Simulation {
   pub readonly refused: Size = 0,                           // how many updates found no leader
   pub readonly repairs: Size = 0,
   pub readonly refused_replacements: Size = 0,
+  pub readonly named_reads: List<Text> = [],  // what came of each read from a named server
   answers: Map<EntryId, Tile?> = Map(),
+  served: Map<Query, Tile?> = Map(),
   crashed_leaders: List<Server> = [],  // the servers that are down, and led when they crashed
   timeline: List<Text> = [],
   tile_rng: random.Rng,
@@ -46,11 +61,12 @@ pub fn Simulation.perform(edit self, step: Step) {
       @await_acknowledgment(id)
     }
     :send(tile_name, content) => _ = @send(tile_name, content)
-    :get(tile_name) => @tell(match @get(tile_name) {
-      :found(tile) => "reading {tile_name} gives {byte_count(tile.size)}: {preview(tile.value)}"
-      :no_such_tile => "reading {tile_name} finds no such tile"
-      :no_answer => "reading {tile_name} gets no answer"
-    })
+    :get(tile_name) => @tell("reading {tile_name} {@get(tile_name).outcome()}")
+    :get_from(tile_name, server) => {
+      line = "{tile_name} from {server.letter} {@get_from(tile_name, server).outcome()}"
+      @tell("reading {line}")
+      @named_reads.push(line)
+    }
     :crash(targets) => @crash(@resolve(targets))
     :restart(targets) => @restart(servers_named(targets, leaders: @crashed_leaders))
     :replace(targets) => @replace(@resolve(targets))
@@ -70,10 +86,19 @@ pub fn Simulation.get(edit self, tile_name: Str) -> Reading {
     marker = @cluster.begin_read(leader, tile_name) else panic("a leader takes reads")
     while @cluster.leader_term() == marker.term and @now_ms() < deadline_ms {
       @run_one_ms()
-      if @answers.swap_remove(marker) is some(answer) {
-        return if answer is some(tile) { :found(tile) } else { :no_such_tile }
-      }
+      if @answers.swap_remove(marker) is some(answer) { return reading_of(answer) }
     }
+  }
+
+  :no_answer
+}
+
+// Asks one server for a tile, once.
+fn Simulation.get_from(edit self, tile_name: Str, server: Server) -> Reading {
+  query = @cluster.begin_named_read(server, tile_name)
+  for _ in 0..patience_ms {
+    @run_one_ms()
+    if @served.swap_remove(query) is some(answer) { return reading_of(answer) }
   }
 
   :no_answer
@@ -237,8 +262,9 @@ fn Simulation.observe(edit self, record: Record) {
       submission.is_acknowledged = true
     }
     :answered(marker, tile) => @answers[marker] = tile
+    :served(query, _, tile) => @served[query] = tile
     :repaired => @repairs += 1
-    :elected | :switched_to(_) | :rebuilt(_, _) | :discarded(_) | :served(_, _, _) => {}
+    :elected | :switched_to(_) | :rebuilt(_, _) | :discarded(_) => {}
   }
 }
 

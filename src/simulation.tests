@@ -244,3 +244,30 @@ test "`restart leader` doesn't start a machine that replaced the leader" {
     played(1, [:elect(:a), :wait(100), :crash(a), :replace(a), :crash(a), :restart([:leader])])
   expect not simulation.cluster.is_running(:a)
 }
+
+test "the timeline tells of each named read, and the client waits five seconds for no answer" {
+  var simulation = played(1, [:elect(:a), :put("hall", :text("twelve bytes")), :wait(500)])
+  _ = simulation.events()
+  simulation.play_audited([:get_from("hall", :c), :get_from("dock", :b), :crash(named([:e]))])
+  start_ms = simulation.now_ms()
+  simulation.perform(:get_from("hall", :e))
+  expect simulation.now_ms() - start_ms == 5000
+  expect simulation.events() == [
+    "C rebuilds hall#1 from two fragments",
+    `reading hall from C gives 12 bytes: "twelve bytes"`,
+    "reading dock from B finds no such tile",
+    "E crashes",
+    "reading hall from E gets no answer",
+  ]
+}
+
+test "an answer that comes after the client has given up isn't taken for the next read's" (
+  seed: Int,
+) {
+  var simulation =
+    played(seed, [:put("hall", :text("roof")), :put("dock", :text("pier")), :wait(500)])
+  simulation.perform(:noise(100))
+  expect simulation.get_from("hall", :c) == :no_answer
+  simulation.perform(:noise(0))
+  expect simulation.get_from("dock", each(Server.c, :d)) == found("pier")
+}
