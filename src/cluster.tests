@@ -569,3 +569,6 @@ pub fn act_unsent(edit cluster: Cluster, server: Server, input: Input) -> List<(
   cluster.carry_out(server, Outbox { events: out.events })
   out.messages
 }
+
+// Returns a query that the audit knows of, for a test to hand to a server itself.
+pub fn unsent_query(edit cluster: Cluster, tile_name: Str) -> Query { cluster.new_query(tile_name) }

@@ -1,7 +1,7 @@
 // Runs the servers under a scheduler that's worse than the simulated network. It holds a message
 // back for any time, delivers it any number of times, and changes leaders in mid-exchange.
 import random
-import ./cluster { Cluster, act_unsent }
+import ./cluster { Cluster, act_unsent, unsent_query }
 import ./messages { Message }
 import ./network { Packet }
 import ./node { Input }
@@ -11,6 +11,7 @@ type Scheduler {
   cluster: Cluster,
   rng: random.Rng,
   loses_disks: Bool = false,
+  has_queries: Bool = false,
   fresh: List<Packet<Message>> = [],  // sent in this round, and not yet delivered
   held: List<Packet<Message>> = [],   // every packet so far, to be delivered late or again
 }
@@ -35,6 +36,7 @@ fn Scheduler.play_round(edit self) {
   @fresh.clear()
   if @rng.chance(0.7) { @give(chief, :election) }
   for _ in 0..@rng.below(if @rng.chance(0.5) { 25 } else { 80 }) {
+    if @has_queries { @stir_queries() }
     match @rng.below(40) {
       0 | 1 => @give(chief, :update(@any_name(), Frozen.of(@rng.bytes(5))))
       2 => @give(chief, :reading(@any_name()))
@@ -60,12 +62,23 @@ fn Scheduler.play_repair_round(edit self) {
   for _ in 0..@rng.below(80) {
     for server in Server.all { @give(server, :tick) }
     if @rng.chance(0.01) { @lose_disk() }
+    if @has_queries { @stir_queries() }
     if not @held.is_empty() { @deliver(@held[@rng.below(@held.size)]) }
     while not @fresh.is_empty() {
       packet = @fresh.swap_remove(@rng.below(@fresh.size))
       if @rng.chance(0.8) { @deliver(packet) }
     }
   }
+}
+
+// Any server may be asked for a tile, and those that have been need time to pass.
+fn Scheduler.stir_queries(edit self) {
+  server = Server.all[@rng.below(5)]
+  if @rng.chance(0.05) {
+    @give(server, :query(unsent_query(edit @cluster, @any_name())))
+  }
+
+  if @rng.chance(0.3) { @give(server, :tick) }
 }
 
 fn Scheduler.lose_disk(edit self) { _ = @cluster.replace([Server.all[@rng.below(5)]]) }
@@ -112,6 +125,34 @@ test "nor is one broken when disks are lost as well, and every repair then finis
   expect cluster.nodes.all(
     node => not node.is_under_repair() and node.log.settled == node.log.size()
   )
+
+  cluster.audit_logs()
+  expect cluster.audit.violations == []
+}
+
+test "nor when the servers are asked for tiles throughout, and then each of them answers" (
+  seed: Int,
+) {
+  set_time_limit(120s)
+  var scheduler = Scheduler {
+    cluster: Cluster.new(seed),
+    rng: random.new(seed),
+    loses_disks: true,
+    has_queries: true,
+  }
+
+  for _ in 0..60 {
+    scheduler.play_round()
+    if scheduler.rng.chance(0.4) { scheduler.play_repair_round() }
+  }
+
+  var cluster = take scheduler.cluster
+  expect cluster.take_records().any(record => record.event is :served(_, _, _))
+  cluster.run_for(5000)
+  _ = cluster.take_records()
+  for server in Server.all { _ = cluster.begin_named_read(server, "hall") }
+  cluster.run_for(300)
+  expect cluster.take_records().count(record => record.event is :served(_, _, _)) == 5
 
   cluster.audit_logs()
   expect cluster.audit.violations == []

@@ -1,4 +1,5 @@
 import ./cluster { damage_fragment }
+import ./log { Update }
 
 fn Simulation.play_audited(edit self, steps: [Step]) {
   for step in steps {
@@ -55,6 +56,7 @@ pub type Name = hall | dock
 pub type Action =
   | send(Name, TileSize)
   | get(Name)
+  | get_from(Name, Server)
   | crash(Target)
   | restart(Target)
   | replace(Target)
@@ -67,16 +69,17 @@ pub type Action =
 pub type Actions = List<Action> where it.size <= 40
 
 pub table step_for(action: Action) -> Step {
-  :send(name, size)  => :send(name.name, :generated(size))
-  :get(name)         => :get(name.name)
-  :crash(target)     => :crash([target])
-  :restart(target)   => :restart([target])
-  :replace(target)   => :replace([target])
-  :split(one, other) => :split([one, other])
-  :heal              => :heal
-  :noise(percent)    => :noise(percent)
-  :elect(server)     => :elect(server)
-  :wait(ms)          => :wait(ms)
+  :send(name, size)       => :send(name.name, :generated(size))
+  :get(name)              => :get(name.name)
+  :get_from(name, server) => :get_from(name.name, server)
+  :crash(target)          => :crash([target])
+  :restart(target)        => :restart([target])
+  :replace(target)        => :replace([target])
+  :split(one, other)      => :split([one, other])
+  :heal                   => :heal
+  :noise(percent)         => :noise(percent)
+  :elect(server)          => :elect(server)
+  :wait(ms)               => :wait(ms)
 }
 
 test "whatever happened before, no rule is broken and any three servers carry on" (
@@ -101,6 +104,9 @@ test "whatever happened before, no rule is broken and any three servers carry on
     )
     reading = simulation.get(name.name)
     expect reading is :found(_) or (reading is :no_such_tile and not was_acknowledged)
+    for server in Server.all.filter(server => not failed.has(server)) {
+      expect simulation.get_from(name.name, server) == reading
+    }
   }
 
   expect simulation.cluster.audit.violations == []
@@ -109,10 +115,13 @@ test "whatever happened before, no rule is broken and any three servers carry on
 test "however a read ends, no server is still working on it half a minute later" (
   seed: Int,
   actions: Actions,
+  server: Server,
 ) {
   set_time_limit(120s)
-  simulation = played(seed, actions.map(step_for) + [:get("hall"), :wait(30_000)])
+  ending: List<Step> = [:get_from("hall", server), :get("hall"), :wait(30_000)]
+  simulation = played(seed, actions.map(step_for) + ending)
   for node in simulation.cluster.nodes {
+    expect node.named_read is none
     if node.role is :leader(leader) { expect leader.reads.waiting == [] }
   }
 }
@@ -270,4 +279,26 @@ test "an answer that comes after the client has given up isn't taken for the nex
   expect simulation.get_from("hall", :c) == :no_answer
   simulation.perform(:noise(0))
   expect simulation.get_from("dock", each(Server.c, :d)) == found("pier")
+}
+
+// Each server's pieces, without the markers between them.
+fn Simulation.pieces(self) -> List<List<Update>> {
+  @cluster.nodes.map(node => node.log.entries.filter_map(entry => entry.update))
+}
+
+test "once the tiles have shrunk, no named read changes a piece, whatever fails meanwhile" (
+  seed: Int,
+  actions: Actions,
+  server: Server,
+) {
+  set_time_limit(120s)
+  var simulation =
+    played(seed, [:put("hall", :text("roof")), :put("dock", :text("pier")), :wait(500)])
+  before = simulation.pieces()
+  for action in actions + [:get_from(:hall, server)] {
+    if action is :send(_, _) | :get(_) | :replace(_) { continue }
+
+    simulation.play_audited([step_for(action)])
+    expect simulation.pieces() == before
+  }
 }

@@ -63,3 +63,14 @@ for seed in $(seq 100); do
     exit 1
   fi
 done
+
+# Reads from named servers take time in proportion to their number, however old the tile is.
+{ seq 20000 | sed 's/.*/put tile& 100/'; seq 20000 | sed 's/.*/get tile& from C/'; } |
+  play_promptly 'reading small tiles from a named server'
+[ "$(grep -c 'from C gives 100 bytes' out)" = 20000 ] || { echo 'a named read went unanswered'; exit 1; }
+expect_line 'Storage saved: 5,000,000 bytes (50.0%)'
+
+printf 'put hall 100000001\nwait 1s\ncrash A B\nget hall from E\n' |
+  play_promptly 'reading a large tile from a named server'
+expect_line 'hall from E gives 100,000,001 bytes'
+expect_line 'Storage saved: 250,000,000 bytes (50.0%)'
