@@ -48,6 +48,12 @@ pub fn NamedRead.note_marker(edit self, leader: Server, marker: EntryId) {
 
 // Returns the marker and what the log has before it, once that's committed.
 fn NamedRead.look_up(self, log: Log) -> (EntryId, Answer)? {
+  claim if result is some((marker, answer)) {
+    @marker == marker
+      and log.has_committed(marker)
+      and answer.is_last_before(@query.tile_name, log, marker.position)
+  }
+
   marker = try @marker
   if not log.has_committed(marker) { return none }
   (marker, reads.answer_from(log.find_committed_update(@query.tile_name, marker.position), log))
@@ -67,6 +73,8 @@ pub fn NamedRead.carry_on(edit self, id: Server, term: Term, log: Log, edit out:
 
 // The others are asked in turn. The leader comes last, since these reads are meant to spare it.
 fn NamedRead.next_source(edit self, id: Server) -> Server {
+  claim result != id
+
   others = List.filled_by(server_count - 1, at => Server.all[(Int(id) + 1 + at) % server_count])
   source = others.sorted_by(server => @marked_by == server)[@fetches % others.size]
   @fetches += 1

@@ -3,7 +3,7 @@
 import random
 import ./erasure { Fragment }
 import ./leader { Leader }
-import ./log { EntryId, Log, Term, Tip }
+import ./log { Entry, EntryId, Log, Term, Tip }
 import ./messages { Accepted, Append, Body, Message, Outbox, Query, ReadBody, Rejected, RepairBody }
 import ./named_read { NamedRead }
 import ./pieces { Tile }
@@ -70,11 +70,15 @@ pub spec fn Node.is_new(self) -> Bool {
     and @log.size() == 0
     and @role is :follower
     and @serial == 0
+    and @named_read is none
     and not @is_under_repair()
 }
 
 pub spec fn Node.is_blank(self) -> Bool {
-  @log.size() == 0 and @repair is some(repair) and identical(repair, Repair.new(@id, @serial))
+  @log.size() == 0
+    and @named_read is none
+    and @repair is some(repair)
+    and identical(repair, Repair.new(@id, @serial))
 }
 
 pub fn Node.new(id: Server, take rng: random.Rng) -> Node {
@@ -102,7 +106,17 @@ pub fn Node.handle(edit self, input: Input, edit out: Outbox) -> EntryId? {
     is_fair_turn(old self, old out, input, self, out)
   }
 
-  claim result == Turn { was: old self, input, now: self, out }.receipt()
+  claim result
+    == if input is :update(_, _) | :reading(_) {
+      Turn { was: old self, input, now: self, out }.receipt()
+    } else {
+      none
+    }
+
+  // A server does all its work for a named read in these turns, and none of them changes a piece.
+  claim if input is :query(_) | :tick | :message(_, Message { body: :named_read(_), .. }) {
+    @log.entries == old @log.entries or @log.entries == old @log.entries + [Entry { term: @term }]
+  }
 
   if @is_under_repair() {
     @carry_on_repair(input, edit out)
@@ -209,10 +223,21 @@ fn Node.tick(edit self, edit out: Outbox) {
   }
 
   named_read.tick(edit @named_read)
+  prove if (old out).messages.is_empty() and (old out).events.is_empty() {
+    Turn { was: old self, input: :tick, now: self, out }.is_fair_so_far()
+  }
+
   @carry_on_named_read(edit out)
 }
 
 fn Node.carry_on_named_read(edit self, edit out: Outbox) {
+  // This is the second half of a tick, and keeps the rules if the first half did.
+  claim every was: Node {
+    if Turn { was, input: :tick, now: old self, out: old out }.is_fair_so_far() {
+      Turn { was, input: :tick, now: self, out }.keeps_rules()
+    }
+  }
+
   edit reading = @named_read else return
   if not reading.is_due() { return }
 

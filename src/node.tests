@@ -1,4 +1,4 @@
-import ./log { Entry, Update, damage_log }
+import ./log { Update, damage_log }
 import ./messages { Batch, Event, Inquiry }
 import ./pieces { Piece }
 

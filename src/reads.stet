@@ -91,13 +91,18 @@ pub fn Reads.answer_ready(edit self, log: Log, edit out: Outbox) {
 
 // Whether it's the tile's last update in this log, or says that there's none.
 pub spec fn Answer.is_last_version(self, tile_name: Str, log: Log) -> Bool {
+  @is_last_before(tile_name, log, log.size())
+}
+
+// The same, among the log's first `end` entries.
+pub spec fn Answer.is_last_before(self, tile_name: Str, log: Log, end: Size) -> Bool {
   match self {
-    :known(none) => is_last_update(none, tile_name, log.entries, log.size())
-    :known(some(tile)) => any position in 0..log.size() {
-      is_last_update(position, tile_name, log.entries, log.size())
+    :known(none) => is_last_update(none, tile_name, log.entries, end)
+    :known(some(tile)) => any position in 0..end {
+      is_last_update(position, tile_name, log.entries, end)
         and log.entries[position].update?.piece == :full_copy(tile)
     }
-    :being_rebuilt(position) => is_last_update(position, tile_name, log.entries, log.size())
+    :being_rebuilt(position) => is_last_update(position, tile_name, log.entries, end)
   }
 }
 

@@ -1,14 +1,16 @@
 // What a server that isn't under repair may do in one turn, going only by what it has and what it's
 // told. `Node.handle` is proved to keep these rules, and they're all that the rest of the proof
 // knows of its code.
-part repair_rules
+part repair_rules, query_rules
 
+import /src/erasure { Fragment }
 import /src/leader { Leader }
-import /src/log { Entry, EntryId, Log }
-import /src/messages { Body, Event, Inquiry, Message, Outbox, RepairBody }
+import /src/log { Entry, EntryId, Log, is_last_update }
+import /src/messages { Body, Event, Inquiry, Message, Outbox, Query, ReadBody, RepairBody }
 import /src/node { Input, Node, Role }
+import /src/pieces { Tile }
 import /src/quorum
-import /src/reads { Read }
+import /src/reads { Answer, Read }
 import /src/repair { Repair }
 import /src/servers { Server, ServerSet }
 import ./history { Ballot, Origin }
@@ -37,6 +39,7 @@ pub spec fn Turn.keeps_rules(self) -> Bool {
     and @keeps_vote_rule()
     and @keeps_role_rule()
     and @keeps_log_rule()
+    and @keeps_query_rule()
     and (every sent in @out.messages { @may_send(sent.0, sent.1) })
     and every event in @out.events { @may_announce(event) }
 }
@@ -154,7 +157,9 @@ pub spec fn Turn.adds_entry(self) -> Bool {
     and (@earlier_role() is not :leader(_) or @now.log.size() > @was.log.size())
 }
 
-pub spec fn Turn.origin(self) -> Origin { origin_for(@input) }
+pub spec fn Turn.origin(self) -> Origin {
+  if @query_to_mark() is some(query) { :reading(query.tile_name) } else { origin_for(@input) }
+}
 
 pub spec fn origin_for(input: Input) -> Origin {
   match input {
@@ -164,9 +169,10 @@ pub spec fn origin_for(input: Input) -> Origin {
   }
 }
 
-// The id that it gives to an update or a read, if it takes one.
+// The id that it gives to an update, a read or a query, if it takes one.
 pub spec fn Turn.receipt(self) -> EntryId? {
-  if @was.is_leader() and @origin() is not :taking_office {
+  adds_marker = @query_to_mark() is not none and @now.log.size() > @was.log.size()
+  if @was.is_leader() and (origin_for(@input) is not :taking_office or adds_marker) {
     EntryId { position: @was.log.size(), term: @was.term }
   } else {
     none
@@ -262,14 +268,25 @@ pub spec fn Turn.may_send(self, receiver: Server, message: Message) -> Bool {
         }
       :rejected(_) => true
       :request_fragment(_) => @now.role is :recovering(_) | :leader(_)
-      :has_fragment(entry, fragment) =>
-        log.find(entry)?.update is some(held) and held.piece.has_as_fragment(fragment, @was.id)
+      :has_fragment(entry, fragment) => @has_fragment(entry, fragment)
       :lacks(entry) => @heard() == :request_fragment(entry)
         and receiver == @sender()
         and log.find(entry)?.update is none
       :repair(body) => receiver == @sender() and @may_tell_newcomer(body)
-      :named_read(_) => false
+      :named_read(body) => @may_say_of_read(body)
     }
+}
+
+pub spec fn Turn.has_fragment(self, entry: EntryId, fragment: Frozen<Fragment>) -> Bool {
+  @now.log.find(entry)?.update is some(held) and held.piece.has_as_fragment(fragment, @was.id)
+}
+
+// Whether it has just been sent a fragment of the entry, which makes this tile along with its own.
+pub spec fn Turn.may_rebuild(self, id: EntryId, tile: Tile) -> Bool {
+  @input is :message(_, message)
+    and message.body is :has_fragment(entry, fragment) | :named_read(:fetched(entry, fragment))
+    and entry == id
+    and @was.log.gives(id, fragment.value, tile)
 }
 
 // Returns what it was told about a repair, in any term.
@@ -291,14 +308,13 @@ pub spec fn Turn.may_announce(self, event: Event) -> Bool {
   match event {
     :elected => @wins()
     :switched_to(_) => true
-    :repaired | :served(_, _, _) => false
-    :rebuilt(id, tile) => @heard() is some(:has_fragment(entry, fragment))
-      and entry == id
-      and @was.log.gives(id, fragment.value, tile)
+    :repaired => false
+    :rebuilt(id, tile) => @may_rebuild(id, tile)
     :discarded(id) => @discards() and id.position >= @written().size
     :answered(marker, tile) => @now.is_leader()
       and marker.position < @now.log.committed
       and @may_await(Read { marker, answer: :known(tile) })
+    :served(query, marker, tile) => @may_serve(query, marker, tile)
     :committed(id) => id.position < @now.log.committed and @now.log.find(id) is not none
   }
 }
