@@ -31,10 +31,11 @@ pub spec fn is_true_message(
     :accepted(reply) => reply.held <= history.promise(sender, term).held
       and reply.full_copies_end <= history.promise(sender, term).anchored
       and reply.committed <= history.disk(sender).committed
-    :rejected(_) | :named_read(_) => true
+    :rejected(_) => true
     :request_fragment(_) => history.is_elected(sender, term)
-    :has_fragment(entry, fragment) => origin_of(history, entry) is some(:update(_, tile))
-      and erasure.is_cut_from(fragment.value, tile.value)
+    :has_fragment(entry, fragment) | :named_read(:fetched(entry, fragment)) => origin_of(
+      history, entry,
+    ) is some(:update(_, tile)) and erasure.is_cut_from(fragment.value, tile.value)
     :lacks(entry) =>
       history.is_elected(receiver, term) and is_true_lack(history, sender, term, entry)
     :repair(:entries(batch)) =>
@@ -42,6 +43,7 @@ pub spec fn is_true_message(
 
     // What these mean depends on which machines have been replaced, so they're in roster.stet.
     :request_vote(_, _) | :grant_vote(_) | :repair(_) => true
+    :named_read(_) => true  // What the rest of these mean is in queries.stet.
   }
 }
 
@@ -90,16 +92,27 @@ pub spec fn is_true_event(history: History, server: Server, term: Term, event: E
   opaque
   match event {
     :elected => history.is_elected(server, term)
-    :switched_to(_) | :repaired | :served(_, _, _) => true
+    :switched_to(_) | :repaired => true
     :rebuilt(id, tile) => origin_of(history, id) is some(:update(_, original)) and tile == original
     :discarded(id) => history.is_elected(server, term) and every earlier: Term {
       if earlier < term { not is_possible(history, earlier, id.position) }
     }
-    :answered(marker, tile) => is_committed_by(history, term, marker.position, marker.term)
-      and marker.position < history.disk(server).committed
+    :answered(marker, tile) => has_committed(history, server, term, marker)
       and is_true_read(history, Read { marker, answer: :known(tile) })
+
+    // That the marker was made for this query is proved in queries.stet.
+    :served(query, marker, tile) => has_committed(history, server, term, marker)
+      and origin_of(history, marker) is some(origin)
+      and if origin == :reading(query.tile_name) {
+        is_true_read(history, Read { marker, answer: :known(tile) })
+      }
     :committed(id) => is_committed_by(history, term, id.position, id.term)
   }
+}
+
+spec fn has_committed(history: History, server: Server, term: Term, id: EntryId) -> Bool {
+  is_committed_by(history, term, id.position, id.term)
+    and id.position < history.disk(server).committed
 }
 
 // Returns why the entry at this position of a leader's log was made.
@@ -309,11 +322,12 @@ pub proof fn event_stays_true(
     is_true_event(history, server, term, event)
   claim is_true_event(later, server, term, event)
 
-  if event is :committed(id) | :answered(id, _) {
+  if event is :committed(id) | :answered(id, _) | :served(_, id, _) {
     commits.stays_committed(history, later, actor, term, term, id.position, id.term)
   }
 
-  if event is :answered(marker, tile) {
+  if event is :answered(marker, tile) | :served(_, marker, tile)
+      and is_true_read(history, Read { marker, answer: :known(tile) }) {
     read_stays_true(history, later, actor, Read { marker, answer: :known(tile) })
   }
 

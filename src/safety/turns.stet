@@ -1,8 +1,9 @@
 // Proves that a server's turn keeps the history sound, and that all that it then knows, sends and
 // announces is true. A turn is up to four moves: a write, a vote, a new entry and a promise.
 import /src/log { EntryId, Term, is_last_update }
-import /src/messages { Event, Message }
+import /src/messages { Event, Message, Query }
 import /src/node { Node }
+import /src/pieces { Tile }
 import /src/reads { Read }
 import /src/servers { Server }
 import ./commits
@@ -366,5 +367,45 @@ proof fn announces_truly(history: History, turn: Turn, later: History, event: Ev
 
   if event is :answered(marker, tile) {
     awaits_truly(history, turn, later, Read { marker, answer: :known(tile) })
+  }
+
+  if event is :served(query, marker, tile) {
+    serves_truly(history, turn, later, query, marker, tile)
+  }
+}
+
+// A log that has a marker is the log of that marker's leader up to there, so a named server finds
+// what that leader would have.
+proof fn serves_truly(
+  history: History,
+  turn: Turn,
+  later: History,
+  query: Query,
+  marker: EntryId,
+  answer: Tile?,
+) {
+  require is_ready(history, turn), is_outcome(history, turn, later)
+  require turn.may_serve(query, marker, answer)
+  claim origin_of(later, marker) is not none
+  claim if origin_of(later, marker) == :reading(query.tile_name) {
+    truth.is_true_read(later, Read { marker, answer: :known(answer) })
+  }
+
+  spec id = turn.was.id
+  spec log = turn.now.log
+  prove matching.is_genuine(later, id, disk_of(turn.now))
+  prove matching.is_share(later, id, marker.position, log.entries[marker.position])
+  matching.descends(later, disk_of(turn.now).tip().term, marker.position)
+  matching.logs_match(later, id, marker.term, marker.position)
+  prove every found: Size? {
+    if is_last_update(found, query.tile_name, log.entries, marker.position) {
+      truth.is_last_before(later, marker, query.tile_name, found)
+    }
+  }
+
+  if turn.heard_of_read() is some(:fetched(entry, _))
+      and answer is some(tile)
+      and turn.may_rebuild(entry, tile) {
+    writes.rebuilds_original(history, turn, entry, tile)
   }
 }

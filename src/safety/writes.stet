@@ -100,10 +100,7 @@ proof fn still_knows_truly(history: History, actor: Server, disk: Disk) {
 }
 
 pub proof fn rebuilds_original(history: History, turn: Turn, id: EntryId, tile: Tile) {
-  require is_ready(history, turn)
-  require turn.heard() is some(:has_fragment(entry, fragment))
-    and entry == id
-    and turn.was.log.gives(id, fragment.value, tile)
+  require is_ready(history, turn), turn.may_rebuild(id, tile)
 
   claim truth.origin_of(history, id) is some(:update(_, original)) and tile == original
 
