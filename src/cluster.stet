@@ -7,6 +7,7 @@ import ./network { Network, Packet, Percent }
 import ./node { Input, Node, tick_ms }
 import ./pieces { Tile }
 import ./quorum
+import ./safety/queries { Queries }
 import ./safety/rules { Turn }
 import ./safety/runs { Run }
 import ./servers { Server, ServerSet, server_count }
@@ -18,21 +19,25 @@ pub type Cluster {
   pub readonly nodes: List<Node>,
   pub readonly audit: Audit = Audit.new(),
   pub readonly replacements: Size = 0,  // how many blank machines have been put in
-  queries: Size = 0,
+  next_query: Size = 0,
   seed: Int,
   is_up: [Bool; server_count] = [true; server_count],
   records: List<Record> = [],
   pub readonly run: ProofOnly<Run> = proof_only(Run {}),
+  pub readonly queries: ProofOnly<Queries> = proof_only(Queries {}),
 }
   // src/guarantees.stet draws the rules that users rely on from these.
   claim @run.has_led_to(@nodes) and @run.roster.latest == @replacements
   claim every record in @records { @run.announced.has(record) }
   claim every item in @network.carried() { is_true_packet(@run, item.packet) }
+  claim @queries.fit(@run, @nodes) and @queries.starts.size == @next_query
+  claim every item in @network.carried() { @queries.is_true_message(@run, item.packet.message) }
 
   // A run's account of what was asked and announced only grows.
   claim every method {
     (old @run).announced.is_prefix_of(@run.announced)
       and (old @run).requests.is_prefix_of(@run.requests)
+      and (old @queries).starts.is_prefix_of(@queries.starts)
   }
 
 spec fn is_true_packet(run: Run, packet: Packet<Message>) -> Bool {
@@ -90,6 +95,7 @@ fn Cluster.put_in_newcomer(edit self, server: Server) {
   @nodes[Int(server)] = Node.newcomer(server, @replacements, rng)
   @run = proof_only(@run.after_replacing(@nodes[Int(server)]))
   proof runs.outlasts_replacement(old @run, old @nodes, @nodes[Int(server)], @nodes)
+  proof queries.outlast_replacement(@queries, old @run, old @nodes, @nodes[Int(server)], @nodes)
   @is_up[Int(server)] = true
   @audit.note_replacement(server)
 }
@@ -167,14 +173,19 @@ pub fn Cluster.begin_read(edit self, server: Server, tile_name: Str) -> EntryId?
 
 // Asks any server for a tile. The answer will name the query. One that's down never hears of it.
 pub fn Cluster.begin_named_read(edit self, server: Server, tile_name: Str) -> Query {
+  claim result == Query { number: old @queries.starts.size, tile_name }
+  claim @queries.starts == old @queries.starts + [old @run.announced.size]
+
   query = @new_query(tile_name)
   _ = @act(server, :query(query))
   query
 }
 
 fn Cluster.new_query(edit self, tile_name: Str) -> Query {
-  query = Query { number: @queries, tile_name }
-  @queries += 1
+  query = Query { number: @next_query, tile_name }
+  @next_query += 1
+  proof queries.outlast_asking(@queries, @run, @nodes)
+  @queries = proof_only(@queries.with_another(@run))
   @audit.note_query(query)
   query
 }
@@ -205,7 +216,11 @@ pub fn Cluster.take_records(edit self) -> List<Record> {
 
 // Lets a server do one thing, unless it's down, and carries out what it asks for.
 fn Cluster.act(edit self, server: Server, input: Input) -> EntryId? {
-  proved require if input is :message(from, message) { @run.may_carry(from, server, message) }
+  proved require if input is :message(from, message) {
+    @run.may_carry(from, server, message) and @queries.is_true_message(@run, message)
+  }
+
+  proved require if input is :query(query) { @queries.has(query) }
 
   claim if result is some(id) { @run.has_just_taken(id, rules.origin_for(input), old @run) }
 
@@ -216,12 +231,15 @@ fn Cluster.act(edit self, server: Server, input: Input) -> EntryId? {
   spec turn = Turn { was: (old @nodes)[Int(server)], input, now: @nodes[Int(server)], out }
   @run = proof_only(@run.after(turn))
   proof runs.continues(old @run, old @nodes, turn, @nodes)
+  proof queries.outlast_turn(@queries, old @run, old @nodes, turn, @nodes)
   @carry_out(server, out)
   id
 }
 
 fn Cluster.carry_out(edit self, server: Server, out: Outbox) {
-  proved require every sent in out.messages { @run.may_carry(server, sent.0, sent.1) }
+  proved require every sent in out.messages {
+    @run.may_carry(server, sent.0, sent.1) and @queries.is_true_message(@run, sent.1)
+  }
 
   proved require every event in out.events {
     @run.announced.has(Record { server, term: @nodes[Int(server)].term, event })

@@ -1,11 +1,12 @@
-// Rules 1 to 5, 7 and 9 of NOTES.md, proved of every Cluster that the program can make, at every
-// moment between two turns, whichever disks it has lost. They speak only of the five real logs, the
-// lost disks, the requests that leaders took and the events that servers announced, so they can be
-// read without the proof in safety/.
+// Rules 1 to 5, 7, 9 and 11 of NOTES.md, proved of every Cluster that the program can make, at
+// every moment between two turns, whichever disks it has lost. They speak only of the five real
+// logs, the lost disks, the client's queries, the requests that leaders took and the events that
+// servers announced, so they can be read without the proof in safety/.
 part safety/conclusions
 
 import ./cluster { Cluster, Record }
 import ./log { EntryId, Log, Term }
+import ./messages { Event, Query }
 import ./pieces { Tile }
 import ./quorum { Holders }
 import ./reads { Read }
@@ -213,7 +214,18 @@ pub proof fn terms_have_one_leader(cluster: Cluster, one: Record, other: Record)
 spec fn is_answered(cluster: Cluster, reading: Request, tile_name: Text, answer: Tile?) -> Bool {
   cluster.run.requests.has(reading)
     and reading.origin == :reading(tile_name)
-    and any record in cluster.run.announced { record.event == :answered(reading.id, answer) }
+    and any record in cluster.run.announced {
+      is_answer(record.event, reading.id, tile_name, answer)
+    }
+}
+
+// Whether it's a leader's answer to a read with this marker, or a named server's.
+spec fn is_answer(event: Event, marker: EntryId, tile_name: Text, answer: Tile?) -> Bool {
+  event == :answered(marker, answer)
+    or (event is :served(query, used, tile)
+      and query.tile_name == tile_name
+      and used == marker
+      and tile == answer)
 }
 
 // Whether this tile is a committed version with that name, at `earliest` or later in the log.
@@ -282,4 +294,53 @@ pub proof fn reads_are_not_made_up(
 
   answer_is_true(cluster, reading, tile_name, found)
   finds_version(cluster, reading.id, tile_name, found, 0)
+}
+
+spec fn is_served(cluster: Cluster, query: Query, answer: Tile?) -> Bool {
+  any record in cluster.run.announced {
+    record.event is :served(served, _, tile) and served == query and tile == answer
+  }
+}
+
+// Rule 5 for a named server. If an update was announced as committed before the client asked for
+// its tile, the client gets that version or a later one.
+pub proof fn named_reads_are_not_stale(
+  cluster: Cluster,
+  query: Query,
+  answer: Tile?,
+  id: EntryId,
+  tile: Tile,
+) {
+  require is_served(cluster, query, answer), was_submitted(cluster, id, query.tile_name, tile)
+  require cluster.queries.has(query),
+    any at, record in cluster.run.announced {
+      at < cluster.queries.starts[query.number] and record.event == :committed(id)
+    }
+
+  claim answer is some(found) and is_version(cluster, query.tile_name, found, id.position)
+
+  stands_for_a_read(cluster, query, answer)
+  prove every reading in cluster.run.requests {
+    if cluster.queries.is_request_for(reading, query)
+        and is_answered(cluster, reading, query.tile_name, answer) {
+      answer is some(found) and is_version(cluster, query.tile_name, found, id.position)
+    }
+  } by {
+    reads_are_not_stale(cluster, reading, query.tile_name, answer, id, tile)
+  }
+}
+
+// Rule 11. A tile from a named server is a committed version with that name, byte for byte.
+pub proof fn named_reads_are_not_made_up(cluster: Cluster, query: Query, found: Tile) {
+  require is_served(cluster, query, found)
+  claim is_version(cluster, query.tile_name, found, 0)
+
+  stands_for_a_read(cluster, query, found)
+  prove every reading in cluster.run.requests {
+    if is_answered(cluster, reading, query.tile_name, found) {
+      is_version(cluster, query.tile_name, found, 0)
+    }
+  } by {
+    reads_are_not_made_up(cluster, reading, query.tile_name, found)
+  }
 }

@@ -33,15 +33,24 @@ proof fn answer_is_true(cluster: Cluster, reading: Request, tile_name: Text, ans
   claim truth.is_true_read(history, Read { marker, answer: :known(answer) })
 
   prove every record in cluster.run.announced {
-    if record.event == :answered(marker, answer) {
+    if is_answer(record.event, marker, tile_name, answer) {
       is_recorded(cluster, marker)
         and truth.is_true_read(history, Read { marker, answer: :known(answer) })
     }
   } by {
-    prove truth.is_true_event(history, record.server, record.term, :answered(marker, answer))
+    prove truth.is_true_event(history, record.server, record.term, record.event)
     spec entry = standing_disk(cluster, record.server).entries[marker.position]
     spec id = EntryId { position: marker.position, term: entry.term }
     only_entry(cluster, id, record.term, marker.term)
+  }
+}
+
+// A named server's answer is also the answer to a read that a leader took after the client asked.
+proof fn stands_for_a_read(cluster: Cluster, query: Query, answer: Tile?) {
+  require is_served(cluster, query, answer)
+  claim any reading in cluster.run.requests {
+    cluster.queries.is_request_for(reading, query)
+      and is_answered(cluster, reading, query.tile_name, answer)
   }
 }
 
