@@ -335,6 +335,7 @@ pub proof fn named_reads_are_not_made_up(cluster: Cluster, query: Query, found: 
   require is_served(cluster, query, found)
   claim is_version(cluster, query.tile_name, found, 0)
 
+  // It's the answer to a plain read too, and those aren't made up.
   stands_for_a_read(cluster, query, found)
   prove every reading in cluster.run.requests {
     if is_answered(cluster, reading, query.tile_name, found) {

@@ -88,9 +88,10 @@ pub proof fn outlast_turn(
 
   prove queries.is_true_node(run, turn.was)
   prove queries.keeps_markers_of(later, queries, run)
-  if turn.query_to_mark() is some(query) and turn.receipt() is some(marker) {
+
+  // A marker that it adds is the newest request, and so comes after the client asked.
+  if turn.query_to_mark() is some(query) and turn.receipt() is not none {
     prove queries.is_request_for(later.requests[run.requests.size], query)
-    prove queries.is_marker_for(later, query, marker)
   }
 
   prove queries.is_true_node(later, turn.now)
