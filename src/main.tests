@@ -556,3 +556,87 @@ test "a read from anything but one server's letter isn't played" with scenarios 
     }
   })
 }
+
+test "a named server's late answer isn't given for a later read" with scenarios {
+  input = """
+    elect A
+    put hall "twelve bytes"
+    wait 1s
+    split C
+    get hall from C
+    heal
+    wait 3s
+    put hall "new roof"
+    split C
+    get hall from C
+    heal
+    wait 3s
+    get dock from C
+    get hall from C
+    """
+
+  expect_report(input, """
+    Updates: 2 acknowledged
+
+    Reads from named servers:
+      hall from C gets no answer
+      hall from C gets no answer
+      dock from C finds no such tile
+      hall from C gives 8 bytes: "new roof"
+
+    Recovered: 8 bytes in 1 of 1 tile
+      hall  8 bytes  identical to hall#2  "new roof"
+
+    Storage saved: 50 bytes (50.0%), by holding 50 where full copies would take 100
+      A  10 bytes  2 fragments  0 full copies
+      B  10 bytes  2 fragments  0 full copies
+      C  10 bytes  2 fragments  0 full copies
+      D  10 bytes  2 fragments  0 full copies
+      E  10 bytes  2 fragments  0 full copies
+
+    Audit: no rule was broken
+
+    """)
+}
+
+test "nor is a leader's" with scenarios {
+  input = """
+    elect A
+    put hall "twelve bytes"
+    wait 1s
+    crash C D E
+    get hall
+    restart all
+    wait 3s
+    crash C D E
+    get hall
+    restart all
+    wait 3s
+    crash C D E
+    get hall
+    restart all
+    wait 3s
+    put hall "new roof"
+    get hall from E
+    """
+
+  expect_report(input, """
+    Updates: 2 acknowledged
+
+    Reads from named servers:
+      hall from E gives 8 bytes: "new roof"
+
+    Recovered: 8 bytes in 1 of 1 tile
+      hall  8 bytes  identical to hall#2  "new roof"
+
+    Storage saved: 50 bytes (50.0%), by holding 50 where full copies would take 100
+      A  10 bytes  2 fragments  0 full copies
+      B  10 bytes  2 fragments  0 full copies
+      C  10 bytes  2 fragments  0 full copies
+      D  10 bytes  2 fragments  0 full copies
+      E  10 bytes  2 fragments  0 full copies
+
+    Audit: no rule was broken
+
+    """)
+}

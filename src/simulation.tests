@@ -1,3 +1,4 @@
+import tasks
 import ./cluster { damage_fragment }
 import ./log { Update }
 
@@ -301,4 +302,27 @@ test "once the tiles have shrunk, no named read changes a piece, whatever fails 
     simulation.play_audited([step_for(action)])
     expect simulation.pieces() == before
   }
+}
+
+const large_tile_bytes = 200_000
+
+// Stores one large tile and repeats a round of steps, with only enough memory for twenty tiles.
+fn repeat_in_little_memory(seed: Int, round: [Step], rounds: Size) {
+  tasks.isolated(limits: tasks.Limits { memory: 20 * large_tile_bytes }, () => {
+    var simulation =
+      played(seed, [:elect(:a), :put("hall", :generated(large_tile_bytes)), :wait(1000)])
+    for _ in 0..rounds {
+      for step in round { simulation.perform(step) }
+    }
+  })
+}
+
+test "reads that are answered after the client gave up don't use up memory" {
+  set_time_limit(120s)
+  round: List<Step> = each(
+    [:split(named([:c])), :get_from("hall", :c), :heal, :wait(3000)],
+    [:crash(named([:c, :d, :e])), :get("hall"), :restart([:all]), :wait(3000)],
+  )
+
+  repeat_in_little_memory(1, round, rounds: 50)
 }
