@@ -326,3 +326,20 @@ test "reads that are answered after the client gave up don't use up memory" {
 
   repeat_in_little_memory(1, round, rounds: 50)
 }
+
+type FewActions = List<Action> where it.size <= 4
+
+test "whatever becomes of a read, repeating it doesn't use up memory" (
+  seed: Int,
+  failures: FewActions,
+  noise: Percent,
+  server: Server?,
+  pause: Pause,
+) {
+  set_time_limit(120s)
+  reading: Step = if server is some(asked) { :get_from("hall", asked) } else { :get("hall") }
+  round = failures.filter(action => action is not :send(_, _)).map(step_for)
+    + [:noise(noise), reading, :wait(pause), :heal, :noise(0), :restart([:all]), :wait(1000)]
+
+  repeat_in_little_memory(seed, round, rounds: 30)
+}
