@@ -2,7 +2,6 @@
 import random
 import ./cluster { Cluster, Record }
 import ./log { EntryId }
-import ./messages { Query }
 import ./network { Percent }
 import ./pieces { Tile }
 import ./servers { Server, ServerSet }
@@ -44,8 +43,6 @@ pub type Simulation {
   pub readonly repairs: Size = 0,
   pub readonly refused_replacements: Size = 0,
   pub readonly named_reads: List<Text> = [],  // what came of each read from a named server
-  answers: Map<EntryId, Tile?> = Map(),
-  served: Map<Query, Tile?> = Map(),
   crashed_leaders: List<Server> = [],  // the servers that are down, and led when they crashed
   timeline: List<Text> = [],
   tile_rng: random.Rng,
@@ -85,8 +82,11 @@ pub fn Simulation.get(edit self, tile_name: Str) -> Reading {
   while @await_leader(deadline_ms) is some(leader) {
     marker = @cluster.begin_read(leader, tile_name) else panic("a leader takes reads")
     while @cluster.leader_term() == marker.term and @now_ms() < deadline_ms {
-      @run_one_ms()
-      if @answers.swap_remove(marker) is some(answer) { return reading_of(answer) }
+      for record in @run_one_ms() {
+        if record.event is :answered(answered, answer) and answered == marker {
+          return reading_of(answer)
+        }
+      }
     }
   }
 
@@ -97,8 +97,11 @@ pub fn Simulation.get(edit self, tile_name: Str) -> Reading {
 fn Simulation.get_from(edit self, tile_name: Str, server: Server) -> Reading {
   query = @cluster.begin_named_read(server, tile_name)
   for _ in 0..patience_ms {
-    @run_one_ms()
-    if @served.swap_remove(query) is some(answer) { return reading_of(answer) }
+    for record in @run_one_ms() {
+      if record.event is :served(served, _, answer) and served == query {
+        return reading_of(answer)
+      }
+    }
   }
 
   :no_answer
@@ -250,9 +253,12 @@ fn Simulation.await_acknowledgment(edit self, id: EntryId) {
   @tell("the client stops waiting for {@submissions[id].label()}")
 }
 
-fn Simulation.run_one_ms(edit self) {
+// Returns what happened. An answer is kept nowhere else, so it's gone unless its read is waiting.
+fn Simulation.run_one_ms(edit self) -> ignorable List<Record> {
   @cluster.run_one_ms()
-  for record in @cluster.take_records() { @observe(record) }
+  records = @cluster.take_records()
+  for record in records { @observe(record) }
+  records
 }
 
 fn Simulation.observe(edit self, record: Record) {
@@ -261,10 +267,9 @@ fn Simulation.observe(edit self, record: Record) {
     :committed(id) => if id.term == record.term and edit @submissions.get(id) is some(submission) {
       submission.is_acknowledged = true
     }
-    :answered(marker, tile) => @answers[marker] = tile
-    :served(query, _, tile) => @served[query] = tile
     :repaired => @repairs += 1
     :elected | :switched_to(_) | :rebuilt(_, _) | :discarded(_) => {}
+    :answered(_, _) | :served(_, _, _) => {}
   }
 }
 

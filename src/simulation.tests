@@ -282,6 +282,19 @@ test "an answer that comes after the client has given up isn't taken for the nex
   expect simulation.get_from("dock", each(Server.c, :d)) == found("pier")
 }
 
+test "nor is a leader's, though both come at once" (seed: Int) {
+  var simulation = played(seed, [
+    :elect(:a),
+    :put("hall", :text("roof")),
+    :put("dock", :text("pier")),
+    :crash(named([:c, :d, :e])),
+  ])
+
+  expect simulation.get("hall") == :no_answer
+  simulation.perform(:restart([:all]))
+  expect simulation.get("dock") == found("pier")
+}
+
 // Each server's pieces, without the markers between them.
 fn Simulation.pieces(self) -> List<List<Update>> {
   @cluster.nodes.map(node => node.log.entries.filter_map(entry => entry.update))
