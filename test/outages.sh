@@ -1,0 +1,67 @@
+#!/bin/sh
+# Checks that outages take the built program, $PROGRAM, time in proportion to their updates plus
+# their waits. Each is compared with an easy run of the same size, so the machine's speed drops out.
+set -e
+
+sends() { seq "$1" | sed 's/.*/send tile& 10/'; }
+steps() { printf '%s\n' "$@"; }
+now_ms() { echo $(($(date +%s%N) / 1000000)); }
+
+expect_line() {
+  grep -qF -- "$1" out || { echo "expected '$1', but got: $(head -n 40 out)"; exit 1; }
+}
+
+# Plays an easy run, and allows the outages after it four times as long.
+set_limit() {
+  start_ms=$(now_ms)
+  "$PROGRAM" play --quiet - > out
+  echo $((4 * ($(now_ms) - start_ms) / 1000 + 2)) > limit
+}
+
+play_in_time() {
+  timeout "$(cat limit)" "$PROGRAM" play --quiet - > out ||
+    { echo "$1 failed, or took over $(cat limit) seconds"; exit 1; }
+}
+
+# A new leader loses the others for eight hours, before they've replied about its fragments.
+{ steps 'elect A' 'wait 1s'; sends 5000; steps 'wait 28800s'; } | set_limit
+
+{ steps 'elect A' 'wait 1s'; sends 5000
+  steps 'elect A' 'wait 1500ms' 'crash A' 'wait 10ms' 'elect C' 'wait 9ms' 'split C' 'wait 28800s'
+} | play_in_time 'cutting off a new leader'
+expect_line 'Updates: 0 acknowledged, 4,048 committed by a later leader, 49 discarded, 903 not'
+
+strand_new_leader() {
+  steps 'elect A' 'wait 1s' 'split A B'
+  seq 250 | sed 's/.*/send hall 10/'
+  steps 'wait 140ms' 'crash A' 'heal' 'elect B' 'wait 5ms' 'crash C D E'
+}
+
+expect_only_last_update() {
+  diff - out <<END
+Updates: 1 acknowledged, $1
+
+Recovered: 12 bytes in 1 of 1 tile
+  hall  12 bytes  identical to hall#251  "twelve bytes"
+
+Storage saved: 30 bytes (50.0%), by holding 30 where full copies would take 60
+  A  6 bytes  1 fragment  0 full copies
+  B  6 bytes  1 fragment  0 full copies
+  C  6 bytes  1 fragment  0 full copies
+  D  6 bytes  1 fragment  0 full copies
+  E  6 bytes  1 fragment  0 full copies
+
+Audit: no rule was broken
+END
+}
+
+{ strand_new_leader
+  steps 'wait 10ms' 'split B' 'restart C D E' 'wait 28800s' 'heal' 'wait 3s'
+  steps 'put hall "twelve bytes"' 'restart A' 'wait 3s'
+} | play_in_time 'replacing a new leader that was cut off'
+expect_only_last_update '250 not committed'
+
+{ strand_new_leader
+  steps 'wait 28800s' 'restart C D E' 'put hall "twelve bytes"' 'restart A' 'wait 3s'
+} | play_in_time "crashing a new leader's followers"
+expect_only_last_update '250 discarded'
