@@ -5,13 +5,13 @@ const first = EntryId { position: 0, term: 1 }
 const second = EntryId { position: 1, term: 1 }
 const third = EntryId { position: 2, term: 1 }
 
-// A has been elected in term 2, and has a fragment of each of three unfinished entries.
+// A has been elected in term 2, and has a fragment of each of some unfinished entries.
 type Scene { recovery: Recovery, log: Log, out: Outbox }
 
-fn Scene.new() -> Scene {
+fn Scene.new(unfinished: Size = 3) -> Scene {
   var log = Log.new(), out = Outbox {}
   piece = Piece.fragment(Frozen.of(erasure.cut("roof".bytes, :a)))
-  for _ in 0..3 {
+  for _ in 0..unfinished {
     log.append(Entry { term: 1, update: Update { tile_name: "hall", piece } })
   }
 
@@ -64,4 +64,60 @@ test "an entry that has been rebuilt is kept, whatever replies come later" {
   scene.lacks(:c, first)
   scene.lacks(:d, first)
   expect scene.out.events == [:rebuilt(first, Frozen.of(copy "roof".bytes))]
+}
+
+type Backlog = Int where 1 <= it <= 100
+
+// Lets time pass while A can only reach these servers, and returns whom it sent each request to.
+// Each server has fragments of the first `held` entries, and replies within a tick.
+fn Scene.run(edit self, ticks: Size, reachable: [Server], held: [Backlog?]) -> List<Server> {
+  var asked = List<Server>()
+  for _ in 0..ticks {
+    for (server, message) in replace(edit @out.messages, []) {
+      :request_fragment(entry) = message.body else panic("it sends nothing else")
+      asked.push(server)
+      if not reachable.has(server) { continue }
+
+      is_held = held[Int(server)] is some(count) and entry.position < count
+      if is_held { @has(server, entry) } else { @lacks(server, entry) }
+    }
+
+    if not @recovery.is_finished() { @recovery.tick(edit @out) }
+  }
+
+  asked
+}
+
+test "whoever is left, a long wait costs at most a request a tick, and leaves no server out" (
+  unfinished: Backlog,
+  held: [Backlog?; 5],
+  left: Server?,
+) {
+  var scene = Scene.new(unfinished)
+  reachable = Server.all.filter(server => left == server)
+  _ = scene.run(100, reachable, held)
+  for _ in 0..20 {
+    if scene.recovery.is_finished() { return }
+
+    asked = scene.run(heartbeat_ticks, reachable, held)
+    expect asked.size <= heartbeat_ticks and Server.all[1..].all(server => asked.has(server))
+  }
+}
+
+type Spell = Int where 0 <= it <= 60
+type Spells = List<(Server?, Spell)> where it.size <= 4
+
+test "however long it has waited, it's done in a heartbeat and a round trip once two are back" (
+  unfinished: Backlog,
+  held: [Backlog?; 5],
+  spells: Spells,
+) {
+  var scene = Scene.new(unfinished)
+  for (left, ticks) in spells {
+    _ = scene.run(ticks, Server.all.filter(server => left == server), held)
+  }
+
+  (one, other) = each((Server.b, Server.c), (:b, :e), (:c, :e), (:d, :e))
+  _ = scene.run(heartbeat_ticks + 1, [one, other], held)
+  expect scene.recovery.is_finished()
 }
