@@ -41,6 +41,9 @@
 - A leader stops counting the old server's pieces when it hears from the newcomer. Until then it may
   commit with one, as it may with a crashed server's. The repair then has to restore that piece.
 - A new leader discards an entry as soon as it has the proof, even if a slower server has a fragment.
+- A new leader asks about all its unfinished entries every 50 ms. After 200 ms with no news, it only
+  asks about one, until a reply tells it something new. Without noise, it's done within 60 ms of two
+  other servers being back, if neither is under repair.
 - The log is never compacted, so a tile's old versions stay, and count as storage.
 - Storage saved compares each piece with a full copy on the same server, including servers that are
   down. An entry that a server missed is no saving.

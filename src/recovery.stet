@@ -8,7 +8,9 @@ import ./followers { heartbeat_ticks }
 import ./log { EntryId, Log, Term }
 import ./messages { Message, Outbox }
 import ./quorum
-import ./servers { Server, ServerSet }
+import ./servers { Server, ServerSet, server_count }
+
+const max_fruitless_rounds = 4
 
 pub type Recovery {
   pub readonly id: Server,
@@ -16,7 +18,10 @@ pub type Recovery {
 
   // For each entry that's still to be rebuilt, the servers that replied that they have none of it.
   pub readonly lacking: Map<EntryId, ServerSet>,
-  ticks: Size = 0,
+
+  // A round asks all the others about all of those entries.
+  ticks_since_round: Size = 0,
+  fruitless_rounds: Size = 0,  // how many it has repeated since a reply told it anything new
 }
 
 // Whether the entries that it's waiting for are exactly the log's uncommitted fragments.
@@ -61,9 +66,17 @@ pub fn Recovery.begin(id: Server, term: Term, log: Log, edit out: Outbox) -> Rec
 
 pub fn Recovery.is_finished(self) -> Bool { @lacking.is_empty() }
 
+// An outage may last for hours, so once its rounds bring no news it only asks about one entry. Any
+// two servers have news of that, since they either rebuild it or discard it, and the rounds resume.
 pub fn Recovery.tick(edit self, edit out: Outbox) {
-  @ticks += 1
-  if @ticks % heartbeat_ticks == 0 { @request_fragments(edit out) }
+  @ticks_since_round += 1
+  if @fruitless_rounds >= max_fruitless_rounds and @lacking.size > 1 {
+    @request_one_fragment(edit out)
+  } else if @ticks_since_round >= heartbeat_ticks {
+    @ticks_since_round = 0
+    @fruitless_rounds += 1
+    @request_fragments(edit out)
+  }
 }
 
 pub fn Recovery.handle_fragment(
@@ -78,6 +91,7 @@ pub fn Recovery.handle_fragment(
 
   if @lacking.swap_remove(entry) is none { return }
 
+  @fruitless_rounds = 0
   tile = log.rebuild(entry, fragment) else panic("an entry that's being recovered is a fragment")
   out.events.push(:rebuilt(entry, tile))
 }
@@ -114,6 +128,7 @@ pub fn Recovery.handle_lack(
   }
 
   edit lacking = @lacking.get(entry) else return
+  if not lacking.has(sender) { @fruitless_rounds = 0 }
   lacking.add(sender)
   if not quorum.proves_never_committed(lacking) { return }
 
@@ -121,6 +136,14 @@ pub fn Recovery.handle_lack(
   for position in entry.position..log.size() { out.events.push(:discarded(log.id_at(position))) }
   log.discard_from(entry.position)
   @lacking.retain((other, _) => other.position < entry.position)
+}
+
+// The others are asked in turn, so each hears from it a little more often than from a heartbeat.
+// That makes up for the extra round trip.
+fn Recovery.request_one_fragment(self, edit out: Outbox) {
+  offset = 1 + @ticks_since_round % (server_count - 1)
+  server = Server.all[(Int(@id) + offset) % server_count]
+  out.send(server, @term, :request_fragment(@lacking.key_at(0)))
 }
 
 fn Recovery.request_fragments(self, edit out: Outbox) {
