@@ -640,3 +640,23 @@ test "nor is a leader's" with scenarios {
 
     """)
 }
+
+test "a leader that's elected during a backlog commits all of it" with scenarios {
+  input = "elect A\nwait 1s\n{"send hall 10\n".repeat(299)}send hall \"flat roof.\"\nelect A\n"
+  expect_report(input, """
+    Updates: 0 acknowledged, 300 committed by a later leader
+
+    Recovered: 10 bytes in 1 of 1 tile
+      hall  10 bytes  identical to hall#300  "flat roof."
+
+    Storage saved: 7,500 bytes (50.0%), by holding 7,500 where full copies would take 15,000
+      A  1,500 bytes  300 fragments  0 full copies
+      B  1,500 bytes  300 fragments  0 full copies
+      C  1,500 bytes  300 fragments  0 full copies
+      D  1,500 bytes  300 fragments  0 full copies
+      E  1,500 bytes  300 fragments  0 full copies
+
+    Audit: no rule was broken
+
+    """)
+}

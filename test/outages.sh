@@ -65,3 +65,14 @@ expect_only_last_update '250 not committed'
   steps 'wait 28800s' 'restart C D E' 'put hall "twelve bytes"' 'restart A' 'wait 3s'
 } | play_in_time "crashing a new leader's followers"
 expect_only_last_update '250 discarded'
+
+# A new leader has to bring the others up to date on a long backlog, before it can commit any of it.
+{ steps 'elect A' 'wait 1s'; sends 400000; } | set_limit
+
+{ steps 'elect A' 'wait 1s'; sends 400000; steps 'elect A'; } |
+  play_in_time 'an election during a backlog'
+expect_line 'Updates: 0 acknowledged, 400,000 committed by a later leader'
+
+{ steps 'elect A' 'wait 1s' 'crash C D E'; sends 400000; steps 'wait 400s' 'crash A' 'restart C D'; } |
+  play_in_time 'a crash during a backlog'
+expect_line 'Updates: 0 acknowledged, 400,000 committed by a later leader'
