@@ -1,4 +1,5 @@
 // The rules that a server follows while it leads. None of this state survives a crash.
+import cost
 import ./erasure { Fragment }
 import ./followers { Follower, heartbeat_ticks }
 import ./log { Entry, EntryId, Log, Term, Update }
@@ -181,6 +182,9 @@ fn Leader.holders(self, log: Log, position: Size) -> Holders {
 fn Leader.committable(self, log: Log) -> Size {
   claim log.committed <= result <= log.size()
   claim every position in log.committed..result { quorum.survives_any_two(@holders(log, position)) }
+
+  // It's asked after every reply, so its work mustn't grow with the backlog.
+  claim cost.steps() <= 100
 
   var end = log.committed
   while end < log.size() and quorum.is_safe_to_commit(@holders(log, end)) { end += 1 }
