@@ -100,6 +100,7 @@ pub fn Leader.handle_accepted(
   edit log: Log,
   edit out: Outbox,
 ) {
+  proved require log.has_no_uncommitted_fragment()
   claim @may_advance(old log, log)
   claim every event in out.events {
     (old out.events).has(event)
@@ -177,23 +178,31 @@ fn Leader.holders(self, log: Log, position: Size) -> Holders {
   }
 }
 
-// Returns how many entries may count as committed. Each is judged by itself: three full copies of
-// a later entry do nothing for an earlier one that those servers hold as fragments.
+// Returns how many entries may count as committed. A server only counts for an unbroken run of
+// pieces or of full copies, so an entry is at least as safe as those after it.
 fn Leader.committable(self, log: Log) -> Size {
+  proved require log.has_no_uncommitted_fragment()
   claim log.committed <= result <= log.size()
   claim every position in log.committed..result { quorum.survives_any_two(@holders(log, position)) }
 
   // It's asked after every reply, so its work mustn't grow with the backlog.
   claim cost.steps() <= 100
 
+  // The safe entries can only end where some server's pieces or full copies do.
   var end = log.committed
-  while end < log.size() and quorum.is_safe_to_commit(@holders(log, end)) { end += 1 }
+  for follower in @followers {
+    for reach in [follower.held, follower.full_copies_end] {
+      if reach > end and quorum.is_safe_to_commit(@holders(log, reach - 1)) { end = reach }
+    }
+  }
 
   // Until an entry from this term is safe too, a server that has none of them could be elected.
   if log.tip_at(end).term == @term { end } else { log.committed }
 }
 
 fn Leader.commit(self, edit log: Log, edit out: Outbox) {
+  proved require log.has_no_uncommitted_fragment()
+
   // It only commits entries that would survive the loss of any two servers, as far as they've
   // replied.
   claim every position in old log.committed..log.committed {

@@ -142,6 +142,10 @@ pub fn Log.find_last_update(self, tile_name: Str) -> Size? {
   @last_committed.get(tile_name)
 }
 
+pub spec fn Log.has_no_uncommitted_fragment(self) -> Bool {
+  every position in @committed..@size() { not @entries[position].is_fragment() }
+}
+
 pub fn Log.has_committed(self, id: EntryId) -> Bool {
   id.position < @committed and @find(id) is not none
 }

@@ -50,9 +50,7 @@ pub type Node {
   }
 
   claim if @role is :leader(leader) {
-    leader.id == @id
-      and leader.term == @term
-      and every position in @log.committed..@log.size() { not @log.entries[position].is_fragment() }
+    leader.id == @id and leader.term == @term and @log.has_no_uncommitted_fragment()
   }
 
   // A newcomer hasn't voted, and neither leads nor stands.
