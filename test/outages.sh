@@ -76,3 +76,15 @@ expect_line 'Updates: 0 acknowledged, 400,000 committed by a later leader'
 { steps 'elect A' 'wait 1s' 'crash C D E'; sends 400000; steps 'wait 400s' 'crash A' 'restart C D'; } |
   play_in_time 'a crash during a backlog'
 expect_line 'Updates: 0 acknowledged, 400,000 committed by a later leader'
+
+# C has heard that a backlog of full copies is committed, and B, which is then elected, hasn't.
+commit_without_b() {
+  steps 'crash C D E'; sends "$1"; steps "wait $1ms" 'crash B' 'restart C' "wait $1ms"
+}
+
+{ steps 'elect A' 'wait 1s'; sends 20000; steps 'wait 28800s'; } | set_limit
+
+{ steps 'elect A' 'wait 1s'; commit_without_b 20000
+  steps 'crash A' 'restart B D' 'elect B' 'wait 20ms' 'crash D' 'wait 28800s'
+} | play_in_time 'a new leader that knows of fewer commits than its follower'
+expect_line 'Updates: 20,000 acknowledged'
