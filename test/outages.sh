@@ -88,3 +88,18 @@ commit_without_b() {
   steps 'crash A' 'restart B D' 'elect B' 'wait 20ms' 'crash D' 'wait 28800s'
 } | play_in_time 'a new leader that knows of fewer commits than its follower'
 expect_line 'Updates: 20,000 acknowledged'
+
+# The wait is as cheap whatever the backlog is made of, whenever the new leader loses the others,
+# and whichever of them it keeps.
+leave_full_copies() { steps 'crash C D E'; sends "$1"; steps "wait $1ms"; }
+leave_fragments() { sends "$1"; steps 'elect A' "wait $(($1 / 4))ms" 'split A B' 'wait 20ms' 'heal'; }
+
+for backlog in commit_without_b leave_full_copies leave_fragments; do
+  for pause in 6ms 8ms 20ms; do
+    for side in 'B' 'B C' 'B D'; do
+      { steps 'elect A' 'wait 1s'; $backlog 20000
+        steps 'crash A' 'restart B C D E' 'elect B' "wait $pause" "split $side" 'wait 28800s'
+      } | play_in_time "$backlog, and then cutting off $side after $pause"
+    done
+  done
+done
