@@ -69,10 +69,18 @@ pub type Log {
 
   // No uncommitted entry before this one is a fragment, so a search for one can skip them.
   whole_end: Size = 0,
+
+  // The committed entries that the last search passed. None is a fragment, unless it's settled.
+  passed_start: Size = 0,
+  passed_end: Size = 0,
 }
   claim @settled <= @committed <= @entries.size
   claim @whole_end <= @entries.size
   claim every position in @committed..@whole_end { not @entries[position].is_fragment() }
+  claim @passed_end <= @committed
+  claim every position in max(@settled, @passed_start)..@passed_end {
+    not @entries[position].is_fragment()
+  }
 
   // A committed entry stays committed, and is never removed. It keeps its term and its tile's name,
   // and its piece too, unless a fragment gives way to a full copy or the entry is settled.
@@ -176,9 +184,24 @@ pub fn Log.end_of_full_copies(self, start: Size, limit: Size) -> Size {
 
   var end = start
   while end < limit and not @entries[end].is_fragment() {
-    end = if @committed <= end < @whole_end { min(@whole_end, limit) } else { end + 1 }
+    if @committed <= end < @whole_end {
+      end = min(@whole_end, limit)
+    } else if max(@settled, @passed_start) <= end < @passed_end {
+      end = min(@passed_end, limit)
+    } else {
+      end += 1
+    }
   }
 
+  end
+}
+
+// The same, except that it remembers what it passed. A new leader may know of far fewer commits
+// than this log does, and have it search from there at every heartbeat.
+pub fn Log.search_full_copies(edit self, start: Size, limit: Size) -> Size {
+  end = @end_of_full_copies(start, limit)
+  @passed_start = start
+  @passed_end = min(end, @committed)
   end
 }
 

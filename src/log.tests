@@ -39,6 +39,15 @@ test "a run of full copies goes on through a marker, and ends at a fragment" {
   expect [0, 1, 4, 5].map(start => log.end_of_full_copies(start, 5)) == [0, 3, 5, 5]
 }
 
+test "a search sees what has been rebuilt or settled since the last one" {
+  var log = Log { entries: [full_copy(1), full_copy(1), fragment(1), full_copy(1)], committed: 4 }
+  expect log.search_full_copies(0, 4) == 2 and log.search_full_copies(0, 1) == 1
+  log.store(2, full_copy(1))
+  expect log.search_full_copies(0, 4) == 4
+  log.settle(1, :b)
+  expect log.search_full_copies(0, 4) == 0 and log.search_full_copies(1, 4) == 4
+}
+
 test "a log is behind one that ends in a later term, or is longer in the same term" {
   expect Tip { term: 1, size: 9 }.is_behind(Tip { term: 2, size: 1 })
   expect Tip { term: 2, size: 1 }.is_behind(Tip { term: 2, size: 2 })

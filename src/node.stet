@@ -437,6 +437,6 @@ fn answer_append(edit log: Log, owner: Server, append: Append) -> Body {
   committed = min(append.committed, held)
   log.commit(committed)
   log.settle(append.settled, owner)
-  full_copies_end = log.end_of_full_copies(committed, held)
+  full_copies_end = log.search_full_copies(committed, held)
   :accepted(Accepted { request: append.request, held, committed, full_copies_end })
 }
