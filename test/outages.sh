@@ -103,3 +103,14 @@ for backlog in commit_without_b leave_full_copies leave_fragments; do
     done
   done
 done
+
+# The script ends while a leader with no majority is still sending its backlog.
+strand_backlog() {
+  steps 'elect A' 'wait 1s'
+  seq 1600000 | sed 's/.*/send hall 1/'
+  steps 'elect A' 'wait 20ms' 'crash C D E'
+}
+
+{ strand_backlog; steps 'wait 1600s'; } | set_limit
+strand_backlog | play_in_time "the report's wait for a backlog"
+expect_line 'Updates: 0 acknowledged, 1,600,000 not committed'
