@@ -53,8 +53,25 @@ pub fn Entry.cut_for(self, server: Server) -> Entry {
 
 pub fn Tip.is_behind(self, other: Tip) -> Bool { (@term, @size) < (other.term, other.size) }
 
+// What some entries take to store. `tile_bytes` is what full copies of them would.
+pub data Usage {
+  fragments: Int = 0,
+  full_copies: Int = 0,
+  stored_bytes: Int = 0,
+  tile_bytes: Int = 0,
+}
+
+// `change` is 1 for an entry that comes, and -1 for one that goes.
+fn Usage.count(edit self, entry: Entry, change: Int) {
+  update = entry.update else return
+  if entry.is_fragment() { @fragments += change } else { @full_copies += change }
+  @stored_bytes += change * update.piece.stored_size()
+  @tile_bytes += change * update.piece.tile_size()
+}
+
 pub type Log {
   pub readonly entries: List<Entry> = [],
+  pub readonly usage: Usage = Usage {},
   pub readonly committed: Size = 0,  // This many entries are known to be committed.
 
   // All five servers hold this many entries and know that they're committed. No leader will need
@@ -208,6 +225,7 @@ pub fn Log.search_full_copies(edit self, start: Size, limit: Size) -> Size {
 fn Log.advance_whole_end(edit self) { @whole_end = @end_of_full_copies(@committed, @size()) }
 
 pub fn Log.append(edit self, take entry: Entry) {
+  @usage.count(entry, 1)
   @entries.push(entry)
   @advance_whole_end()
 }
@@ -215,7 +233,11 @@ pub fn Log.append(edit self, take entry: Entry) {
 pub fn Log.discard_from(edit self, position: Size) {
   require position >= @committed
 
-  for removed in position..@size() { @rewrites.push(removed) }
+  for removed in position..@size() {
+    @usage.count(@entries[removed], -1)
+    @rewrites.push(removed)
+  }
+
   @entries.truncate(position)
   @whole_end = min(@whole_end, position)
 }
@@ -242,6 +264,8 @@ pub fn Log.store(edit self, position: Size, take entry: Entry) {
     @append(entry)
   } else if entry.completes(@entries[position]) and position >= @settled {
     // A fragment never replaces a full copy, which the leader may have counted on to commit.
+    @usage.count(@entries[position], -1)
+    @usage.count(entry, 1)
     @entries[position] = entry
     @rewrites.push(position)
     @advance_whole_end()
@@ -326,7 +350,9 @@ pub fn Log.settle(edit self, size: Size, owner: Server) {
 
   for position in @settled..size {
     if @entries[position].is_full_copy() {
+      @usage.count(@entries[position], -1)
       @entries[position] = @entries[position].cut_for(owner)
+      @usage.count(@entries[position], 1)
       @rewrites.push(position)
     }
   }

@@ -3,7 +3,7 @@ import cost
 import unicode
 import ./audit { Violation }
 import ./cluster { Cluster }
-import ./log { EntryId, Log }
+import ./log { EntryId, Usage }
 import ./pieces { Tile }
 import ./servers { Server }
 import ./simulation { Fate, Simulation, Submission }
@@ -55,7 +55,7 @@ fn what_is_stored(cluster: Cluster) -> List<(Size, Usage)> {
   // It's asked every simulated second, so its work mustn't grow with the logs.
   claim cost.steps() <= 100 * (cluster.nodes.size + 1)
 
-  cluster.nodes.map(node => (node.log.size(), usage_of(node.log)))
+  cluster.nodes.map(node => (node.log.size(), node.log.usage))
 }
 
 table fate_label(fate: Fate) -> Str {
@@ -146,26 +146,12 @@ fn verdict(expected: read Submission?, tile: Tile) -> Text {
   "DIFFERS from the original"
 }
 
-data Usage { fragments: Int = 0, full_copies: Int = 0, stored_bytes: Int = 0, tile_bytes: Int = 0 }
-
-fn usage_of(log: Log) -> Usage {
-  var usage = Usage {}
-  for entry in log.entries {
-    update = entry.update else continue
-    if entry.is_fragment() { usage.fragments += 1 } else { usage.full_copies += 1 }
-    usage.stored_bytes += update.piece.stored_size()
-    usage.tile_bytes += update.piece.tile_size()
-  }
-
-  usage
-}
-
 // The comparison is with full copies of just the entries that each server holds, so an entry that
 // a server missed doesn't count as a saving.
 fn storage_section(cluster: Cluster) -> Text {
   var rows = List<List<Text>>(), stored = 0, whole = 0
   for node in cluster.nodes {
-    usage = usage_of(node.log)
+    usage = node.log.usage
     stored += usage.stored_bytes
     whole += usage.tile_bytes
     rows.push([

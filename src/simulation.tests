@@ -1,6 +1,6 @@
 import tasks
 import ./cluster { damage_fragment }
-import ./log { Update }
+import ./log { Update, Usage }
 
 fn Simulation.play_audited(edit self, steps: [Step]) {
   for step in steps {
@@ -314,6 +314,25 @@ test "once the tiles have shrunk, no named read changes a piece, whatever fails 
 
     simulation.play_audited([step_for(action)])
     expect simulation.pieces() == before
+  }
+}
+
+test "whatever happens, each log's usage is that of the pieces in it" (
+  seed: Int,
+  actions: Actions,
+) {
+  set_time_limit(120s)
+  var simulation = Simulation.new(seed)
+  for step in actions.map(step_for) + [:heal, :restart([:all]), :wait(1000)] {
+    simulation.perform(step)
+    for at, updates in simulation.pieces() {
+      expect simulation.cluster.nodes[at].log.usage == Usage {
+        fragments: updates.count(update => update.piece is :fragment(_)),
+        full_copies: updates.count(update => update.piece is :full_copy(_)),
+        stored_bytes: updates.sum(update => update.piece.stored_size()),
+        tile_bytes: updates.sum(update => update.piece.tile_size()),
+      }
+    }
   }
 }
 
