@@ -1,11 +1,7 @@
 # Notes
 
 ## Open questions
-- Should an office that's cut off be able to read the version that its server has, though it may be
-  old? Rule 5 forbids that, so for now such a read gets no answer.
-- Should rule 12 cover a plain `get` too? If a leader crashes just after it shrinks a tile, the next
-  may not have heard, and keeps the full copy that it rebuilds for a plain `get` until all five are
-  back. Changing that would change what such runs print, so it's as it was.
+None.
 
 ## Rules that must always hold
 1. An update is acknowledged only when it would remain recoverable after any two servers fail, and
@@ -28,7 +24,11 @@
     every update that was committed before it came.
 11. A tile that's read from a named server matches an original of that name, byte for byte.
 12. Once a tile has shrunk to fragments, reading it from a named server leaves every server's storage
-    as it was.
+    as it was. A plain `get` doesn't promise that.
+13. A read that the client gave up on leaves no copy of its tile in the client's memory, and its late
+    answer is never given for another read.
+14. An outage takes time in proportion to its updates plus its waits, even if there's an election
+    during a backlog or a new leader loses the others.
 
 ## Other rules
 - A server stops counting toward the four that fragments need after 200 ms of silence, or while it's
@@ -50,6 +50,8 @@
 - The client always finds the newest leader, and isn't affected by splits or noise. It waits 5
   simulated seconds for a leader, an acknowledgment or a read. It never sends an update twice.
 - A leader forgets a read that it hasn't been able to answer after 10 to 20 seconds.
+- If a leader crashes just after it shrinks a tile, the next may not have heard. It then keeps the
+  full copy that it rebuilds for a plain `get`, until all five are back.
 - A named server only answers once a leader has committed a marker for that read, and the server has
   caught up as far as that. So it gives no answer without a majority, even if it has the whole tile,
   or while it's under repair. A marker has no tile, and doesn't count as storage.

@@ -660,3 +660,42 @@ test "a leader that's elected during a backlog commits all of it" with scenarios
 
     """)
 }
+
+test "a server that's cut off gives no answer, though it has the latest version whole"
+    with scenarios {
+  input = """
+    elect A
+    wait 1s
+    crash D E
+    wait 1s
+    put hall "twelve bytes"
+    wait 1s
+    split C
+    get hall from C
+    heal
+    restart all
+    wait 5s
+    get hall from C
+    """
+
+  expect_report(input, """
+    Updates: 1 acknowledged
+
+    Reads from named servers:
+      hall from C gets no answer
+      hall from C gives 12 bytes: "twelve bytes"
+
+    Recovered: 12 bytes in 1 of 1 tile
+      hall  12 bytes  identical to hall#1  "twelve bytes"
+
+    Storage saved: 30 bytes (50.0%), by holding 30 where full copies would take 60
+      A  6 bytes  1 fragment  0 full copies
+      B  6 bytes  1 fragment  0 full copies
+      C  6 bytes  1 fragment  0 full copies
+      D  6 bytes  1 fragment  0 full copies
+      E  6 bytes  1 fragment  0 full copies
+
+    Audit: no rule was broken
+
+    """)
+}

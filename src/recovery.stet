@@ -10,7 +10,7 @@ import ./messages { Message, Outbox }
 import ./quorum
 import ./servers { Server, ServerSet, server_count }
 
-const max_fruitless_rounds = 4
+const max_fruitless_rounds = 4  // A leader gives a silent follower as long.
 
 pub type Recovery {
   pub readonly id: Server,
