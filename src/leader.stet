@@ -1,5 +1,4 @@
 // The rules that a server follows while it leads. None of this state survives a crash.
-import cost
 import ./erasure { Fragment }
 import ./followers { Follower, heartbeat_ticks }
 import ./log { Entry, EntryId, Log, Term, Update }
@@ -185,10 +184,8 @@ fn Leader.committable(self, log: Log) -> Size {
   claim log.committed <= result <= log.size()
   claim every position in log.committed..result { quorum.survives_any_two(@holders(log, position)) }
 
-  // It's asked after every reply, so its work mustn't grow with the backlog.
-  claim cost.steps() <= 100
-
-  // The safe entries can only end where some server's pieces or full copies do.
+  // This runs after every reply, so it mustn't walk the backlog. The safe entries can only end
+  // where some server's pieces or full copies do.
   var end = log.committed
   for follower in @followers {
     for reach in [follower.held, follower.full_copies_end] {

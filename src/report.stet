@@ -1,5 +1,4 @@
 // The summary at the end of a run: the bytes that were recovered and the storage that was saved.
-import cost
 import unicode
 import ./audit { Violation }
 import ./cluster { Cluster }
@@ -50,11 +49,9 @@ fn let_servers_catch_up(edit simulation: Simulation) {
   }
 }
 
-// A log's size counts its markers, which take no storage.
+// A log's size counts its markers, which take no storage. This runs every simulated second, so it
+// mustn't walk the logs.
 fn what_is_stored(cluster: Cluster) -> List<(Size, Usage)> {
-  // It's asked every simulated second, so its work mustn't grow with the logs.
-  claim cost.steps() <= 100 * (cluster.nodes.size + 1)
-
   cluster.nodes.map(node => (node.log.size(), node.log.usage))
 }
 

@@ -3,7 +3,8 @@
 # their waits. Each is compared with an easy run of the same size, so the machine's speed drops out.
 set -e
 
-sends() { seq "$1" | sed 's/.*/send tile& 10/'; }
+update='tile& 10'
+sends() { seq "$1" | sed "s/.*/send $update/"; }
 steps() { printf '%s\n' "$@"; }
 now_ms() { echo $(($(date +%s%N) / 1000000)); }
 
@@ -104,11 +105,23 @@ for backlog in commit_without_b leave_full_copies leave_fragments; do
   done
 done
 
+# From here on, every update is to one tile, so that reading the tiles back takes no time.
+update='hall 1'
+
+# A new leader commits in time whatever the backlog is made of, and however many servers are left.
+{ steps 'elect A' 'wait 1s'; sends 400000; } | set_limit
+
+for backlog in commit_without_b leave_full_copies leave_fragments; do
+  for back in 'A B C D E' 'B D E'; do
+    { steps 'elect A' 'wait 1s'; $backlog 400000; steps 'crash all' "restart $back" 'elect B'; } |
+      play_in_time "$backlog, and then an election among $back"
+    expect_line 'Recovered: 1 byte in 1 of 1 tile'
+  done
+done
+
 # The script ends while a leader with no majority is still sending its backlog.
 strand_backlog() {
-  steps 'elect A' 'wait 1s'
-  seq 1600000 | sed 's/.*/send hall 1/'
-  steps 'elect A' 'wait 20ms' 'crash C D E'
+  steps 'elect A' 'wait 1s'; sends 1600000; steps 'elect A' 'wait 20ms' 'crash C D E'
 }
 
 { strand_backlog; steps 'wait 1600s'; } | set_limit
