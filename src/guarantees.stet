@@ -1,7 +1,7 @@
-// Rules 1 to 5, 7, 9 and 11 of NOTES.md, proved of every Cluster that the program can make, at
-// every moment between two turns, whichever disks it has lost. They speak only of the five real
-// logs, the lost disks, the client's queries, the requests that leaders took and the events that
-// servers announced, so they can be read without the proof in safety/.
+// Rules 1 to 5 of NOTES.md, proved of every Cluster that the program can make, at every moment
+// between two turns, whichever disks it has lost. They speak only of the five real logs, the lost
+// disks, the client's queries, the requests that leaders took and the events that servers
+// announced, so they can be read without the proof in safety/.
 part safety/conclusions
 
 import ./cluster { Cluster, Record }
@@ -154,7 +154,7 @@ pub proof fn rebuilt_tiles_are_the_originals(
   }
 }
 
-// Rule 9. Whatever a server has of an update, committed or not, is the whole tile or its own
+// Rule 3. Whatever a server has of an update, committed or not, is the whole tile or its own
 // fragment. That goes for a newcomer too.
 pub proof fn pieces_are_own_shares(
   cluster: Cluster,
@@ -202,7 +202,7 @@ pub proof fn servers_agree(cluster: Cluster, one: EntryId, other: EntryId) {
   }
 }
 
-// No two servers announce that they're elected in the same term.
+// Rule 4. No two servers announce that they're elected in the same term.
 pub proof fn terms_have_one_leader(cluster: Cluster, one: Record, other: Record) {
   require cluster.run.announced.has(one), one.event == :elected
   require cluster.run.announced.has(other), other.event == :elected, other.term == one.term
@@ -282,7 +282,7 @@ pub proof fn reads_are_not_stale(
   }
 }
 
-// Nor does a read ever get a tile that isn't a committed version with that name.
+// Rule 3. A tile that a read gets is a committed version with that name, byte for byte.
 pub proof fn reads_are_not_made_up(
   cluster: Cluster,
   reading: Request,
@@ -330,7 +330,7 @@ pub proof fn named_reads_are_not_stale(
   }
 }
 
-// Rule 11. A tile from a named server is a committed version with that name, byte for byte.
+// Rule 3. A tile from a named server is a committed version with that name, byte for byte.
 pub proof fn named_reads_are_not_made_up(cluster: Cluster, query: Query, found: Tile) {
   require is_served(cluster, query, found)
   claim is_version(cluster, query.tile_name, found, 0)
