@@ -16,6 +16,14 @@ test "a script that can't be read or has a mistake isn't played" with scenarios 
   })
 }
 
+test "a mistake's line number counts comments and blank lines" with scenarios {
+  with_tool(() => {
+    stderr = "fragments: line 4: expected a time such as 20ms or 3s\n"
+    expect run_command("play -", input: "# A comment.\n\nput hall 1\nwait 3\n")
+      == CommandResult { exit_code: 2, stderr }
+  })
+}
+
 test "a replacement of no known server isn't played" with scenarios {
   with_tool(() => {
     stderr = "fragments: line 2: expected one or more of A, B, C, D, E, leader and all\n"
@@ -41,5 +49,12 @@ test "a storm's options are checked" with scenarios {
     for option in ["--updates -1", "--tile-size large", "--noise 101", "--replacements -1"] {
       expect run_command("storm {option}").exit_code == 2
     }
+  })
+}
+
+test "an option that's out of range is named" with scenarios {
+  with_tool(() => {
+    stderr = "fragments: --noise must be 0 to 100 (see --help)\n"
+    expect run_command("storm --noise 101") == CommandResult { exit_code: 2, stderr }
   })
 }
