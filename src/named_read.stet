@@ -1,14 +1,14 @@
-// A read that the client has asked of this server, whether or not it leads.
+// Every step of a read that the client has asked of one server, whether or not that one leads.
 //
-// The server's own log may be out of date, and it can't tell. So it has a leader add a marker, as
-// for any read, and waits until its own log has that as committed. It then answers with the tile's
-// last version before the marker. It only ever reads the log, so it keeps nothing that it rebuilds.
-import ./erasure { Fragment }
-import ./followers { heartbeat_ticks }
-import ./log { EntryId, Log, Term }
-import ./messages { Outbox, Query }
-import ./reads { Answer }
-import ./servers { Server, server_count }
+// The server's own log may be out of date, and it can't tell. So it goes through these steps, and
+// repeats the one that it's on at each heartbeat, since any message may be lost:
+//
+// 1. It has a leader add a marker, as for any read.
+// 2. It waits until its own log has that marker as committed.
+// 3. It finds the tile's last version before the marker, and fetches another server's fragment if
+//    it has only a fragment itself.
+// 4. It answers, and keeps nothing that it has rebuilt.
+part of node
 
 const max_ticks = 1000  // This outlasts the client.
 
@@ -20,26 +20,67 @@ pub type NamedRead {
   ticks: Size = 0,
 }
 
-pub fn NamedRead.new(take query: Query) -> NamedRead { NamedRead { query } }
+fn NamedRead.new(take query: Query) -> NamedRead { NamedRead { query } }
 
-// Lets time pass for a server's read, if it has one, and drops one that has waited too long.
-pub fn tick(edit waiting: NamedRead?) {
-  edit reading = waiting else return
-  reading.ticks += 1
-  if reading.ticks > max_ticks { waiting = none }
+// Lets a tick pass for a server's read, if it has one, and drops one that has waited too long.
+fn age_named_read(edit slot: NamedRead?) {
+  edit pending = slot else return
+  pending.ticks += 1
+  if pending.ticks > max_ticks { slot = none }
 }
 
-// Whether to take its next step at this tick. It starts at the first, and any message may be lost.
-pub fn NamedRead.is_due(self) -> Bool { @ticks % heartbeat_ticks == 1 }
+// Takes its read's next step, if one is due.
+fn Node.carry_on_named_read(edit self, edit out: Outbox) {
+  // This is the second half of a tick, and keeps the rules if the first half did.
+  claim every was: Node {
+    if Turn { was, input: :tick, now: old self, out: old out }.is_fair_so_far() {
+      Turn { was, input: :tick, now: self, out }.keeps_rules()
+    }
+  }
+
+  edit pending = @named_read else return
+  if not pending.is_due() { return }
+
+  if not pending.needs_marker(@term, @log) {
+    if pending.answer_or_fetch(@id, @term, @log, edit out) { @named_read = none }
+  } else if edit @role is :leader(leader) {
+    pending.note_marker(@id, leader.add_marker(edit @log, edit out))
+  } else {
+    // A follower doesn't record who leads.
+    out.send_to_others(@id, @term, :named_read(:request_marker(pending.query)))
+  }
+}
+
+// Helps with another server's read, or takes a reply about its own.
+fn Node.hear_of_named_read(edit self, sender: Server, body: ReadBody, edit out: Outbox) {
+  match body {
+    :request_marker(query) => if edit @role is :leader(leader) {
+      marker = leader.add_marker(edit @log, edit out)
+      out.send(sender, @term, :named_read(:marker(query, marker)))
+    }
+    :marker(query, marker) => if edit @named_read is some(pending) and pending.query == query {
+      pending.note_marker(sender, marker)
+    }
+    :fetch(entry) => if @log.find(entry)?.update is some(update) {
+      out.send(sender, @term, :named_read(:fetched(entry, update.piece.fragment_for(@id))))
+    }
+    :fetched(entry, fragment) => if @named_read is some(pending) {
+      if pending.use_fragment(entry, fragment.value, @log, edit out) { @named_read = none }
+    }
+  }
+}
+
+// Whether to take a step at this tick. It takes one at the first, and then at each heartbeat.
+fn NamedRead.is_due(self) -> Bool { @ticks % heartbeat_ticks == 1 }
 
 // A marker from a leader that has been replaced may never be committed.
-pub fn NamedRead.needs_marker(self, term: Term, log: Log) -> Bool {
+fn NamedRead.needs_marker(self, term: Term, log: Log) -> Bool {
   marker = @marker else return true
   marker.term < term and not log.has_committed(marker)
 }
 
 // One marker from each leader is enough, and waiting for a later one would only delay the answer.
-pub fn NamedRead.note_marker(edit self, leader: Server, marker: EntryId) {
+fn NamedRead.note_marker(edit self, leader: Server, marker: EntryId) {
   if @marker is some(held) and held.term >= marker.term { return }
 
   @marker = marker
@@ -60,7 +101,13 @@ fn NamedRead.look_up(self, log: Log) -> (EntryId, Answer)? {
 }
 
 // Answers if the log is enough, or else asks for a fragment. Returns whether it has answered.
-pub fn NamedRead.carry_on(edit self, id: Server, term: Term, log: Log, edit out: Outbox) -> Bool {
+fn NamedRead.answer_or_fetch(
+  edit self,
+  id: Server,
+  term: Term,
+  log: Log,
+  edit out: Outbox,
+) -> Bool {
   (marker, answer) = @look_up(log) else return false
   match answer {
     :known(tile) => out.events.push(:served(@query, marker, tile))
@@ -82,7 +129,7 @@ fn NamedRead.next_source(edit self, id: Server) -> Server {
 }
 
 // Answers if this is the fragment that it needs, and returns whether it has.
-pub fn NamedRead.use_fragment(
+fn NamedRead.use_fragment(
   self,
   entry: EntryId,
   fragment: Fragment,

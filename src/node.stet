@@ -1,17 +1,20 @@
 // The rules that one server follows. It has no clock and no network of its own: it's given ticks
 // and messages, and leaves its answers in an Outbox. Elections work as in Raft.
+part named_read
+
 import random
 import ./erasure { Fragment }
+import ./followers { heartbeat_ticks }
 import ./leader { Leader }
 import ./log { Entry, EntryId, Log, Term, Tip }
 import ./messages { Accepted, Append, Body, Message, Outbox, Query, ReadBody, Rejected, RepairBody }
-import ./named_read { NamedRead }
 import ./pieces { Tile }
 import ./quorum
+import ./reads { Answer }
 import ./recovery { Recovery }
 import ./repair { Repair }
 import ./safety/rules { Turn, is_fair_repair_turn, is_fair_turn }
-import ./servers { Serial, Server, ServerSet }
+import ./servers { Serial, Server, ServerSet, server_count }
 
 pub const tick_ms = 10
 const min_election_ticks = 30
@@ -146,7 +149,7 @@ fn Node.carry_on_repair(edit self, input: Input, edit out: Outbox) {
   match input {
     :tick => {
       repair.tick(@log, edit out)
-      named_read.tick(edit @named_read)
+      age_named_read(edit @named_read)
     }
     :crash => {
       repair.restart()
@@ -220,51 +223,12 @@ fn Node.tick(edit self, edit out: Outbox) {
     }
   }
 
-  named_read.tick(edit @named_read)
+  age_named_read(edit @named_read)
   prove if (old out).messages.is_empty() and (old out).events.is_empty() {
     Turn { was: old self, input: :tick, now: self, out }.is_fair_so_far()
   }
 
   @carry_on_named_read(edit out)
-}
-
-fn Node.carry_on_named_read(edit self, edit out: Outbox) {
-  // This is the second half of a tick, and keeps the rules if the first half did.
-  claim every was: Node {
-    if Turn { was, input: :tick, now: old self, out: old out }.is_fair_so_far() {
-      Turn { was, input: :tick, now: self, out }.keeps_rules()
-    }
-  }
-
-  edit reading = @named_read else return
-  if not reading.is_due() { return }
-
-  if not reading.needs_marker(@term, @log) {
-    if reading.carry_on(@id, @term, @log, edit out) { @named_read = none }
-  } else if edit @role is :leader(leader) {
-    reading.note_marker(@id, leader.add_marker(edit @log, edit out))
-  } else {
-    // A follower doesn't record who leads.
-    out.send_to_others(@id, @term, :named_read(:request_marker(reading.query)))
-  }
-}
-
-fn Node.hear_of_named_read(edit self, sender: Server, body: ReadBody, edit out: Outbox) {
-  match body {
-    :request_marker(query) => if edit @role is :leader(leader) {
-      marker = leader.add_marker(edit @log, edit out)
-      out.send(sender, @term, :named_read(:marker(query, marker)))
-    }
-    :marker(query, marker) => if edit @named_read is some(reading) and reading.query == query {
-      reading.note_marker(sender, marker)
-    }
-    :fetch(entry) => if @log.find(entry)?.update is some(update) {
-      out.send(sender, @term, :named_read(:fetched(entry, update.piece.fragment_for(@id))))
-    }
-    :fetched(entry, fragment) => if @named_read is some(reading) {
-      if reading.use_fragment(entry, fragment.value, @log, edit out) { @named_read = none }
-    }
-  }
 }
 
 fn Node.start_election(edit self, edit out: Outbox) {

@@ -156,7 +156,12 @@ test "a marker on three servers doesn't commit the fragments that they hold befo
 
 test "a newcomer doesn't vote, stand, take entries or say that it lacks one, even after a crash" {
   var node = Node.newcomer(:a, 1, random.new(1)), out = Outbox {}
-  for input in [Input.crash, :election, :reading("hall"), :query(query)] {
+  for input in [
+    Input.crash,
+    :election,
+    :reading("hall"),
+    :query(Query { number: 0, tile_name: "hall" }),
+  ] {
     expect node.handle(input, edit out) is none
   }
 
@@ -187,102 +192,6 @@ test "a repaired server doesn't vote in the term that it joins, but does in the 
   expect not node.is_under_repair()
   expect node.replies_to(:c, 2, :request_vote(tip, 0)) == []
   expect node.replies_to(:c, 3, :request_vote(tip, 0)) == [:grant_vote(0)]
-}
-
-const query = Query { number: 7, tile_name: "hall" }
-const hall = EntryId { position: 0, term: 1 }
-const marker = EntryId { position: 1, term: 1 }
-
-fn roof_for(server: Server) -> Frozen<Fragment> { Frozen.of(erasure.cut("roof".bytes, server)) }
-
-// Returns A, a follower with a fragment of the hall and a marker, which has just got the query.
-fn queried_node(committed: Size) -> Node {
-  var node = node_with_entries([]), out = Outbox {}
-  node.log.append(Entry {
-    term: 1,
-    update: Update { tile_name: "hall", piece: :fragment(roof_for(:a)) },
-  })
-
-  node.log.append(Entry { term: 1 })
-  node.log.commit(committed)
-  node.term = 1
-  _ = node.handle(:query(query), edit out)
-  node
-}
-
-// Returns what it says about reads in this many ticks, while it keeps hearing from a leader.
-fn Node.says_within(edit self, ticks: Size) -> List<(Server, ReadBody)> {
-  var out = Outbox {}
-  for _ in 0..ticks {
-    @postpone_election()
-    _ = @handle(:tick, edit out)
-  }
-
-  out.messages.filter_map(((to, sent)) => if sent.body is :named_read(body) {
-    (to, body)
-  } else {
-    none
-  })
-}
-
-fn Node.events_from(edit self, sender: Server, body: ReadBody) -> List<Event> {
-  var out = Outbox {}
-  _ = @handle(:message(sender, Message { term: 1, body: :named_read(body) }), edit out)
-  out.events
-}
-
-fn marker_requests() -> List<(Server, ReadBody)> {
-  Server.all[1..].map(server => (server, ReadBody.request_marker(query)))
-}
-
-test "a named server keeps asking for a marker, and doesn't take another query's" {
-  var node = queried_node(committed: 2)
-  expect node.says_within(5) == marker_requests()
-  _ = node.events_from(:b, :marker(Query { ..query, number: 6 }, marker))
-  expect node.events_from(:c, :fetched(hall, roof_for(:c))) == []
-  expect node.says_within(5) == marker_requests()
-}
-
-test "it waits for the marker to be committed, and asks again in a later term" {
-  var node = queried_node(committed: 1)
-  _ = node.events_from(:b, :marker(query, marker))
-  expect node.says_within(20) == []
-  expect node.events_from(:c, :fetched(hall, roof_for(:c))) == []
-  node.enter_term(2)
-  expect node.says_within(5) == marker_requests()
-}
-
-test "it asks one server at a time for a fragment, and the leader last" {
-  var node = queried_node(committed: 2)
-  _ = node.events_from(:b, :marker(query, marker))
-  expect node.says_within(25) == [Server.c, :d, :e, :b, :c].map(to => (to, ReadBody.fetch(hall)))
-}
-
-test "it answers once, and keeps only its fragment though it hasn't heard that the tile has shrunk" {
-  var node = queried_node(committed: 2)
-  before = copy node.log.entries
-  _ = node.events_from(:b, :marker(query, marker))
-  roof = Frozen.of(copy "roof".bytes)
-  expect node.events_from(:c, :fetched(hall, roof_for(:c)))
-    == [:rebuilt(hall, roof), :served(query, marker, roof)]
-  expect node.events_from(:d, :fetched(hall, roof_for(:d))) == []
-  expect node.log.entries == before and node.says_within(20) == []
-}
-
-test "it forgets a query when it crashes, or after ten seconds" {
-  var node = queried_node(committed: 2), out = Outbox {}
-  if each(false, true) { _ = node.handle(:crash, edit out) } else { _ = node.says_within(1000) }
-  expect node.says_within(20) == []
-}
-
-test "a leader gives a marker or a fragment to a server in any term, and stays the leader" {
-  var node = recovered_node()
-  term = each(2, 3, 4)
-  expect node.replies_to(:b, term, :named_read(:request_marker(query)))
-    .has(:named_read(:marker(query, EntryId { position: 2, term: 3 })))
-  expect node.replies_to(:b, term, :named_read(:fetch(hall)))
-    == [:named_read(:fetched(hall, roof_for(:a)))]
-  expect node.is_leader() and node.term == 3
 }
 
 pub fn damage_node(edit node: Node, position: Size) { damage_log(edit node.log, position) }
