@@ -2,7 +2,7 @@
 // every disk and knows the original tiles. It uses none of the servers' counting rules.
 import ./erasure
 import ./log { EntryId, Log, Term }
-import ./messages { Event, Query }
+import ./messages { Event, NamedRead }
 import ./pieces { Piece, Tile }
 import ./servers { Server, ServerSet, server_count }
 
@@ -33,7 +33,7 @@ pub type Audit {
   versions: Map<Text, List<EntryId>> = Map(),  // each tile's committed updates, in order
   discarded: Map<EntryId, Term> = Map(),       // the latest term in which a leader discarded each
   reads: Map<EntryId, Read> = Map(),
-  queries: Map<Query, Read> = Map(),
+  named_reads: Map<NamedRead, Read> = Map(),
   checked: [Progress; server_count] = [Progress {}; server_count],
   replaced: ServerSet = ServerSet.of([]),
 
@@ -51,8 +51,11 @@ pub fn Audit.note_read(edit self, marker: EntryId, tile_name: Str) {
   @reads[marker] = Read { tile_name, committed_before: @history.size }
 }
 
-pub fn Audit.note_query(edit self, query: Query) {
-  @queries[query] = Read { tile_name: query.tile_name, committed_before: @history.size }
+pub fn Audit.note_named_read(edit self, named_read: NamedRead) {
+  @named_reads[named_read] = Read {
+    tile_name: named_read.tile_name,
+    committed_before: @history.size,
+  }
 }
 
 pub fn Audit.note_replacement(edit self, server: Server) {
@@ -98,7 +101,11 @@ pub fn Audit.check_event(edit self, term: Term, event: Event, logs: [read Log]) 
     :answered(marker, tile) => if not @is_right_answer(@reads.get(marker), marker, tile) {
       @note(:read_wrongly(marker))
     }
-    :served(query, marker, tile) => if not @is_right_answer(@queries.get(query), marker, tile) {
+    :answered_named_read(named_read, marker, tile) => if not @is_right_answer(
+      @named_reads.get(named_read),
+      marker,
+      tile,
+    ) {
       @note(:read_wrongly(marker))
     }
     :switched_to(_) | :repaired => {}

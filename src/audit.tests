@@ -79,16 +79,16 @@ test "it notices a read that misses a committed update" {
   expect audit.violations == [:read_wrongly(marker)]
 }
 
-test "it notices a named server's answer that's wrong, or rests on a marker from before the query" {
-  query = Query { number: 0, tile_name: "hall" }
+test "it notices a named server's answer that's wrong, or rests on a marker from before the named read" {
+  named_read = NamedRead { number: 0, tile_name: "hall" }
   logs = logs_holding("fffff")
   (is_marker_new, answer) =
     each<(Bool, Tile?)>((true, none), (true, tile("wall")), (false, tile("roof")))
   var audit = audit_of("fffff", [(1, :committed(update))])
-  if is_marker_new { audit.note_query(query) }
+  if is_marker_new { audit.note_named_read(named_read) }
   audit.check_event(1, :committed(marker), borrowed(logs))
-  if not is_marker_new { audit.note_query(query) }
-  audit.check_event(1, :served(query, marker, answer), borrowed(logs))
+  if not is_marker_new { audit.note_named_read(named_read) }
+  audit.check_event(1, :answered_named_read(named_read, marker, answer), borrowed(logs))
   expect audit.violations == [:read_wrongly(marker)]
 }
 

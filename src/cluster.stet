@@ -2,12 +2,12 @@
 import random
 import ./audit { Audit }
 import ./log { EntryId, Log, Term }
-import ./messages { Event, Message, Outbox, Query }
+import ./messages { Event, Message, NamedRead, Outbox }
 import ./network { Network, Packet, Percent }
 import ./node { Input, Node, tick_ms }
 import ./pieces { Tile }
 import ./quorum
-import ./safety/queries { Queries }
+import ./safety/named_reads { NamedReads }
 import ./safety/rules { Turn }
 import ./safety/runs { Run }
 import ./servers { Server, ServerSet, server_count }
@@ -19,25 +19,25 @@ pub type Cluster {
   pub readonly nodes: List<Node>,
   pub readonly audit: Audit = Audit.new(),
   pub readonly replacements: Size = 0,  // how many blank machines have been put in
-  next_query: Size = 0,
+  next_named_read: Size = 0,
   seed: Int,
   is_up: [Bool; server_count] = [true; server_count],
   records: List<Record> = [],
   pub readonly run: ProofOnly<Run> = proof_only(Run {}),
-  pub readonly queries: ProofOnly<Queries> = proof_only(Queries {}),
+  pub readonly named_reads: ProofOnly<NamedReads> = proof_only(NamedReads {}),
 }
   // src/guarantees.stet draws the rules that users rely on from these.
   claim @run.has_led_to(@nodes) and @run.roster.latest == @replacements
   claim every record in @records { @run.announced.has(record) }
   claim every item in @network.carried() { is_true_packet(@run, item.packet) }
-  claim @queries.fit(@run, @nodes) and @queries.starts.size == @next_query
-  claim every item in @network.carried() { @queries.is_true_message(@run, item.packet.message) }
+  claim @named_reads.fit(@run, @nodes) and @named_reads.starts.size == @next_named_read
+  claim every item in @network.carried() { @named_reads.is_true_message(@run, item.packet.message) }
 
   // A run's account of what was asked and announced only grows.
   claim every method {
     (old @run).announced.is_prefix_of(@run.announced)
       and (old @run).requests.is_prefix_of(@run.requests)
-      and (old @queries).starts.is_prefix_of(@queries.starts)
+      and (old @named_reads).starts.is_prefix_of(@named_reads.starts)
   }
 
 spec fn is_true_packet(run: Run, packet: Packet<Message>) -> Bool {
@@ -95,7 +95,13 @@ fn Cluster.put_in_newcomer(edit self, server: Server) {
   @nodes[Int(server)] = Node.newcomer(server, @replacements, rng)
   @run = proof_only(@run.after_replacing(@nodes[Int(server)]))
   proof runs.outlasts_replacement(old @run, old @nodes, @nodes[Int(server)], @nodes)
-  proof queries.outlast_replacement(@queries, old @run, old @nodes, @nodes[Int(server)], @nodes)
+  proof named_reads.outlast_replacement(
+    @named_reads,
+    old @run,
+    old @nodes,
+    @nodes[Int(server)],
+    @nodes,
+  )
   @is_up[Int(server)] = true
   @audit.note_replacement(server)
 }
@@ -171,23 +177,23 @@ pub fn Cluster.begin_read(edit self, server: Server, tile_name: Str) -> EntryId?
   marker
 }
 
-// Asks any server for a tile. The answer will name the query. One that's down never hears of it.
-pub fn Cluster.begin_named_read(edit self, server: Server, tile_name: Str) -> Query {
-  claim result == Query { number: old @queries.starts.size, tile_name }
-  claim @queries.starts == old @queries.starts + [old @run.announced.size]
+// Asks any server for a tile. The answer will name this read. One that's down never hears of it.
+pub fn Cluster.begin_named_read(edit self, server: Server, tile_name: Str) -> NamedRead {
+  claim result == NamedRead { number: old @named_reads.starts.size, tile_name }
+  claim @named_reads.starts == old @named_reads.starts + [old @run.announced.size]
 
-  query = @new_query(tile_name)
-  _ = @act(server, :query(query))
-  query
+  named_read = @new_named_read(tile_name)
+  _ = @act(server, :named_read(named_read))
+  named_read
 }
 
-fn Cluster.new_query(edit self, tile_name: Str) -> Query {
-  query = Query { number: @next_query, tile_name }
-  @next_query += 1
-  proof queries.outlast_asking(@queries, @run, @nodes)
-  @queries = proof_only(@queries.with_another(@run))
-  @audit.note_query(query)
-  query
+fn Cluster.new_named_read(edit self, tile_name: Str) -> NamedRead {
+  named_read = NamedRead { number: @next_named_read, tile_name }
+  @next_named_read += 1
+  proof named_reads.outlast_asking(@named_reads, @run, @nodes)
+  @named_reads = proof_only(@named_reads.with_another(@run))
+  @audit.note_named_read(named_read)
+  named_read
 }
 
 pub fn Cluster.run_for(edit self, ms: Int) {
@@ -217,10 +223,10 @@ pub fn Cluster.take_records(edit self) -> List<Record> {
 // Lets a server do one thing, unless it's down, and carries out what it asks for.
 fn Cluster.act(edit self, server: Server, input: Input) -> EntryId? {
   proved require if input is :message(from, message) {
-    @run.may_carry(from, server, message) and @queries.is_true_message(@run, message)
+    @run.may_carry(from, server, message) and @named_reads.is_true_message(@run, message)
   }
 
-  proved require if input is :query(query) { @queries.has(query) }
+  proved require if input is :named_read(named_read) { @named_reads.has(named_read) }
 
   claim if result is some(id) { @run.has_just_taken(id, rules.origin_for(input), old @run) }
 
@@ -231,14 +237,14 @@ fn Cluster.act(edit self, server: Server, input: Input) -> EntryId? {
   spec turn = Turn { was: (old @nodes)[Int(server)], input, now: @nodes[Int(server)], out }
   @run = proof_only(@run.after(turn))
   proof runs.continues(old @run, old @nodes, turn, @nodes)
-  proof queries.outlast_turn(@queries, old @run, old @nodes, turn, @nodes)
+  proof named_reads.outlast_turn(@named_reads, old @run, old @nodes, turn, @nodes)
   @carry_out(server, out)
   id
 }
 
 fn Cluster.carry_out(edit self, server: Server, out: Outbox) {
   proved require every sent in out.messages {
-    @run.may_carry(server, sent.0, sent.1) and @queries.is_true_message(@run, sent.1)
+    @run.may_carry(server, sent.0, sent.1) and @named_reads.is_true_message(@run, sent.1)
   }
 
   proved require every event in out.events {

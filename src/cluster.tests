@@ -361,19 +361,19 @@ test "a newcomer takes over a full copy that the old server was counted on for" 
   expect cluster.answers(cluster.leader() else panic("there's no leader"), "hall") == [hall]
 }
 
-// Returns the answers to a query within this time.
-fn Cluster.served(edit self, query: Query, ms: Int) -> List<Text> {
+// Returns the answers to a named read within this time.
+fn Cluster.named_read_answers(edit self, named_read: NamedRead, ms: Int) -> List<Text> {
   @events_within(ms).filter_map(event => {
-    :served(answered, _, found) = event else return none
-    if answered != query { return none }
+    :answered_named_read(answered, _, found) = event else return none
+    if answered != named_read { return none }
     tile = found else return "no such tile"
     tile.value.utf8_lossy()
   })
 }
 
 fn Cluster.named_answers(edit self, server: Server, tile_name: Str, ms: Int = 300) -> List<Text> {
-  query = @begin_named_read(server, tile_name)
-  @served(query, ms)
+  named_read = @begin_named_read(server, tile_name)
+  @named_read_answers(named_read, ms)
 }
 
 test "any server reads a tile's last version, and every piece stays as it was" (seed: Int) {
@@ -409,10 +409,10 @@ test "a server with a full copy fetches nothing" (seed: Int) {
   for server in [Server.d, :e] { cluster.crash(server) }
   _ = cluster.put("hall", hall)
   _ = cluster.events_within(500)
-  query = cluster.begin_named_read(:b, "hall")
+  named_read = cluster.begin_named_read(:b, "hall")
   marker = EntryId { position: 2, term: 1 }
   expect cluster.events_within(300)
-    == [:committed(marker), :served(query, marker, Frozen.of(copy hall.bytes))]
+    == [:committed(marker), :answered_named_read(named_read, marker, Frozen.of(copy hall.bytes))]
 }
 
 test "a server that's cut off doesn't answer with its old version, until it has the new" (
@@ -427,10 +427,10 @@ test "a server that's cut off doesn't answer with its old version, until it has 
   id = cluster.put("hall", hall)
   expect cluster.events_within(500).has(:committed(id))
 
-  query = cluster.begin_named_read(each(Server.a, :b), "hall")
-  expect cluster.served(query, 2000) == []
+  named_read = cluster.begin_named_read(each(Server.a, :b), "hall")
+  expect cluster.named_read_answers(named_read, 2000) == []
   cluster.heal()
-  expect cluster.served(query, 3000) == [hall]
+  expect cluster.named_read_answers(named_read, 3000) == [hall]
 }
 
 test "a server that has just restarted doesn't answer with what it had" (seed: Int) {
@@ -450,23 +450,26 @@ test "a newcomer answers once it's repaired, and not before" (seed: Int) {
   cluster.run_for(200)
   cluster.crash(:d)
   expect cluster.replace([:e])
-  query = cluster.begin_named_read(:e, "hall")
-  expect cluster.served(query, 1000) == []
+  named_read = cluster.begin_named_read(:e, "hall")
+  expect cluster.named_read_answers(named_read, 1000) == []
   cluster.restart(:d)
-  expect cluster.served(query, 1000) == [hall]
+  expect cluster.named_read_answers(named_read, 1000) == [hall]
 }
 
 test "a read outlasts the loss of its messages, or of its leader, at any moment" {
   var cluster = led_by_a(1)
   _ = cluster.put("hall", hall)
   cluster.run_for(200)
-  query = cluster.begin_named_read(:c, "hall")
-  early = cluster.served(query, each(0..130))
+  named_read = cluster.begin_named_read(:c, "hall")
+  early = cluster.named_read_answers(named_read, each(0..130))
   loses_leader = each(false, true)
   if loses_leader { cluster.crash(:a) } else { cluster.split(ServerSet.of([:c])) }
-  meanwhile = cluster.served(query, 5)
+  meanwhile = cluster.named_read_answers(named_read, 5)
   cluster.heal()
-  expect early + meanwhile + cluster.served(query, if loses_leader { 2000 } else { 300 }) == [hall]
+  expect early
+      + meanwhile
+      + cluster.named_read_answers(named_read, if loses_leader { 2000 } else { 300 })
+    == [hall]
 }
 
 test "all five servers answer at once, while the tile keeps being updated" (seed: Int) {
@@ -478,7 +481,7 @@ test "all five servers answer at once, while the tile keeps being updated" (seed
     cluster.run_one_ms()
   }
 
-  expect cluster.events_within(0).count(event => event is :served(_, _, some(_))) == 5
+  expect cluster.events_within(0).count(event => event is :answered_named_read(_, _, some(_))) == 5
 }
 
 // The rest show that the audit sees what happens in a run, by making a run go wrong.
@@ -570,5 +573,7 @@ pub fn act_unsent(edit cluster: Cluster, server: Server, input: Input) -> List<(
   out.messages
 }
 
-// Returns a query that the audit knows of, for a test to hand to a server itself.
-pub fn unsent_query(edit cluster: Cluster, tile_name: Str) -> Query { cluster.new_query(tile_name) }
+// Returns a named read that the audit knows of, for a test to hand to a server itself.
+pub fn unsent_named_read(edit cluster: Cluster, tile_name: Str) -> NamedRead {
+  cluster.new_named_read(tile_name)
+}

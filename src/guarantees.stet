@@ -1,12 +1,12 @@
 // Rules 1 to 5 of NOTES.md, proved of every Cluster that the program can make, at every moment
 // between two turns, whichever disks it has lost. They speak only of the five real logs, the lost
-// disks, the client's queries, the requests that leaders took and the events that servers
+// disks, the client's named reads, the requests that leaders took and the events that servers
 // announced, so they can be read without the proof in safety/.
 part safety/conclusions
 
 import ./cluster { Cluster, Record }
 import ./log { EntryId, Log, Term }
-import ./messages { Event, Query }
+import ./messages { Event, NamedRead }
 import ./pieces { Tile }
 import ./quorum { Holders }
 import ./reads { Read }
@@ -222,8 +222,8 @@ spec fn is_answered(cluster: Cluster, reading: Request, tile_name: Text, answer:
 // Whether it's a leader's answer to a read with this marker, or a named server's.
 spec fn is_answer(event: Event, marker: EntryId, tile_name: Text, answer: Tile?) -> Bool {
   event == :answered(marker, answer)
-    or (event is :served(query, used, tile)
-      and query.tile_name == tile_name
+    or (event is :answered_named_read(named_read, used, tile)
+      and named_read.tile_name == tile_name
       and used == marker
       and tile == answer)
 }
@@ -296,9 +296,11 @@ pub proof fn reads_are_not_made_up(
   finds_version(cluster, reading.id, tile_name, found, 0)
 }
 
-spec fn is_served(cluster: Cluster, query: Query, answer: Tile?) -> Bool {
+spec fn is_named_read_answered(cluster: Cluster, named_read: NamedRead, answer: Tile?) -> Bool {
   any record in cluster.run.announced {
-    record.event is :served(served, _, tile) and served == query and tile == answer
+    record.event is :answered_named_read(answered, _, tile)
+      and answered == named_read
+      and tile == answer
   }
 }
 
@@ -306,42 +308,43 @@ spec fn is_served(cluster: Cluster, query: Query, answer: Tile?) -> Bool {
 // its tile, the client gets that version or a later one.
 pub proof fn named_reads_are_not_stale(
   cluster: Cluster,
-  query: Query,
+  named_read: NamedRead,
   answer: Tile?,
   id: EntryId,
   tile: Tile,
 ) {
-  require is_served(cluster, query, answer), was_submitted(cluster, id, query.tile_name, tile)
-  require cluster.queries.has(query),
+  require is_named_read_answered(cluster, named_read, answer),
+    was_submitted(cluster, id, named_read.tile_name, tile)
+  require cluster.named_reads.has(named_read),
     any at, record in cluster.run.announced {
-      at < cluster.queries.starts[query.number] and record.event == :committed(id)
+      at < cluster.named_reads.starts[named_read.number] and record.event == :committed(id)
     }
 
-  claim answer is some(found) and is_version(cluster, query.tile_name, found, id.position)
+  claim answer is some(found) and is_version(cluster, named_read.tile_name, found, id.position)
 
-  stands_for_a_read(cluster, query, answer)
+  stands_for_a_read(cluster, named_read, answer)
   prove every reading in cluster.run.requests {
-    if cluster.queries.is_request_for(reading, query)
-        and is_answered(cluster, reading, query.tile_name, answer) {
-      answer is some(found) and is_version(cluster, query.tile_name, found, id.position)
+    if cluster.named_reads.is_request_for(reading, named_read)
+        and is_answered(cluster, reading, named_read.tile_name, answer) {
+      answer is some(found) and is_version(cluster, named_read.tile_name, found, id.position)
     }
   } by {
-    reads_are_not_stale(cluster, reading, query.tile_name, answer, id, tile)
+    reads_are_not_stale(cluster, reading, named_read.tile_name, answer, id, tile)
   }
 }
 
 // Rule 3. A tile from a named server is a committed version with that name, byte for byte.
-pub proof fn named_reads_are_not_made_up(cluster: Cluster, query: Query, found: Tile) {
-  require is_served(cluster, query, found)
-  claim is_version(cluster, query.tile_name, found, 0)
+pub proof fn named_reads_are_not_made_up(cluster: Cluster, named_read: NamedRead, found: Tile) {
+  require is_named_read_answered(cluster, named_read, found)
+  claim is_version(cluster, named_read.tile_name, found, 0)
 
   // It's the answer to a plain read too, and those aren't made up.
-  stands_for_a_read(cluster, query, found)
+  stands_for_a_read(cluster, named_read, found)
   prove every reading in cluster.run.requests {
-    if is_answered(cluster, reading, query.tile_name, found) {
-      is_version(cluster, query.tile_name, found, 0)
+    if is_answered(cluster, reading, named_read.tile_name, found) {
+      is_version(cluster, named_read.tile_name, found, 0)
     }
   } by {
-    reads_are_not_made_up(cluster, reading, query.tile_name, found)
+    reads_are_not_made_up(cluster, reading, named_read.tile_name, found)
   }
 }

@@ -1,7 +1,7 @@
 // Runs the servers under a scheduler that's worse than the simulated network. It holds a message
 // back for any time, delivers it any number of times, and changes leaders in mid-exchange.
 import random
-import ./cluster { Cluster, act_unsent, unsent_query }
+import ./cluster { Cluster, act_unsent, unsent_named_read }
 import ./messages { Message }
 import ./network { Packet }
 import ./node { Input }
@@ -11,7 +11,7 @@ type Scheduler {
   cluster: Cluster,
   rng: random.Rng,
   loses_disks: Bool = false,
-  has_queries: Bool = false,
+  has_named_reads: Bool = false,
   fresh: List<Packet<Message>> = [],  // sent in this round, and not yet delivered
   held: List<Packet<Message>> = [],   // every packet so far, to be delivered late or again
 }
@@ -36,7 +36,7 @@ fn Scheduler.play_round(edit self) {
   @fresh.clear()
   if @rng.chance(0.7) { @give(chief, :election) }
   for _ in 0..@rng.below(if @rng.chance(0.5) { 25 } else { 80 }) {
-    if @has_queries { @stir_queries() }
+    if @has_named_reads { @stir_named_reads() }
     match @rng.below(40) {
       0 | 1 => @give(chief, :update(@any_name(), Frozen.of(@rng.bytes(5))))
       2 => @give(chief, :reading(@any_name()))
@@ -62,7 +62,7 @@ fn Scheduler.play_repair_round(edit self) {
   for _ in 0..@rng.below(80) {
     for server in Server.all { @give(server, :tick) }
     if @rng.chance(0.01) { @lose_disk() }
-    if @has_queries { @stir_queries() }
+    if @has_named_reads { @stir_named_reads() }
     if not @held.is_empty() { @deliver(@held[@rng.below(@held.size)]) }
     while not @fresh.is_empty() {
       packet = @fresh.swap_remove(@rng.below(@fresh.size))
@@ -72,10 +72,10 @@ fn Scheduler.play_repair_round(edit self) {
 }
 
 // Any server may be asked for a tile, and those that have been need time to pass.
-fn Scheduler.stir_queries(edit self) {
+fn Scheduler.stir_named_reads(edit self) {
   server = Server.all[@rng.below(5)]
   if @rng.chance(0.05) {
-    @give(server, :query(unsent_query(edit @cluster, @any_name())))
+    @give(server, :named_read(unsent_named_read(edit @cluster, @any_name())))
   }
 
   if @rng.chance(0.3) { @give(server, :tick) }
@@ -138,17 +138,17 @@ test "nor when the servers are asked for tiles throughout, and then each of them
     cluster: Cluster.new(seed),
     rng: random.new(seed),
     loses_disks: true,
-    has_queries: true,
+    has_named_reads: true,
   }
 
   // Some runs commit next to nothing for a long time, so it goes on until the audit has an answer.
-  var rounds = 0, has_served = false
-  while rounds < 60 or not has_served {
+  var rounds = 0, has_answered = false
+  while rounds < 60 or not has_answered {
     rounds += 1
     scheduler.play_round()
     if scheduler.rng.chance(0.4) { scheduler.play_repair_round() }
     records = scheduler.cluster.take_records()
-    if records.any(record => record.event is :served(_, _, _)) { has_served = true }
+    if records.any(record => record.event is :answered_named_read(_, _, _)) { has_answered = true }
   }
 
   var cluster = take scheduler.cluster
@@ -156,7 +156,7 @@ test "nor when the servers are asked for tiles throughout, and then each of them
   _ = cluster.take_records()
   for server in Server.all { _ = cluster.begin_named_read(server, "hall") }
   cluster.run_for(300)
-  expect cluster.take_records().count(record => record.event is :served(_, _, _)) == 5
+  expect cluster.take_records().count(record => record.event is :answered_named_read(_, _, _)) == 5
 
   cluster.audit_logs()
   expect cluster.audit.violations == []

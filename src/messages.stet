@@ -15,16 +15,16 @@ pub type Body =
   | request_fragment(EntryId)
   | has_fragment(EntryId, Frozen<Fragment>)
   | lacks(EntryId)
-  | repair(RepairBody)    // A newcomer has no term yet, so these are heard in any term.
-  | named_read(ReadBody)  // These are too, and never change a server's term or role.
+  | repair(RepairBody)         // A newcomer has no term yet, so these are heard in any term.
+  | named_read(NamedReadBody)  // These are too, and never change a server's term or role.
 
 // The client's request to one server for a tile. No two have the same number.
-pub data Query { number: Size, tile_name: Text }
+pub data NamedRead { number: Size, tile_name: Text }
 
-// What a server asks the others in order to answer a query, and what they answer.
-pub type ReadBody =
-  | request_marker(Query)
-  | marker(Query, EntryId)  // A leader has added this for the query. It may not be committed yet.
+// What a server asks the others in order to answer a named read, and what they reply.
+pub type NamedReadBody =
+  | request_marker(NamedRead)
+  | marker(NamedRead, EntryId)  // A leader has added this for it. It may not be committed yet.
   | fetch(EntryId)
   | fetched(EntryId, Frozen<Fragment>)
 
@@ -116,8 +116,8 @@ pub type Event =
   | switched_to(Form)
   | rebuilt(EntryId, Tile)
   | discarded(EntryId)
-  | answered(marker: EntryId, Tile?)       // a read, which gets none if there is no such tile
-  | served(Query, marker: EntryId, Tile?)  // the same, from a named server
+  | answered(marker: EntryId, Tile?)  // a read, which gets none if there is no such tile
+  | answered_named_read(NamedRead, marker: EntryId, Tile?)  // the same, from a named server
   | repaired
   | committed(EntryId)  // If the entry is from the leader's own term, this acknowledges it.
 

@@ -12,18 +12,20 @@ part of node
 
 const max_ticks = 1000  // This outlasts the client.
 
-pub type NamedRead {
-  pub readonly query: Query,
+pub type PendingNamedRead {
+  pub readonly named_read: NamedRead,
   pub readonly marker: EntryId? = none,
   marked_by: Server? = none,
   fetches: Size = 0,  // how many times it has asked for a fragment
   ticks: Size = 0,
 }
 
-fn NamedRead.new(take query: Query) -> NamedRead { NamedRead { query } }
+fn PendingNamedRead.new(take named_read: NamedRead) -> PendingNamedRead {
+  PendingNamedRead { named_read }
+}
 
 // Lets a tick pass for a server's read, if it has one, and drops one that has waited too long.
-fn age_named_read(edit slot: NamedRead?) {
+fn age_named_read(edit slot: PendingNamedRead?) {
   edit pending = slot else return
   pending.ticks += 1
   if pending.ticks > max_ticks { slot = none }
@@ -38,49 +40,50 @@ fn Node.carry_on_named_read(edit self, edit out: Outbox) {
     }
   }
 
-  edit pending = @named_read else return
+  edit pending = @pending_named_read else return
   if not pending.is_due() { return }
 
   if not pending.needs_marker(@term, @log) {
-    if pending.answer_or_fetch(@id, @term, @log, edit out) { @named_read = none }
+    if pending.answer_or_fetch(@id, @term, @log, edit out) { @pending_named_read = none }
   } else if edit @role is :leader(leader) {
     pending.note_marker(@id, leader.add_marker(edit @log, edit out))
   } else {
     // A follower doesn't record who leads.
-    out.send_to_others(@id, @term, :named_read(:request_marker(pending.query)))
+    out.send_to_others(@id, @term, :named_read(:request_marker(pending.named_read)))
   }
 }
 
 // Helps with another server's read, or takes a reply about its own.
-fn Node.hear_of_named_read(edit self, sender: Server, body: ReadBody, edit out: Outbox) {
+fn Node.hear_of_named_read(edit self, sender: Server, body: NamedReadBody, edit out: Outbox) {
   match body {
-    :request_marker(query) => if edit @role is :leader(leader) {
+    :request_marker(named_read) => if edit @role is :leader(leader) {
       marker = leader.add_marker(edit @log, edit out)
-      out.send(sender, @term, :named_read(:marker(query, marker)))
+      out.send(sender, @term, :named_read(:marker(named_read, marker)))
     }
-    :marker(query, marker) => if edit @named_read is some(pending) and pending.query == query {
+    :marker(named_read, marker) => if edit @pending_named_read is some(pending)
+        and pending.named_read == named_read {
       pending.note_marker(sender, marker)
     }
     :fetch(entry) => if @log.find(entry)?.update is some(update) {
       out.send(sender, @term, :named_read(:fetched(entry, update.piece.fragment_for(@id))))
     }
-    :fetched(entry, fragment) => if @named_read is some(pending) {
-      if pending.use_fragment(entry, fragment.value, @log, edit out) { @named_read = none }
+    :fetched(entry, fragment) => if @pending_named_read is some(pending) {
+      if pending.use_fragment(entry, fragment.value, @log, edit out) { @pending_named_read = none }
     }
   }
 }
 
 // Whether to take a step at this tick. It takes one at the first, and then at each heartbeat.
-fn NamedRead.is_due(self) -> Bool { @ticks % heartbeat_ticks == 1 }
+fn PendingNamedRead.is_due(self) -> Bool { @ticks % heartbeat_ticks == 1 }
 
 // A marker from a leader that has been replaced may never be committed.
-fn NamedRead.needs_marker(self, term: Term, log: Log) -> Bool {
+fn PendingNamedRead.needs_marker(self, term: Term, log: Log) -> Bool {
   marker = @marker else return true
   marker.term < term and not log.has_committed(marker)
 }
 
 // One marker from each leader is enough, and waiting for a later one would only delay the answer.
-fn NamedRead.note_marker(edit self, leader: Server, marker: EntryId) {
+fn PendingNamedRead.note_marker(edit self, leader: Server, marker: EntryId) {
   if @marker is some(held) and held.term >= marker.term { return }
 
   @marker = marker
@@ -88,20 +91,23 @@ fn NamedRead.note_marker(edit self, leader: Server, marker: EntryId) {
 }
 
 // Returns the marker and what the log has before it, once that's committed.
-fn NamedRead.look_up(self, log: Log) -> (EntryId, Answer)? {
+fn PendingNamedRead.look_up(self, log: Log) -> (EntryId, Answer)? {
   claim if result is some((marker, answer)) {
     @marker == marker
       and log.has_committed(marker)
-      and answer.is_last_before(@query.tile_name, log, marker.position)
+      and answer.is_last_before(@named_read.tile_name, log, marker.position)
   }
 
   marker = try @marker
   if not log.has_committed(marker) { return none }
-  (marker, reads.answer_from(log.find_committed_update(@query.tile_name, marker.position), log))
+  (
+    marker,
+    reads.answer_from(log.find_committed_update(@named_read.tile_name, marker.position), log),
+  )
 }
 
 // Answers if the log is enough, or else asks for a fragment. Returns whether it has answered.
-fn NamedRead.answer_or_fetch(
+fn PendingNamedRead.answer_or_fetch(
   edit self,
   id: Server,
   term: Term,
@@ -110,7 +116,7 @@ fn NamedRead.answer_or_fetch(
 ) -> Bool {
   (marker, answer) = @look_up(log) else return false
   match answer {
-    :known(tile) => out.events.push(:served(@query, marker, tile))
+    :known(tile) => out.events.push(:answered_named_read(@named_read, marker, tile))
     :being_rebuilt(position) =>
       out.send(@next_source(id), term, :named_read(:fetch(log.id_at(position))))
   }
@@ -119,7 +125,7 @@ fn NamedRead.answer_or_fetch(
 }
 
 // The others are asked in turn. The leader comes last, since these reads are meant to spare it.
-fn NamedRead.next_source(edit self, id: Server) -> Server {
+fn PendingNamedRead.next_source(edit self, id: Server) -> Server {
   claim result != id
 
   others = List.filled_by(server_count - 1, at => Server.all[(Int(id) + 1 + at) % server_count])
@@ -129,7 +135,7 @@ fn NamedRead.next_source(edit self, id: Server) -> Server {
 }
 
 // Answers if this is the fragment that it needs, and returns whether it has.
-fn NamedRead.use_fragment(
+fn PendingNamedRead.use_fragment(
   self,
   entry: EntryId,
   fragment: Fragment,
@@ -141,6 +147,6 @@ fn NamedRead.use_fragment(
 
   tile = log.combine(entry, fragment) else return false
   out.events.push(:rebuilt(entry, tile))
-  out.events.push(:served(@query, marker, tile))
+  out.events.push(:answered_named_read(@named_read, marker, tile))
   true
 }

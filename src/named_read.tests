@@ -1,14 +1,15 @@
 import ./log { Update }
 import ./messages { Event }
 
-const query = Query { number: 7, tile_name: "hall" }
+const named_read = NamedRead { number: 7, tile_name: "hall" }
 const hall = EntryId { position: 0, term: 1 }
 const marker = EntryId { position: 1, term: 1 }
 
 fn roof_for(server: Server) -> Frozen<Fragment> { Frozen.of(erasure.cut("roof".bytes, server)) }
 
-// Returns A, a follower with a fragment of the hall and a marker, which has just got the query.
-fn queried_node(committed: Size) -> Node {
+// Returns A, a follower with a fragment of the hall and a marker, which has just got the named
+// read.
+fn asked_node(committed: Size) -> Node {
   var node = node_with_entries([]), out = Outbox {}
   node.log.append(Entry {
     term: 1,
@@ -18,12 +19,12 @@ fn queried_node(committed: Size) -> Node {
   node.log.append(Entry { term: 1 })
   node.log.commit(committed)
   node.term = 1
-  _ = node.handle(:query(query), edit out)
+  _ = node.handle(:named_read(named_read), edit out)
   node
 }
 
 // Returns what it says about reads in this many ticks, while it keeps hearing from a leader.
-fn Node.says_within(edit self, ticks: Size) -> List<(Server, ReadBody)> {
+fn Node.says_within(edit self, ticks: Size) -> List<(Server, NamedReadBody)> {
   var out = Outbox {}
   for _ in 0..ticks {
     @postpone_election()
@@ -37,27 +38,27 @@ fn Node.says_within(edit self, ticks: Size) -> List<(Server, ReadBody)> {
   })
 }
 
-fn Node.events_from(edit self, sender: Server, body: ReadBody) -> List<Event> {
+fn Node.events_from(edit self, sender: Server, body: NamedReadBody) -> List<Event> {
   var out = Outbox {}
   _ = @handle(:message(sender, Message { term: 1, body: :named_read(body) }), edit out)
   out.events
 }
 
-fn marker_requests() -> List<(Server, ReadBody)> {
-  Server.all[1..].map(server => (server, ReadBody.request_marker(query)))
+fn marker_requests() -> List<(Server, NamedReadBody)> {
+  Server.all[1..].map(server => (server, NamedReadBody.request_marker(named_read)))
 }
 
-test "a named server keeps asking for a marker, and doesn't take another query's" {
-  var node = queried_node(committed: 2)
+test "a named server keeps asking for a marker, and doesn't take another named read's" {
+  var node = asked_node(committed: 2)
   expect node.says_within(5) == marker_requests()
-  _ = node.events_from(:b, :marker(Query { ..query, number: 6 }, marker))
+  _ = node.events_from(:b, :marker(NamedRead { ..named_read, number: 6 }, marker))
   expect node.events_from(:c, :fetched(hall, roof_for(:c))) == []
   expect node.says_within(5) == marker_requests()
 }
 
 test "it waits for the marker to be committed, and asks again in a later term" {
-  var node = queried_node(committed: 1)
-  _ = node.events_from(:b, :marker(query, marker))
+  var node = asked_node(committed: 1)
+  _ = node.events_from(:b, :marker(named_read, marker))
   expect node.says_within(20) == []
   expect node.events_from(:c, :fetched(hall, roof_for(:c))) == []
   node.enter_term(2)
@@ -65,24 +66,25 @@ test "it waits for the marker to be committed, and asks again in a later term" {
 }
 
 test "it asks one server at a time for a fragment, and the leader last" {
-  var node = queried_node(committed: 2)
-  _ = node.events_from(:b, :marker(query, marker))
-  expect node.says_within(25) == [Server.c, :d, :e, :b, :c].map(to => (to, ReadBody.fetch(hall)))
+  var node = asked_node(committed: 2)
+  _ = node.events_from(:b, :marker(named_read, marker))
+  expect node.says_within(25)
+    == [Server.c, :d, :e, :b, :c].map(to => (to, NamedReadBody.fetch(hall)))
 }
 
 test "it answers once, and keeps only its fragment though it hasn't heard that the tile has shrunk" {
-  var node = queried_node(committed: 2)
+  var node = asked_node(committed: 2)
   before = copy node.log.entries
-  _ = node.events_from(:b, :marker(query, marker))
+  _ = node.events_from(:b, :marker(named_read, marker))
   roof = Frozen.of(copy "roof".bytes)
   expect node.events_from(:c, :fetched(hall, roof_for(:c)))
-    == [:rebuilt(hall, roof), :served(query, marker, roof)]
+    == [:rebuilt(hall, roof), :answered_named_read(named_read, marker, roof)]
   expect node.events_from(:d, :fetched(hall, roof_for(:d))) == []
   expect node.log.entries == before and node.says_within(20) == []
 }
 
-test "it forgets a query when it crashes, or after ten seconds" {
-  var node = queried_node(committed: 2), out = Outbox {}
+test "it forgets a named read when it crashes, or after ten seconds" {
+  var node = asked_node(committed: 2), out = Outbox {}
   if each(false, true) { _ = node.handle(:crash, edit out) } else { _ = node.says_within(1000) }
   expect node.says_within(20) == []
 }
@@ -90,8 +92,8 @@ test "it forgets a query when it crashes, or after ten seconds" {
 test "a leader gives a marker or a fragment to a server in any term, and stays the leader" {
   var node = recovered_node()
   term = each(2, 3, 4)
-  expect node.replies_to(:b, term, :named_read(:request_marker(query)))
-    .has(:named_read(:marker(query, EntryId { position: 2, term: 3 })))
+  expect node.replies_to(:b, term, :named_read(:request_marker(named_read)))
+    .has(:named_read(:marker(named_read, EntryId { position: 2, term: 3 })))
   expect node.replies_to(:b, term, :named_read(:fetch(hall)))
     == [:named_read(:fetched(hall, roof_for(:a)))]
   expect node.is_leader() and node.term == 3

@@ -7,7 +7,9 @@ import ./erasure { Fragment }
 import ./followers { heartbeat_ticks }
 import ./leader { Leader }
 import ./log { Entry, EntryId, Log, Term, Tip }
-import ./messages { Accepted, Append, Body, Message, Outbox, Query, ReadBody, Rejected, RepairBody }
+import ./messages {
+  Accepted, Append, Body, Message, NamedRead, NamedReadBody, Outbox, Rejected, RepairBody,
+}
 import ./pieces { Tile }
 import ./quorum
 import ./reads { Answer }
@@ -28,7 +30,7 @@ pub type Input =
   | message(sender: Server, Message)
   | update(tile_name: Text, Tile)
   | reading(tile_name: Text)
-  | query(Query)  // a read that any server takes
+  | named_read(NamedRead)  // a read that any server takes
 
 pub type Role = follower | candidate(votes: ServerSet) | recovering(Recovery) | leader(Leader)
 
@@ -43,7 +45,8 @@ pub type Node {
   pub readonly repair: Repair? = none,  // A newcomer has one until it can stand in.
 
   pub readonly role: Role = :follower,
-  pub readonly named_read: NamedRead? = none,  // The client only waits for one at a time.
+  // The client only waits for one at a time.
+  pub readonly pending_named_read: PendingNamedRead? = none,
   ticks_to_election: Int = 0,
   rng: random.Rng,
 }
@@ -71,13 +74,13 @@ pub spec fn Node.is_new(self) -> Bool {
     and @log.size() == 0
     and @role is :follower
     and @serial == 0
-    and @named_read is none
+    and @pending_named_read is none
     and not @is_under_repair()
 }
 
 pub spec fn Node.is_blank(self) -> Bool {
   @log.size() == 0
-    and @named_read is none
+    and @pending_named_read is none
     and @repair is some(repair)
     and identical(repair, Repair.new(@id, @serial))
 }
@@ -115,7 +118,7 @@ pub fn Node.handle(edit self, input: Input, edit out: Outbox) -> EntryId? {
     }
 
   // A server does all its work for a named read in these turns, and none of them changes a piece.
-  claim if input is :query(_) | :tick | :message(_, Message { body: :named_read(_), .. }) {
+  claim if input is :named_read(_) | :tick | :message(_, Message { body: :named_read(_), .. }) {
     @log.entries == old @log.entries or @log.entries == old @log.entries + [Entry { term: @term }]
   }
 
@@ -135,13 +138,13 @@ pub fn Node.handle(edit self, input: Input, edit out: Outbox) -> EntryId? {
     }
     :update(tile_name, tile) => return @submit(tile_name, tile, edit out)
     :reading(tile_name) => return @begin_read(tile_name, edit out)
-    :query(query) => @named_read = NamedRead.new(query)
+    :named_read(named_read) => @pending_named_read = PendingNamedRead.new(named_read)
   }
 
   none
 }
 
-// A newcomer takes no part in elections or in replication, and a query has to wait.
+// A newcomer takes no part in elections or in replication, and a named read has to wait.
 fn Node.carry_on_repair(edit self, input: Input, edit out: Outbox) {
   claim is_fair_repair_turn(old self, old out, input, self, out)
 
@@ -149,13 +152,13 @@ fn Node.carry_on_repair(edit self, input: Input, edit out: Outbox) {
   match input {
     :tick => {
       repair.tick(@log, edit out)
-      age_named_read(edit @named_read)
+      age_named_read(edit @pending_named_read)
     }
     :crash => {
       repair.restart()
-      @named_read = none
+      @pending_named_read = none
     }
-    :query(query) => @named_read = NamedRead.new(query)
+    :named_read(named_read) => @pending_named_read = PendingNamedRead.new(named_read)
     :message(sender, message) => if message.body is :repair(body) {
       repair.receive(sender, message.term, body, edit @log, edit out)
     }
@@ -181,7 +184,7 @@ fn Node.answer_newcomer(edit self, newcomer: Server, body: RepairBody, edit out:
 // Forgets all that isn't on the disk.
 fn Node.restart(edit self) {
   @role = :follower
-  @named_read = none
+  @pending_named_read = none
   @postpone_election()
 }
 
@@ -223,7 +226,7 @@ fn Node.tick(edit self, edit out: Outbox) {
     }
   }
 
-  age_named_read(edit @named_read)
+  age_named_read(edit @pending_named_read)
   prove if (old out).messages.is_empty() and (old out).events.is_empty() {
     Turn { was: old self, input: :tick, now: self, out }.is_fair_so_far()
   }

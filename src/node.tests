@@ -160,7 +160,7 @@ test "a newcomer doesn't vote, stand, take entries or say that it lacks one, eve
     Input.crash,
     :election,
     :reading("hall"),
-    :query(Query { number: 0, tile_name: "hall" }),
+    :named_read(NamedRead { number: 0, tile_name: "hall" }),
   ] {
     expect node.handle(input, edit out) is none
   }

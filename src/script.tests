@@ -5,9 +5,9 @@ test parse_step {
   `send hall "a # "b" c"` => :send("hall", :text(`a # "b" c`))
   `put hall ""`           => :put("hall", :text(""))
   "  get\thall "          => :get("hall")
-  "get hall  from\tc "    => :get_from("hall", :c)
+  "get hall  from\tc "    => :named_read("hall", :c)
   "get from"              => :get("from")
-  "get from from D"       => :get_from("from", :d)
+  "get from from D"       => :named_read("from", :d)
   "crash leader  b"       => :crash([:leader, :server(:b)])
   "restart all"           => :restart([:all])
   "replace leader d"      => :replace([:leader, :server(:d)])

@@ -59,8 +59,8 @@ pub fn Simulation.perform(edit self, step: Step) {
     }
     :send(tile_name, content) => _ = @send(tile_name, content)
     :get(tile_name) => @tell("reading {tile_name} {@get(tile_name).outcome()}")
-    :get_from(tile_name, server) => {
-      line = "{tile_name} from {server.letter} {@get_from(tile_name, server).outcome()}"
+    :named_read(tile_name, server) => {
+      line = "{tile_name} from {server.letter} {@named_read(tile_name, server).outcome()}"
       @tell("reading {line}")
       @named_reads.push(line)
     }
@@ -94,11 +94,11 @@ pub fn Simulation.get(edit self, tile_name: Str) -> Reading {
 }
 
 // Asks one server for a tile, once.
-fn Simulation.get_from(edit self, tile_name: Str, server: Server) -> Reading {
-  query = @cluster.begin_named_read(server, tile_name)
+fn Simulation.named_read(edit self, tile_name: Str, server: Server) -> Reading {
+  named_read = @cluster.begin_named_read(server, tile_name)
   for _ in 0..patience_ms {
     for record in @run_one_ms() {
-      if record.event is :served(served, _, answer) and served == query {
+      if record.event is :answered_named_read(answered, _, answer) and answered == named_read {
         return reading_of(answer)
       }
     }
@@ -269,7 +269,7 @@ fn Simulation.observe(edit self, record: Record) {
     }
     :repaired => @repairs += 1
     :elected | :switched_to(_) | :rebuilt(_, _) | :discarded(_) => {}
-    :answered(_, _) | :served(_, _, _) => {}
+    :answered(_, _) | :answered_named_read(_, _, _) => {}
   }
 }
 
@@ -286,7 +286,7 @@ fn Simulation.describe(self, record: Record) -> Text? {
     :rebuilt(id, _) => "rebuilds {try @label(id)} from two fragments"
     :discarded(id) => "discards {try @label(id)}, which replies prove was never committed"
     :repaired => "is repaired"
-    :answered(_, _) | :served(_, _, _) => none
+    :answered(_, _) | :answered_named_read(_, _, _) => none
   }
 }
 

@@ -57,7 +57,7 @@ pub type Name = hall | dock
 pub type Action =
   | send(Name, TileSize)
   | get(Name)
-  | get_from(Name, Server)
+  | named_read(Name, Server)
   | crash(Target)
   | restart(Target)
   | replace(Target)
@@ -70,17 +70,17 @@ pub type Action =
 pub type Actions = List<Action> where it.size <= 40
 
 pub table step_for(action: Action) -> Step {
-  :send(name, size)       => :send(name.name, :generated(size))
-  :get(name)              => :get(name.name)
-  :get_from(name, server) => :get_from(name.name, server)
-  :crash(target)          => :crash([target])
-  :restart(target)        => :restart([target])
-  :replace(target)        => :replace([target])
-  :split(one, other)      => :split([one, other])
-  :heal                   => :heal
-  :noise(percent)         => :noise(percent)
-  :elect(server)          => :elect(server)
-  :wait(ms)               => :wait(ms)
+  :send(name, size)         => :send(name.name, :generated(size))
+  :get(name)                => :get(name.name)
+  :named_read(name, server) => :named_read(name.name, server)
+  :crash(target)            => :crash([target])
+  :restart(target)          => :restart([target])
+  :replace(target)          => :replace([target])
+  :split(one, other)        => :split([one, other])
+  :heal                     => :heal
+  :noise(percent)           => :noise(percent)
+  :elect(server)            => :elect(server)
+  :wait(ms)                 => :wait(ms)
 }
 
 test "whatever happened before, no rule is broken and any three servers carry on" (
@@ -106,7 +106,7 @@ test "whatever happened before, no rule is broken and any three servers carry on
     reading = simulation.get(name.name)
     expect reading is :found(_) or (reading is :no_such_tile and not was_acknowledged)
     for server in Server.all.filter(server => not failed.has(server)) {
-      expect simulation.get_from(name.name, server) == reading
+      expect simulation.named_read(name.name, server) == reading
     }
   }
 
@@ -119,10 +119,10 @@ test "however a read ends, no server is still working on it half a minute later"
   server: Server,
 ) {
   set_time_limit(120s)
-  ending: List<Step> = [:get_from("hall", server), :get("hall"), :wait(30_000)]
+  ending: List<Step> = [:named_read("hall", server), :get("hall"), :wait(30_000)]
   simulation = played(seed, actions.map(step_for) + ending)
   for node in simulation.cluster.nodes {
-    expect node.named_read is none
+    expect node.pending_named_read is none
     if node.role is :leader(leader) { expect leader.reads.waiting == [] }
   }
 }
@@ -258,9 +258,9 @@ test "`restart leader` doesn't start a machine that replaced the leader" {
 test "the timeline tells of each named read, and the client waits five seconds for no answer" {
   var simulation = played(1, [:elect(:a), :put("hall", :text("twelve bytes")), :wait(500)])
   _ = simulation.events()
-  simulation.play_audited([:get_from("hall", :c), :get_from("dock", :b), :crash(named([:e]))])
+  simulation.play_audited([:named_read("hall", :c), :named_read("dock", :b), :crash(named([:e]))])
   start_ms = simulation.now_ms()
-  simulation.perform(:get_from("hall", :e))
+  simulation.perform(:named_read("hall", :e))
   expect simulation.now_ms() - start_ms == 5000
   expect simulation.events() == [
     "C rebuilds hall#1 from two fragments",
@@ -277,9 +277,9 @@ test "an answer that comes after the client has given up isn't taken for the nex
   var simulation =
     played(seed, [:put("hall", :text("roof")), :put("dock", :text("pier")), :wait(500)])
   simulation.perform(:noise(100))
-  expect simulation.get_from("hall", :c) == :no_answer
+  expect simulation.named_read("hall", :c) == :no_answer
   simulation.perform(:noise(0))
-  expect simulation.get_from("dock", each(Server.c, :d)) == found("pier")
+  expect simulation.named_read("dock", each(Server.c, :d)) == found("pier")
 }
 
 test "nor is a leader's, though both come at once" (seed: Int) {
@@ -309,7 +309,7 @@ test "once the tiles have shrunk, no named read changes a piece, whatever fails 
   var simulation =
     played(seed, [:put("hall", :text("roof")), :put("dock", :text("pier")), :wait(500)])
   before = simulation.pieces()
-  for action in actions + [:get_from(:hall, server)] {
+  for action in actions + [:named_read(:hall, server)] {
     if action is :send(_, _) | :get(_) | :replace(_) { continue }
 
     simulation.play_audited([step_for(action)])
@@ -352,7 +352,7 @@ fn repeat_in_little_memory(seed: Int, round: [Step], rounds: Size) {
 test "reads that are answered after the client gave up don't use up memory" {
   set_time_limit(120s)
   round: List<Step> = each(
-    [:split(named([:c])), :get_from("hall", :c), :heal, :wait(3000)],
+    [:split(named([:c])), :named_read("hall", :c), :heal, :wait(3000)],
     [:crash(named([:c, :d, :e])), :get("hall"), :restart([:all]), :wait(3000)],
   )
 
@@ -369,7 +369,7 @@ test "whatever becomes of a read, repeating it doesn't use up memory" (
   pause: Pause,
 ) {
   set_time_limit(120s)
-  reading: Step = if server is some(asked) { :get_from("hall", asked) } else { :get("hall") }
+  reading: Step = if server is some(asked) { :named_read("hall", asked) } else { :get("hall") }
   round = failures.filter(action => action is not :send(_, _)).map(step_for)
     + [:noise(noise), reading, :wait(pause), :heal, :noise(0), :restart([:all]), :wait(1000)]
 

@@ -6,7 +6,7 @@ pub type Step =
   | put(tile_name: Text, Content)   // waits for the acknowledgment
   | send(tile_name: Text, Content)  // doesn't wait for it
   | get(tile_name: Text)
-  | get_from(tile_name: Text, Server)
+  | named_read(tile_name: Text, Server)
   | crash(List<Target>)
   | restart(List<Target>)
   | replace(List<Target>)

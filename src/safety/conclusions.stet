@@ -46,11 +46,11 @@ proof fn answer_is_true(cluster: Cluster, reading: Request, tile_name: Text, ans
 }
 
 // A named server's answer is also the answer to a read that a leader took after the client asked.
-proof fn stands_for_a_read(cluster: Cluster, query: Query, answer: Tile?) {
-  require is_served(cluster, query, answer)
+proof fn stands_for_a_read(cluster: Cluster, named_read: NamedRead, answer: Tile?) {
+  require is_named_read_answered(cluster, named_read, answer)
   claim any reading in cluster.run.requests {
-    cluster.queries.is_request_for(reading, query)
-      and is_answered(cluster, reading, query.tile_name, answer)
+    cluster.named_reads.is_request_for(reading, named_read)
+      and is_answered(cluster, reading, named_read.tile_name, answer)
   }
 }
 

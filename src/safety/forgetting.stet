@@ -154,7 +154,7 @@ pub proof fn event_stays_true(
   claim truth.is_true_event(later, server, term, event)
 
   keeps_commits(history, later, last)
-  if event is :answered(marker, tile) | :served(_, marker, tile)
+  if event is :answered(marker, tile) | :answered_named_read(_, marker, tile)
       and truth.is_true_read(history, Read { marker, answer: :known(tile) }) {
     read_stays_true(history, later, last, Read { marker, answer: :known(tile) })
   }

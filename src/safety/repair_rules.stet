@@ -18,7 +18,7 @@ pub spec fn Turn.keeps_repair_rules(self) -> Bool {
   @now.id == @was.id
     and @now.serial == @was.serial
     and @now.role is :follower
-    and @keeps_query_rule()
+    and @keeps_named_read_rule()
     and (every event in @out.events { event is :repaired and not @now.is_under_repair() })
     and @was.repair is some(earlier)
     and (every sent in @out.messages { may_say(earlier, @input, sent.0, sent.1) })

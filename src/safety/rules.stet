@@ -1,12 +1,12 @@
 // What a server that isn't under repair may do in one turn, going only by what it has and what it's
 // told. `Node.handle` is proved to keep these rules, and they're all that the rest of the proof
 // knows of its code.
-part repair_rules, query_rules
+part repair_rules, named_read_rules
 
 import /src/erasure { Fragment }
 import /src/leader { Leader }
 import /src/log { Entry, EntryId, Log, is_last_update }
-import /src/messages { Body, Event, Inquiry, Message, Outbox, Query, ReadBody, RepairBody }
+import /src/messages { Body, Event, Inquiry, Message, NamedRead, NamedReadBody, Outbox, RepairBody }
 import /src/node { Input, Node, Role }
 import /src/pieces { Tile }
 import /src/quorum
@@ -39,7 +39,7 @@ pub spec fn Turn.keeps_rules(self) -> Bool {
     and @keeps_vote_rule()
     and @keeps_role_rule()
     and @keeps_log_rule()
-    and @keeps_query_rule()
+    and @keeps_named_read_rule()
     and (every sent in @out.messages { @may_send(sent.0, sent.1) })
     and every event in @out.events { @may_announce(event) }
 }
@@ -158,20 +158,24 @@ pub spec fn Turn.adds_entry(self) -> Bool {
 }
 
 pub spec fn Turn.origin(self) -> Origin {
-  if @query_to_mark() is some(query) { :reading(query.tile_name) } else { origin_for(@input) }
+  if @named_read_to_mark() is some(named_read) {
+    :reading(named_read.tile_name)
+  } else {
+    origin_for(@input)
+  }
 }
 
 pub spec fn origin_for(input: Input) -> Origin {
   match input {
     :update(tile_name, tile) => :update(tile_name, tile)
     :reading(tile_name) => :reading(tile_name)
-    :tick | :election | :crash | :message(_, _) | :query(_) => :taking_office
+    :tick | :election | :crash | :message(_, _) | :named_read(_) => :taking_office
   }
 }
 
-// The id that it gives to an update, a read or a query, if it takes one.
+// The id that it gives to an update, a read or a named read, if it takes one.
 pub spec fn Turn.receipt(self) -> EntryId? {
-  adds_marker = @query_to_mark() is not none and @now.log.size() > @was.log.size()
+  adds_marker = @named_read_to_mark() is not none and @now.log.size() > @was.log.size()
   if @was.is_leader() and (origin_for(@input) is not :taking_office or adds_marker) {
     EntryId { position: @was.log.size(), term: @was.term }
   } else {
@@ -273,7 +277,7 @@ pub spec fn Turn.may_send(self, receiver: Server, message: Message) -> Bool {
         and receiver == @sender()
         and log.find(entry)?.update is none
       :repair(body) => receiver == @sender() and @may_tell_newcomer(body)
-      :named_read(body) => @may_say_of_read(body)
+      :named_read(body) => @may_say_of_named_read(body)
     }
 }
 
@@ -314,7 +318,8 @@ pub spec fn Turn.may_announce(self, event: Event) -> Bool {
     :answered(marker, tile) => @now.is_leader()
       and marker.position < @now.log.committed
       and @may_await(Read { marker, answer: :known(tile) })
-    :served(query, marker, tile) => @may_serve(query, marker, tile)
+    :answered_named_read(named_read, marker, tile) =>
+      @may_answer_named_read(named_read, marker, tile)
     :committed(id) => id.position < @now.log.committed and @now.log.find(id) is not none
   }
 }

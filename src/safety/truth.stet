@@ -43,7 +43,7 @@ pub spec fn is_true_message(
 
     // What these mean depends on which machines have been replaced, so they're in roster.stet.
     :request_vote(_, _) | :grant_vote(_) | :repair(_) => true
-    :named_read(_) => true  // What the rest of these mean is in queries.stet.
+    :named_read(_) => true  // What the rest of these mean is in named_reads.stet.
   }
 }
 
@@ -100,10 +100,10 @@ pub spec fn is_true_event(history: History, server: Server, term: Term, event: E
     :answered(marker, tile) => has_committed(history, server, term, marker)
       and is_true_read(history, Read { marker, answer: :known(tile) })
 
-    // That the marker was made for this query is proved in queries.stet.
-    :served(query, marker, tile) => has_committed(history, server, term, marker)
+    // That the marker was made for this named read is proved in named_reads.stet.
+    :answered_named_read(named_read, marker, tile) => has_committed(history, server, term, marker)
       and origin_of(history, marker) is some(origin)
-      and if origin == :reading(query.tile_name) {
+      and if origin == :reading(named_read.tile_name) {
         is_true_read(history, Read { marker, answer: :known(tile) })
       }
     :committed(id) => is_committed_by(history, term, id.position, id.term)
@@ -322,11 +322,11 @@ pub proof fn event_stays_true(
     is_true_event(history, server, term, event)
   claim is_true_event(later, server, term, event)
 
-  if event is :committed(id) | :answered(id, _) | :served(_, id, _) {
+  if event is :committed(id) | :answered(id, _) | :answered_named_read(_, id, _) {
     commits.stays_committed(history, later, actor, term, term, id.position, id.term)
   }
 
-  if event is :answered(marker, tile) | :served(_, marker, tile)
+  if event is :answered(marker, tile) | :answered_named_read(_, marker, tile)
       and is_true_read(history, Read { marker, answer: :known(tile) }) {
     read_stays_true(history, later, actor, Read { marker, answer: :known(tile) })
   }

@@ -1,7 +1,7 @@
 // Proves that a server's turn keeps the history sound, and that all that it then knows, sends and
 // announces is true. A turn is up to four moves: a write, a vote, a new entry and a promise.
 import /src/log { EntryId, Term, is_last_update }
-import /src/messages { Event, Message, Query }
+import /src/messages { Event, Message, NamedRead }
 import /src/node { Node }
 import /src/pieces { Tile }
 import /src/reads { Read }
@@ -369,25 +369,25 @@ proof fn announces_truly(history: History, turn: Turn, later: History, event: Ev
     awaits_truly(history, turn, later, Read { marker, answer: :known(tile) })
   }
 
-  if event is :served(query, marker, tile) {
-    serves_truly(history, turn, later, query, marker, tile)
+  if event is :answered_named_read(named_read, marker, tile) {
+    answers_named_read_truly(history, turn, later, named_read, marker, tile)
   }
 }
 
 // A log that has a marker is the log of that marker's leader up to there, so a named server finds
 // what that leader would have.
-proof fn serves_truly(
+proof fn answers_named_read_truly(
   history: History,
   turn: Turn,
   later: History,
-  query: Query,
+  named_read: NamedRead,
   marker: EntryId,
   answer: Tile?,
 ) {
   require is_ready(history, turn), is_outcome(history, turn, later)
-  require turn.may_serve(query, marker, answer)
+  require turn.may_answer_named_read(named_read, marker, answer)
   claim origin_of(later, marker) is not none
-  claim if origin_of(later, marker) == :reading(query.tile_name) {
+  claim if origin_of(later, marker) == :reading(named_read.tile_name) {
     truth.is_true_read(later, Read { marker, answer: :known(answer) })
   }
 
@@ -398,12 +398,12 @@ proof fn serves_truly(
   matching.descends(later, disk_of(turn.now).tip().term, marker.position)
   matching.logs_match(later, id, marker.term, marker.position)
   prove every found: Size? {
-    if is_last_update(found, query.tile_name, log.entries, marker.position) {
-      truth.is_last_before(later, marker, query.tile_name, found)
+    if is_last_update(found, named_read.tile_name, log.entries, marker.position) {
+      truth.is_last_before(later, marker, named_read.tile_name, found)
     }
   }
 
-  if turn.heard_of_read() is some(:fetched(entry, _))
+  if turn.heard_of_named_read() is some(:fetched(entry, _))
       and answer is some(tile)
       and turn.may_rebuild(entry, tile) {
     writes.rebuilds_original(history, turn, entry, tile)
