@@ -19,7 +19,9 @@ pub type Violation =
 // `leader_term` is the earliest term in which a leader committed the entry.
 data Commit { id: EntryId, leader_term: Term }
 data Original { tile_name: Text, tile: Tile }
-data Read { tile_name: Text, committed_before: Size }
+
+// What a read asked for, and how many entries had been committed by then.
+data Question { tile_name: Text, committed_before: Size }
 
 // How many of a log's rewrites and committed entries have been checked.
 data Progress { rewrites: Size = 0, committed: Size = 0 }
@@ -32,8 +34,8 @@ pub type Audit {
   history: List<Commit> = [],
   versions: Map<Text, List<EntryId>> = Map(),  // each tile's committed updates, in order
   discarded: Map<EntryId, Term> = Map(),       // the latest term in which a leader discarded each
-  reads: Map<EntryId, Read> = Map(),
-  named_reads: Map<NamedRead, Read> = Map(),
+  plain_reads: Map<EntryId, Question> = Map(),
+  named_reads: Map<NamedRead, Question> = Map(),
   checked: [Progress; server_count] = [Progress {}; server_count],
   replaced: ServerSet = ServerSet.of([]),
 
@@ -47,12 +49,12 @@ pub fn Audit.note_update(edit self, id: EntryId, tile_name: Str, tile: Tile) {
   @originals[id] = Original { tile_name, tile }
 }
 
-pub fn Audit.note_read(edit self, marker: EntryId, tile_name: Str) {
-  @reads[marker] = Read { tile_name, committed_before: @history.size }
+pub fn Audit.note_plain_read(edit self, marker: EntryId, tile_name: Str) {
+  @plain_reads[marker] = Question { tile_name, committed_before: @history.size }
 }
 
 pub fn Audit.note_named_read(edit self, named_read: NamedRead) {
-  @named_reads[named_read] = Read {
+  @named_reads[named_read] = Question {
     tile_name: named_read.tile_name,
     committed_before: @history.size,
   }
@@ -98,15 +100,13 @@ pub fn Audit.check_event(edit self, term: Term, event: Event, logs: [read Log]) 
       @check_discard(id)
     }
     :rebuilt(id, tile) => if @originals.get(id)?.tile != tile { @note(:rebuilt_wrongly(id)) }
-    :answered(marker, tile) => if not @is_right_answer(@reads.get(marker), marker, tile) {
-      @note(:read_wrongly(marker))
+    :answered_plain_read(marker, tile) => {
+      question = @plain_reads.get(marker)
+      if not @is_right_answer(question, marker, tile) { @note(:read_wrongly(marker)) }
     }
-    :answered_named_read(named_read, marker, tile) => if not @is_right_answer(
-      @named_reads.get(named_read),
-      marker,
-      tile,
-    ) {
-      @note(:read_wrongly(marker))
+    :answered_named_read(named_read, marker, tile) => {
+      question = @named_reads.get(named_read)
+      if not @is_right_answer(question, marker, tile) { @note(:read_wrongly(marker)) }
     }
     :switched_to(_) | :repaired => {}
   }
@@ -240,7 +240,7 @@ fn recover(pieces: [Piece]) -> Tile? {
 }
 
 // A read has to take its place in the history after all that was committed when it began.
-fn Audit.is_right_answer(self, asked: read Read?, marker: EntryId, answer: Tile?) -> Bool {
+fn Audit.is_right_answer(self, asked: read Question?, marker: EntryId, answer: Tile?) -> Bool {
   begun = asked else return false
   if not @is_committed(marker) or marker.position < begun.committed_before { return false }
 

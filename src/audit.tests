@@ -33,7 +33,7 @@ fn audit_of(held: Str, events: [(Term, Event)]) -> Audit {
   logs = logs_holding(held)
   var audit = Audit.new()
   audit.note_update(update, "hall", tile("roof"))
-  audit.note_read(marker, "hall")
+  audit.note_plain_read(marker, "hall")
   for (term, event) in events { audit.check_event(term, event, borrowed(logs)) }
   audit
 }
@@ -74,7 +74,7 @@ test "it notices a read that misses a committed update" {
   audit = audit_of("fffff", [
     (1, :committed(update)),
     (1, :committed(marker)),
-    (1, :answered(marker, answer)),
+    (1, :answered_plain_read(marker, answer)),
   ])
   expect audit.violations == [:read_wrongly(marker)]
 }

@@ -169,11 +169,11 @@ pub fn Cluster.submit(edit self, server: Server, tile_name: Str, tile: Tile) -> 
 }
 
 // Asks a server for a tile, and returns none if it can't take the request.
-pub fn Cluster.begin_read(edit self, server: Server, tile_name: Str) -> EntryId? {
-  claim if result is some(marker) { @run.has_just_taken(marker, :reading(tile_name), old @run) }
+pub fn Cluster.begin_plain_read(edit self, server: Server, tile_name: Str) -> EntryId? {
+  claim if result is some(marker) { @run.has_just_taken(marker, :read_of(tile_name), old @run) }
 
-  marker = @act(server, :reading(tile_name))
-  if marker is some(begun) { @audit.note_read(begun, tile_name) }
+  marker = @act(server, :plain_read(tile_name))
+  if marker is some(begun) { @audit.note_plain_read(begun, tile_name) }
   marker
 }
 

@@ -182,9 +182,9 @@ test "a leader rebuilds committed entries for a server that missed them" (seed: 
 
 // Returns the answers that a server gives to one read, within a second.
 fn Cluster.answers(edit self, server: Server, tile_name: Str) -> List<Text> {
-  _ = @begin_read(server, tile_name) else panic("it isn't a leader")
+  _ = @begin_plain_read(server, tile_name) else panic("it isn't a leader")
   @events_within(1000).filter_map(event => {
-    :answered(_, found) = event else return none
+    :answered_plain_read(_, found) = event else return none
     tile = found else return "no such tile"
     tile.value.utf8_lossy()
   })
@@ -211,21 +211,21 @@ test "a leader asks again for a fragment that a read needs, if its first request
   id = cluster.put("hall", hall)
   cluster.run_for(500)
   cluster.split(ServerSet.of([:a]))
-  marker = cluster.begin_read(:a, "hall") else panic("A leads")
+  marker = cluster.begin_plain_read(:a, "hall") else panic("A leads")
   cluster.heal()
   events = cluster.events_within(100)
   expect events.has(rebuilt_hall(id))
-  expect events.has(:answered(marker, Frozen.of(copy hall.bytes)))
+  expect events.has(:answered_plain_read(marker, Frozen.of(copy hall.bytes)))
 }
 
 test "a leader keeps a read for nearly ten seconds, whenever it began" {
   var cluster = led_by_a(1)
   for server in [Server.c, :d, :e] { cluster.crash(server) }
   cluster.run_for(each(0, 5000, 9890, 9920))
-  marker = cluster.begin_read(:a, "hall") else panic("A leads")
+  marker = cluster.begin_plain_read(:a, "hall") else panic("A leads")
   cluster.run_for(9800)
   cluster.restart(:c)
-  expect cluster.events_within(100).has(:answered(marker, none))
+  expect cluster.events_within(100).has(:answered_plain_read(marker, none))
 }
 
 test "a leader that's cut off doesn't answer with its old version" (seed: Int) {
@@ -495,7 +495,7 @@ test "the audit is shown each rebuild, and each read's answer" {
   id = cluster.put("hall", hall)
   cluster.run_for(500)
   damage_fragment(edit cluster, :a, id)
-  marker = cluster.begin_read(:a, "hall") else panic("A leads")
+  marker = cluster.begin_plain_read(:a, "hall") else panic("A leads")
   cluster.run_for(100)
   expect cluster.audit.violations == [:rebuilt_wrongly(id), :read_wrongly(marker)]
 }
@@ -566,7 +566,7 @@ pub fn act_unsent(edit cluster: Cluster, server: Server, input: Input) -> List<(
   var out = Outbox {}
   if cluster.nodes[Int(server)].handle(input, edit out) is some(id) {
     if input is :update(tile_name, tile) { cluster.audit.note_update(id, tile_name, tile) }
-    if input is :reading(tile_name) { cluster.audit.note_read(id, tile_name) }
+    if input is :plain_read(tile_name) { cluster.audit.note_plain_read(id, tile_name) }
   }
 
   cluster.carry_out(server, Outbox { events: out.events })

@@ -211,17 +211,15 @@ pub proof fn terms_have_one_leader(cluster: Cluster, one: Record, other: Record)
   elections.one_leader(cluster.run.history, one.server, other.server, one.term)
 }
 
-spec fn is_answered(cluster: Cluster, reading: Request, tile_name: Text, answer: Tile?) -> Bool {
-  cluster.run.requests.has(reading)
-    and reading.origin == :reading(tile_name)
-    and any record in cluster.run.announced {
-      is_answer(record.event, reading.id, tile_name, answer)
-    }
+spec fn is_answered(cluster: Cluster, asked: Request, tile_name: Text, answer: Tile?) -> Bool {
+  cluster.run.requests.has(asked)
+    and asked.origin == :read_of(tile_name)
+    and any record in cluster.run.announced { is_answer(record.event, asked.id, tile_name, answer) }
 }
 
 // Whether it's a leader's answer to a read with this marker, or a named server's.
 spec fn is_answer(event: Event, marker: EntryId, tile_name: Text, answer: Tile?) -> Bool {
-  event == :answered(marker, answer)
+  event == :answered_plain_read(marker, answer)
     or (event is :answered_named_read(named_read, used, tile)
       and named_read.tile_name == tile_name
       and used == marker
@@ -241,23 +239,23 @@ spec fn is_version(cluster: Cluster, tile_name: Text, tile: Tile, earliest: Size
 // that version or a later one.
 pub proof fn reads_are_not_stale(
   cluster: Cluster,
-  reading: Request,
+  asked: Request,
   tile_name: Text,
   answer: Tile?,
   id: EntryId,
   tile: Tile,
 ) {
-  require is_answered(cluster, reading, tile_name, answer),
+  require is_answered(cluster, asked, tile_name, answer),
     was_submitted(cluster, id, tile_name, tile)
   require any at, record in cluster.run.announced {
-    at < reading.announced_before and record.event == :committed(id)
+    at < asked.announced_before and record.event == :committed(id)
   }
 
   claim answer is some(found) and is_version(cluster, tile_name, found, id.position)
 
   spec history = cluster.run.history
-  spec marker = reading.id
-  answer_is_true(cluster, reading, tile_name, answer)
+  spec marker = asked.id
+  answer_is_true(cluster, asked, tile_name, answer)
   prove not runs.is_displaced(history, marker) by {
     prove every term: Term {
       every maker: Term {
@@ -283,17 +281,12 @@ pub proof fn reads_are_not_stale(
 }
 
 // Rule 3. A tile that a read gets is a committed version with that name, byte for byte.
-pub proof fn reads_are_not_made_up(
-  cluster: Cluster,
-  reading: Request,
-  tile_name: Text,
-  found: Tile,
-) {
-  require is_answered(cluster, reading, tile_name, found)
+pub proof fn reads_are_not_made_up(cluster: Cluster, asked: Request, tile_name: Text, found: Tile) {
+  require is_answered(cluster, asked, tile_name, found)
   claim is_version(cluster, tile_name, found, 0)
 
-  answer_is_true(cluster, reading, tile_name, found)
-  finds_version(cluster, reading.id, tile_name, found, 0)
+  answer_is_true(cluster, asked, tile_name, found)
+  finds_version(cluster, asked.id, tile_name, found, 0)
 }
 
 spec fn is_named_read_answered(cluster: Cluster, named_read: NamedRead, answer: Tile?) -> Bool {
@@ -323,13 +316,13 @@ pub proof fn named_reads_are_not_stale(
   claim answer is some(found) and is_version(cluster, named_read.tile_name, found, id.position)
 
   stands_for_a_read(cluster, named_read, answer)
-  prove every reading in cluster.run.requests {
-    if cluster.named_reads.is_request_for(reading, named_read)
-        and is_answered(cluster, reading, named_read.tile_name, answer) {
+  prove every asked in cluster.run.requests {
+    if cluster.named_reads.is_request_for(asked, named_read)
+        and is_answered(cluster, asked, named_read.tile_name, answer) {
       answer is some(found) and is_version(cluster, named_read.tile_name, found, id.position)
     }
   } by {
-    reads_are_not_stale(cluster, reading, named_read.tile_name, answer, id, tile)
+    reads_are_not_stale(cluster, asked, named_read.tile_name, answer, id, tile)
   }
 }
 
@@ -340,11 +333,11 @@ pub proof fn named_reads_are_not_made_up(cluster: Cluster, named_read: NamedRead
 
   // It's the answer to a plain read too, and those aren't made up.
   stands_for_a_read(cluster, named_read, found)
-  prove every reading in cluster.run.requests {
-    if is_answered(cluster, reading, named_read.tile_name, found) {
+  prove every asked in cluster.run.requests {
+    if is_answered(cluster, asked, named_read.tile_name, found) {
       is_version(cluster, named_read.tile_name, found, 0)
     }
   } by {
-    reads_are_not_made_up(cluster, reading, named_read.tile_name, found)
+    reads_are_not_made_up(cluster, asked, named_read.tile_name, found)
   }
 }

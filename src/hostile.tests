@@ -39,7 +39,7 @@ fn Scheduler.play_round(edit self) {
     if @has_named_reads { @stir_named_reads() }
     match @rng.below(40) {
       0 | 1 => @give(chief, :update(@any_name(), Frozen.of(@rng.bytes(5))))
-      2 => @give(chief, :reading(@any_name()))
+      2 => @give(chief, :plain_read(@any_name()))
       3 | 4 => for _ in 0..@rng.between(1, 20) { @give(chief, :tick) }
       5 => if @rng.chance(0.2) { @give(Server.all[@rng.below(5)], :crash) }
       6 if @loses_disks and @rng.chance(0.3) => @lose_disk()
@@ -101,11 +101,11 @@ test "in any order of messages, no rule is broken, nothing panics, and three ser
   cluster.run_for(4000)
   leader = cluster.leader() else panic("there's no leader")
   id = cluster.submit(leader, "pier", Frozen.of(copy "planks".bytes)) else panic("it leads")
-  marker = cluster.begin_read(leader, "hall") else panic("it leads")
+  marker = cluster.begin_plain_read(leader, "hall") else panic("it leads")
   cluster.run_for(300)
   events = cluster.take_records().map(record => record.event)
   expect events.has(:committed(id))
-  expect events.any(event => event is :answered(answered, _) and answered == marker)
+  expect events.any(event => event is :answered_plain_read(answered, _) and answered == marker)
 
   cluster.audit_logs()
   expect cluster.audit.violations == []

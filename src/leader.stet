@@ -4,8 +4,9 @@ import ./followers { Follower, heartbeat_ticks }
 import ./log { Entry, EntryId, Log, Term, Update }
 import ./messages { Accepted, Append, Form, Message, Outbox, Rejected }
 import ./pieces { Tile }
+import ./plain_read { PlainReads }
 import ./quorum { Holders }
-import ./reads { Read, Reads }
+import ./reads { Read }
 import ./servers { Server, ServerSet, server_count }
 
 const max_batch_entries = 16
@@ -17,7 +18,7 @@ pub type Leader {
   pub readonly id: Server,
   pub readonly term: Term,
   pub readonly followers: [Follower; server_count],  // The leader's own place isn't used.
-  pub readonly reads: Reads,
+  pub readonly plain_reads: PlainReads,
   form: Form = :fragments,
   requested: Set<EntryId> = Set(),  // the entries that it has asked for since the last heartbeat
   ticks: Size = 0,
@@ -25,7 +26,7 @@ pub type Leader {
 
 pub fn Leader.take_office(id: Server, term: Term, edit log: Log, edit out: Outbox) -> Leader {
   followers = [Follower.new(log.size()); server_count]
-  var leader = Leader { id, term, followers, reads: Reads.new() }
+  var leader = Leader { id, term, followers, plain_reads: PlainReads.new() }
 
   // Entries from earlier terms can only be committed along with one from this term.
   log.append(Entry { term })
@@ -47,10 +48,15 @@ pub fn Leader.submit(
 }
 
 // Returns the marker that the answer will name.
-pub fn Leader.begin_read(edit self, tile_name: Str, edit log: Log, edit out: Outbox) -> EntryId {
+pub fn Leader.begin_plain_read(
+  edit self,
+  tile_name: Str,
+  edit log: Log,
+  edit out: Outbox,
+) -> EntryId {
   marker = EntryId { position: log.size(), term: @term }
   log.append(Entry { term: @term })
-  @reads.begin(tile_name, marker, log)
+  @plain_reads.begin(tile_name, marker, log)
   @carry_on(log, edit out)
   marker
 }
@@ -66,7 +72,7 @@ pub fn Leader.add_marker(edit self, edit log: Log, edit out: Outbox) -> EntryId 
 pub fn Leader.tick(edit self, log: Log, edit out: Outbox) {
   @ticks += 1
   if @ticks % heartbeat_ticks == 0 { @requested.clear() }
-  if @ticks % read_sweep_ticks == 0 { @reads.sweep(log) }
+  if @ticks % read_sweep_ticks == 0 { @plain_reads.sweep(log) }
   for edit follower in @followers { follower.tick() }
   @carry_on(log, edit out)
 }
@@ -104,7 +110,7 @@ pub fn Leader.handle_accepted(
   claim every event in out.events {
     (old out.events).has(event)
       or event is :switched_to(_)
-      or (old @reads).is_answered_by(event, log)
+      or (old @plain_reads).is_answered_by(event, log)
       or (event is :committed(id) and id.position < log.committed and log.find(id) is not none)
   }
 
@@ -140,19 +146,26 @@ pub fn Leader.handle_fragment(
     (old out.events).has(event) or match event {
       :switched_to(_) => true
       :rebuilt(id, tile) => id == entry and (old log).gives(entry, fragment, tile)
-      :answered(marker, answer) => marker.position < log.committed
-        and (old @reads).awaits(Read { marker, answer: :known(answer) }, old log, entry, fragment)
+      :answered_plain_read(marker, answer) => marker.position < log.committed
+        and (old @plain_reads).awaits(
+          Read { marker, answer: :known(answer) },
+          old log,
+          entry,
+          fragment,
+        )
       else => false
     }
   }
 
-  claim every waiting in @reads.waiting { (old @reads).awaits(waiting, old log, entry, fragment) }
+  claim every waiting in @plain_reads.waiting {
+    (old @plain_reads).awaits(waiting, old log, entry, fragment)
+  }
 
   if not @requested.swap_remove(entry) { return }
 
   tile = log.rebuild(entry, fragment) else return
   out.events.push(:rebuilt(entry, tile))
-  @reads.note_rebuilt(entry.position, tile)
+  @plain_reads.note_rebuilt(entry.position, tile)
   @carry_on(log, edit out)
 }
 
@@ -264,7 +277,7 @@ spec fn Leader.knows_the_same_as(self, earlier: Leader) -> Bool {
 // Sends and answers whatever has become possible.
 fn Leader.carry_on(edit self, log: Log, edit out: Outbox) {
   claim @knows_the_same_as(old self)
-  claim every waiting in @reads.waiting { (old @reads.waiting).has(waiting) }
+  claim every waiting in @plain_reads.waiting { (old @plain_reads.waiting).has(waiting) }
   claim every sent in out.messages {
     (old out.messages).has(sent) or @may_send(log, sent.0, sent.1)
   }
@@ -272,7 +285,7 @@ fn Leader.carry_on(edit self, log: Log, edit out: Outbox) {
   claim every event in out.events {
     (old out.events).has(event)
       or event is :switched_to(_)
-      or (old @reads).is_answered_by(event, log)
+      or (old @plain_reads).is_answered_by(event, log)
   }
 
   @choose_form(log, edit out)
@@ -280,13 +293,15 @@ fn Leader.carry_on(edit self, log: Log, edit out: Outbox) {
     if server != @id { @send_append(server, log, edit out) }
   }
 
-  for position in @reads.positions_to_rebuild() { @request_rebuild(position, log, edit out) }
-  @reads.answer_ready(log, edit out)
+  for position in @plain_reads.positions_to_rebuild() { @request_rebuild(position, log, edit out) }
+  @plain_reads.answer_ready(log, edit out)
 }
 
 fn Leader.send_append(edit self, server: Server, log: Log, edit out: Outbox) {
   require server != @id
-  claim @knows_the_same_as(old self) and @reads == old @reads and out.events == old out.events
+  claim @knows_the_same_as(old self)
+    and @plain_reads == old @plain_reads
+    and out.events == old out.events
   claim every sent in out.messages {
     (old out.messages).has(sent) or @may_send(log, sent.0, sent.1)
   }
@@ -333,7 +348,9 @@ fn Leader.send_append(edit self, server: Server, log: Log, edit out: Outbox) {
 }
 
 fn Leader.request_rebuild(edit self, position: Size, log: Log, edit out: Outbox) {
-  claim @knows_the_same_as(old self) and @reads == old @reads and out.events == old out.events
+  claim @knows_the_same_as(old self)
+    and @plain_reads == old @plain_reads
+    and out.events == old out.events
   claim every sent in out.messages {
     (old out.messages).has(sent) or @may_send(log, sent.0, sent.1)
   }

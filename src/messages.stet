@@ -116,8 +116,8 @@ pub type Event =
   | switched_to(Form)
   | rebuilt(EntryId, Tile)
   | discarded(EntryId)
-  | answered(marker: EntryId, Tile?)  // a read, which gets none if there is no such tile
-  | answered_named_read(NamedRead, marker: EntryId, Tile?)  // the same, from a named server
+  | answered_plain_read(marker: EntryId, Tile?)  // Either kind gets none if there's no such tile.
+  | answered_named_read(NamedRead, marker: EntryId, Tile?)
   | repaired
   | committed(EntryId)  // If the entry is from the leader's own term, this acknowledges it.
 

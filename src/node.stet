@@ -29,8 +29,8 @@ pub type Input =
   | crash
   | message(sender: Server, Message)
   | update(tile_name: Text, Tile)
-  | reading(tile_name: Text)
-  | named_read(NamedRead)  // a read that any server takes
+  | plain_read(tile_name: Text)  // Only a leader takes one.
+  | named_read(NamedRead)
 
 pub type Role = follower | candidate(votes: ServerSet) | recovering(Recovery) | leader(Leader)
 
@@ -102,7 +102,8 @@ pub fn Node.newcomer(id: Server, serial: Serial, take rng: random.Rng) -> Node {
 
 pub fn Node.is_under_repair(self) -> Bool { @repair is not none }
 
-// Returns the id of the update or the read, if that's the input and this server is the leader.
+// Returns the id of the update or the plain read, if that's the input and this server is the
+// leader.
 pub fn Node.handle(edit self, input: Input, edit out: Outbox) -> EntryId? {
   claim if (old self).is_under_repair() {
     is_fair_repair_turn(old self, old out, input, self, out)
@@ -111,7 +112,7 @@ pub fn Node.handle(edit self, input: Input, edit out: Outbox) -> EntryId? {
   }
 
   claim result
-    == if input is :update(_, _) | :reading(_) {
+    == if input is :update(_, _) | :plain_read(_) {
       Turn { was: old self, input, now: self, out }.receipt()
     } else {
       none
@@ -137,7 +138,7 @@ pub fn Node.handle(edit self, input: Input, edit out: Outbox) -> EntryId? {
       else => @receive(sender, message, edit out)
     }
     :update(tile_name, tile) => return @submit(tile_name, tile, edit out)
-    :reading(tile_name) => return @begin_read(tile_name, edit out)
+    :plain_read(tile_name) => return @begin_plain_read(tile_name, edit out)
     :named_read(named_read) => @pending_named_read = PendingNamedRead.new(named_read)
   }
 
@@ -162,7 +163,7 @@ fn Node.carry_on_repair(edit self, input: Input, edit out: Outbox) {
     :message(sender, message) => if message.body is :repair(body) {
       repair.receive(sender, message.term, body, edit @log, edit out)
     }
-    :election | :update(_, _) | :reading(_) => {}
+    :election | :update(_, _) | :plain_read(_) => {}
   }
 
   @term = repair.term_to_join(@log) else return
@@ -203,11 +204,11 @@ fn Node.submit(edit self, tile_name: Str, tile: Tile, edit out: Outbox) -> Entry
 }
 
 // Starts to read a tile, or returns none if this server isn't the leader.
-fn Node.begin_read(edit self, tile_name: Str, edit out: Outbox) -> EntryId? {
-  claim is_fair_turn(old self, old out, :reading(tile_name), self, out)
+fn Node.begin_plain_read(edit self, tile_name: Str, edit out: Outbox) -> EntryId? {
+  claim is_fair_turn(old self, old out, :plain_read(tile_name), self, out)
 
   if edit @role is :leader(leader) {
-    leader.begin_read(tile_name, edit @log, edit out)
+    leader.begin_plain_read(tile_name, edit @log, edit out)
   } else {
     none
   }

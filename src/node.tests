@@ -159,7 +159,7 @@ test "a newcomer doesn't vote, stand, take entries or say that it lacks one, eve
   for input in [
     Input.crash,
     :election,
-    :reading("hall"),
+    :plain_read("hall"),
     :named_read(NamedRead { number: 0, tile_name: "hall" }),
   ] {
     expect node.handle(input, edit out) is none

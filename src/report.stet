@@ -104,8 +104,8 @@ fn recovery_section(edit simulation: Simulation) -> Text {
   // Without a majority, each read would only wait for no answer.
   can_answer = simulation.cluster.majority() is not none
   for name in simulation.versions.keys() {
-    reading = if can_answer { simulation.get(name) } else { :no_answer }
-    rows.push(match reading {
+    outcome = if can_answer { simulation.plain_read(name) } else { :no_answer }
+    rows.push(match outcome {
       :found(tile) => {
         recovered_bytes += tile.size
         recovered_tiles += 1

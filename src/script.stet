@@ -51,7 +51,7 @@ fn parse_step(line: Str) -> Step {
 
 fn parse_get(text: Str) -> Step {
   (name, rest) = first_word(text)
-  ("from", server) = first_word(rest) else return :get(parse_name(text))
+  ("from", server) = first_word(rest) else return :plain_read(parse_name(text))
   :named_read(parse_name(name), parse_server(server) else fail Problem.bad_server)
 }
 

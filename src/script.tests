@@ -4,9 +4,9 @@ test parse_step {
   "put hall 0"            => :put("hall", :generated(0))
   `send hall "a # "b" c"` => :send("hall", :text(`a # "b" c`))
   `put hall ""`           => :put("hall", :text(""))
-  "  get\thall "          => :get("hall")
+  "  get\thall "          => :plain_read("hall")
   "get hall  from\tc "    => :named_read("hall", :c)
-  "get from"              => :get("from")
+  "get from"              => :plain_read("from")
   "get from from D"       => :named_read("from", :d)
   "crash leader  b"       => :crash([:leader, :server(:b)])
   "restart all"           => :restart([:all])

@@ -21,13 +21,13 @@ pub type Fate =
 pub data Submission { tile_name: Text, version: Int, tile: Tile, is_acknowledged: Bool = false }
 pub fn Submission.label(self) -> Text { "{@tile_name}#{@version}" }
 
-pub type Reading = found(Tile) | no_such_tile | no_answer
+pub type ReadResult = found(Tile) | no_such_tile | no_answer
 
-fn reading_of(answer: Tile?) -> Reading {
+fn result_of(answer: Tile?) -> ReadResult {
   if answer is some(tile) { :found(tile) } else { :no_such_tile }
 }
 
-fn Reading.outcome(self) -> Text {
+fn ReadResult.words(self) -> Text {
   match self {
     :found(tile) => "gives {byte_count(tile.size)}: {preview(tile.value)}"
     :no_such_tile => "finds no such tile"
@@ -58,9 +58,9 @@ pub fn Simulation.perform(edit self, step: Step) {
       @await_acknowledgment(id)
     }
     :send(tile_name, content) => _ = @send(tile_name, content)
-    :get(tile_name) => @tell("reading {tile_name} {@get(tile_name).outcome()}")
+    :plain_read(tile_name) => @tell("reading {tile_name} {@plain_read(tile_name).words()}")
     :named_read(tile_name, server) => {
-      line = "{tile_name} from {server.letter} {@named_read(tile_name, server).outcome()}"
+      line = "{tile_name} from {server.letter} {@named_read(tile_name, server).words()}"
       @tell("reading {line}")
       @named_reads.push(line)
     }
@@ -77,14 +77,14 @@ pub fn Simulation.perform(edit self, step: Step) {
 }
 
 // Reads a tile through the leader, and asks again whenever there's a new one.
-pub fn Simulation.get(edit self, tile_name: Str) -> Reading {
+pub fn Simulation.plain_read(edit self, tile_name: Str) -> ReadResult {
   deadline_ms = @now_ms() + patience_ms
   while @await_leader(deadline_ms) is some(leader) {
-    marker = @cluster.begin_read(leader, tile_name) else panic("a leader takes reads")
+    marker = @cluster.begin_plain_read(leader, tile_name) else panic("a leader takes reads")
     while @cluster.leader_term() == marker.term and @now_ms() < deadline_ms {
       for record in @run_one_ms() {
-        if record.event is :answered(answered, answer) and answered == marker {
-          return reading_of(answer)
+        if record.event is :answered_plain_read(answered, answer) and answered == marker {
+          return result_of(answer)
         }
       }
     }
@@ -94,12 +94,12 @@ pub fn Simulation.get(edit self, tile_name: Str) -> Reading {
 }
 
 // Asks one server for a tile, once.
-fn Simulation.named_read(edit self, tile_name: Str, server: Server) -> Reading {
+fn Simulation.named_read(edit self, tile_name: Str, server: Server) -> ReadResult {
   named_read = @cluster.begin_named_read(server, tile_name)
   for _ in 0..patience_ms {
     for record in @run_one_ms() {
       if record.event is :answered_named_read(answered, _, answer) and answered == named_read {
-        return reading_of(answer)
+        return result_of(answer)
       }
     }
   }
@@ -269,7 +269,7 @@ fn Simulation.observe(edit self, record: Record) {
     }
     :repaired => @repairs += 1
     :elected | :switched_to(_) | :rebuilt(_, _) | :discarded(_) => {}
-    :answered(_, _) | :answered_named_read(_, _, _) => {}
+    :answered_plain_read(_, _) | :answered_named_read(_, _, _) => {}
   }
 }
 
@@ -286,7 +286,7 @@ fn Simulation.describe(self, record: Record) -> Text? {
     :rebuilt(id, _) => "rebuilds {try @label(id)} from two fragments"
     :discarded(id) => "discards {try @label(id)}, which replies prove was never committed"
     :repaired => "is repaired"
-    :answered(_, _) | :answered_named_read(_, _, _) => none
+    :answered_plain_read(_, _) | :answered_named_read(_, _, _) => none
   }
 }
 

@@ -18,7 +18,7 @@ fn played(seed: Int, steps: [Step]) -> Simulation {
 
 fn Simulation.fates(self) -> List<Fate> { @submissions.map((id, _) => @fate(id)) }
 
-fn found(text: Str) -> Reading { :found(Frozen.of(copy text.bytes)) }
+fn found(text: Str) -> ReadResult { :found(Frozen.of(copy text.bytes)) }
 
 fn named(servers: [Server]) -> List<Target> { servers.map(server => Target.server(server)) }
 
@@ -40,12 +40,12 @@ test "an update's fate depends on how many servers it reached before its leader 
   ])
 
   expect simulation.fates() == [:acknowledged, fate]
-  expect simulation.get("hall") == found(text)
+  expect simulation.plain_read("hall") == found(text)
 }
 
 test "with three servers down, updates are refused and reads get no answer" (seed: Int) {
   var simulation = played(seed, [:crash(named([:a, :c, :e])), :put("hall", :text("roof"))])
-  expect simulation.refused == 1 and simulation.get("hall") == :no_answer
+  expect simulation.refused == 1 and simulation.plain_read("hall") == :no_answer
 }
 
 pub type Pause = Int where 0 <= it <= 700
@@ -56,7 +56,7 @@ pub type Name = hall | dock
 // The steps, with few enough names that they overlap and tiles small enough to try many of them.
 pub type Action =
   | send(Name, TileSize)
-  | get(Name)
+  | plain_read(Name)
   | named_read(Name, Server)
   | crash(Target)
   | restart(Target)
@@ -71,7 +71,7 @@ pub type Actions = List<Action> where it.size <= 40
 
 pub table step_for(action: Action) -> Step {
   :send(name, size)         => :send(name.name, :generated(size))
-  :get(name)                => :get(name.name)
+  :plain_read(name)         => :plain_read(name.name)
   :named_read(name, server) => :named_read(name.name, server)
   :crash(target)            => :crash([target])
   :restart(target)          => :restart([target])
@@ -97,16 +97,16 @@ test "whatever happened before, no rule is broken and any three servers carry on
   failed = (newcomers + [lost, also_lost])[..2]
   simulation.play_audited([:crash(named(failed)), :wait(3000), :put("pier", :text("planks"))])
   expect simulation.fates().last() == :acknowledged
-  expect simulation.get("pier") == found("planks")
+  expect simulation.plain_read("pier") == found("planks")
 
   for name in Name.all {
     was_acknowledged = simulation.submissions.any(
       (_, update) => update.tile_name == name.name and update.is_acknowledged
     )
-    reading = simulation.get(name.name)
-    expect reading is :found(_) or (reading is :no_such_tile and not was_acknowledged)
+    outcome = simulation.plain_read(name.name)
+    expect outcome is :found(_) or (outcome is :no_such_tile and not was_acknowledged)
     for server in Server.all.filter(server => not failed.has(server)) {
-      expect simulation.named_read(name.name, server) == reading
+      expect simulation.named_read(name.name, server) == outcome
     }
   }
 
@@ -119,11 +119,11 @@ test "however a read ends, no server is still working on it half a minute later"
   server: Server,
 ) {
   set_time_limit(120s)
-  ending: List<Step> = [:named_read("hall", server), :get("hall"), :wait(30_000)]
+  ending: List<Step> = [:named_read("hall", server), :plain_read("hall"), :wait(30_000)]
   simulation = played(seed, actions.map(step_for) + ending)
   for node in simulation.cluster.nodes {
     expect node.pending_named_read is none
-    if node.role is :leader(leader) { expect leader.reads.waiting == [] }
+    if node.role is :leader(leader) { expect leader.plain_reads.waiting == [] }
   }
 }
 
@@ -290,9 +290,9 @@ test "nor is a leader's, though both come at once" (seed: Int) {
     :crash(named([:c, :d, :e])),
   ])
 
-  expect simulation.get("hall") == :no_answer
+  expect simulation.plain_read("hall") == :no_answer
   simulation.perform(:restart([:all]))
-  expect simulation.get("dock") == found("pier")
+  expect simulation.plain_read("dock") == found("pier")
 }
 
 // Each server's pieces, without the markers between them.
@@ -310,7 +310,7 @@ test "once the tiles have shrunk, no named read changes a piece, whatever fails 
     played(seed, [:put("hall", :text("roof")), :put("dock", :text("pier")), :wait(500)])
   before = simulation.pieces()
   for action in actions + [:named_read(:hall, server)] {
-    if action is :send(_, _) | :get(_) | :replace(_) { continue }
+    if action is :send(_, _) | :plain_read(_) | :replace(_) { continue }
 
     simulation.play_audited([step_for(action)])
     expect simulation.pieces() == before
@@ -353,7 +353,7 @@ test "reads that are answered after the client gave up don't use up memory" {
   set_time_limit(120s)
   round: List<Step> = each(
     [:split(named([:c])), :named_read("hall", :c), :heal, :wait(3000)],
-    [:crash(named([:c, :d, :e])), :get("hall"), :restart([:all]), :wait(3000)],
+    [:crash(named([:c, :d, :e])), :plain_read("hall"), :restart([:all]), :wait(3000)],
   )
 
   repeat_in_little_memory(1, round, rounds: 50)
@@ -369,9 +369,14 @@ test "whatever becomes of a read, repeating it doesn't use up memory" (
   pause: Pause,
 ) {
   set_time_limit(120s)
-  reading: Step = if server is some(asked) { :named_read("hall", asked) } else { :get("hall") }
+  asking: Step = if server is some(asked) {
+    :named_read("hall", asked)
+  } else {
+    :plain_read("hall")
+  }
+
   round = failures.filter(action => action is not :send(_, _)).map(step_for)
-    + [:noise(noise), reading, :wait(pause), :heal, :noise(0), :restart([:all]), :wait(1000)]
+    + [:noise(noise), asking, :wait(pause), :heal, :noise(0), :restart([:all]), :wait(1000)]
 
   repeat_in_little_memory(seed, round, rounds: 30)
 }

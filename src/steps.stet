@@ -3,10 +3,10 @@ import ./network { Percent }
 import ./servers { Server }
 
 pub type Step =
-  | put(tile_name: Text, Content)   // waits for the acknowledgment
-  | send(tile_name: Text, Content)  // doesn't wait for it
-  | get(tile_name: Text)
-  | named_read(tile_name: Text, Server)
+  | put(tile_name: Text, Content)        // waits for the acknowledgment
+  | send(tile_name: Text, Content)       // doesn't wait for it
+  | plain_read(tile_name: Text)          // `get hall`
+  | named_read(tile_name: Text, Server)  // `get hall from C`
   | crash(List<Target>)
   | restart(List<Target>)
   | replace(List<Target>)

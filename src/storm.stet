@@ -29,7 +29,7 @@ pub fn Storm.steps(self, seed: Int) -> List<Step> {
     }
 
     steps.append([:wait(rng.below(1000)), :heal, :restart([:all])])
-    if rng.chance(0.3) { steps.push(:get(any_name(edit rng))) }
+    if rng.chance(0.3) { steps.push(:plain_read(any_name(edit rng))) }
   }
 
   // The tiles then have to be recovered without two of the servers.

@@ -21,8 +21,8 @@ test "after a storm and the loss of two servers, every tile is its last committe
   )
   for name in tile_names {
     expected = simulation.last_committed(name)?.tile
-    reading = simulation.get(name)
-    expect reading == if expected is some(tile) { :found(tile) } else { :no_such_tile }
+    outcome = simulation.plain_read(name)
+    expect outcome == if expected is some(tile) { :found(tile) } else { :no_such_tile }
   }
 
   expect simulation.cluster.audit.violations == []

@@ -24,12 +24,12 @@ proof fn is_called_so(cluster: Cluster, server: Server, id: EntryId) {
   claim is_called_committed(cluster, id)
 }
 
-proof fn answer_is_true(cluster: Cluster, reading: Request, tile_name: Text, answer: Tile?) {
-  require is_answered(cluster, reading, tile_name, answer)
+proof fn answer_is_true(cluster: Cluster, asked: Request, tile_name: Text, answer: Tile?) {
+  require is_answered(cluster, asked, tile_name, answer)
 
   spec history = cluster.run.history
-  spec marker = reading.id
-  claim is_recorded(cluster, marker) and truth.origin_of(history, marker) == :reading(tile_name)
+  spec marker = asked.id
+  claim is_recorded(cluster, marker) and truth.origin_of(history, marker) == :read_of(tile_name)
   claim truth.is_true_read(history, Read { marker, answer: :known(answer) })
 
   prove every record in cluster.run.announced {
@@ -48,9 +48,9 @@ proof fn answer_is_true(cluster: Cluster, reading: Request, tile_name: Text, ans
 // A named server's answer is also the answer to a read that a leader took after the client asked.
 proof fn stands_for_a_read(cluster: Cluster, named_read: NamedRead, answer: Tile?) {
   require is_named_read_answered(cluster, named_read, answer)
-  claim any reading in cluster.run.requests {
-    cluster.named_reads.is_request_for(reading, named_read)
-      and is_answered(cluster, reading, named_read.tile_name, answer)
+  claim any asked in cluster.run.requests {
+    cluster.named_reads.is_request_for(asked, named_read)
+      and is_answered(cluster, asked, named_read.tile_name, answer)
   }
 }
 
@@ -94,7 +94,7 @@ proof fn finds_version(
 ) {
   spec history = cluster.run.history
 
-  require is_recorded(cluster, marker), truth.origin_of(history, marker) == :reading(tile_name)
+  require is_recorded(cluster, marker), truth.origin_of(history, marker) == :read_of(tile_name)
   require truth.is_true_read(history, Read { marker, answer: :known(found) })
   require earliest == 0
     or (earliest < marker.position

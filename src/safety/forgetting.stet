@@ -154,7 +154,7 @@ pub proof fn event_stays_true(
   claim truth.is_true_event(later, server, term, event)
 
   keeps_commits(history, later, last)
-  if event is :answered(marker, tile) | :answered_named_read(_, marker, tile)
+  if event is :answered_plain_read(marker, tile) | :answered_named_read(_, marker, tile)
       and truth.is_true_read(history, Read { marker, answer: :known(tile) }) {
     read_stays_true(history, later, last, Read { marker, answer: :known(tile) })
   }
@@ -167,7 +167,7 @@ pub proof fn node_stays_true(history: History, later: History, last: Term, node:
   keeps_elections(history, later, last)
   keeps_what_is_possible(history, later, last)
   if node.role is :leader(leader) {
-    prove every waiting in leader.reads.waiting { truth.is_true_read(later, waiting) } by {
+    prove every waiting in leader.plain_reads.waiting { truth.is_true_read(later, waiting) } by {
       read_stays_true(history, later, last, waiting)
     }
   }

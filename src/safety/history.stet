@@ -19,7 +19,7 @@ pub data Promise { held: Size = 0, anchored: Size = 0 }
 pub data Reign { leader: Server, start: Size, entries: List<Entry> } where start < entries.size
 
 // Why a leader added an entry.
-pub type Origin = taking_office | update(tile_name: Text, Tile) | reading(tile_name: Text)
+pub type Origin = taking_office | update(tile_name: Text, Tile) | read_of(tile_name: Text)
 
 // The only ways in which a server changes the history.
 pub type Move =

@@ -19,7 +19,7 @@ pub spec fn NamedReads.has(self, named_read: NamedRead) -> Bool { named_read.num
 // Whether a leader took this request for the named read's tile, no sooner than the client asked.
 pub spec fn NamedReads.is_request_for(self, request: Request, named_read: NamedRead) -> Bool {
   @has(named_read)
-    and request.origin == :reading(named_read.tile_name)
+    and request.origin == :read_of(named_read.tile_name)
     and request.announced_before >= @starts[named_read.number]
 }
 

@@ -111,7 +111,7 @@ pub spec fn Turn.keeps_role_rule(self) -> Bool {
       }
     :leader(leader) => (@wins() or @earlier_role() is :recovering(_) | :leader(_))
       and (every server: Server { @records_truly(leader, server) })
-      and every waiting in leader.reads.waiting { @may_await(waiting) }
+      and every waiting in leader.plain_reads.waiting { @may_await(waiting) }
   }
 }
 
@@ -141,13 +141,13 @@ pub spec fn Turn.records_truly(self, leader: Leader, server: Server) -> Bool {
 pub spec fn Turn.may_await(self, waiting: Read) -> Bool {
   :leader(earlier) = @earlier_role() else return false
 
-  earlier.reads.waiting.has(waiting)
-    or (@input is :reading(tile_name)
+  earlier.plain_reads.waiting.has(waiting)
+    or (@input is :plain_read(tile_name)
       and @adds_entry()
       and waiting.marker == EntryId { position: @was.log.size(), term: @now.term }
       and waiting.answer.is_last_version(tile_name, @now.log))
     or (@heard() is some(:has_fragment(entry, fragment))
-      and earlier.reads.awaits(waiting, @was.log, entry, fragment.value))
+      and earlier.plain_reads.awaits(waiting, @was.log, entry, fragment.value))
 }
 
 // Whether it adds an entry of its own, which is then the last thing that it does to its log.
@@ -159,7 +159,7 @@ pub spec fn Turn.adds_entry(self) -> Bool {
 
 pub spec fn Turn.origin(self) -> Origin {
   if @named_read_to_mark() is some(named_read) {
-    :reading(named_read.tile_name)
+    :read_of(named_read.tile_name)
   } else {
     origin_for(@input)
   }
@@ -168,12 +168,12 @@ pub spec fn Turn.origin(self) -> Origin {
 pub spec fn origin_for(input: Input) -> Origin {
   match input {
     :update(tile_name, tile) => :update(tile_name, tile)
-    :reading(tile_name) => :reading(tile_name)
+    :plain_read(tile_name) => :read_of(tile_name)
     :tick | :election | :crash | :message(_, _) | :named_read(_) => :taking_office
   }
 }
 
-// The id that it gives to an update, a read or a named read, if it takes one.
+// The id that it gives to an update or to either kind of read, if it takes one.
 pub spec fn Turn.receipt(self) -> EntryId? {
   adds_marker = @named_read_to_mark() is not none and @now.log.size() > @was.log.size()
   if @was.is_leader() and (origin_for(@input) is not :taking_office or adds_marker) {
@@ -315,7 +315,7 @@ pub spec fn Turn.may_announce(self, event: Event) -> Bool {
     :repaired => false
     :rebuilt(id, tile) => @may_rebuild(id, tile)
     :discarded(id) => @discards() and id.position >= @written().size
-    :answered(marker, tile) => @now.is_leader()
+    :answered_plain_read(marker, tile) => @now.is_leader()
       and marker.position < @now.log.committed
       and @may_await(Read { marker, answer: :known(tile) })
     :answered_named_read(named_read, marker, tile) =>

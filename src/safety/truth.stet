@@ -84,7 +84,7 @@ pub spec fn is_true_append(history: History, term: Term, receiver: Server, appen
 
 // A server would also say that it lacks a marker, since that has no fragments.
 pub spec fn is_true_lack(history: History, server: Server, term: Term, entry: EntryId) -> Bool {
-  origin_of(history, entry) is some(:taking_office | :reading(_))
+  origin_of(history, entry) is some(:taking_office | :read_of(_))
     or soundness.lacks(history, server, term, entry)
 }
 
@@ -97,13 +97,13 @@ pub spec fn is_true_event(history: History, server: Server, term: Term, event: E
     :discarded(id) => history.is_elected(server, term) and every earlier: Term {
       if earlier < term { not is_possible(history, earlier, id.position) }
     }
-    :answered(marker, tile) => has_committed(history, server, term, marker)
+    :answered_plain_read(marker, tile) => has_committed(history, server, term, marker)
       and is_true_read(history, Read { marker, answer: :known(tile) })
 
     // That the marker was made for this named read is proved in named_reads.stet.
     :answered_named_read(named_read, marker, tile) => has_committed(history, server, term, marker)
       and origin_of(history, marker) is some(origin)
-      and if origin == :reading(named_read.tile_name) {
+      and if origin == :read_of(named_read.tile_name) {
         is_true_read(history, Read { marker, answer: :known(tile) })
       }
     :committed(id) => is_committed_by(history, term, id.position, id.term)
@@ -148,7 +148,7 @@ pub spec fn is_true_read(history: History, waiting: Read) -> Bool {
   opaque
   marker = waiting.marker
   history.term_at(marker.term, marker.position) == marker.term
-    and origin_of(history, marker) is some(:reading(tile_name))
+    and origin_of(history, marker) is some(:read_of(tile_name))
     and match waiting.answer {
       :known(none) => is_last_before(history, marker, tile_name, none)
       :known(some(tile)) => any position in 0..marker.position {
@@ -202,7 +202,7 @@ pub spec fn is_true_role(history: History, node: Node) -> Bool {
     :leader(leader) => elections.is_in_office(history, id)
       and history.promise(id, term).anchored == node.log.size()
       and (every server: Server { is_true_of_follower(history, leader, server) })
-      and every waiting in leader.reads.waiting {
+      and every waiting in leader.plain_reads.waiting {
         waiting.marker.term == term and is_true_read(history, waiting)
       }
   }
@@ -322,11 +322,11 @@ pub proof fn event_stays_true(
     is_true_event(history, server, term, event)
   claim is_true_event(later, server, term, event)
 
-  if event is :committed(id) | :answered(id, _) | :answered_named_read(_, id, _) {
+  if event is :committed(id) | :answered_plain_read(id, _) | :answered_named_read(_, id, _) {
     commits.stays_committed(history, later, actor, term, term, id.position, id.term)
   }
 
-  if event is :answered(marker, tile) | :answered_named_read(_, marker, tile)
+  if event is :answered_plain_read(marker, tile) | :answered_named_read(_, marker, tile)
       and is_true_read(history, Read { marker, answer: :known(tile) }) {
     read_stays_true(history, later, actor, Read { marker, answer: :known(tile) })
   }
@@ -364,7 +364,7 @@ pub proof fn node_stays_true(history: History, later: History, actor: Server, no
   }
 
   if node.role is :leader(leader) {
-    prove every waiting in leader.reads.waiting { is_true_read(later, waiting) } by {
+    prove every waiting in leader.plain_reads.waiting { is_true_read(later, waiting) } by {
       read_stays_true(history, later, actor, waiting)
     }
   }

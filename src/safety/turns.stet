@@ -248,7 +248,7 @@ proof fn knows_truly(history: History, turn: Turn, later: History) {
   if turn.now.role is :leader(leader) {
     prove later.promise(id, term).anchored <= later.promise(id, term).held <= later.size(term)
 
-    prove every waiting in leader.reads.waiting {
+    prove every waiting in leader.plain_reads.waiting {
       waiting.marker.term == term and truth.is_true_read(later, waiting)
     } by {
       awaits_truly(history, turn, later, waiting)
@@ -262,9 +262,9 @@ proof fn awaits_truly(history: History, turn: Turn, later: History, waiting: Rea
 
   spec id = turn.was.id
   if turn.was.role is :leader(earlier) {
-    if earlier.reads.waiting.has(waiting) {
+    if earlier.plain_reads.waiting.has(waiting) {
       truth.read_stays_true(history, later, id, waiting)
-    } else if turn.input is :reading(tile_name) {
+    } else if turn.input is :plain_read(tile_name) {
       finds_truly(later, turn.now, tile_name, waiting)
     } else if turn.heard() is some(:has_fragment(entry, _))
         and waiting.answer is :known(some(tile)) {
@@ -288,7 +288,7 @@ proof fn finds_truly(history: History, node: Node, tile_name: Str, waiting: Read
     elections.is_in_office(history, node.id)
   require marker.term == node.term, marker.position == node.log.size() - 1
   require node.log.entries[marker.position].term == node.term
-  require origin_of(history, marker) is some(:reading(name)) and name == tile_name
+  require origin_of(history, marker) is some(:read_of(name)) and name == tile_name
   require waiting.answer.is_last_version(tile_name, node.log)
 
   claim truth.is_true_read(history, waiting)
@@ -365,7 +365,7 @@ proof fn announces_truly(history: History, turn: Turn, later: History, event: Ev
     truth.event_stays_true(history, later, id, id, term, event)
   }
 
-  if event is :answered(marker, tile) {
+  if event is :answered_plain_read(marker, tile) {
     awaits_truly(history, turn, later, Read { marker, answer: :known(tile) })
   }
 
@@ -387,7 +387,7 @@ proof fn answers_named_read_truly(
   require is_ready(history, turn), is_outcome(history, turn, later)
   require turn.may_answer_named_read(named_read, marker, answer)
   claim origin_of(later, marker) is not none
-  claim if origin_of(later, marker) == :reading(named_read.tile_name) {
+  claim if origin_of(later, marker) == :read_of(named_read.tile_name) {
     truth.is_true_read(later, Read { marker, answer: :known(answer) })
   }
 
