@@ -41,10 +41,7 @@ pub fn Leader.submit(
   edit log: Log,
   edit out: Outbox,
 ) -> EntryId {
-  id = EntryId { position: log.size(), term: @term }
-  log.append(Entry { term: @term, update: Update { tile_name, piece: :full_copy(tile) } })
-  @carry_on(log, edit out)
-  id
+  @add_entry(Update { tile_name, piece: :full_copy(tile) }, edit log, edit out)
 }
 
 // Returns the marker that the answer will name.
@@ -54,20 +51,23 @@ pub fn Leader.begin_plain_read(
   edit log: Log,
   edit out: Outbox,
 ) -> EntryId {
-  marker = EntryId { position: log.size(), term: @term }
-  log.append(Entry { term: @term })
-  @plain_reads.begin(tile_name, marker, log)
-  @carry_on(log, edit out)
-  marker
+  @plain_reads.begin(tile_name, @next_id(log), log)
+  @add_marker(edit log, edit out)
 }
 
-// Adds a marker for a read that a named server will answer.
+// Either kind of read waits for a marker of its own to be committed.
 pub fn Leader.add_marker(edit self, edit log: Log, edit out: Outbox) -> EntryId {
-  marker = EntryId { position: log.size(), term: @term }
-  log.append(Entry { term: @term })
-  @carry_on(log, edit out)
-  marker
+  @add_entry(none, edit log, edit out)
 }
+
+fn Leader.add_entry(edit self, take update: Update?, edit log: Log, edit out: Outbox) -> EntryId {
+  id = @next_id(log)
+  log.append(Entry { term: @term, update })
+  @carry_on(log, edit out)
+  id
+}
+
+fn Leader.next_id(self, log: Log) -> EntryId { EntryId { position: log.size(), term: @term } }
 
 pub fn Leader.tick(edit self, log: Log, edit out: Outbox) {
   @ticks += 1
