@@ -154,17 +154,22 @@ pub fn Log.find(self, id: EntryId) -> read Entry? {
   if entry.term == id.term { entry } else { none }
 }
 
-// Returns the position of a tile's last update, whether or not that's committed.
-pub fn Log.find_last_update(self, tile_name: Str) -> Size? {
-  claim is_last_update(result, tile_name, @entries, @size())
+// Returns the position of a tile's last update among the first `end` entries, committed or not.
+pub fn Log.find_last_update(self, tile_name: Str, end: Size) -> Size? {
+  require end <= @size()
+  claim is_last_update(result, tile_name, @entries, end)
 
-  for position in reverse @committed..@size() {
+  // The index stands for all the committed entries, unless the update that it has is too late.
+  indexed = @last_committed.get(tile_name)
+  is_too_late = indexed is some(latest) and latest >= end
+  start = if is_too_late { 0 } else { @committed }
+  for position in reverse start..end {
     if @entries[position].update is some(update) and update.tile_name == tile_name {
       return position
     }
   }
 
-  @last_committed.get(tile_name)
+  if is_too_late { none } else { indexed }
 }
 
 pub spec fn Log.has_no_uncommitted_fragment(self) -> Bool {
@@ -173,23 +178,6 @@ pub spec fn Log.has_no_uncommitted_fragment(self) -> Bool {
 
 pub fn Log.has_committed(self, id: EntryId) -> Bool {
   id.position < @committed and @find(id) is not none
-}
-
-// Returns the position of a tile's last update among the first `end` entries, which are committed.
-pub fn Log.find_committed_update(self, tile_name: Str, end: Size) -> Size? {
-  require end <= @committed
-  claim is_last_update(result, tile_name, @entries, end)
-
-  latest = try @last_committed.get(tile_name)
-  if latest < end { return latest }
-
-  for position in reverse 0..end {
-    if @entries[position].update is some(update) and update.tile_name == tile_name {
-      return position
-    }
-  }
-
-  none
 }
 
 // Returns where the run of full copies and markers that begins at `start` ends, up to `limit`.

@@ -65,18 +65,18 @@ test "a settled entry becomes a fragment, and stays one" {
 test "a tile's last update is found on either side of the committed ones' end" {
   var log = Log { entries: [fragment(1), fragment(1), Entry { term: 2 }, fragment(2)] }
   log.commit(each(0..=3))
-  expect log.find_last_update("hall") == 3 and log.find_last_update("dock") is none
+  expect log.find_last_update("hall", 4) == 3 and log.find_last_update("dock", 4) is none
   log.discard_from(3)
-  expect log.find_last_update("hall") == 1
+  expect log.find_last_update("hall", 3) == 1
 }
 
 test "a tile's last update is found before any committed position" {
   marker = Entry { term: 1 }
   var log = Log { entries: [marker, fragment(1), marker, full_copy(1), marker, fragment(1)] }
   log.commit(5)
-  expect [0, 1, 2, 3, 4, 5].map(end => log.find_committed_update("hall", end))
+  expect [0, 1, 2, 3, 4, 5].map(end => log.find_last_update("hall", end))
     == [none, none, 1, 1, 3, 3]
-  expect log.find_committed_update("dock", 5) is none
+  expect log.find_last_update("dock", 5) is none
 }
 
 test "an entry isn't committed if another term's is, at its position" {

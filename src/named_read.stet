@@ -100,10 +100,7 @@ fn PendingNamedRead.look_up(self, log: Log) -> (EntryId, Answer)? {
 
   marker = try @marker
   if not log.has_committed(marker) { return none }
-  (
-    marker,
-    reads.answer_from(log.find_committed_update(@named_read.tile_name, marker.position), log),
-  )
+  (marker, reads.look_up(@named_read.tile_name, marker, log))
 }
 
 // Answers if the log is enough, or else asks for a fragment. Returns whether it has answered.

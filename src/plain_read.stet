@@ -9,13 +9,15 @@ pub type PlainReads { pub readonly waiting: List<Read> = [], log_size_at_sweep: 
 
 pub fn PlainReads.new() -> PlainReads { PlainReads {} }
 
+// `marker` is the entry that's about to be added to the log.
 pub fn PlainReads.begin(edit self, tile_name: Str, marker: EntryId, log: Log) {
+  require marker.position == log.size()
   claim every waiting in @waiting {
     (old @waiting).has(waiting)
       or (waiting.marker == marker and waiting.answer.is_last_version(tile_name, log))
   }
 
-  @waiting.push(Read { marker, answer: reads.look_up(tile_name, log) })
+  @waiting.push(Read { marker, answer: reads.look_up(tile_name, marker, log) })
 }
 
 // Drops the reads that were already waiting at the last sweep.

@@ -26,15 +26,12 @@ pub spec fn Answer.is_last_before(self, tile_name: Str, log: Log, end: Size) -> 
   }
 }
 
-pub fn look_up(tile_name: Str, log: Log) -> Answer {
-  claim result.is_last_version(tile_name, log)
+// Returns what a log can say by itself of the tile's last version before a marker.
+pub fn look_up(tile_name: Str, marker: EntryId, log: Log) -> Answer {
+  require marker.position <= log.size()
+  claim result.is_last_before(tile_name, log, marker.position)
 
-  answer_from(log.find_last_update(tile_name), log)
-}
-
-// Returns what a log can say by itself of the update that was found in it, if one was.
-pub fn answer_from(found: Size?, log: Log) -> Answer {
-  position = found else return :known(none)
+  position = log.find_last_update(tile_name, marker.position) else return :known(none)
   update = log.entries[position].update else panic("the entry that was found is an update")
   match update.piece {
     :full_copy(tile) => :known(tile)
