@@ -230,6 +230,21 @@ pub fn Log.discard_from(edit self, position: Size) {
   @whole_end = min(@whole_end, position)
 }
 
+// Puts an entry in another's place, and accounts for that. It takes a log's fields and not the log,
+// since `settle` calls it while the log's claims don't hold.
+fn rewrite(
+  edit entries: List<Entry>,
+  edit usage: Usage,
+  edit rewrites: List<Size>,
+  position: Size,
+  take entry: Entry,
+) {
+  usage.count(entries[position], -1)
+  usage.count(entry, 1)
+  entries[position] = entry
+  rewrites.push(position)
+}
+
 // Stores an entry that a leader sent, in place of any that conflict with it.
 pub fn Log.store(edit self, position: Size, take entry: Entry) {
   require position <= @size()
@@ -252,10 +267,7 @@ pub fn Log.store(edit self, position: Size, take entry: Entry) {
     @append(entry)
   } else if entry.completes(@entries[position]) and position >= @settled {
     // A fragment never replaces a full copy, which the leader may have counted on to commit.
-    @usage.count(@entries[position], -1)
-    @usage.count(entry, 1)
-    @entries[position] = entry
-    @rewrites.push(position)
+    rewrite(edit @entries, edit @usage, edit @rewrites, position, entry)
     @advance_whole_end()
   }
 }
@@ -338,10 +350,8 @@ pub fn Log.settle(edit self, size: Size, owner: Server) {
 
   for position in @settled..size {
     if @entries[position].is_full_copy() {
-      @usage.count(@entries[position], -1)
-      @entries[position] = @entries[position].cut_for(owner)
-      @usage.count(@entries[position], 1)
-      @rewrites.push(position)
+      fragment = @entries[position].cut_for(owner)
+      rewrite(edit @entries, edit @usage, edit @rewrites, position, fragment)
     }
   }
 
