@@ -69,6 +69,9 @@ fn Usage.count(edit self, entry: Entry, change: Int) {
   @tile_bytes += change * update.piece.tile_size()
 }
 
+// The positions from `start` up to `end`.
+data Span { start: Size, end: Size }
+
 pub type Log {
   pub readonly entries: List<Entry> = [],
   pub readonly usage: Usage = Usage {},
@@ -84,18 +87,12 @@ pub type Log {
 
   last_committed: Map<Text, Size> = Map(),  // the position of each tile's last committed update
 
-  // No uncommitted entry before this one is a fragment, so a search for one can skip them.
-  whole_end: Size = 0,
-
-  // The committed entries that the last search passed. None is a fragment, unless it's settled.
-  passed_start: Size = 0,
-  passed_end: Size = 0,
+  // No entry here is a fragment, unless it's settled, so `end_of_full_copies` can skip them.
+  known_full_copies: Span = Span { start: 0, end: 0 },
 }
   claim @settled <= @committed <= @entries.size
-  claim @whole_end <= @entries.size
-  claim every position in @committed..@whole_end { not @entries[position].is_fragment() }
-  claim @passed_end <= @committed
-  claim every position in max(@settled, @passed_start)..@passed_end {
+  claim @known_full_copies.end <= @entries.size
+  claim every position in max(@settled, @known_full_copies.start)..@known_full_copies.end {
     not @entries[position].is_fragment()
   }
 
@@ -187,35 +184,36 @@ pub fn Log.end_of_full_copies(self, start: Size, limit: Size) -> Size {
   claim every position in start..result { not @entries[position].is_fragment() }
   claim result == limit or @entries[result].is_fragment()
 
+  known = @known_full_copies
   var end = start
   while end < limit and not @entries[end].is_fragment() {
-    if @committed <= end < @whole_end {
-      end = min(@whole_end, limit)
-    } else if max(@settled, @passed_start) <= end < @passed_end {
-      end = min(@passed_end, limit)
-    } else {
-      end += 1
-    }
+    is_known = max(@settled, known.start) <= end < known.end
+    end = if is_known { min(known.end, limit) } else { end + 1 }
   }
 
   end
 }
 
-// The same, except that it remembers what it passed. A new leader may know of far fewer commits
-// than this log does, and have it search from there at every heartbeat.
-pub fn Log.search_full_copies(edit self, start: Size, limit: Size) -> Size {
-  end = @end_of_full_copies(start, limit)
-  @passed_start = start
-  @passed_end = min(end, @committed)
-  end
-}
+// Remembers a run that `end_of_full_copies` has found, so that it needn't be walked again.
+pub fn Log.remember_full_copies(edit self, start: Size, end: Size) {
+  proved require end <= @size()
+  proved require every position in start..end { not @entries[position].is_fragment() }
 
-fn Log.advance_whole_end(edit self) { @whole_end = @end_of_full_copies(@committed, @size()) }
+  // A late message can ask about a run that has been settled since, or about a part of the known
+  // one. Neither may displace that, or a long backlog would be walked again after each.
+  if end <= max(start, @settled) { return }
+
+  known = @known_full_copies
+  @known_full_copies = if start <= known.end and known.start <= end {
+    Span { start: min(start, known.start), end: max(end, known.end) }
+  } else {
+    Span { start, end }
+  }
+}
 
 pub fn Log.append(edit self, take entry: Entry) {
   @usage.count(entry, 1)
   @entries.push(entry)
-  @advance_whole_end()
 }
 
 pub fn Log.discard_from(edit self, position: Size) {
@@ -227,7 +225,7 @@ pub fn Log.discard_from(edit self, position: Size) {
   }
 
   @entries.truncate(position)
-  @whole_end = min(@whole_end, position)
+  @known_full_copies.end = min(@known_full_copies.end, position)
 }
 
 // Puts an entry in another's place, and accounts for that. It takes a log's fields and not the log,
@@ -268,7 +266,6 @@ pub fn Log.store(edit self, position: Size, take entry: Entry) {
   } else if entry.completes(@entries[position]) and position >= @settled {
     // A fragment never replaces a full copy, which the leader may have counted on to commit.
     rewrite(edit @entries, edit @usage, edit @rewrites, position, entry)
-    @advance_whole_end()
   }
 }
 
@@ -322,7 +319,6 @@ pub fn Log.commit(edit self, size: Size) {
   }
 
   @committed = max(@committed, size)
-  @advance_whole_end()
 }
 
 // Whether it has these entries, except that some settled ones may be cut down to `owner`'s

@@ -39,13 +39,36 @@ test "a run of full copies goes on through a marker, and ends at a fragment" {
   expect [0, 1, 4, 5].map(start => log.end_of_full_copies(start, 5)) == [0, 3, 5, 5]
 }
 
+// Finds where a run of full copies ends and remembers it, as a follower does.
+fn Log.search(edit self, start: Size, limit: Size) -> Size {
+  end = @end_of_full_copies(start, limit)
+  @remember_full_copies(start, end)
+  end
+}
+
 test "a search sees what has been rebuilt or settled since the last one" {
   var log = Log { entries: [full_copy(1), full_copy(1), fragment(1), full_copy(1)], committed: 4 }
-  expect log.search_full_copies(0, 4) == 2 and log.search_full_copies(0, 1) == 1
+  expect log.search(0, 4) == 2 and log.search(0, 1) == 1
   log.store(2, full_copy(1))
-  expect log.search_full_copies(0, 4) == 4
+  expect log.search(0, 4) == 4
   log.settle(1, :b)
-  expect log.search_full_copies(0, 4) == 0 and log.search_full_copies(1, 4) == 4
+  expect log.search(0, 4) == 0 and log.search(1, 4) == 4
+}
+
+test "a search sees what has been overwritten since the last one" {
+  var log = Log { entries: [full_copy(1), full_copy(1), full_copy(1)] }
+  expect log.search(0, 3) == 3
+  log.store(1, fragment(2))
+  log.store(2, full_copy(2))
+  expect log.search(0, 3) == 1
+}
+
+test "a late search doesn't make the log forget its backlog of full copies" {
+  entries = [Entry { term: 1 }, fragment(1), full_copy(1), full_copy(1), full_copy(1)]
+  var log = Log { entries, committed: 2, settled: 2 }
+  expect log.search(2, 5) == 5
+  _ = log.search(each(0, 1, 3), 4)
+  expect log.known_full_copies == Span { start: 2, end: 5 }
 }
 
 test "a log is behind one that ends in a later term, or is longer in the same term" {

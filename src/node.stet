@@ -405,6 +405,9 @@ fn answer_append(edit log: Log, owner: Server, append: Append) -> Body {
   committed = min(append.committed, held)
   log.commit(committed)
   log.settle(append.settled, owner)
-  full_copies_end = log.search_full_copies(committed, held)
+
+  // While nothing more is committed, each heartbeat asks about the same backlog.
+  full_copies_end = log.end_of_full_copies(committed, held)
+  log.remember_full_copies(committed, full_copies_end)
   :accepted(Accepted { request: append.request, held, committed, full_copies_end })
 }
