@@ -4,13 +4,14 @@ import ./audit { Audit }
 import ./log { EntryId, Log, Term }
 import ./messages { Event, Message, NamedRead, Outbox }
 import ./network { Network, Packet, Percent }
-import ./node { Input, Node, tick_ms }
+import ./node { Input, Node }
 import ./pieces { Tile }
 import ./quorum
 import ./safety/named_reads { NamedReads }
 import ./safety/rules { Turn }
 import ./safety/runs { Run }
 import ./servers { Server, ServerSet, server_count }
+import ./timing { tick_ms }
 
 pub data Record { server: Server, term: Term, event: Event }
 

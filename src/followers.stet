@@ -1,8 +1,6 @@
 // What a leader knows about another server, from that server's replies in this term.
 import ./messages { Accepted, Rejected }
-
-pub const heartbeat_ticks = 5
-const max_silent_ticks = 20
+import ./timing { heartbeat_ticks, max_silent_ticks }
 
 // A follower has one batch outstanding at a time, so that large tiles aren't sent twice without
 // cause. One that gets no reply is replaced at the next heartbeat.

@@ -1,18 +1,14 @@
 // The rules that a server follows while it leads. None of this state survives a crash.
 import ./erasure { Fragment }
-import ./followers { Follower, heartbeat_ticks }
+import ./followers { Follower }
 import ./log { Entry, EntryId, Log, Term, Update }
-import ./messages { Accepted, Append, Form, Message, Outbox, Rejected }
+import ./messages { Accepted, Append, Form, Message, Outbox, Rejected, max_batch_entries }
 import ./pieces { Tile }
 import ./plain_read { PlainReads }
 import ./quorum { Holders }
 import ./reads { Read }
 import ./servers { Server, ServerSet, server_count }
-
-const max_batch_entries = 16
-
-// Without a majority, reads would pile up. Each gets at least this long, which outlasts its client.
-const read_sweep_ticks = 1000
+import ./timing { heartbeat_ticks, read_lifetime_ticks }
 
 pub type Leader {
   pub readonly id: Server,
@@ -72,7 +68,7 @@ fn Leader.next_id(self, log: Log) -> EntryId { EntryId { position: log.size(), t
 pub fn Leader.tick(edit self, log: Log, edit out: Outbox) {
   @ticks += 1
   if @ticks % heartbeat_ticks == 0 { @requested.clear() }
-  if @ticks % read_sweep_ticks == 0 { @plain_reads.sweep(log) }
+  if @ticks % read_lifetime_ticks == 0 { @plain_reads.sweep(log) }
   for edit follower in @followers { follower.tick() }
   @carry_on(log, edit out)
 }

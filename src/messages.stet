@@ -4,6 +4,9 @@ import ./log { Entry, EntryId, Log, Term, Tip }
 import ./pieces { Tile }
 import ./servers { Serial, Server }
 
+// The most entries that one message carries, to a follower or to a newcomer.
+pub const max_batch_entries = 16
+
 pub data Message { term: Term, body: Body }
 
 pub type Body =

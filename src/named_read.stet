@@ -10,8 +10,6 @@
 // 4. It answers, and keeps nothing that it has rebuilt.
 part of node
 
-const max_ticks = 1000  // This outlasts the client.
-
 pub type PendingNamedRead {
   pub readonly named_read: NamedRead,
   pub readonly marker: EntryId? = none,
@@ -28,7 +26,7 @@ fn PendingNamedRead.new(take named_read: NamedRead) -> PendingNamedRead {
 fn age_named_read(edit slot: PendingNamedRead?) {
   edit pending = slot else return
   pending.ticks += 1
-  if pending.ticks > max_ticks { slot = none }
+  if pending.ticks > read_lifetime_ticks { slot = none }
 }
 
 // Takes its read's next step, if one is due.

@@ -4,7 +4,6 @@ part named_read
 
 import random
 import ./erasure { Fragment }
-import ./followers { heartbeat_ticks }
 import ./leader { Leader }
 import ./log { Entry, EntryId, Log, Term, Tip }
 import ./messages {
@@ -17,10 +16,7 @@ import ./recovery { Recovery }
 import ./repair { Repair }
 import ./safety/rules { Turn, is_fair_repair_turn, is_fair_turn }
 import ./servers { Serial, Server, ServerSet, server_count }
-
-pub const tick_ms = 10
-const min_election_ticks = 30
-const max_election_ticks = 60
+import ./timing { heartbeat_ticks, max_election_ticks, min_election_ticks, read_lifetime_ticks }
 
 // All that can happen to a server.
 pub type Input =

@@ -20,7 +20,8 @@ pub fn PlainReads.begin(edit self, tile_name: Str, marker: EntryId, log: Log) {
   @waiting.push(Read { marker, answer: reads.look_up(tile_name, marker, log) })
 }
 
-// Drops the reads that were already waiting at the last sweep.
+// Drops the reads that were already waiting at the last sweep. Without a majority, they would pile
+// up.
 pub fn PlainReads.sweep(edit self, log: Log) {
   claim every waiting in @waiting { (old @waiting).has(waiting) }
 

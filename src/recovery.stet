@@ -4,13 +4,14 @@
 // A server that replies has entered the new term, and so refuses anything more from earlier
 // leaders. That's why a reply that it lacks an entry stays true for all of them.
 import ./erasure { Fragment }
-import ./followers { heartbeat_ticks }
 import ./log { EntryId, Log, Term }
 import ./messages { Message, Outbox }
 import ./quorum
 import ./servers { Server, ServerSet, server_count }
+import ./timing { heartbeat_ticks, max_silent_ticks }
 
-const max_fruitless_rounds = 4  // A leader gives a silent follower as long.
+// There is a round at each heartbeat, and it waits for news as long as a leader would for a reply.
+const max_fruitless_rounds = max_silent_ticks / heartbeat_ticks
 
 pub type Recovery {
   pub readonly id: Server,

@@ -9,12 +9,10 @@
 // - The old server may have held entries. So the newcomer copies the committed log until it has all
 //   that this leader had, and keeps a full copy of each entry that isn't settled.
 import ./erasure
-import ./followers { heartbeat_ticks }
 import ./log { Entry, Log, Term, Tip, Update }
-import ./messages { Batch, Inquiry, Outbox, RepairBody }
+import ./messages { Batch, Inquiry, Outbox, RepairBody, max_batch_entries }
 import ./servers { Serial, Server, ServerSet, server_count }
-
-const max_batch_entries = 16
+import ./timing { heartbeat_ticks }
 
 pub type Repair {
   pub readonly id: Server,

@@ -6,10 +6,8 @@ import ./network { Percent }
 import ./pieces { Tile }
 import ./servers { Server, ServerSet }
 import ./steps { Content, Step, Target }
+import ./timing { patience_ms }
 import ./wording { byte_count, preview, server_list, timestamp }
-
-// How long the client waits for a leader, an acknowledgment or an answer.
-const patience_ms = 5000
 
 pub type Fate =
   | acknowledged
