@@ -123,7 +123,7 @@ fn PendingNamedRead.answer_or_fetch(
 fn PendingNamedRead.next_source(edit self, id: Server) -> Server {
   claim result != id
 
-  others = List.filled_by(server_count - 1, at => Server.all[(Int(id) + 1 + at) % server_count])
+  others = List.filled_by(server_count - 1, turn => id.other_in_turn(turn))
   source = others.sorted_by(server => @marked_by == server)[@fetches % others.size]
   @fetches += 1
   source

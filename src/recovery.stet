@@ -7,7 +7,7 @@ import ./erasure { Fragment }
 import ./log { EntryId, Log, Term }
 import ./messages { Message, Outbox }
 import ./quorum
-import ./servers { Server, ServerSet, server_count }
+import ./servers { Server, ServerSet }
 import ./timing { heartbeat_ticks, max_silent_ticks }
 
 // There is a round at each heartbeat, and it waits for news as long as a leader would for a reply.
@@ -71,6 +71,8 @@ pub fn Recovery.is_finished(self) -> Bool { @lacking.is_empty() }
 // two servers have news of that, since they either rebuild it or discard it, and the rounds resume.
 pub fn Recovery.tick(edit self, edit out: Outbox) {
   @ticks_since_round += 1
+
+  // With only one entry left, a round at each heartbeat is fewer requests than one at each tick.
   if @fruitless_rounds >= max_fruitless_rounds and @lacking.size > 1 {
     @request_one_fragment(edit out)
   } else if @ticks_since_round >= heartbeat_ticks {
@@ -142,8 +144,7 @@ pub fn Recovery.handle_lack(
 // The others are asked in turn, so each hears from it a little more often than from a heartbeat.
 // That makes up for the extra round trip.
 fn Recovery.request_one_fragment(self, edit out: Outbox) {
-  offset = 1 + @ticks_since_round % (server_count - 1)
-  server = Server.all[(Int(@id) + offset) % server_count]
+  server = @id.other_in_turn(@ticks_since_round)
   out.send(server, @term, :request_fragment(@lacking.key_at(0)))
 }
 

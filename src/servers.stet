@@ -10,6 +10,15 @@ pub table Server | letter: Str {
 
 pub const server_count = 5
 
+// Goes round the other four servers as `turn` counts up, beginning with the one after this.
+pub fn Server.other_in_turn(self, turn: Size) -> Server {
+  claim result != self
+
+  Server.all[(Int(self) + 1 + turn % (server_count - 1)) % server_count]
+}
+
+expect [0, 1, 2, 3, 4].map(turn => Server.d.other_in_turn(turn)) == [:e, :a, :b, :c, :e]
+
 // Tells apart the machines that have had one letter. The first five have 0, and each replacement
 // has a number of its own. Servers only ever compare these for equality.
 pub type Serial = Size
