@@ -1,12 +1,13 @@
 // The summary at the end of a run: the bytes that were recovered and the storage that was saved.
 import unicode
-import ./audit { Violation }
+import ./audit { Audit, Violation }
 import ./cluster { Cluster }
 import ./log { EntryId, Usage }
 import ./pieces { Tile }
 import ./servers { Server }
-import ./simulation { Fate, Simulation, Submission }
-import ./wording { byte_count, preview, server_list }
+import ./simulation { Simulation }
+import ./tally { Fate, NamedReadSummary, Submission, Tally }
+import ./wording { byte_count, named_read_outcome, preview, server_list }
 
 const settling_ms = 1000
 
@@ -19,9 +20,9 @@ const max_ms_per_entry = 50
 pub fn conclude(edit simulation: Simulation) -> Text {
   // A repair that ends late may make a majority, or leave its server with more to catch up on.
   loop {
-    repairs = simulation.repairs
+    repairs = simulation.tally.repairs
     let_servers_catch_up(edit simulation)
-    if simulation.repairs == repairs { break }
+    if simulation.tally.repairs == repairs { break }
   }
 
   // Storage is measured first, since a leader may keep the tiles that it rebuilds for the reads.
@@ -29,8 +30,9 @@ pub fn conclude(edit simulation: Simulation) -> Text {
   recovery = recovery_section(edit simulation)
   simulation.audit_logs()
   audit = audit_section(simulation.cluster.audit.violations)
-  counts = updates_section(simulation) + replacements_section(simulation)
-  [counts + named_reads_section(simulation), recovery, storage, audit].join("\n")
+  counts = updates_section(simulation.tally, simulation.cluster.audit)
+    + replacements_section(simulation.tally, simulation.cluster.replacements)
+  [counts + named_reads_section(simulation.tally.named_reads), recovery, storage, audit].join("\n")
 }
 
 // A server that missed many updates may need a long time, and a read may have to wait for it.
@@ -62,29 +64,28 @@ table fate_label(fate: Fate) -> Str {
   :unfinished   => "not committed"
 }
 
-fn updates_section(simulation: Simulation) -> Text {
+fn updates_section(tally: Tally, audit: Audit) -> Text {
   var counts = List<Text>()
   for fate in Fate.all {
-    count = simulation.submissions.count((id, _) => simulation.fate(id) == fate)
+    count = tally.submissions.count((id, _) => tally.fate(id, audit) == fate)
     if count > 0 or fate == :acknowledged {
       counts.push("{count.with_commas()} {fate_label(fate)}")
     }
   }
 
-  if simulation.refused > 0 {
-    counts.push("{simulation.refused.with_commas()} found no leader")
+  if tally.updates_without_leader > 0 {
+    counts.push("{tally.updates_without_leader.with_commas()} found no leader")
   }
 
   "Updates: {counts.join(", ")}\n"
 }
 
-fn replacements_section(simulation: Simulation) -> Text {
-  replaced = simulation.cluster.replacements
-  refused = simulation.refused_replacements
+fn replacements_section(tally: Tally, replaced: Size) -> Text {
+  refused = tally.refused_replacements
   if replaced == 0 and refused == 0 { return "" }
 
-  var counts = "{simulation.repairs.with_commas()} repaired"
-  for (count, label) in [(replaced - simulation.repairs, "unfinished"), (refused, "refused")] {
+  var counts = "{tally.repairs.with_commas()} repaired"
+  for (count, label) in [(replaced - tally.repairs, "unfinished"), (refused, "refused")] {
     if count > 0 { counts.add(", {count.with_commas()} {label}") }
   }
 
@@ -92,9 +93,12 @@ fn replacements_section(simulation: Simulation) -> Text {
 }
 
 // It begins with the blank line that sets it apart, if there's anything to list.
-fn named_reads_section(simulation: Simulation) -> Text {
-  if simulation.named_reads.is_empty() { return "" }
-  "\nReads from named servers:\n" + simulation.named_reads.map(line => "  {line}\n").join("")
+fn named_reads_section(named_reads: [NamedReadSummary]) -> Text {
+  if named_reads.is_empty() { return "" }
+
+  var section = "\nReads from named servers:\n"
+  for named_read in named_reads { section.add("  {named_read_outcome(named_read)}\n") }
+  section
 }
 
 fn recovery_section(edit simulation: Simulation) -> Text {
@@ -103,18 +107,14 @@ fn recovery_section(edit simulation: Simulation) -> Text {
 
   // Without a majority, each read would only wait for no answer.
   can_answer = simulation.cluster.majority() is not none
-  for name in simulation.versions.keys() {
+  for name in simulation.tally.versions.keys() {
     outcome = if can_answer { simulation.plain_read(name) } else { :no_answer }
     rows.push(match outcome {
       :found(tile) => {
         recovered_bytes += tile.size
         recovered_tiles += 1
-        [
-          name,
-          byte_count(tile.size),
-          verdict(simulation.last_committed(name), tile),
-          preview(tile.value),
-        ]
+        expected = simulation.tally.last_committed(name, simulation.cluster.audit)
+        [name, byte_count(tile.size), verdict(expected, tile), preview(tile.value)]
       }
       :no_such_tile => [name, "", "no version was committed"]
       :no_answer => [name, "", "the cluster isn't answering"]

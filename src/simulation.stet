@@ -6,18 +6,9 @@ import ./network { Percent }
 import ./pieces { Tile }
 import ./servers { Server, ServerSet }
 import ./steps { Content, Step, Target }
+import ./tally { NamedReadSummary, ReadSummary, Tally }
 import ./timing { patience_ms }
-import ./wording { byte_count, preview, server_list, timestamp }
-
-pub type Fate =
-  | acknowledged
-  | committed  // by a later leader, so the client was never told
-  | discarded
-  | unfinished  // It may have been overwritten, or may still be committed.
-
-// `version` counts the updates that were sent for this tile, from 1.
-pub data Submission { tile_name: Text, version: Int, tile: Tile, is_acknowledged: Bool = false }
-pub fn Submission.label(self) -> Text { "{@tile_name}#{@version}" }
+import ./wording { Excerpt, byte_count, named_read_outcome, read_outcome, server_list, timestamp }
 
 pub type ReadResult = found(Tile) | no_such_tile | no_answer
 
@@ -25,22 +16,17 @@ fn result_of(answer: Tile?) -> ReadResult {
   if answer is some(tile) { :found(tile) } else { :no_such_tile }
 }
 
-fn ReadResult.words(self) -> Text {
+fn ReadResult.summary(self) -> ReadSummary {
   match self {
-    :found(tile) => "gives {byte_count(tile.size)}: {preview(tile.value)}"
-    :no_such_tile => "finds no such tile"
-    :no_answer => "gets no answer"
+    :found(tile) => :found(Excerpt.of(tile.value))
+    :no_such_tile => :no_such_tile
+    :no_answer => :no_answer
   }
 }
 
 pub type Simulation {
   pub readonly cluster: Cluster,
-  pub readonly submissions: Map<EntryId, Submission> = Map(),
-  pub readonly versions: Map<Text, List<EntryId>> = Map(),  // each tile's submissions, in order
-  pub readonly refused: Size = 0,                           // how many updates found no leader
-  pub readonly repairs: Size = 0,
-  pub readonly refused_replacements: Size = 0,
-  pub readonly named_reads: List<Text> = [],  // what came of each read from a named server
+  pub readonly tally: Tally = Tally.new(),
   crashed_leaders: List<Server> = [],  // the servers that are down, and led when they crashed
   timeline: List<Text> = [],
   tile_rng: random.Rng,
@@ -56,11 +42,13 @@ pub fn Simulation.perform(edit self, step: Step) {
       @await_acknowledgment(id)
     }
     :send(tile_name, content) => _ = @send(tile_name, content)
-    :plain_read(tile_name) => @tell("reading {tile_name} {@plain_read(tile_name).words()}")
+    :plain_read(tile_name) =>
+      @tell("reading {tile_name} {read_outcome(@plain_read(tile_name).summary())}")
     :named_read(tile_name, server) => {
-      line = "{tile_name} from {server.letter} {@named_read(tile_name, server).words()}"
-      @tell("reading {line}")
-      @named_reads.push(line)
+      summary = @named_read(tile_name, server).summary()
+      named_read = NamedReadSummary { tile_name, server, summary }
+      @tell("reading {named_read_outcome(named_read)}")
+      @tally.note_named_read(named_read)
     }
     :crash(targets) => @crash(@resolve(targets))
     :restart(targets) => @restart(servers_named(targets, leaders: @crashed_leaders))
@@ -105,18 +93,6 @@ fn Simulation.named_read(edit self, tile_name: Str, server: Server) -> ReadResul
   :no_answer
 }
 
-pub fn Simulation.fate(self, id: EntryId) -> Fate {
-  if @submissions[id].is_acknowledged { return :acknowledged }
-  if @cluster.audit.is_committed(id) { return :committed }
-  if @cluster.audit.was_discarded(id) { :discarded } else { :unfinished }
-}
-
-// Returns the update that a read of this tile should find.
-pub fn Simulation.last_committed(self, tile_name: Str) -> read Submission? {
-  id = try (try @versions.get(tile_name)).last_where(id => @cluster.audit.is_committed(id))
-  @submissions[id]
-}
-
 pub fn Simulation.audit_logs(edit self) { @cluster.audit_logs() }
 
 // Returns a line for each thing that has happened since the last call.
@@ -158,7 +134,7 @@ fn Simulation.restart(edit self, servers: [Server]) {
 
 fn Simulation.replace(edit self, servers: [Server]) {
   if not @cluster.replace(servers) {
-    @refused_replacements += servers.size
+    @tally.note_refused_replacements(servers.size)
     reason = "more than two servers would be under repair"
     return @tell("replacing {server_list(servers)} is refused, since {reason}")
   }
@@ -214,7 +190,7 @@ fn Simulation.heal(edit self) {
 // An update is sent only once. The client can't tell whether one that isn't acknowledged was lost.
 fn Simulation.send(edit self, tile_name: Str, content: Content) -> EntryId? {
   leader = @await_leader(@now_ms() + patience_ms) else {
-    @refused += 1
+    @tally.note_update_without_leader()
     @tell("an update to {tile_name} finds no leader")
     return none
   }
@@ -225,10 +201,8 @@ fn Simulation.send(edit self, tile_name: Str, content: Content) -> EntryId? {
   })
 
   id = @cluster.submit(leader, tile_name, tile) else panic("a leader takes updates")
-  edit versions = @versions.get_or_insert(tile_name, [])
-  versions.push(id)
-  @submissions[id] = Submission { tile_name, version: versions.size, tile }
-  @tell("{leader.letter} receives {@submissions[id].label()}, of {byte_count(tile.size)}")
+  @tally.note_submission(id, tile_name, tile)
+  @tell("{leader.letter} receives {@tally.submissions[id].label()}, of {byte_count(tile.size)}")
   id
 }
 
@@ -245,10 +219,10 @@ fn Simulation.await_acknowledgment(edit self, id: EntryId) {
   deadline_ms = @now_ms() + patience_ms
   while @cluster.leader_term() == id.term and @now_ms() < deadline_ms {
     @run_one_ms()
-    if @submissions[id].is_acknowledged { return }
+    if @tally.submissions[id].is_acknowledged { return }
   }
 
-  @tell("the client stops waiting for {@submissions[id].label()}")
+  @tell("the client stops waiting for {@tally.submissions[id].label()}")
 }
 
 // Returns what happened. An answer is kept nowhere else, so it's gone unless its read is waiting.
@@ -261,14 +235,7 @@ fn Simulation.run_one_ms(edit self) -> ignorable List<Record> {
 
 fn Simulation.observe(edit self, record: Record) {
   if @describe(record) is some(line) { @tell("{record.server.letter} {line}") }
-  match record.event {
-    :committed(id) => if id.term == record.term and edit @submissions.get(id) is some(submission) {
-      submission.is_acknowledged = true
-    }
-    :repaired => @repairs += 1
-    :elected | :switched_to(_) | :rebuilt(_, _) | :discarded(_) => {}
-    :answered_plain_read(_, _) | :answered_named_read(_, _, _) => {}
-  }
+  @tally.note_record(record)
 }
 
 // Returns none for the events that only concern markers.
@@ -288,7 +255,7 @@ fn Simulation.describe(self, record: Record) -> Text? {
   }
 }
 
-fn Simulation.label(self, id: EntryId) -> Text? { (try @submissions.get(id)).label() }
+fn Simulation.label(self, id: EntryId) -> Text? { (try @tally.submissions.get(id)).label() }
 
 fn Simulation.describe_holders(self, id: EntryId) -> Text {
   var parts = List<Text>()

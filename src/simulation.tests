@@ -1,6 +1,7 @@
 import tasks
 import ./cluster { damage_fragment }
 import ./log { Update, Usage }
+import ./tally { Fate }
 
 fn Simulation.play_audited(edit self, steps: [Step]) {
   for step in steps {
@@ -16,7 +17,9 @@ fn played(seed: Int, steps: [Step]) -> Simulation {
   simulation
 }
 
-fn Simulation.fates(self) -> List<Fate> { @submissions.map((id, _) => @fate(id)) }
+fn Simulation.fates(self) -> List<Fate> {
+  @tally.submissions.map((id, _) => @tally.fate(id, @cluster.audit))
+}
 
 fn found(text: Str) -> ReadResult { :found(Frozen.of(copy text.bytes)) }
 
@@ -45,7 +48,8 @@ test "an update's fate depends on how many servers it reached before its leader 
 
 test "with three servers down, updates are refused and reads get no answer" (seed: Int) {
   var simulation = played(seed, [:crash(named([:a, :c, :e])), :put("hall", :text("roof"))])
-  expect simulation.refused == 1 and simulation.plain_read("hall") == :no_answer
+  expect simulation.tally.updates_without_leader == 1
+    and simulation.plain_read("hall") == :no_answer
 }
 
 pub type Pause = Int where 0 <= it <= 700
@@ -100,7 +104,7 @@ test "whatever happened before, no rule is broken and any three servers carry on
   expect simulation.plain_read("pier") == found("planks")
 
   for name in Name.all {
-    was_acknowledged = simulation.submissions.any(
+    was_acknowledged = simulation.tally.submissions.any(
       (_, update) => update.tile_name == name.name and update.is_acknowledged
     )
     outcome = simulation.plain_read(name.name)
@@ -141,7 +145,7 @@ pub fn with_bad_fragment(version: Int) -> Simulation {
     :put("hall", :text("new roof")),
     :wait(500),
   ])
-  id = simulation.versions["hall"][version - 1]
+  id = simulation.tally.versions["hall"][version - 1]
   damage_fragment(edit simulation.cluster, :a, id)
   simulation
 }
@@ -210,7 +214,7 @@ test "whatever happened before, five servers that can talk finish their repairs 
   simulation = played(seed, actions.map(step_for) + ending)
   for node in simulation.cluster.nodes {
     expect not node.is_under_repair() and not node.log.entries.any(entry => entry.is_full_copy())
-    expect simulation.submissions.all(
+    expect simulation.tally.submissions.all(
       (id, _) => node.log.find(id) is not none or not simulation.cluster.audit.is_committed(id)
     )
   }

@@ -1,4 +1,5 @@
-import ./simulation { Fate, Simulation }
+import ./simulation { Simulation }
+import ./tally { Fate }
 
 fn weather(storm: Storm, seed: Int) -> Simulation {
   var simulation = Simulation.new(seed)
@@ -20,7 +21,7 @@ test "after a storm and the loss of two servers, every tile is its last committe
     seed,
   )
   for name in tile_names {
-    expected = simulation.last_committed(name)?.tile
+    expected = simulation.tally.last_committed(name, simulation.cluster.audit)?.tile
     outcome = simulation.plain_read(name)
     expect outcome == if expected is some(tile) { :found(tile) } else { :no_such_tile }
   }
@@ -31,8 +32,12 @@ test "after a storm and the loss of two servers, every tile is its last committe
 test "a storm sends every update, and is rough enough for each fate to befall one" {
   set_time_limit(120s)
   simulation = weather(Storm { updates: 150, tile_size: 7, noise: 5 }, 1)
-  expect simulation.submissions.size + simulation.refused == 150
-  expect Fate.all.all(fate => simulation.submissions.any((id, _) => simulation.fate(id) == fate))
+  expect simulation.tally.submissions.size + simulation.tally.updates_without_leader == 150
+  expect Fate.all.all(
+    fate => simulation.tally.submissions.any(
+      (id, _) => simulation.tally.fate(id, simulation.cluster.audit) == fate
+    )
+  )
 }
 
 test "none of a storm's replacements is refused, and each is repaired before the final crash" (
@@ -41,5 +46,5 @@ test "none of a storm's replacements is refused, and each is repaired before the
   set_time_limit(120s)
   (updates, noise) = each((0, 5), (1, 0), (3, 100), (12, 20))
   simulation = weather(Storm { updates, tile_size: 7, noise, replacements: 7 }, seed)
-  expect simulation.cluster.replacements == 7 and simulation.repairs == 7
+  expect simulation.cluster.replacements == 7 and simulation.tally.repairs == 7
 }

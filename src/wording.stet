@@ -1,6 +1,7 @@
-// How amounts, servers and tiles are written in the command's output.
+// How amounts, servers, tiles and reads are written in the command's output.
 import codec
 import ./servers { Server }
+import ./tally { NamedReadSummary, ReadSummary }
 
 const max_shown_text_bytes = 40
 const max_shown_binary_bytes = 8
@@ -25,6 +26,26 @@ pub fn preview(tile: [u8]) -> Text {
   "{codec.hex(tile.first_items(max_shown_binary_bytes))}{ellipsis}"
 }
 
+// All that's needed to describe a tile.
+pub type Excerpt { tile_size: Size, start: List<u8> }
+
+pub fn Excerpt.of(tile: [u8]) -> Excerpt {
+  // One more byte than is ever shown tells `preview` that the tile goes on.
+  Excerpt { tile_size: tile.size, start: tile.first_items(max_shown_text_bytes + 1) }
+}
+
+pub fn read_outcome(summary: ReadSummary) -> Text {
+  match summary {
+    :found(excerpt) => "gives {byte_count(excerpt.tile_size)}: {preview(excerpt.start)}"
+    :no_such_tile => "finds no such tile"
+    :no_answer => "gets no answer"
+  }
+}
+
+pub fn named_read_outcome(named_read: NamedReadSummary) -> Text {
+  "{named_read.tile_name} from {named_read.server.letter} {read_outcome(named_read.summary)}"
+}
+
 expect [0, 1, 1200].map(byte_count) == ["0 bytes", "1 byte", "1,200 bytes"]
 expect preview("Rathausstraße") == `"Rathausstraße"`
 expect preview("a".repeat(41)) == "\"{"a".repeat(40)}\"..."
@@ -38,4 +59,9 @@ type ShortTile = List<u8> where it.size <= max_shown_binary_bytes
 test "every byte of a short tile is shown, as text or in hexadecimal" (tile: ShortTile) {
   shown = preview(tile)
   expect shown == codec.hex(tile) or shown.bytes == concat(["\"", tile, "\""])
+}
+
+test "an excerpt is shown as its whole tile would be" {
+  tile = "a".repeat(each(0..50)) + each("", "ß", "€", "\n")
+  expect preview(Excerpt.of(tile).start) == preview(tile)
 }
