@@ -7,7 +7,8 @@ import ./pieces { Tile }
 import ./servers { Server }
 import ./simulation { Simulation }
 import ./tally { Fate, NamedReadSummary, Submission, Tally }
-import ./wording { byte_count, named_read_outcome, preview, server_list }
+import ./timeline
+import ./wording { byte_count, preview, server_list }
 
 const settling_ms = 1000
 
@@ -97,12 +98,15 @@ fn named_reads_section(named_reads: [NamedReadSummary]) -> Text {
   if named_reads.is_empty() { return "" }
 
   var section = "\nReads from named servers:\n"
-  for named_read in named_reads { section.add("  {named_read_outcome(named_read)}\n") }
+  for named_read in named_reads {
+    section.add("  {timeline.describe_named_read(named_read)}\n")
+  }
+
   section
 }
 
 fn recovery_section(edit simulation: Simulation) -> Text {
-  simulation.tell("every tile is read back")
+  simulation.tell(:reading_back)
   var rows = List<List<Text>>(), recovered_bytes = 0, recovered_tiles = 0
 
   // Without a majority, each read would only wait for no answer.

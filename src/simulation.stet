@@ -7,8 +7,9 @@ import ./pieces { Tile }
 import ./servers { Server, ServerSet }
 import ./steps { Content, Step, Target }
 import ./tally { NamedReadSummary, ReadSummary, Tally }
+import ./timeline { Happening, Timeline }
 import ./timing { patience_ms }
-import ./wording { Excerpt, byte_count, named_read_outcome, read_outcome, server_list, timestamp }
+import ./wording { Excerpt }
 
 pub type ReadResult = found(Tile) | no_such_tile | no_answer
 
@@ -28,7 +29,7 @@ pub type Simulation {
   pub readonly cluster: Cluster,
   pub readonly tally: Tally = Tally.new(),
   crashed_leaders: List<Server> = [],  // the servers that are down, and led when they crashed
-  timeline: List<Text> = [],
+  timeline: Timeline = Timeline.new(),
   tile_rng: random.Rng,
 }
 
@@ -42,12 +43,11 @@ pub fn Simulation.perform(edit self, step: Step) {
       @await_acknowledgment(id)
     }
     :send(tile_name, content) => _ = @send(tile_name, content)
-    :plain_read(tile_name) =>
-      @tell("reading {tile_name} {read_outcome(@plain_read(tile_name).summary())}")
+    :plain_read(tile_name) => @tell(:plain_read(tile_name, @plain_read(tile_name).summary()))
     :named_read(tile_name, server) => {
       summary = @named_read(tile_name, server).summary()
       named_read = NamedReadSummary { tile_name, server, summary }
-      @tell("reading {named_read_outcome(named_read)}")
+      @tell(:named_read(named_read))
       @tally.note_named_read(named_read)
     }
     :crash(targets) => @crash(@resolve(targets))
@@ -96,15 +96,17 @@ fn Simulation.named_read(edit self, tile_name: Str, server: Server) -> ReadResul
 pub fn Simulation.audit_logs(edit self) { @cluster.audit_logs() }
 
 // Returns a line for each thing that has happened since the last call.
-pub fn Simulation.take_timeline(edit self) -> List<Text> { replace(edit @timeline, []) }
+pub fn Simulation.take_timeline(edit self) -> List<Text> { @timeline.take_lines() }
 
-pub fn Simulation.tell(edit self, line: Str) { @timeline.push("{timestamp(@now_ms())}  {line}") }
+pub fn Simulation.tell(edit self, happening: Happening) {
+  @timeline.add(happening, @cluster, @tally)
+}
 
 pub fn Simulation.now_ms(self) -> Int { @cluster.network.now_ms }
 
 fn Simulation.resolve(edit self, targets: [Target]) -> List<Server> {
   leader = @cluster.leader()
-  if leader is none and targets.has(:leader) { @tell("there's no leader just now") }
+  if leader is none and targets.has(:leader) { @tell(:no_leader) }
   servers_named(targets, leaders: Server.all.filter(server => leader == server))
 }
 
@@ -120,7 +122,7 @@ fn Simulation.crash(edit self, servers: [Server]) {
   if @cluster.leader() is some(leader) and servers.has(leader) { @crashed_leaders.push(leader) }
   for server in servers.filter(server => @cluster.is_running(server)) {
     @cluster.crash(server)
-    @tell("{server.letter} crashes")
+    @tell(:crashed(server))
   }
 }
 
@@ -128,21 +130,18 @@ fn Simulation.restart(edit self, servers: [Server]) {
   @crashed_leaders.retain(server => not servers.has(server))
   for server in servers.filter(server => not @cluster.is_running(server)) {
     @cluster.restart(server)
-    @tell("{server.letter} restarts")
+    @tell(:restarted(server))
   }
 }
 
 fn Simulation.replace(edit self, servers: [Server]) {
   if not @cluster.replace(servers) {
     @tally.note_refused_replacements(servers.size)
-    reason = "more than two servers would be under repair"
-    return @tell("replacing {server_list(servers)} is refused, since {reason}")
+    return @tell(:replacement_refused(servers))
   }
 
   @crashed_leaders.retain(server => not servers.has(server))
-  for server in servers {
-    @tell("{server.letter} is replaced, and starts with an empty disk")
-  }
+  for server in servers { @tell(:replaced(server)) }
 }
 
 // If a server is under repair, this ends every other failure and waits for it.
@@ -159,15 +158,15 @@ fn Simulation.finish_repair(edit self, server: Server) {
 
 fn Simulation.set_noise(edit self, noise: Percent) {
   @cluster.set_noise(noise)
-  @tell("the network's noise is {noise}%")
+  @tell(:noise(noise))
 }
 
 fn Simulation.elect(edit self, server: Server) {
   @cluster.start_election(server)
   if not @cluster.is_running(server) {
-    @tell("{server.letter} is down")
+    @tell(:is_down(server))
   } else if not @cluster.is_under_repair(server) {
-    @tell("{server.letter} calls an election")
+    @tell(:election_called(server))
   }
 }
 
@@ -178,12 +177,12 @@ fn Simulation.split(edit self, servers: [Server]) {
   if others.is_empty() { return @heal() }
 
   @cluster.split(ServerSet.of(servers))
-  @tell("the network splits into {server_list(servers)} and {server_list(others)}")
+  @tell(:split(servers, others))
 }
 
 fn Simulation.heal(edit self) {
   was_split = Server.all.any(server => not @cluster.network.connects(:a, server))
-  if was_split { @tell("the network heals") }
+  if was_split { @tell(:healed) }
   @cluster.heal()
 }
 
@@ -191,7 +190,7 @@ fn Simulation.heal(edit self) {
 fn Simulation.send(edit self, tile_name: Str, content: Content) -> EntryId? {
   leader = @await_leader(@now_ms() + patience_ms) else {
     @tally.note_update_without_leader()
-    @tell("an update to {tile_name} finds no leader")
+    @tell(:update_without_leader(tile_name))
     return none
   }
 
@@ -202,7 +201,7 @@ fn Simulation.send(edit self, tile_name: Str, content: Content) -> EntryId? {
 
   id = @cluster.submit(leader, tile_name, tile) else panic("a leader takes updates")
   @tally.note_submission(id, tile_name, tile)
-  @tell("{leader.letter} receives {@tally.submissions[id].label()}, of {byte_count(tile.size)}")
+  @tell(:update_received(leader, id))
   id
 }
 
@@ -222,50 +221,17 @@ fn Simulation.await_acknowledgment(edit self, id: EntryId) {
     if @tally.submissions[id].is_acknowledged { return }
   }
 
-  @tell("the client stops waiting for {@tally.submissions[id].label()}")
+  @tell(:update_given_up(id))
 }
 
 // Returns what happened. An answer is kept nowhere else, so it's gone unless its read is waiting.
 fn Simulation.run_one_ms(edit self) -> ignorable List<Record> {
   @cluster.run_one_ms()
   records = @cluster.take_records()
-  for record in records { @observe(record) }
+  for record in records {
+    @timeline.add_record(record, @cluster, @tally)
+    @tally.note_record(record)
+  }
+
   records
-}
-
-fn Simulation.observe(edit self, record: Record) {
-  if @describe(record) is some(line) { @tell("{record.server.letter} {line}") }
-  @tally.note_record(record)
-}
-
-// Returns none for the events that only concern markers.
-fn Simulation.describe(self, record: Record) -> Text? {
-  match record.event {
-    :elected => "is elected for term {record.term}"
-    :switched_to(:full_copies) => "has too few servers keeping up, and switches to full copies"
-    :switched_to(:fragments) => "has enough servers keeping up, and switches back to fragments"
-    :committed(id) => {
-      verb = if id.term == record.term { "acknowledges" } else { "commits" }
-      "{verb} {try @label(id)}, held {@describe_holders(id)}"
-    }
-    :rebuilt(id, _) => "rebuilds {try @label(id)} from two fragments"
-    :discarded(id) => "discards {try @label(id)}, which replies prove was never committed"
-    :repaired => "is repaired"
-    :answered_plain_read(_, _) | :answered_named_read(_, _, _) => none
-  }
-}
-
-fn Simulation.label(self, id: EntryId) -> Text? { (try @tally.submissions.get(id)).label() }
-
-fn Simulation.describe_holders(self, id: EntryId) -> Text {
-  var parts = List<Text>()
-  for (is_fragment, words) in [(false, "whole on"), (true, "in fragments on")] {
-    holders = Server.all.filter(server => {
-      @cluster.nodes[Int(server)].log.find(id) is some(entry) and entry.is_fragment() == is_fragment
-    })
-
-    if not holders.is_empty() { parts.push("{words} {server_list(holders)}") }
-  }
-
-  parts.join(" and ")
 }

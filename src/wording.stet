@@ -1,7 +1,6 @@
-// How amounts, servers, tiles and reads are written in the command's output.
+// How amounts, servers and tiles are written in the command's output.
 import codec
 import ./servers { Server }
-import ./tally { NamedReadSummary, ReadSummary }
 
 const max_shown_text_bytes = 40
 const max_shown_binary_bytes = 8
@@ -34,17 +33,7 @@ pub fn Excerpt.of(tile: [u8]) -> Excerpt {
   Excerpt { tile_size: tile.size, start: tile.first_items(max_shown_text_bytes + 1) }
 }
 
-pub fn read_outcome(summary: ReadSummary) -> Text {
-  match summary {
-    :found(excerpt) => "gives {byte_count(excerpt.tile_size)}: {preview(excerpt.start)}"
-    :no_such_tile => "finds no such tile"
-    :no_answer => "gets no answer"
-  }
-}
-
-pub fn named_read_outcome(named_read: NamedReadSummary) -> Text {
-  "{named_read.tile_name} from {named_read.server.letter} {read_outcome(named_read.summary)}"
-}
+pub fn Excerpt.describe(self) -> Text { "{byte_count(@tile_size)}: {preview(@start)}" }
 
 expect [0, 1, 1200].map(byte_count) == ["0 bytes", "1 byte", "1,200 bytes"]
 expect preview("Rathausstraße") == `"Rathausstraße"`
@@ -63,5 +52,5 @@ test "every byte of a short tile is shown, as text or in hexadecimal" (tile: Sho
 
 test "an excerpt is shown as its whole tile would be" {
   tile = "a".repeat(each(0..50)) + each("", "ß", "€", "\n")
-  expect preview(Excerpt.of(tile).start) == preview(tile)
+  expect Excerpt.of(tile).describe() == "{byte_count(tile.size)}: {preview(tile)}"
 }
