@@ -1,7 +1,10 @@
-// Carries out steps on a cluster, and plays the client that stores and reads the tiles.
+// Carries out steps on a cluster, and passes what happens to the timeline and the tally.
+part client
+
 import random
 import ./cluster { Cluster, Record }
 import ./log { EntryId }
+import ./messages { Event, NamedRead }
 import ./network { Percent }
 import ./pieces { Tile }
 import ./servers { Server, ServerSet }
@@ -10,20 +13,6 @@ import ./tally { NamedReadSummary, ReadSummary, Tally }
 import ./timeline { Happening, Timeline }
 import ./timing { patience_ms }
 import ./wording { Excerpt }
-
-pub type ReadResult = found(Tile) | no_such_tile | no_answer
-
-fn result_of(answer: Tile?) -> ReadResult {
-  if answer is some(tile) { :found(tile) } else { :no_such_tile }
-}
-
-fn ReadResult.summary(self) -> ReadSummary {
-  match self {
-    :found(tile) => :found(Excerpt.of(tile.value))
-    :no_such_tile => :no_such_tile
-    :no_answer => :no_answer
-  }
-}
 
 pub type Simulation {
   pub readonly cluster: Cluster,
@@ -39,9 +28,7 @@ pub fn Simulation.new(seed: Int) -> Simulation {
 
 pub fn Simulation.perform(edit self, step: Step) {
   match step {
-    :put(tile_name, content) => if @send(tile_name, content) is some(id) {
-      @await_acknowledgment(id)
-    }
+    :put(tile_name, content) => @put(tile_name, content)
     :send(tile_name, content) => _ = @send(tile_name, content)
     :plain_read(tile_name) => @tell(:plain_read(tile_name, @plain_read(tile_name).summary()))
     :named_read(tile_name, server) => {
@@ -60,37 +47,6 @@ pub fn Simulation.perform(edit self, step: Step) {
     :wait(ms) => for _ in 0..ms { @run_one_ms() }
     :finish_repair(server) => @finish_repair(server)
   }
-}
-
-// Reads a tile through the leader, and asks again whenever there's a new one.
-pub fn Simulation.plain_read(edit self, tile_name: Str) -> ReadResult {
-  deadline_ms = @now_ms() + patience_ms
-  while @await_leader(deadline_ms) is some(leader) {
-    marker = @cluster.begin_plain_read(leader, tile_name) else panic("a leader takes reads")
-    while @cluster.leader_term() == marker.term and @now_ms() < deadline_ms {
-      for record in @run_one_ms() {
-        if record.event is :answered_plain_read(answered, answer) and answered == marker {
-          return result_of(answer)
-        }
-      }
-    }
-  }
-
-  :no_answer
-}
-
-// Asks one server for a tile, once.
-fn Simulation.named_read(edit self, tile_name: Str, server: Server) -> ReadResult {
-  named_read = @cluster.begin_named_read(server, tile_name)
-  for _ in 0..patience_ms {
-    for record in @run_one_ms() {
-      if record.event is :answered_named_read(answered, _, answer) and answered == named_read {
-        return result_of(answer)
-      }
-    }
-  }
-
-  :no_answer
 }
 
 pub fn Simulation.audit_logs(edit self) { @cluster.audit_logs() }
@@ -184,44 +140,6 @@ fn Simulation.heal(edit self) {
   was_split = Server.all.any(server => not @cluster.network.connects(:a, server))
   if was_split { @tell(:healed) }
   @cluster.heal()
-}
-
-// An update is sent only once. The client can't tell whether one that isn't acknowledged was lost.
-fn Simulation.send(edit self, tile_name: Str, content: Content) -> EntryId? {
-  leader = @await_leader(@now_ms() + patience_ms) else {
-    @tally.note_update_without_leader()
-    @tell(:update_without_leader(tile_name))
-    return none
-  }
-
-  tile = Frozen.of(match content {
-    :text(text) => copy text.bytes
-    :generated(size) => @tile_rng.bytes(size)
-  })
-
-  id = @cluster.submit(leader, tile_name, tile) else panic("a leader takes updates")
-  @tally.note_submission(id, tile_name, tile)
-  @tell(:update_received(leader, id))
-  id
-}
-
-fn Simulation.await_leader(edit self, deadline_ms: Int) -> Server? {
-  while @now_ms() < deadline_ms {
-    if @cluster.leader() is some(leader) { return leader }
-    @run_one_ms()
-  }
-
-  none
-}
-
-fn Simulation.await_acknowledgment(edit self, id: EntryId) {
-  deadline_ms = @now_ms() + patience_ms
-  while @cluster.leader_term() == id.term and @now_ms() < deadline_ms {
-    @run_one_ms()
-    if @tally.submissions[id].is_acknowledged { return }
-  }
-
-  @tell(:update_given_up(id))
 }
 
 // Returns what happened. An answer is kept nowhere else, so it's gone unless its read is waiting.
