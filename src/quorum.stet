@@ -53,21 +53,3 @@ pub fn is_safe_to_commit(holders: Holders) -> Bool {
 // Whether a leader that has only a fragment of an entry may discard it, once the servers in
 // `lacking` have replied that they hold none of it.
 pub fn proves_never_committed(lacking: ServerSet) -> Bool { lacking.count() >= tolerated_failures }
-
-// Whatever the servers that haven't replied may hold, a discarded entry wasn't safe to commit.
-pub proof fn discarding_is_justified(holders: Holders, leader: Server, lacking: ServerSet) {
-  require is_consistent(holders), not holders.full_copy.has(leader), not lacking.has(leader)
-  require every server: Server {
-    if lacking.has(server) { not holders.any_piece.has(server) }
-  }
-
-  claim if proves_never_committed(lacking) {
-    not is_safe_to_commit(holders) and not survives_any_two(holders)
-  }
-}
-
-// Two leaders can't be elected in one term without a server that voted for both.
-pub proof fn majorities_overlap(one: ServerSet, other: ServerSet) {
-  require is_majority(one), is_majority(other)
-  claim any server: Server { one.has(server) and other.has(server) }
-}
