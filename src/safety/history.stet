@@ -18,8 +18,8 @@ pub data Promise { held: Size = 0, anchored: Size = 0 }
 // The log of a leader that has finished its recovery. Its own entries begin at `start`.
 pub data Reign { leader: Server, start: Size, entries: List<Entry> } where start < entries.size
 
-// Why a leader added an entry.
-pub type Origin = taking_office | update(tile_name: Text, Tile) | read_of(tile_name: Text)
+// The request that a leader added an entry for. The marker that it takes office with has none.
+pub type Origin = no_request | update(tile_name: Text, Tile) | read_of(tile_name: Text)
 
 // The only ways in which a server changes the history.
 pub type Move =
@@ -62,7 +62,7 @@ pub spec fn History.promise(self, server: Server, term: Term) -> Promise {
 }
 
 pub spec fn History.origin(self, term: Term, position: Size) -> Origin {
-  @origins.get((term, position)) else :taking_office
+  @origins.get((term, position)) else :no_request
 }
 
 // These four describe the log of a term's leader, which is empty until it takes office.

@@ -59,7 +59,7 @@ pub spec fn fits(entry: Entry, origin: Origin, server: Server) -> Bool {
     :update(tile_name, tile) => entry.update is some(update)
       and update.tile_name == tile_name
       and update.piece.is_share_of(tile, server)
-    :taking_office | :read_of(_) => entry.update is none
+    :no_request | :read_of(_) => entry.update is none
   }
 }
 

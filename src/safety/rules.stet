@@ -165,18 +165,19 @@ pub spec fn Turn.origin(self) -> Origin {
   }
 }
 
+// Returns the request that an input makes of a leader.
 pub spec fn origin_for(input: Input) -> Origin {
   match input {
     :update(tile_name, tile) => :update(tile_name, tile)
     :plain_read(tile_name) => :read_of(tile_name)
-    :tick | :election | :crash | :message(_, _) | :named_read(_) => :taking_office
+    :tick | :election | :crash | :message(_, _) | :named_read(_) => :no_request
   }
 }
 
 // The id that it gives to an update or to either kind of read, if it takes one.
 pub spec fn Turn.receipt(self) -> EntryId? {
   adds_marker = @named_read_to_mark() is not none and @now.log.size() > @was.log.size()
-  if @was.is_leader() and (origin_for(@input) is not :taking_office or adds_marker) {
+  if @was.is_leader() and (origin_for(@input) is not :no_request or adds_marker) {
     EntryId { position: @was.log.size(), term: @was.term }
   } else {
     none
@@ -208,7 +209,7 @@ pub spec fn Turn.keeps_log_rule(self) -> Bool {
       added = @now.log.entries[@now.log.size() - 1]
       added.term == @now.term
         and matching.fits(added, @origin(), @was.id)
-        and (@origin() is :taking_office or @receipt() is not none)
+        and (@origin() is :no_request or @receipt() is not none)
     }
 }
 

@@ -84,7 +84,7 @@ pub spec fn is_true_append(history: History, term: Term, receiver: Server, appen
 
 // A server would also say that it lacks a marker, since that has no fragments.
 pub spec fn is_true_lack(history: History, server: Server, term: Term, entry: EntryId) -> Bool {
-  origin_of(history, entry) is some(:taking_office | :read_of(_))
+  origin_of(history, entry) is some(:no_request | :read_of(_))
     or soundness.lacks(history, server, term, entry)
 }
 

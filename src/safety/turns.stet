@@ -205,7 +205,7 @@ pub proof fn turn_is_sound(history: History, turn: Turn) {
   claim every term: Term {
     every position: Size {
       later.origin(term, position) == history.origin(term, position)
-        or later.origin(term, position) is :taking_office
+        or later.origin(term, position) is :no_request
         or turn.receipt() == EntryId { position, term }
     }
   }
