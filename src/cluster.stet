@@ -197,10 +197,6 @@ fn Cluster.new_named_read(edit self, tile_name: Str) -> NamedRead {
   named_read
 }
 
-pub fn Cluster.run_for(edit self, ms: Int) {
-  for _ in 0..ms { @run_one_ms() }
-}
-
 pub fn Cluster.run_one_ms(edit self) {
   @network.advance_one_ms()
   while @network.receive() is some(packet) {

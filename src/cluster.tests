@@ -1,6 +1,10 @@
 import ./node { commit_early, damage_node, shrink_early }
 import ./servers { ServerSet }
 
+fn Cluster.run_for(edit self, ms: Int) {
+  for _ in 0..ms { @run_one_ms() }
+}
+
 // Returns a cluster in which A has just been elected.
 fn led_by_a(seed: Int) -> Cluster {
   var cluster = Cluster.new(seed)
@@ -48,6 +52,7 @@ fn Cluster.put(edit self, tile_name: Str, text: Str) -> EntryId {
   @submit(leader, tile_name, Frozen.of(copy text.bytes)) else panic("the leader isn't ready")
 }
 
+// Lets time pass, expects the audit to find nothing, and returns the events since the last call.
 fn Cluster.events_within(edit self, ms: Int) -> List<Event> {
   @run_for(ms)
   @audit_logs()
@@ -560,6 +565,9 @@ test "the audit is shown each replacement and each repair" {
   marker = EntryId { position: 0, term: 1 }
   expect cluster.audit.violations == [:missing_piece(:e, marker), :missing_piece(:e, id)]
 }
+
+// Other modules' tests can't call this file's methods.
+pub fn audited_events(edit cluster: Cluster, ms: Int) -> List<Event> { cluster.events_within(ms) }
 
 // Lets a server take a turn under the audit, and returns its messages in place of sending them.
 pub fn act_unsent(edit cluster: Cluster, server: Server, input: Input) -> List<(Server, Message)> {

@@ -140,7 +140,8 @@ pub proof fn discarded_entries_were_never_committed(
   }
 }
 
-// Rule 3. A tile that a leader or a named server rebuilds is the one that was submitted, byte for byte.
+// Rule 3. A tile that a leader or a named server rebuilds is the one that was submitted, byte for
+// byte.
 pub proof fn rebuilt_tiles_are_the_originals(
   cluster: Cluster,
   record: Record,

@@ -1,7 +1,7 @@
 // Runs the servers under a scheduler that's worse than the simulated network. It holds a message
 // back for any time, delivers it any number of times, and changes leaders in mid-exchange.
 import random
-import ./cluster { Cluster, act_unsent, unsent_named_read }
+import ./cluster { Cluster, act_unsent, audited_events, unsent_named_read }
 import ./messages { Message }
 import ./network { Packet }
 import ./node { Input }
@@ -98,17 +98,13 @@ test "in any order of messages, no rule is broken, nothing panics, and three ser
 
   var cluster = take scheduler.cluster
   for server in [lost, also_lost] { cluster.crash(server) }
-  cluster.run_for(4000)
+  _ = audited_events(edit cluster, 4000)
   leader = cluster.leader() else panic("there's no leader")
   id = cluster.submit(leader, "pier", Frozen.of(copy "planks".bytes)) else panic("it leads")
   marker = cluster.begin_plain_read(leader, "hall") else panic("it leads")
-  cluster.run_for(300)
-  events = cluster.take_records().map(record => record.event)
+  events = audited_events(edit cluster, 300)
   expect events.has(:committed(id))
   expect events.any(event => event is :answered_plain_read(answered, _) and answered == marker)
-
-  cluster.audit_logs()
-  expect cluster.audit.violations == []
 }
 
 test "nor is one broken when disks are lost as well, and every repair then finishes" (seed: Int) {
@@ -120,14 +116,11 @@ test "nor is one broken when disks are lost as well, and every repair then finis
   }
 
   var cluster = take scheduler.cluster
-  cluster.run_for(5000)
+  _ = audited_events(edit cluster, 5000)
   expect not cluster.is_catching_up()
   expect cluster.nodes.all(
     node => not node.is_under_repair() and node.log.settled == node.log.size()
   )
-
-  cluster.audit_logs()
-  expect cluster.audit.violations == []
 }
 
 test "nor when the servers are asked for tiles throughout, and then each of them answers" (
@@ -152,12 +145,8 @@ test "nor when the servers are asked for tiles throughout, and then each of them
   }
 
   var cluster = take scheduler.cluster
-  cluster.run_for(5000)
-  _ = cluster.take_records()
+  _ = audited_events(edit cluster, 5000)
   for server in Server.all { _ = cluster.begin_named_read(server, "hall") }
-  cluster.run_for(300)
-  expect cluster.take_records().count(record => record.event is :answered_named_read(_, _, _)) == 5
-
-  cluster.audit_logs()
-  expect cluster.audit.violations == []
+  expect audited_events(edit cluster, 300).count(event => event is :answered_named_read(_, _, _))
+    == 5
 }
