@@ -185,14 +185,28 @@ test "a leader rebuilds committed entries for a server that missed them" (seed: 
   expect ids.all(id => events.has(rebuilt_hall(id)) and cluster.bytes_held(id)[4] == 10)
 }
 
-// Returns the answers that a server gives to one read, within a second.
-fn Cluster.answers(edit self, server: Server, tile_name: Str) -> List<Text> {
-  _ = @begin_plain_read(server, tile_name) else panic("it isn't a leader")
-  @events_within(1000).filter_map(event => {
-    :answered_plain_read(_, found) = event else return none
+// Returns the answers that come within this time to a named read, or to any plain read for none.
+fn Cluster.answers_to(edit self, named_read: NamedRead?, ms: Int) -> List<Text> {
+  @events_within(ms).filter_map(event => {
+    found = match event {
+      :answered_plain_read(_, tile) if named_read is none => tile
+      :answered_named_read(answered, _, tile) if named_read == answered => tile
+      else => return none
+    }
+
     tile = found else return "no such tile"
     tile.value.utf8_lossy()
   })
+}
+
+fn Cluster.plain_answers(edit self, server: Server, tile_name: Str) -> List<Text> {
+  _ = @begin_plain_read(server, tile_name) else panic("it isn't a leader")
+  @answers_to(none, 1000)
+}
+
+fn Cluster.named_answers(edit self, server: Server, tile_name: Str) -> List<Text> {
+  named_read = @begin_named_read(server, tile_name)
+  @answers_to(named_read, 300)
 }
 
 test "a read gets a tile's last version, after any two servers have failed" (seed: Int) {
@@ -206,9 +220,9 @@ test "a read gets a tile's last version, after any two servers have failed" (see
   cluster.crash(each(Server.all))
   cluster.run_for(3000)
   leader = cluster.leader() else panic("there's no leader")
-  expect cluster.answers(leader, "hall") == [hall]
-  expect cluster.answers(leader, "empty") == [""]
-  expect cluster.answers(leader, "dock") == ["no such tile"]
+  expect cluster.plain_answers(leader, "hall") == [hall]
+  expect cluster.plain_answers(leader, "empty") == [""]
+  expect cluster.plain_answers(leader, "dock") == ["no such tile"]
 }
 
 test "a leader asks again for a fragment that a read needs, if its first request is lost" {
@@ -241,8 +255,8 @@ test "a leader that's cut off doesn't answer with its old version" (seed: Int) {
   cluster.start_election(:c)
   cluster.run_for(100)
   _ = cluster.put("hall", hall)
-  expect cluster.answers(:c, "hall") == [hall]
-  expect cluster.answers(:a, "hall") == []
+  expect cluster.plain_answers(:c, "hall") == [hall]
+  expect cluster.plain_answers(:a, "hall") == []
 }
 
 test "full copies shrink to fragments once all five servers hold the entry" (seed: Int) {
@@ -257,7 +271,7 @@ test "full copies shrink to fragments once all five servers hold the entry" (see
   cluster.restart(:e)
   cluster.run_for(500)
   expect cluster.bytes_held(id) == [10, 10, 10, 10, 10]
-  expect cluster.answers(:a, "hall") == [hall]
+  expect cluster.plain_answers(:a, "hall") == [hall]
   expect cluster.bytes_held(id) == [10, 10, 10, 10, 10]
 }
 
@@ -363,22 +377,7 @@ test "a newcomer takes over a full copy that the old server was counted on for" 
 
   for server in [Server.a, :b] { cluster.crash(server) }
   cluster.run_for(3000)
-  expect cluster.answers(cluster.leader() else panic("there's no leader"), "hall") == [hall]
-}
-
-// Returns the answers to a named read within this time.
-fn Cluster.named_read_answers(edit self, named_read: NamedRead, ms: Int) -> List<Text> {
-  @events_within(ms).filter_map(event => {
-    :answered_named_read(answered, _, found) = event else return none
-    if answered != named_read { return none }
-    tile = found else return "no such tile"
-    tile.value.utf8_lossy()
-  })
-}
-
-fn Cluster.named_answers(edit self, server: Server, tile_name: Str, ms: Int = 300) -> List<Text> {
-  named_read = @begin_named_read(server, tile_name)
-  @named_read_answers(named_read, ms)
+  expect cluster.plain_answers(cluster.leader() else panic("there's no leader"), "hall") == [hall]
 }
 
 test "any server reads a tile's last version, and every piece stays as it was" (seed: Int) {
@@ -433,9 +432,9 @@ test "a server that's cut off doesn't answer with its old version, until it has 
   expect cluster.events_within(500).has(:committed(id))
 
   named_read = cluster.begin_named_read(each(Server.a, :b), "hall")
-  expect cluster.named_read_answers(named_read, 2000) == []
+  expect cluster.answers_to(named_read, 2000) == []
   cluster.heal()
-  expect cluster.named_read_answers(named_read, 3000) == [hall]
+  expect cluster.answers_to(named_read, 3000) == [hall]
 }
 
 test "a server that has just restarted doesn't answer with what it had" (seed: Int) {
@@ -456,9 +455,9 @@ test "a newcomer answers once it's repaired, and not before" (seed: Int) {
   cluster.crash(:d)
   expect cluster.replace([:e])
   named_read = cluster.begin_named_read(:e, "hall")
-  expect cluster.named_read_answers(named_read, 1000) == []
+  expect cluster.answers_to(named_read, 1000) == []
   cluster.restart(:d)
-  expect cluster.named_read_answers(named_read, 1000) == [hall]
+  expect cluster.answers_to(named_read, 1000) == [hall]
 }
 
 test "a read outlasts the loss of its messages, or of its leader, at any moment" {
@@ -466,14 +465,12 @@ test "a read outlasts the loss of its messages, or of its leader, at any moment"
   _ = cluster.put("hall", hall)
   cluster.run_for(200)
   named_read = cluster.begin_named_read(:c, "hall")
-  early = cluster.named_read_answers(named_read, each(0..130))
+  early = cluster.answers_to(named_read, each(0..130))
   loses_leader = each(false, true)
   if loses_leader { cluster.crash(:a) } else { cluster.split(ServerSet.of([:c])) }
-  meanwhile = cluster.named_read_answers(named_read, 5)
+  meanwhile = cluster.answers_to(named_read, 5)
   cluster.heal()
-  expect early
-      + meanwhile
-      + cluster.named_read_answers(named_read, if loses_leader { 2000 } else { 300 })
+  expect early + meanwhile + cluster.answers_to(named_read, if loses_leader { 2000 } else { 300 })
     == [hall]
 }
 

@@ -10,10 +10,14 @@ import ./servers { Server, ServerSet }
 type Scheduler {
   cluster: Cluster,
   rng: random.Rng,
-  loses_disks: Bool = false,
-  has_named_reads: Bool = false,
+  loses_disks: Bool,
+  has_named_reads: Bool,
   fresh: List<Packet<Message>> = [],  // sent in this round, and not yet delivered
   held: List<Packet<Message>> = [],   // every packet so far, to be delivered late or again
+}
+
+fn Scheduler.new(seed: Int, loses_disks: Bool = false, has_named_reads: Bool = false) -> Scheduler {
+  Scheduler { cluster: Cluster.new(seed), rng: random.new(seed), loses_disks, has_named_reads }
 }
 
 fn Scheduler.give(edit self, server: Server, input: Input) {
@@ -28,8 +32,13 @@ fn Scheduler.deliver(edit self, packet: Packet<Message>) {
   @give(packet.to, :message(packet.from, packet.message))
 }
 
-// A few servers talk among themselves for a while, and old messages turn up now and then.
 fn Scheduler.play_round(edit self) {
+  @play_partial_round()
+  if @loses_disks and @rng.chance(0.4) { @play_repair_round() }
+}
+
+// A few servers talk among themselves for a while, and old messages turn up now and then.
+fn Scheduler.play_partial_round(edit self) {
   // Replies from earlier terms only matter to a server that leads again, so two are favored.
   chief = Server.all[@rng.below(if @rng.chance(0.6) { 2 } else { 5 })]
   talking = [chief] + @rng.sample(Server.all, @rng.between(1, 5))
@@ -93,7 +102,7 @@ test "in any order of messages, no rule is broken, nothing panics, and three ser
   also_lost: Server,
 ) {
   set_time_limit(120s)
-  var scheduler = Scheduler { cluster: Cluster.new(seed), rng: random.new(seed) }
+  var scheduler = Scheduler.new(seed)
   for _ in 0..120 { scheduler.play_round() }
 
   var cluster = take scheduler.cluster
@@ -107,13 +116,12 @@ test "in any order of messages, no rule is broken, nothing panics, and three ser
   expect events.any(event => event is :answered_plain_read(answered, _) and answered == marker)
 }
 
-test "nor is one broken when disks are lost as well, and every repair then finishes" (seed: Int) {
+test "in any order of messages and lost disks, no rule is broken, and every repair finishes" (
+  seed: Int,
+) {
   set_time_limit(120s)
-  var scheduler = Scheduler { cluster: Cluster.new(seed), rng: random.new(seed), loses_disks: true }
-  for _ in 0..120 {
-    scheduler.play_round()
-    if scheduler.rng.chance(0.4) { scheduler.play_repair_round() }
-  }
+  var scheduler = Scheduler.new(seed, loses_disks: true)
+  for _ in 0..120 { scheduler.play_round() }
 
   var cluster = take scheduler.cluster
   _ = audited_events(edit cluster, 5000)
@@ -123,23 +131,17 @@ test "nor is one broken when disks are lost as well, and every repair then finis
   )
 }
 
-test "nor when the servers are asked for tiles throughout, and then each of them answers" (
+test "in any order of messages and named reads, no rule is broken, and every server answers" (
   seed: Int,
 ) {
   set_time_limit(120s)
-  var scheduler = Scheduler {
-    cluster: Cluster.new(seed),
-    rng: random.new(seed),
-    loses_disks: true,
-    has_named_reads: true,
-  }
+  var scheduler = Scheduler.new(seed, loses_disks: true, has_named_reads: true)
 
   // Some runs commit next to nothing for a long time, so it goes on until the audit has an answer.
   var rounds = 0, has_answered = false
   while rounds < 60 or not has_answered {
     rounds += 1
     scheduler.play_round()
-    if scheduler.rng.chance(0.4) { scheduler.play_repair_round() }
     records = scheduler.cluster.take_records()
     if records.any(record => record.event is :answered_named_read(_, _, _)) { has_answered = true }
   }

@@ -10,7 +10,8 @@ fn Simulation.play_audited(edit self, steps: [Step]) {
   }
 }
 
-fn played(seed: Int, steps: [Step]) -> Simulation {
+// Returns a run of these steps, with an audit after each.
+pub fn played(seed: Int, steps: [Step]) -> Simulation {
   var simulation = Simulation.new(seed)
   simulation.play_audited(steps)
   simulation
