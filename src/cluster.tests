@@ -1,4 +1,5 @@
 import ./node { commit_early, damage_node, shrink_early }
+import ./samples { tile_of }
 import ./servers { ServerSet }
 
 fn Cluster.run_for(edit self, ms: Int) {
@@ -49,7 +50,7 @@ const hall = "the town hall's roof"  // 20 bytes
 
 fn Cluster.put(edit self, tile_name: Str, text: Str) -> EntryId {
   leader = @leader() else panic("there's no leader")
-  @submit(leader, tile_name, Frozen.of(copy text.bytes)) else panic("the leader isn't ready")
+  @submit(leader, tile_name, tile_of(text)) else panic("the leader isn't ready")
 }
 
 // Lets time pass, expects the audit to find nothing, and returns the events since the last call.
@@ -136,7 +137,7 @@ fn interrupted(seed: Int, reached: [Server]) -> (Cluster, EntryId) {
   (cluster, id)
 }
 
-fn rebuilt_hall(id: EntryId) -> Event { :rebuilt(id, Frozen.of(copy hall.bytes)) }
+fn rebuilt_hall(id: EntryId) -> Event { :rebuilt(id, tile_of(hall)) }
 
 test "a new leader rebuilds an unfinished entry from two fragments, and commits it" (seed: Int) {
   var (cluster, id) = interrupted(seed, [:d, :e])
@@ -234,7 +235,7 @@ test "a leader asks again for a fragment that a read needs, if its first request
   cluster.heal()
   events = cluster.events_within(100)
   expect events.has(rebuilt_hall(id))
-  expect events.has(:answered_plain_read(marker, Frozen.of(copy hall.bytes)))
+  expect events.has(:answered_plain_read(marker, tile_of(hall)))
 }
 
 test "a leader keeps a read for nearly ten seconds, whenever it began" {
@@ -416,7 +417,7 @@ test "a server with a full copy fetches nothing" (seed: Int) {
   named_read = cluster.begin_named_read(:b, "hall")
   marker = EntryId { position: 2, term: 1 }
   expect cluster.events_within(300)
-    == [:committed(marker), :answered_named_read(named_read, marker, Frozen.of(copy hall.bytes))]
+    == [:committed(marker), :answered_named_read(named_read, marker, tile_of(hall))]
 }
 
 test "a server that's cut off doesn't answer with its old version, until it has the new" (

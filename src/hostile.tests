@@ -5,6 +5,7 @@ import ./cluster { Cluster, act_unsent, audited_events, unsent_named_read }
 import ./messages { Message }
 import ./network { Packet }
 import ./node { Input }
+import ./samples { tile_of }
 import ./servers { Server, ServerSet }
 
 type Scheduler {
@@ -109,7 +110,7 @@ test "in any order of messages, no rule is broken, nothing panics, and three ser
   for server in [lost, also_lost] { cluster.crash(server) }
   _ = audited_events(edit cluster, 4000)
   leader = cluster.leader() else panic("there's no leader")
-  id = cluster.submit(leader, "pier", Frozen.of(copy "planks".bytes)) else panic("it leads")
+  id = cluster.submit(leader, "pier", tile_of("planks")) else panic("it leads")
   marker = cluster.begin_plain_read(leader, "hall") else panic("it leads")
   events = audited_events(edit cluster, 300)
   expect events.has(:committed(id))

@@ -1,12 +1,7 @@
-fn full_copy(term: Term) -> Entry {
-  piece = Piece.full_copy(Frozen.of(copy "roof".bytes))
-  Entry { term, update: Update { tile_name: "hall", piece } }
-}
+import ./samples { hall_entry, hall_fragment, roof_for, tile_of }
 
-fn fragment(term: Term) -> Entry {
-  piece = Piece.fragment(Frozen.of(erasure.cut("roof".bytes, :b)))
-  Entry { term, update: Update { tile_name: "hall", piece } }
-}
+fn full_copy(term: Term) -> Entry { hall_entry(term) }
+fn fragment(term: Term) -> Entry { hall_fragment(term, :b) }
 
 test "an entry from another term replaces the one at its position, and all after it" {
   var log = Log { entries: [fragment(1), fragment(1), fragment(1)] }
@@ -29,7 +24,7 @@ test "a full copy replaces a fragment, but a late fragment doesn't replace a ful
 
 test "nothing takes a piece's place under the same id but a full copy with the same name" {
   var log = Log { entries: [fragment(1), full_copy(1)] }
-  other = Update { tile_name: "dock", piece: :full_copy(Frozen.of(copy "pier".bytes)) }
+  other = Update { tile_name: "dock", piece: :full_copy(tile_of("pier")) }
   log.store(each(0, 1), each(Entry { term: 1 }, Entry { term: 1, update: other }))
   expect log.entries == [fragment(1), full_copy(1)]
 }
@@ -81,7 +76,7 @@ test "a settled entry becomes a fragment, and stays one" {
   var log = Log { entries: [full_copy(1), full_copy(1)], committed: 2 }
   log.settle(1, :b)
   log.store(0, full_copy(1))
-  expect log.rebuild(log.id_at(0), erasure.cut("roof".bytes, :e)) == Frozen.of(copy "roof".bytes)
+  expect log.rebuild(log.id_at(0), roof_for(:e).value) == tile_of("roof")
   expect log.entries == [fragment(1), full_copy(1)]
 }
 

@@ -1,21 +1,15 @@
-import ./log { Update }
 import ./messages { Event }
+import ./samples { hall_fragment, roof_for, tile_of }
 
 const named_read = NamedRead { number: 7, tile_name: "hall" }
 const hall = EntryId { position: 0, term: 1 }
 const marker = EntryId { position: 1, term: 1 }
 
-fn roof_for(server: Server) -> Frozen<Fragment> { Frozen.of(erasure.cut("roof".bytes, server)) }
-
 // Returns A, a follower with a fragment of the hall and a marker, which has just got the named
 // read.
 fn asked_node(committed: Size) -> Node {
   var node = node_with_entries([]), out = Outbox {}
-  node.log.append(Entry {
-    term: 1,
-    update: Update { tile_name: "hall", piece: :fragment(roof_for(:a)) },
-  })
-
+  node.log.append(hall_fragment(1, :a))
   node.log.append(Entry { term: 1 })
   node.log.commit(committed)
   node.term = 1
@@ -48,7 +42,7 @@ fn marker_requests() -> List<(Server, NamedReadBody)> {
   Server.all[1..].map(server => (server, NamedReadBody.request_marker(named_read)))
 }
 
-test "a named server keeps asking for a marker, and doesn't take another named read's" {
+test "a named server keeps asking for a marker, and doesn't take another read's" {
   var node = asked_node(committed: 2)
   expect node.says_within(5) == marker_requests()
   _ = node.events_from(:b, :marker(NamedRead { ..named_read, number: 6 }, marker))
@@ -56,7 +50,7 @@ test "a named server keeps asking for a marker, and doesn't take another named r
   expect node.says_within(5) == marker_requests()
 }
 
-test "it waits for the marker to be committed, and asks again in a later term" {
+test "a named server waits for the marker to be committed, and asks again in a later term" {
   var node = asked_node(committed: 1)
   _ = node.events_from(:b, :marker(named_read, marker))
   expect node.says_within(20) == []
@@ -65,25 +59,25 @@ test "it waits for the marker to be committed, and asks again in a later term" {
   expect node.says_within(5) == marker_requests()
 }
 
-test "it asks one server at a time for a fragment, and the leader last" {
+test "a named server asks one other at a time for a fragment, and the leader last" {
   var node = asked_node(committed: 2)
   _ = node.events_from(:b, :marker(named_read, marker))
   expect node.says_within(25)
     == [Server.c, :d, :e, :b, :c].map(to => (to, NamedReadBody.fetch(hall)))
 }
 
-test "it answers once, and keeps only its fragment though it hasn't heard that the tile has shrunk" {
+test "a named server answers once, and keeps only its fragment even of a tile that isn't settled" {
   var node = asked_node(committed: 2)
   before = copy node.log.entries
   _ = node.events_from(:b, :marker(named_read, marker))
-  roof = Frozen.of(copy "roof".bytes)
+  roof = tile_of("roof")
   expect node.events_from(:c, :fetched(hall, roof_for(:c)))
     == [:rebuilt(hall, roof), :answered_named_read(named_read, marker, roof)]
   expect node.events_from(:d, :fetched(hall, roof_for(:d))) == []
   expect node.log.entries == before and node.says_within(20) == []
 }
 
-test "it forgets a named read when it crashes, or after ten seconds" {
+test "a named server forgets its read when it crashes, or after ten seconds" {
   var node = asked_node(committed: 2), out = Outbox {}
   if each(false, true) { _ = node.handle(:crash, edit out) } else { _ = node.says_within(1000) }
   expect node.says_within(20) == []

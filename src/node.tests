@@ -1,6 +1,6 @@
-import ./log { Update, damage_log }
-import ./messages { Batch, Event, Inquiry }
-import ./pieces { Piece }
+import ./log { damage_log }
+import ./messages { Batch, Inquiry }
+import ./samples { hall_fragment, roof_for }
 
 fn node_with_entries(terms: [Term]) -> Node {
   var node = Node.new(:a, random.new(1))
@@ -85,8 +85,7 @@ const unfinished = EntryId { position: 0, term: 1 }
 // committed.
 fn recovering_node() -> Node {
   var node = node_with_entries([]), out = Outbox {}
-  piece = Piece.fragment(Frozen.of(erasure.cut("roof".bytes, :a)))
-  node.log.append(Entry { term: 1, update: Update { tile_name: "hall", piece } })
+  node.log.append(hall_fragment(1, :a))
   for _ in 0..3 { node.start_election(edit out) }
   for voter in [Server.b, :c] { _ = node.replies_to(voter, 3, :grant_vote(0)) }
   node
@@ -95,7 +94,7 @@ fn recovering_node() -> Node {
 // Returns the same server once it has rebuilt that entry, and added its marker after it.
 fn recovered_node() -> Node {
   var node = recovering_node()
-  _ = node.replies_to(:b, 3, :has_fragment(unfinished, Frozen.of(erasure.cut("roof".bytes, :b))))
+  _ = node.replies_to(:b, 3, :has_fragment(unfinished, roof_for(:b)))
   expect node.is_leader() and node.log.size() == 2
   node
 }

@@ -1,5 +1,4 @@
-import ./log { Entry, Update }
-import ./pieces { Piece }
+import ./samples { hall_fragment, roof_for, tile_of }
 
 const first = EntryId { position: 0, term: 1 }
 const second = EntryId { position: 1, term: 1 }
@@ -10,11 +9,7 @@ type Scene { recovery: Recovery, log: Log, out: Outbox }
 
 fn Scene.new(unfinished: Size = 3) -> Scene {
   var log = Log.new(), out = Outbox {}
-  piece = Piece.fragment(Frozen.of(erasure.cut("roof".bytes, :a)))
-  for _ in 0..unfinished {
-    log.append(Entry { term: 1, update: Update { tile_name: "hall", piece } })
-  }
-
+  for _ in 0..unfinished { log.append(hall_fragment(1, :a)) }
   recovery = Recovery.begin(:a, 2, log, edit out)
   Scene { recovery, log, out }
 }
@@ -24,7 +19,7 @@ fn Scene.lacks(edit self, sender: Server, entry: EntryId) {
 }
 
 fn Scene.has(edit self, sender: Server, entry: EntryId) {
-  @recovery.handle_fragment(entry, erasure.cut("roof".bytes, sender), edit @log, edit @out)
+  @recovery.handle_fragment(entry, roof_for(sender).value, edit @log, edit @out)
 }
 
 test "silence, or one server's reply however often it comes, discards nothing" {
@@ -63,7 +58,7 @@ test "an entry that has been rebuilt is kept, whatever replies come later" {
   scene.has(:e, first)
   scene.lacks(:c, first)
   scene.lacks(:d, first)
-  expect scene.out.events == [:rebuilt(first, Frozen.of(copy "roof".bytes))]
+  expect scene.out.events == [:rebuilt(first, tile_of("roof"))]
 }
 
 type Backlog = Int where 1 <= it <= 100
@@ -107,7 +102,7 @@ test "whoever is left, a long wait costs at most a request a tick, and leaves no
 type Spell = Int where 0 <= it <= 60
 type Spells = List<(Server?, Spell)> where it.size <= 4
 
-test "however long it has waited, it's done in a heartbeat and a round trip once two are back" (
+test "however long it has waited, a recovery is done a heartbeat and a round trip after two are back" (
   unfinished: Backlog,
   held: [Backlog?; 5],
   spells: Spells,

@@ -1,4 +1,4 @@
-import ./log { EntryId }
+import ./samples { hall_entry }
 
 const inquiry = Inquiry { asker: 7, partner: 7 }
 
@@ -22,10 +22,8 @@ fn Scene.hears_followers(edit self, senders: [Server], term: Term) {
 
 fn Scene.term_to_join(self) -> Term? { @repair.term_to_join(@log) }
 
-fn roof(term: Term) -> Entry {
-  tile = Frozen.of(copy "a roof!".bytes)
-  Entry { term, update: Update { tile_name: "hall", piece: :full_copy(tile) } }
-}
+// Its size is odd, so that its fragments are padded.
+fn roof(term: Term) -> Entry { hall_entry(term, "a roof!") }
 
 // Returns a server's log, in which this many updates are committed and the first is settled.
 fn log_of(server: Server, term: Term, size: Size) -> Log {
@@ -76,7 +74,7 @@ test "a newcomer only joins once it has heard from all four servers" {
   expect scene.term_to_join() == 3
 }
 
-test "it needs all that the leader had when it first replied, and nothing after that" {
+test "a newcomer needs all that the leader had when it first replied, and nothing after that" {
   var scene = Scene {}
   scene.hears_leader(:a, term: 3, size: 3)
   scene.hears_followers([:b, :c, :d], term: 3)
@@ -88,7 +86,7 @@ test "it needs all that the leader had when it first replied, and nothing after 
   expect scene.term_to_join() == 3
 }
 
-test "a server in a later term than the leader's holds it up, until there's a newer leader" {
+test "a server in a later term than the leader's holds a repair up, until there's a newer leader" {
   var scene = caught_up()
   scene.hears_followers([:b, :c], term: 3)
   scene.hears_followers([:d], term: 4)
@@ -100,7 +98,7 @@ test "a server in a later term than the leader's holds it up, until there's a ne
   expect scene.term_to_join() == 4
 }
 
-test "answers to an earlier machine with its letter count for nothing" {
+test "a newcomer ignores answers to an earlier machine with its letter" {
   var scene = caught_up()
   scene.hears_followers([:b, :c], term: 3)
   _ = scene.hears(:d, 3, :status(Inquiry { asker: 6, partner: 6 }, none))
@@ -108,7 +106,7 @@ test "answers to an earlier machine with its letter count for nothing" {
   expect scene.term_to_join() is none and scene.repair.inquiry == inquiry
 }
 
-test "after it hears of another newcomer, the other three have to answer again" {
+test "after a newcomer hears of another, the other three have to answer again" {
   var scene = caught_up()
   scene.hears_followers([:b, :c], term: 3)
   _ = scene.hears(:d, 0, :under_repair(7, 8))

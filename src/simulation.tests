@@ -1,5 +1,6 @@
 import ./cluster { damage_fragment }
 import ./log { Update, Usage }
+import ./samples { tile_of }
 import ./tally { Fate }
 
 fn Simulation.play_audited(edit self, steps: [Step]) {
@@ -21,7 +22,7 @@ fn Simulation.fates(self) -> List<Fate> {
   @tally.submissions.map((id, _) => @tally.fate(id, @cluster.audit))
 }
 
-fn found(text: Str) -> ReadResult { :found(Frozen.of(copy text.bytes)) }
+fn found(text: Str) -> ReadResult { :found(tile_of(text)) }
 
 fn named(servers: [Server]) -> List<Target> { servers.map(server => Target.server(server)) }
 
