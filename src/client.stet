@@ -5,7 +5,7 @@ pub type ReadResult = found(Tile) | no_such_tile | no_answer
 
 fn ReadResult.summary(self) -> ReadSummary {
   match self {
-    :found(tile) => :found(Excerpt.of(tile.value))
+    :found(tile) => :found(tile.size, preview(tile.value))
     :no_such_tile => :no_such_tile
     :no_answer => :no_answer
   }

@@ -12,7 +12,7 @@ import ./steps { Content, Step, Target }
 import ./tally { NamedReadSummary, ReadSummary, Tally }
 import ./timeline { Happening, Timeline }
 import ./timing { patience_ms }
-import ./wording { Excerpt }
+import ./wording { preview }
 
 pub type Simulation {
   pub readonly cluster: Cluster,

@@ -4,7 +4,6 @@ import ./cluster { Record }
 import ./log { EntryId }
 import ./pieces { Tile }
 import ./servers { Server }
-import ./wording { Excerpt }
 
 pub type Fate =
   | acknowledged
@@ -17,7 +16,7 @@ pub data Submission { tile_name: Text, version: Int, tile: Tile, is_acknowledged
 pub fn Submission.label(self) -> Text { "{@tile_name}#{@version}" }
 
 // What came of a read. It keeps no more of the tile than is shown, since a run may have many reads.
-pub type ReadSummary = found(Excerpt) | no_such_tile | no_answer
+pub type ReadSummary = found(tile_size: Size, preview: Text) | no_such_tile | no_answer
 
 pub data NamedReadSummary { tile_name: Text, server: Server, summary: ReadSummary }
 

@@ -76,7 +76,7 @@ pub fn describe_named_read(named_read: NamedReadSummary) -> Text {
 
 fn describe_read(summary: ReadSummary) -> Text {
   match summary {
-    :found(excerpt) => "gives {excerpt.describe()}"
+    :found(tile_size, preview) => "gives {byte_count(tile_size)}: {preview}"
     :no_such_tile => "finds no such tile"
     :no_answer => "gets no answer"
   }

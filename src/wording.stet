@@ -25,16 +25,6 @@ pub fn preview(tile: [u8]) -> Text {
   "{codec.hex(tile.first_items(max_shown_binary_bytes))}{ellipsis}"
 }
 
-// All that's needed to describe a tile.
-pub type Excerpt { tile_size: Size, start: List<u8> }
-
-pub fn Excerpt.of(tile: [u8]) -> Excerpt {
-  // One more byte than is ever shown tells `preview` that the tile goes on.
-  Excerpt { tile_size: tile.size, start: tile.first_items(max_shown_text_bytes + 1) }
-}
-
-pub fn Excerpt.describe(self) -> Text { "{byte_count(@tile_size)}: {preview(@start)}" }
-
 expect [0, 1, 1200].map(byte_count) == ["0 bytes", "1 byte", "1,200 bytes"]
 expect preview("Rathausstraße") == `"Rathausstraße"`
 expect preview("a".repeat(41)) == "\"{"a".repeat(40)}\"..."
@@ -48,9 +38,4 @@ type ShortTile = List<u8> where it.size <= max_shown_binary_bytes
 test "every byte of a short tile is shown, as text or in hexadecimal" (tile: ShortTile) {
   shown = preview(tile)
   expect shown == codec.hex(tile) or shown.bytes == concat(["\"", tile, "\""])
-}
-
-test "an excerpt is shown as its whole tile would be" {
-  tile = "a".repeat(each(0..50)) + each("", "ß", "€", "\n")
-  expect Excerpt.of(tile).describe() == "{byte_count(tile.size)}: {preview(tile)}"
 }
