@@ -30,12 +30,16 @@ pub type Timeline { lines: List<Text> = [] }
 pub fn Timeline.new() -> Timeline { Timeline {} }
 
 pub fn Timeline.add(edit self, happening: Happening, cluster: Cluster, tally: Tally) {
-  @lines.push("{timestamp(cluster.network.now_ms)}  {describe(happening, tally)}")
+  @add_line(cluster.network.now_ms, describe(happening, tally))
 }
 
 pub fn Timeline.add_record(edit self, record: Record, cluster: Cluster, tally: Tally) {
   words = describe_record(record, cluster, tally) else return
-  @lines.push("{timestamp(cluster.network.now_ms)}  {record.server.letter} {words}")
+  @add_line(cluster.network.now_ms, "{record.server.letter} {words}")
+}
+
+fn Timeline.add_line(edit self, now_ms: Int, words: Str) {
+  @lines.push("{timestamp(now_ms)}  {words}")
 }
 
 // Returns the lines that have been added since the last call.
