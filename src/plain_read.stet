@@ -20,8 +20,7 @@ pub fn PlainReads.begin(edit self, tile_name: Str, marker: EntryId, log: Log) {
   @waiting.push(Read { marker, answer: reads.look_up(tile_name, marker, log) })
 }
 
-// Drops the reads that were already waiting at the last sweep. Without a majority, they would pile
-// up.
+// Without a majority, reads would pile up. This drops those that were waiting at the last sweep.
 pub fn PlainReads.sweep(edit self, log: Log) {
   claim every waiting in @waiting { (old @waiting).has(waiting) }
 
